@@ -1,0 +1,4 @@
+// Places in a source file.
+
+// A range of bytes.
+pub data Span { start: Size, end: Size } where start <= end
