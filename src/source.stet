@@ -1,4 +1,6 @@
-// Places in a source file.
+// Source files, and places in them.
+
+pub data Source { name: Text, text: Text }
 
 // A range of bytes.
 pub data Span { start: Size, end: Size } where start <= end

@@ -1,0 +1,69 @@
+// Parses a source by recursive descent. It refuses syntax that it doesn't know, since code that was
+// skipped could hide a comparison.
+import scan
+import ./lexer { Token }
+import ./source { Source, Span }
+import ./syntax {
+  Assignment, Block, BlockId, Entry, Expr, ExprId, ExprKind, File, FileId, Operator, Program,
+  Statement,
+}
+
+part parser_expressions
+
+type Parser { program: Program, text: Str, tokens: List<Token>, at: Size = 0 }
+
+// Returns the program with one more file in it.
+pub fn add_file(take program: Program, source: Source) -> Program {
+  var tokens = lexer.tokens(source.text)
+  comments = tokens.filter(token => token.kind is :comment).map(token => token.span)
+  tokens.retain(token => token.kind is not :comment)
+
+  var parser = Parser { program, text: source.text, tokens }, statements = List<Statement>()
+  while parser.token().kind is not :end {
+    statements.push(:evaluate(parser.expression() catch TooDeep(_) {
+      fail parser.error("this is nested too deeply")
+    }))
+
+    parser.need(";")
+  }
+
+  body = parser.add_block(statements)
+  parser.program.files.push(File { source, comments, body })
+  take parser.program
+}
+
+fn Parser.token(self) -> read Token { @tokens[@at] }
+fn Parser.spelling(self) -> Str { @token().span.of(@text) }
+fn Parser.offset(self) -> Size { @token().span.start }
+
+fn Parser.eat(edit self, spelling: Str) -> Bool {
+  if @spelling() != spelling { return false }
+  @at += 1
+  true
+}
+
+fn Parser.need(edit self, spelling: Str) {
+  if not @eat(spelling) { fail @error("expected `{spelling}`") }
+}
+
+fn Parser.word(edit self) -> Text {
+  if @token().kind is not :word { fail @error("expected a name") }
+  @at += 1
+  @tokens[@at - 1].span.of(@text)
+}
+
+fn Parser.error(self, message: Str) -> scan.ParseError {
+  scan.new(@text).error_at(@offset(), message)
+}
+
+// Adds an expression that runs from `start` to the last token that was read.
+fn Parser.add(edit self, start: Size, take kind: ExprKind) -> ExprId {
+  span = Span { start, end: @tokens[@at - 1].span.end }
+  @program.exprs.push(Expr { kind, file: FileId(@program.files.size), span })
+  ExprId(@program.exprs.size - 1)
+}
+
+fn Parser.add_block(edit self, take statements: List<Statement>) -> BlockId {
+  @program.blocks.push(Block { statements })
+  BlockId(@program.blocks.size - 1)
+}
