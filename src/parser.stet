@@ -4,13 +4,19 @@ import scan
 import ./lexer { Token }
 import ./source { Source, Span }
 import ./syntax {
-  Assignment, Block, BlockId, Entry, Expr, ExprId, ExprKind, File, FileId, Operator, Program,
-  Statement,
+  Assignment, Block, BlockId, Branch, Case, Function, Loop, Scope, ScopeId, Entry, Expr, ExprId,
+  ExprKind, File, FileId, Operator, Program, Statement,
 }
 
-part parser_expressions
+part parser_expressions, parser_statements
 
-type Parser { program: Program, text: Str, tokens: List<Token>, at: Size = 0 }
+type Parser {
+  program: Program,
+  text: Str,
+  tokens: List<Token>,
+  at: Size = 0,
+  scope: ScopeId = syntax.global_scope,
+}
 
 // Returns the program with one more file in it.
 pub fn add_file(take program: Program, source: Source) -> Program {
@@ -18,16 +24,10 @@ pub fn add_file(take program: Program, source: Source) -> Program {
   comments = tokens.filter(token => token.kind is :comment).map(token => token.span)
   tokens.retain(token => token.kind is not :comment)
 
-  var parser = Parser { program, text: source.text, tokens }, statements = List<Statement>()
-  while parser.token().kind is not :end {
-    statements.push(:evaluate(parser.expression() catch TooDeep(_) {
-      fail parser.error("this is nested too deeply")
-    }))
+  var parser = Parser { program, text: source.text, tokens }
+  body = parser.statements() catch TooDeep(_) { fail parser.error("this is nested too deeply") }
+  if parser.token().kind is not :end { fail parser.error("expected a statement") }
 
-    parser.need(";")
-  }
-
-  body = parser.add_block(statements)
   parser.program.files.push(File { source, comments, body })
   take parser.program
 }
@@ -59,7 +59,7 @@ fn Parser.error(self, message: Str) -> scan.ParseError {
 // Adds an expression that runs from `start` to the last token that was read.
 fn Parser.add(edit self, start: Size, take kind: ExprKind) -> ExprId {
   span = Span { start, end: @tokens[@at - 1].span.end }
-  @program.exprs.push(Expr { kind, file: FileId(@program.files.size), span })
+  @program.exprs.push(Expr { kind, file: FileId(@program.files.size), scope: @scope, span })
   ExprId(@program.exprs.size - 1)
 }
 

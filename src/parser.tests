@@ -17,6 +17,7 @@ fn outline(program: Program, id: ExprId) -> Text {
     :field(container, name) => "{outline(program, container)}.{name}"
     :item(container, key) => "{outline(program, container)}[{outline(program, key)}]"
     :call(callee, arguments) => "{outline(program, callee)}({outlines(program, arguments)})"
+    :function(function) => "function({outlines(program, function.parameters)})"
     :list(items) => "[{outlines(program, items)}]"
     :record(entries) =>
       "record({entries.map(entry => outlines(program, [entry.key, entry.value])).join(" ")})"
@@ -52,8 +53,68 @@ test "a mistake has its line and column" {
 }
 
 test "nesting that would overflow the stack is refused" {
-  expect parse(each("(", "[", "!", "a=", "a?", "f(").repeat(50_000)) fails scan.ParseError {
-    message: "this is nested too deeply",
-    ..,
+  expect parse(
+    each("(", "[", "!", "a=", "a?", "f(", "\{", "if(a)").repeat(50_000)
+  ) fails scan.ParseError { message: "this is nested too deeply", .. }
+}
+
+test "every kind of statement" {
+  program = parse("""
+    function f(a, b) \{ return; }
+    var a = 1, b;
+    if (a) f(); else if (b) \{ } else throw a;
+    while (a) break;
+    do \{ continue; } while (a);
+    for (var i = 0; i < 9; i++, a--) ;
+    for (const k in a) \{ }
+    switch (a) \{ case 1: default: f(); }
+    try \{ } catch (e) \{ } finally \{ }
+    """)
+
+  expect program.blocks[program.files[0].body].statements is [
+    :evaluate(_),
+    :declare([_]),
+    :branch([_, _], some(_)),
+    :repeat(_),
+    :repeat(_),
+    :block(_),
+    :for_each(_, _, _),
+    :switch(_, [_, _]),
+    :attempt([_, _, _]),
+  ]
+}
+
+test "syntax that isn't understood is refused, and not skipped" {
+  expect parse(
+    each(
+      "f() }",
+      "f(); }",
+      "a = 1\nb = 2;",
+      "f(x => x);",
+      "f(/a/);",
+      `class A {}`,
+      "a: f();",
+      "for (",
+    )
+  ) fails scan.ParseError { .. }
+}
+
+// Numbers the variables named x in the order that they appear, and gives each x its number.
+fn meanings_of_x(text: Str) -> List<Int> {
+  program = parse(text)
+  var numbers = Map<syntax.Variable, Int>(), meanings = List<Int>()
+  for id: ExprId, _ in program.exprs {
+    if program.variable(id) is some(variable) and variable.name == "x" {
+      meanings.push(numbers.get_or_insert(variable, numbers.size))
+    }
   }
+
+  meanings
+}
+
+test "a var belongs to its function, and a let to its block" {
+  expect meanings_of_x(`x; function f() { x; { var x; } x; } x;`) == [0, 1, 1, 1, 0]
+  expect meanings_of_x(`function f(x) { { let x; x; } x; g(function () { x; }); }`)
+    == [0, 1, 1, 0, 0]
+  expect meanings_of_x(`x; try { } catch (x) { x; } for (let x of y) x; x;`) == [0, 1, 1, 2, 2, 0]
 }

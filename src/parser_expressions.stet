@@ -136,11 +136,8 @@ fn Parser.primary(edit self) -> ExprKind {
   if @eat("true") or @eat("false") or @eat("null") { return :scalar }
   if @eat("[") { return :list(@expressions_until("]")) }
   if @eat("\{") { return :record(@entries()) }
-  if @eat("(") {
-    inner = @expression()
-    @need(")")
-    return :group(inner)
-  }
+  if @eat("function") { return @function_expression() }
+  if @spelling() == "(" { return :group(@parenthesized()) }
 
   kind: ExprKind = match @token().kind {
     :string(text) => :string(text)

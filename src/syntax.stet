@@ -2,16 +2,24 @@
 import ./source { Source, Span }
 
 // All the sources of one run, since they share their global variables.
-pub data Program { files: List<File> = [], exprs: List<Expr> = [], blocks: List<Block> = [] }
+pub data Program {
+  files: List<File> = [],
+  exprs: List<Expr> = [],
+  blocks: List<Block> = [],
+  scopes: List<Scope> = [Scope { parent: none, function: global_scope }],
+}
 
 pub type FileId = index of Program.files
 pub type ExprId = index of Program.exprs
 pub type BlockId = index of Program.blocks
+pub type ScopeId = index of Program.scopes
+
+pub const global_scope = ScopeId(0)
 
 pub data File { source: Source, comments: List<Span>, body: BlockId }
 
 // An expression comes right after those that are inside it, in `Program.exprs`.
-pub data Expr { kind: ExprKind, file: FileId, span: Span }
+pub data Expr { kind: ExprKind, file: FileId, scope: ScopeId, span: Span }
 
 pub type ExprKind =
   | string(Text)
@@ -27,6 +35,7 @@ pub type ExprKind =
   | call(callee: ExprId, arguments: List<ExprId>)
   | list(List<ExprId>)
   | record(List<Entry>)
+  | function(Function)
 
 pub type Operator =
   | either  // && and ||, which give one of their operands
@@ -37,7 +46,47 @@ pub type Operator =
 
 pub type Assignment = set | append | compute
 pub data Entry { key: ExprId, value: ExprId }
+pub data Function { name: Text?, parameters: List<ExprId>, body: BlockId }
 
 pub data Block { statements: List<Statement> }
 
-pub type Statement = | evaluate(ExprId)
+pub type Statement =
+  | evaluate(ExprId)
+  | declare(List<ExprId>)  // the assignments of a declaration, or the start of a `for`
+  | block(BlockId)
+  | branch(List<Branch>, otherwise: BlockId?)
+  | repeat(Loop)
+  | for_each(target: ExprId, collection: ExprId, body: BlockId)
+  | switch(subject: ExprId, List<Case>)
+  | attempt(List<BlockId>)  // the blocks of try, catch and finally
+  | leave(ExprId?)          // return or throw
+  | exit_loop
+  | next_round
+
+pub data Branch { condition: ExprId, body: BlockId }
+pub data Case { label: ExprId?, body: BlockId }
+
+pub data Loop {
+  condition: ExprId?,
+  steps: List<ExprId> = [],
+  body: BlockId,
+  runs_body_first: Bool = false,
+}
+
+// `function` is the outermost scope of the function that this one is in.
+pub data Scope { parent: ScopeId?, function: ScopeId, names: Set<Text> = Set() }
+
+pub data Variable { scope: ScopeId, name: Text }
+
+// Returns what a name means in a scope. A name that's never declared is global.
+pub fn Program.resolve(self, name: Str, from: ScopeId) -> Variable {
+  var scope = from
+  while not scope.names.has(name) and scope.parent is some(parent) { scope = parent }
+  Variable { scope, name }
+}
+
+// Returns none unless the expression is just a name.
+pub fn Program.variable(self, id: ExprId) -> Variable? {
+  :name(name) = id.kind else return none
+  @resolve(name, id.scope)
+}
