@@ -7,7 +7,7 @@ import ./source { Span }
 pub type TokenKind = word | number | string(Text) | symbol | comment | end
 pub data Token { kind: TokenKind, span: Span }
 
-const byte_order_mark = "\u{feff}"
+pub const byte_order_mark = "\u{feff}"
 const blanks = ascii_set(" \t\r\n\x0c")
 const line_ends = ascii_set("\r\n")
 const short_symbols = ascii_set("()[]\{}.,;:?!~+-*/%&|^<>=")
