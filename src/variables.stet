@@ -1,0 +1,123 @@
+// Works out which assignments each read of a variable can see (its reaching definitions). The
+// caller walks the code in the order that it runs, and reports its reads, writes and jumps.
+import ./syntax { Variable }
+
+// A value, such as an expression's, as numbered in the graph of values.
+pub type Node = Size
+
+// Code that runs straight through, with no jump into it or out of it.
+type Stretch {
+  follows: List<StretchId>,
+  starts_function: Bool = false,
+  last_writes: Map<Variable, Node> = Map(),
+  // For a catch or a finally, the writes after any of which it may be entered.
+  interrupted_writes: Map<Variable, List<Node>> = Map(),
+}
+
+pub type StretchId = index of Tracker.stretches
+
+type Write { variable: Variable, node: Node }
+type Read { variable: Variable, node: Node, stretch: StretchId, write_in_stretch: Node? }
+
+pub type Tracker { stretches: List<Stretch> = [], reads: List<Read> = [], writes: List<Write> = [] }
+
+pub fn Tracker.new() -> Tracker { Tracker {} }
+
+pub fn Tracker.here(self) -> StretchId { StretchId(@stretches.size - 1) }
+
+pub fn Tracker.start_function(edit self) {
+  @stretches.push(Stretch { follows: [], starts_function: true })
+}
+
+// Starts code that runs after any one of these. With none, it's never reached.
+pub fn Tracker.start_after(edit self, take follows: List<StretchId>) {
+  @stretches.push(Stretch { follows })
+}
+
+pub fn Tracker.jump_back_to(edit self, start: StretchId) { @stretches[start].follows.push(@here()) }
+
+pub type Attempt { before: StretchId, first_write: Size }
+
+pub fn Tracker.start_attempt(edit self) -> Attempt {
+  attempt = Attempt { before: @here(), first_write: @writes.size }
+  @start_after([attempt.before])
+  attempt
+}
+
+// Starts code that can be entered from any point since the attempt began.
+pub fn Tracker.start_handler(edit self, attempt: Attempt) {
+  var handler = Stretch { follows: [attempt.before] }
+  for write in @writes[attempt.first_write..] {
+    handler.interrupted_writes.get_or_insert(write.variable, []).push(write.node)
+  }
+
+  @stretches.push(handler)
+}
+
+pub fn Tracker.write(edit self, variable: Variable, node: Node) {
+  @stretches[@here()].last_writes[variable] = node
+  @writes.push(Write { variable, node })
+}
+
+pub fn Tracker.read(edit self, variable: Variable, node: Node) {
+  stretch = @here()
+  @reads.push(Read { variable, node, stretch, write_in_stretch: stretch.last_writes.get(variable) })
+}
+
+// Each copy is from a value to one that may be the same. `unknown` stands for a value that no
+// assignment accounts for.
+pub data Links { copies: List<(Node, Node)> = [], unknown: Node, node_count: Size }
+
+// Links writes to reads, through new nodes that are numbered from `first_free_node`. A shared
+// variable can change during any call, so each of its reads sees all of its writes.
+pub fn Tracker.link(self, shared: Set<Variable>, first_free_node: Node) -> Links {
+  var linker = Linker { links: Links { unknown: first_free_node, node_count: first_free_node + 1 } }
+  for write in @writes {
+    if shared.has(write.variable) {
+      linker.add_copy(write.node, linker.merge(write.variable, none))
+    }
+  }
+
+  for use in @reads {
+    source = if shared.has(use.variable) {
+      linker.merge(use.variable, none)
+    } else {
+      use.write_in_stretch else linker.merge(use.variable, use.stretch)
+    }
+
+    linker.add_copy(source, use.node)
+  }
+
+  while linker.unlinked.pop() is some((merge, node)) { @link_merge(edit linker, merge, node) }
+  take linker.links
+}
+
+// All that a variable may hold at the start of a stretch, or with none, at any time.
+type Merge { variable: Variable, stretch: StretchId? }
+
+type Linker { links: Links, merges: Map<Merge, Node> = Map(), unlinked: List<(Merge, Node)> = [] }
+
+fn Linker.add_copy(edit self, from: Node, to: Node) { @links.copies.push((from, to)) }
+
+fn Linker.merge(edit self, variable: Variable, stretch: StretchId?) -> Node {
+  merge = Merge { variable, stretch }
+  if @merges.get(merge) is some(known) { return known }
+  node = @links.node_count
+  @links.node_count += 1
+  @merges[merge] = node
+  @unlinked.push((merge, node))
+  node
+}
+
+fn Tracker.link_merge(self, edit linker: Linker, merge: Merge, node: Node) {
+  stretch = merge.stretch else return linker.add_copy(linker.links.unknown, node)
+  if stretch.starts_function { linker.add_copy(linker.links.unknown, node) }
+  for earlier in stretch.follows {
+    source = earlier.last_writes.get(merge.variable) else linker.merge(merge.variable, earlier)
+    linker.add_copy(source, node)
+  }
+
+  if stretch.interrupted_writes.get(merge.variable) is some(writes) {
+    for write in writes { linker.add_copy(write, node) }
+  }
+}
