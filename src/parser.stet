@@ -16,7 +16,14 @@ type Parser {
   tokens: List<Token>,
   at: Size = 0,
   scope: ScopeId = syntax.global_scope,
+  roots: List<Root> = [],
 }
+
+// An expression that isn't inside another yet.
+type Root { start: Size, height: Int }
+
+// Later passes recurse, and a chain such as a.b().c() makes a tall tree with no recursion here.
+const max_height = 4000
 
 // Returns the program with one more file in it.
 pub fn add_file(take program: Program, source: Source) -> Program {
@@ -59,6 +66,14 @@ fn Parser.error(self, message: Str) -> scan.ParseError {
 // Adds an expression that runs from `start` to the last token that was read.
 fn Parser.add(edit self, start: Size, take kind: ExprKind) -> ExprId {
   span = Span { start, end: @tokens[@at - 1].span.end }
+  var height = 1
+  while @roots.last() is some(inner) and inner.start >= start {
+    height = max(height, inner.height + 1)
+    _ = @roots.pop()
+  }
+
+  if height > max_height { fail TooDeep {} }
+  @roots.push(Root { start, height })
   @program.exprs.push(Expr { kind, file: FileId(@program.files.size), scope: @scope, span })
   ExprId(@program.exprs.size - 1)
 }

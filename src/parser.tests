@@ -54,7 +54,7 @@ test "a mistake has its line and column" {
 
 test "nesting that would overflow the stack is refused" {
   expect parse(
-    each("(", "[", "!", "a=", "a?", "f(", "\{", "if(a)").repeat(50_000)
+    each("(", "[", "!", "a=", "a?", "f(", "\{", "if(a)", "a||", "a.").repeat(50_000)
   ) fails scan.ParseError { message: "this is nested too deeply", .. }
 }
 
@@ -80,7 +80,7 @@ test "every kind of statement" {
     :block(_),
     :for_each(_, _, _),
     :switch(_, [_, _]),
-    :attempt([_, _, _]),
+    :attempt(_, some(_), some(_)),
   ]
 }
 

@@ -170,16 +170,16 @@ fn Parser.switch_statement(edit self) -> Statement {
 }
 
 fn Parser.try_statement(edit self) -> Statement {
-  var blocks: List<BlockId> = [@block()]
+  body = @block()
+  var on_error: BlockId? = none
   if @eat("catch") {
     @open_scope()
     if @spelling() == "(" { _ = @parameters() }
-    blocks.push(@block())
+    on_error = @block()
     @close_scope()
   }
 
-  if @eat("finally") { blocks.push(@block()) }
-  :attempt(blocks)
+  :attempt(body, on_error, if @eat("finally") { @block() } else { none })
 }
 
 fn Parser.function_declaration(edit self) -> Statement {

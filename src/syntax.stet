@@ -58,8 +58,8 @@ pub type Statement =
   | repeat(Loop)
   | for_each(target: ExprId, collection: ExprId, body: BlockId)
   | switch(subject: ExprId, List<Case>)
-  | attempt(List<BlockId>)  // the blocks of try, catch and finally
-  | leave(ExprId?)          // return or throw
+  | attempt(body: BlockId, on_error: BlockId?, cleanup: BlockId?)
+  | leave(ExprId?)  // return or throw
   | exit_loop
   | next_round
 
@@ -89,4 +89,14 @@ pub fn Program.resolve(self, name: Str, from: ScopeId) -> Variable {
 pub fn Program.variable(self, id: ExprId) -> Variable? {
   :name(name) = id.kind else return none
   @resolve(name, id.scope)
+}
+
+// Returns a name such as ui.pane.setText, with a ? for any part that's only known at run time.
+pub fn Program.dotted_name(self, id: ExprId) -> Text {
+  match id.kind {
+    :name(name) | :string(name) => name
+    :field(container, name) => "{@dotted_name(container)}.{name}"
+    :item(container, key) if key.kind is :string(name) => "{@dotted_name(container)}.{name}"
+    else => "?"
+  }
 }

@@ -1,0 +1,96 @@
+// The graph of where a program's values go. Each expression is the node with its own number.
+import ./functions { Functions, Listing }
+import ./reach
+import ./syntax {
+  Assignment, BlockId, Branch, Case, ExprId, FileId, Function, Loop, Operator, Program, ScopeId,
+  Statement, Variable,
+}
+import ./variables { Node, StretchId, Tracker }
+
+part flow_expressions, flow_statements
+
+pub type EdgeKind =
+  | copied     // the same value
+  | glued      // it becomes a piece of a longer text
+  | contained  // it's put in a list or a record
+  | derived    // it goes into something that we can't see through, and may come out
+  | entered    // it's an argument of a listed function whose body is in the sources
+
+pub data Edge { from: Node, to: Node, kind: EdgeKind }
+
+// The uses that may depend on a string's exact text.
+pub table UseKind | description: Str {
+  compared        | "compared"
+  key             | "used as a key"
+  inspected       | "indexed or inspected"
+  computed        | "used in arithmetic"
+  returned        | "returned or thrown"
+  stored          | "stored in a field or an item"
+  passed          | "passed where the lists don't say what's done with it"
+  translated      | "looked up for translation"
+}
+
+pub data Use { value: ExprId, kind: UseKind }
+
+pub data Flow {
+  node_count: Size,
+  edges: List<Edge> = [],
+  uses: List<Use> = [],
+  displayed: List<Node> = [],
+}
+
+pub fn node(id: ExprId) -> Node { Int(id) }
+
+// For each node, returns the index of the nearest goal that it reaches by these kinds of edge.
+pub fn Flow.nearest(self, goals: [Node], along: [EdgeKind]) -> List<Size?> {
+  var sources = List.filled(@node_count, List<Node>())
+  for edge in @edges {
+    if along.has(edge.kind) { sources[edge.to].push(edge.from) }
+  }
+
+  reach.nearest_goals(sources, goals)
+}
+
+type Tracer {
+  program: read Program,
+  functions: read Functions,
+  flow: Flow,
+  variables: Tracker = Tracker.new(),
+  parameters: Map<(Text, Size), Node> = Map(),
+  // The `break` and `continue` statements whose targets haven't been reached yet.
+  exits: List<StretchId> = [],
+  next_rounds: List<StretchId> = [],
+}
+
+pub fn trace_values(program: Program, functions: Functions) -> Flow {
+  var tracer = Tracer { program, functions, flow: Flow { node_count: program.exprs.size } }
+  for file in program.files {
+    tracer.variables.start_function()
+    tracer.block(file.body)
+  }
+
+  links = tracer.variables.link(shared_variables(program), tracer.flow.node_count)
+  for (from, to) in links.copies { tracer.flow.edges.push(Edge { from, to, kind: :copied }) }
+  tracer.flow.node_count = links.node_count
+  take tracer.flow
+}
+
+// Returns the variables that are used outside their own function, or by several files.
+fn shared_variables(program: Program) -> Set<Variable> {
+  var shared = Set<Variable>(), first_files = Map<Variable, FileId>()
+  for id: ExprId, expr in program.exprs {
+    variable = program.variable(id) else continue
+    is_captured = variable.scope.function != expr.scope.function
+    if is_captured or first_files.get_or_insert(variable, expr.file) != expr.file {
+      shared.add(variable)
+    }
+  }
+
+  shared
+}
+
+fn Tracer.link(edit self, from: ExprId, to: ExprId, kind: EdgeKind) {
+  @flow.edges.push(Edge { from: node(from), to: node(to), kind })
+}
+
+fn Tracer.mark(edit self, value: ExprId, kind: UseKind) { @flow.uses.push(Use { value, kind }) }
