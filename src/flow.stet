@@ -34,6 +34,7 @@ pub data Use { value: ExprId, kind: UseKind }
 
 pub data Flow {
   node_count: Size,
+  unknown: Node,  // stands for any value that no assignment accounts for
   edges: List<Edge> = [],
   uses: List<Use> = [],
   displayed: List<Node> = [],
@@ -63,13 +64,14 @@ type Tracer {
 }
 
 pub fn trace_values(program: Program, functions: Functions) -> Flow {
-  var tracer = Tracer { program, functions, flow: Flow { node_count: program.exprs.size } }
+  unknown = program.exprs.size
+  var tracer = Tracer { program, functions, flow: Flow { node_count: unknown + 1, unknown } }
   for file in program.files {
     tracer.variables.start_function()
     tracer.block(file.body)
   }
 
-  links = tracer.variables.link(shared_variables(program), tracer.flow.node_count)
+  links = tracer.variables.link(shared_variables(program), unknown, tracer.flow.node_count)
   for (from, to) in links.copies { tracer.flow.edges.push(Edge { from, to, kind: :copied }) }
   tracer.flow.node_count = links.node_count
   take tracer.flow

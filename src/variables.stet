@@ -64,14 +64,14 @@ pub fn Tracker.read(edit self, variable: Variable, node: Node) {
   @reads.push(Read { variable, node, stretch, write_in_stretch: stretch.last_writes.get(variable) })
 }
 
-// Each copy is from a value to one that may be the same. `unknown` stands for a value that no
-// assignment accounts for.
-pub data Links { copies: List<(Node, Node)> = [], unknown: Node, node_count: Size }
+// Each copy is from a value to one that may be the same.
+pub data Links { copies: List<(Node, Node)> = [], node_count: Size }
 
-// Links writes to reads, through new nodes that are numbered from `first_free_node`. A shared
-// variable can change during any call, so each of its reads sees all of its writes.
-pub fn Tracker.link(self, shared: Set<Variable>, first_free_node: Node) -> Links {
-  var linker = Linker { links: Links { unknown: first_free_node, node_count: first_free_node + 1 } }
+// Links writes to reads, through new nodes that are numbered from `node_count`. A read that may
+// come before any write is linked to `unknown`. A shared variable can change during any call, so
+// each of its reads sees all of its writes.
+pub fn Tracker.link(self, shared: Set<Variable>, unknown: Node, node_count: Size) -> Links {
+  var linker = Linker { links: Links { node_count }, unknown }
   for write in @writes {
     if shared.has(write.variable) {
       linker.add_copy(write.node, linker.merge(write.variable, none))
@@ -95,7 +95,12 @@ pub fn Tracker.link(self, shared: Set<Variable>, first_free_node: Node) -> Links
 // All that a variable may hold at the start of a stretch, or with none, at any time.
 type Merge { variable: Variable, stretch: StretchId? }
 
-type Linker { links: Links, merges: Map<Merge, Node> = Map(), unlinked: List<(Merge, Node)> = [] }
+type Linker {
+  links: Links,
+  unknown: Node,
+  merges: Map<Merge, Node> = Map(),
+  unlinked: List<(Merge, Node)> = [],
+}
 
 fn Linker.add_copy(edit self, from: Node, to: Node) { @links.copies.push((from, to)) }
 
@@ -110,8 +115,8 @@ fn Linker.merge(edit self, variable: Variable, stretch: StretchId?) -> Node {
 }
 
 fn Tracker.link_merge(self, edit linker: Linker, merge: Merge, node: Node) {
-  stretch = merge.stretch else return linker.add_copy(linker.links.unknown, node)
-  if stretch.starts_function { linker.add_copy(linker.links.unknown, node) }
+  stretch = merge.stretch else return linker.add_copy(linker.unknown, node)
+  if stretch.starts_function { linker.add_copy(linker.unknown, node) }
   for earlier in stretch.follows {
     source = earlier.last_writes.get(merge.variable) else linker.merge(merge.variable, earlier)
     linker.add_copy(source, node)

@@ -8,7 +8,7 @@ const the_read = 8
 const unknown = 9
 
 fn Tracker.seen(self, is_shared: Bool = false) -> List<Size> {
-  links = @link(if is_shared { Set.of([x]) } else { Set() }, unknown)
+  links = @link(if is_shared { Set.of([x]) } else { Set() }, unknown, node_count: 10)
   sources = graph.reachable<Size>(
     [the_read],
     node => links.copies.filter(link => link.1 == node).map(link => link.0),
