@@ -4,10 +4,18 @@ import ./source { Span }
 part proofs/message
 
 // A part is fixed text, or an expression whose text is only known when the program runs.
-pub type Part = text(Text) | insert(Span)
+pub type Part = text(Text) | insert(Insert)
+
+pub data Insert { span: Span, passing: Passing = :as_it_is }
+
+pub table Passing | prefix: Str | suffix: Str {
+  as_it_is        | ""          | ""
+  as_text         | `"" + `     | ""
+  as_grouped_text | `"" + (`    | ")"
+}
 
 // In the template, {0} stands for the first insert, and {{ and }} stand for braces.
-pub data Message { template: Text, inserts: List<Span> }
+pub data Message { template: Text, inserts: List<Insert> }
 
 pub fn join(parts: [Part]) -> Message {
   // Whatever the inserts turn out to be, filling in the template gives what gluing the parts did.
@@ -22,7 +30,7 @@ pub fn join(parts: [Part]) -> Message {
   // Each insert is passed once, in its original order.
   claim result.inserts == inserts_of(parts)
 
-  var template = List<u8>(), inserts = List<Span>()
+  var template = List<u8>(), inserts = List<Insert>()
   for at, part in parts {
     invariant template == template_of(parts[..at]) and inserts == inserts_of(parts[..at])
 
@@ -52,7 +60,7 @@ fn double_braces(text: [u8]) -> List<u8> {
   escaped
 }
 
-spec fn inserts_of(parts: [Part]) -> [Span] {
+spec fn inserts_of(parts: [Part]) -> [Insert] {
   last = parts.last() else return []
   before = inserts_of(parts[..parts.size - 1])
   if last is :insert(insert) { before + [insert] } else { before }
@@ -100,8 +108,8 @@ spec fn fill_byte(so_far: Filling, byte: u8, values: [List<u8>]) -> Filling {
 }
 
 test "inserts are numbered from 0, and braces are doubled" {
-  first = Span { start: 1, end: 2 }
-  second = Span { start: 5, end: 9 }
+  first = Insert { span: Span { start: 1, end: 2 } }
+  second = Insert { span: Span { start: 5, end: 9 } }
   expect join([:text("é \{0} \{"), :insert(first), :text("}"), :insert(second)])
     == Message { template: `é {{0}} {{{0}}}{1}`, inserts: [first, second] }
 }

@@ -88,14 +88,14 @@ fn Parser.unary(edit self) -> ExprId {
   @at += 1
   operand = @unary()
   match operator {
-    "++" | "--" => @add_step(start, operand)
+    "++" | "--" | "delete" => @add_step(start, operand)
     "!" => @add(start, :operation(:negation, [operand]))
     "new" => @add_construction(start, operand)
     else => @add(start, :operation(:arithmetic, [operand]))
   }
 }
 
-// `n++` is read as `n -= -1`.
+// `++`, `--` and `delete` are read like `-=`, since they too change their operand.
 fn Parser.add_step(edit self, start: Size, target: ExprId) -> ExprId {
   @make_target(target)
   amount = @add(start, :scalar)

@@ -100,3 +100,23 @@ pub fn Program.dotted_name(self, id: ExprId) -> Text {
     else => "?"
   }
 }
+
+pub fn Program.without_parentheses(self, id: ExprId) -> ExprId {
+  if id.kind is :group(inner) { @without_parentheses(inner) } else { id }
+}
+
+// Returns the span from the first of some expressions to the last.
+pub fn Program.span_of(self, ids: [ExprId]) -> Span {
+  Span { start: ids[0].span.start, end: ids[ids.size - 1].span.end }
+}
+
+// Whether the expression has a call in it, or an assignment to a field or an item.
+pub fn Program.may_change_objects(self, id: ExprId) -> Bool {
+  for inner in reverse @exprs[..Int(id) + 1] {
+    if inner.file != id.file or inner.span.start < id.span.start { return false }
+    if inner.kind is :call(_, _) { return true }
+    if inner.kind is :assign(_, target, _) and target.kind is not :name(_) { return true }
+  }
+
+  false
+}
