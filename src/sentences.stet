@@ -17,7 +17,8 @@ pub fn Sentence.has_words(self) -> Bool {
 
 pub fn Sentence.message(self) -> Message { message.join(@parts) }
 
-// Every string literal is in one of the sentences, which come in the order of the sources.
+// Every string literal is in one of the sentences, which come in the order of the sources. Of two
+// that start at one place, the outer comes first.
 pub fn find(program: Program, values: Values) -> List<Sentence> {
   var finder = Finder { program, values }
   for index in reverse 0..program.exprs.size {
