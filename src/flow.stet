@@ -44,8 +44,21 @@ pub fn node(id: ExprId) -> Node { Int(id) }
 
 // For each node, returns the index of the nearest goal that it reaches by these kinds of edge.
 pub fn Flow.nearest(self, goals: [Node], along: [EdgeKind]) -> List<Size?> {
+  claim result.size == @node_count
+  claim every goal in goals { reach.is_found(result, goal) }
+  claim every edge in @edges {
+    if along.has(edge.kind) and reach.is_found(result, edge.to) {
+      reach.is_found(result, edge.from)
+    }
+  }
+
   var sources = List.filled(@node_count, List<Node>())
-  for edge in @edges {
+  for at, edge in @edges {
+    invariant sources.size == @node_count
+    invariant every done in @edges[..at] {
+      if along.has(done.kind) { done.to < sources.size and sources[done.to].has(done.from) }
+    }
+
     if along.has(edge.kind) { sources[edge.to].push(edge.from) }
   }
 

@@ -1,0 +1,81 @@
+import ./samples
+import ./values
+
+// Says why the first sentence of the first source is held.
+fn reason_among(sources: [Str]) -> Text {
+  program = samples.program(sources)
+  graph = flow.trace_values(program, samples.lists())
+  all = sentences.find(program, values.infer(program, samples.lists(), graph))
+  hold = find(graph, all).on(all[0].literals[0]) else return "free"
+  if hold.is_by_text { "text {hold.use.kind.name}" } else { hold.use.kind.name }
+}
+
+fn reason(text: Str) -> Text { reason_among([text]) }
+fn reason_after(code: Str) -> Text { reason("var m = \"Save\"; {code}") }
+
+test "comparisons" {
+  code = each(
+    "m == a;",
+    "a !== m;",
+    "m < a;",
+    "switch (m) \{}",
+    "switch (a) \{ case m: }",
+    "var n = c ? a + m : b; n == a;",
+  )
+  expect reason_after(code) == "compared"
+}
+
+test "keys" {
+  expect reason_after(
+    each("a[m];", "a[m] = 1;", "a[b + m]++;", "m in a;", "delete a[m];", "setting(m);")
+  ) == "key"
+}
+
+test "other uses that may depend on the text" {
+  expect reason_after(
+    each("m.length;", "m.equals(a);", "m[0];", "for (c of m) ;", "[m].indexOf(a);")
+  ) == "inspected"
+  expect reason_after("m * 2;") == "computed"
+  expect reason_after(each("return m;", "throw m;")) == "returned"
+  expect reason_after(each("a.b = m;", "a[0] += m;", "a = \{b: m};")) == "stored"
+  expect reason_after(each("f(m);", "new F([m]);", "label(m, a);")) == "passed"
+  expect reason_after("tr(m);") == "translated"
+}
+
+test "showing, logging and testing for emptiness hold nothing" {
+  expect reason_after(
+    each(
+      "show(m);",
+      "log(m);",
+      "if (m && !m) ;",
+      "show(m) == a;",
+      "m = a; m == b;",
+      `tr("{0}", m);`,
+    )
+  ) == "free"
+}
+
+test "a text is held wherever it's written" {
+  expect reason(`show("Save"); clicked() == "Save";`) == "text compared"
+  expect reason(`show("Save " + "all"); clicked() == "Save all";`) == "text compared"
+  expect reason(each(`show("Save"); a = {Save: f};`, `show("Save"); a.Save = f;`)) == "text key"
+  expect reason(`show("Page " + n); clicked().startsWith("Page ");`) == "text passed"
+  expect reason(`show("Hi" + " " + a); c == " "; tr("Hi"); log("Hi"); a.Hi();`) == "free"
+}
+
+test "other files count" {
+  expect reason_among([`var m = "Save";`, `m == a;`]) == "compared"
+  expect reason_among([`show("Save");`, `a == "Save";`]) == "text compared"
+}
+
+test "a listed function's own body counts" {
+  definition = each(
+    "function show(t) \{ t == a; }",
+    "show = function (t) \{ t == a; };",
+    "ui = \{show: function (t) \{ t == a; }};",
+  )
+  expect reason("show(\"Save\"); {definition}") == "compared"
+  expect reason(`log("Save"); function log(t) { seen[t] = true; }`) == "key"
+  expect reason(`show("Save"); function show(t) { draw(tr(t)); }`) == "translated"
+  expect reason(`show("Save"); function show(t) { draw(t); pane.text = t; }`) == "free"
+}
