@@ -26,7 +26,7 @@ pub table UseKind | description: Str {
   computed        | "used in arithmetic"
   returned        | "returned or thrown"
   stored          | "stored in a field or an item"
-  passed          | "passed where the lists don't say what's done with it"
+  passed          | "passed as an unlisted argument"
   translated      | "looked up for translation"
 }
 
