@@ -5,8 +5,9 @@ import ./values
 // Wraps every sentence, wherever it goes.
 fn wrapped(text: Str) -> Text {
   program = samples.program([text])
-  known = values.infer(program, samples.lists(), flow.trace_values(program, samples.lists()))
-  apply(text, sentences.find(program, known).flat_map(sentence => wrap(program, sentence, "tr")))
+  graph = flow.trace_values(program, samples.lists())
+  all = sentences.find(program, graph, values.infer(program, samples.lists(), graph))
+  apply(text, all.flat_map(sentence => wrap(program, sentence, "tr")))
 }
 
 test "a sentence becomes one call, and the code around it is untouched" {

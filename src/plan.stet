@@ -20,7 +20,7 @@ pub fn make(program: Program, functions: Functions, graph: Flow) -> Plan {
     every literal in sentence.literals { never_reaches_a_use(graph, node(literal)) }
   }
 
-  all = sentences.find(program, values.infer(program, functions, graph))
+  all = sentences.find(program, graph, values.infer(program, functions, graph))
   held = holds.find(graph, all)
   shown = graph.nearest(graph.displayed, along: [:copied, :glued, :contained, :derived])
   is_reassigned = is_global_variable(program, functions.translator)

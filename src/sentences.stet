@@ -1,6 +1,8 @@
 // Finds the pieces of text that are glued together, and could be one message.
 import unicode
+import ./flow { Flow }
 import ./message { Insert, Message, Part }
+import ./runs { Step }
 import ./source { Span }
 import ./syntax { ExprId, Program }
 import ./values { Values }
@@ -19,8 +21,9 @@ pub fn Sentence.message(self) -> Message { message.join(@parts) }
 
 // Every string literal is in one of the sentences, which come in the order of the sources. Of two
 // that start at one place, the outer comes first.
-pub fn find(program: Program, values: Values) -> List<Sentence> {
+pub fn find(program: Program, graph: Flow, values: Values) -> List<Sentence> {
   var finder = Finder { program, values }
+  for run in runs.find(program, graph) { finder.add_run(run) }
   for index in reverse 0..program.exprs.size {
     id = ExprId(index)
     if id.kind is :string(_) | :sum(_) and not finder.absorbed.has(id) and finder.is_text(id) {
@@ -28,7 +31,10 @@ pub fn find(program: Program, values: Values) -> List<Sentence> {
     }
   }
 
-  finder.found.sort_by(sentence => (Int(program.exprs[sentence.whole].file), sentence.span.start))
+  finder.found.sort_by(sentence => {
+    (Int(program.exprs[sentence.whole].file), sentence.span.start, -sentence.span.end)
+  })
+
   take finder.found
 }
 
@@ -78,6 +84,55 @@ fn Finder.split(edit self, operands: [ExprId], edit pieces: List<Piece>) {
     }
 
     @absorbed.add(id)
+  }
+}
+
+// A sentence of several steps takes the place of the first one's value, and of the other steps.
+fn Finder.add_run(edit self, run: [Step]) {
+  var start = 0
+  while start < run.size {
+    steps = run[start..start + @joinable_steps(run[start..])]
+    start += steps.size
+    if steps.size == 1 { continue }
+
+    var operands: List<ExprId> = [steps[0].value]
+    for step in steps[1..] {
+      operands.extend(step.operands)
+      @absorbed.add(step.value)
+    }
+
+    @add_sentence(steps[steps.size - 1].assignment, @program.span_of(operands), operands)
+  }
+}
+
+// Returns how many of the steps can be joined into the first, counting itself.
+fn Finder.joinable_steps(self, steps: [Step]) -> Size {
+  first = steps[0]
+  appends = first.assignment.kind is :assign(:append, _, _)
+
+  // After `m += a`, an m that was a list is text, which the later steps can't change.
+  extends_object = appends and first.extends is some(earlier) and not @values.is_plain(earlier)
+
+  var count = 1
+  while steps.get(count) is some(next) {
+    // Until there's a string, the steps may be adding numbers.
+    is_text = count > 1
+      or @is_text(first.value)
+      or (not appends and @start_of_text([first.value, next.operands[0]]) is not none)
+    if not is_text or @ends_line(steps[count - 1].value) { break }
+    if extends_object and @program.may_change_objects(next.value) { break }
+    count += 1
+  }
+
+  count
+}
+
+// A report that's built a line at a time is best translated a line at a time.
+fn Finder.ends_line(self, id: ExprId) -> Bool {
+  match id.kind {
+    :string(text) => text.ends_with("\n")
+    :sum(operands) => @ends_line(operands[operands.size - 1])
+    else => false
   }
 }
 

@@ -15,7 +15,7 @@ fn found(text: Str) -> Text {
   program = samples.program([text])
   graph = flow.trace_values(program, samples.lists())
   known = values.infer(program, samples.lists(), graph)
-  find(program, known).map(sentence => outline(sentence, text)).join("|")
+  find(program, graph, known).map(sentence => outline(sentence, text)).join("|")
 }
 
 test "a sum is one sentence, even through parentheses" {

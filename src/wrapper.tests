@@ -58,3 +58,39 @@ test "the sources may define the translation call" {
   )
   expect rewritten("{definition} show('Hi');") == "{definition} show(tr('Hi'));"
 }
+
+test "statements that build up a sentence are joined" {
+  expect rewritten(`var m = "Copied "; m += n; m = m + " of " + all; m += "."; show(m);`)
+    == `var m = tr("Copied {0} of {1}.", n, all); show(m);`
+  expect rewritten(`m = a + b; m += " files"; show(m);`) == `m = tr("{0} files", a + b); show(m);`
+  expect rewritten(`m = ""; if (c) { m += "Skipped "; m += f(); } show(m);`)
+    == `m = ""; if (c) { m += tr("Skipped {0}", f()); } show(m);`
+}
+
+test "each line of a report is a message of its own" {
+  expect rewritten(`m = "Name: "; m += a + "\n"; m += "Size: "; m += b; show(m);`)
+    == `m = tr("Name: {0}\n", a); m += tr("Size: {0}", b); show(m);`
+}
+
+test "statements aren't joined if anything could see the unfinished text" {
+  text = each(
+    `var m = "A"; m += m; show(m);`,
+    `var m = "A"; m += f(); show(m); function f() { log(m); }`,
+    `try { var m = "A"; m += f(); } catch (e) { } show(m);`,
+    `var m = "A"; log(m); m += b; show(m);`,
+    `if (c) m = "A"; m += b; show(m);`,
+  )
+
+  expect run(text).texts[0] == text.replace(`"A"`, `tr("A")`)
+}
+
+test "statements aren't joined if that could change a sum, a list's text or a declaration" {
+  text = each(
+    `m += 1; m += "A"; show(m);`,
+    `m = 1; m += 2; m += "A"; show(m);`,
+    `m += "A"; m += list.pop(); show(m);`,
+    `m = "A"; var m = m + b; show(m);`,
+  )
+
+  expect run(text).texts[0] == text.replace(`"A"`, `tr("A")`)
+}

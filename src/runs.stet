@@ -1,0 +1,59 @@
+// Finds statements in a row that build up one variable, as in `m = "Copied "; m += count;`.
+import ./flow { Flow, node }
+import ./syntax { ExprId, Program, Statement }
+import ./variables { Node }
+
+// `operands` are what the assignment gives to its variable, or adds to it. If it adds, `extends` is
+// its read of the earlier text.
+pub data Step { assignment: ExprId, value: ExprId, operands: List<ExprId>, extends: ExprId? }
+
+// In a run, nothing sees a step's result but the next step, so they could be one statement.
+pub fn find(program: Program, graph: Flow) -> List<List<Step>> {
+  var readers = List.filled(program.exprs.size, List<Node>())
+  for edge in graph.edges {
+    if edge.kind is :copied and edge.from < readers.size { readers[edge.from].push(edge.to) }
+  }
+
+  var runs = List<List<Step>>()
+  for block in program.blocks {
+    var run = List<Step>()
+    for statement in block.statements {
+      step = as_step(program, statement)
+      continues = statement is :evaluate(_)
+        and step?.extends is some(reader)
+        and run.last() is some(last)
+        and readers[node(last.assignment)] == [node(reader)]
+      if not continues { finish(edit run, edit runs) }
+      if step is some(next) { run.push(next) }
+    }
+
+    finish(edit run, edit runs)
+  }
+
+  runs
+}
+
+fn finish(edit run: List<Step>, edit runs: List<List<Step>>) {
+  if run.size > 1 { runs.push(run) }
+  run.clear()
+}
+
+fn as_step(program: Program, statement: Statement) -> Step? {
+  assignment = match statement {
+    :evaluate(expr) => expr
+    :declare(assignments) => try assignments.last()
+    else => return none
+  }
+
+  :assign(how, target, value) = assignment.kind else return none
+  variable = try program.variable(target)
+  match how {
+    :compute => none
+    :append => Step { assignment, value, operands: [value], extends: target }
+    // `m = m + a + b` adds two operands.
+    :set if value.kind is :sum(operands) and program.variable(operands[0]) == variable => {
+      Step { assignment, value, operands: operands[1..], extends: operands[0] }
+    }
+    :set => Step { assignment, value, operands: [value], extends: none }
+  }
+}
