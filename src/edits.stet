@@ -20,7 +20,7 @@ pub fn wrap(program: Program, sentence: Sentence, translator: Str) -> List<Edit>
 
   file = program.files[sentence.whole.file]
   message = sentence.message()
-  originals = sentence.literals.map(id => id.span.of(file.source.text)).join("")
+  originals = sentence.literals.map(original => original.id.span.of(file.source.text)).join("")
 
   var edits = List<Edit>(), start = sentence.span.start
   var pending = "{translator}({literal.write(message.template, originals)}"

@@ -65,6 +65,13 @@ pub fn Flow.nearest(self, goals: [Node], along: [EdgeKind]) -> List<Size?> {
   reach.nearest_goals(sources, goals)
 }
 
+// For each node, returns whether it may reach the screen once the `dropped` nodes are gone.
+pub fn Flow.shown_without(self, dropped: Set<Node>) -> List<Bool> {
+  rest = Flow { ..self, edges: @edges.filter(edge => not dropped.has(edge.to)) }
+  rest.nearest(@displayed, along: [:copied, :glued, :contained, :derived])
+    .map(goal => goal is not none)
+}
+
 type Tracer {
   program: read Program,
   functions: read Functions,

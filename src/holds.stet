@@ -82,20 +82,17 @@ fn Holds.namesakes(self, all: [Sentence]) -> List<Cause> {
   causes
 }
 
-// Returns the sentence's words, both literal by literal and with neighbors joined.
+// Returns the words of each of the sentence's own literals, and of neighboring literals together.
 fn texts(sentence: Sentence) -> List<Text> {
-  var found = List<Text>(), joined = ""
-  for part in sentence.parts {
-    match part {
-      :text(text) => {
-        found.push(text)
-        joined.add(text)
-      }
-      :insert(_) => found.push(replace(edit joined, ""))
-    }
+  var found =
+    sentence.literals.filter(literal => literal.read_at is none).map(literal => literal.text)
+  for neighbors in sentence.parts.split_where(part => part is :insert(_)) {
+    if neighbors.size < 2 { continue }
+    found.push(
+      neighbors.filter_map(part => if part is :text(text) { some(text) } else { none }).join("")
+    )
   }
 
-  found.push(joined)
   found.filter(text => sentences.has_words(text))
 }
 

@@ -6,7 +6,7 @@ fn reason_among(sources: [Str]) -> Text {
   program = samples.program(sources)
   graph = flow.trace_values(program, samples.lists())
   all = sentences.find(program, graph, values.infer(program, samples.lists(), graph))
-  hold = find(graph, all).on(all[0].literals[0]) else return "free"
+  hold = find(graph, all).on(all[0].literals[0].id) else return "free"
   if hold.is_by_text { "text {hold.use.kind.name}" } else { hold.use.kind.name }
 }
 

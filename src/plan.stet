@@ -7,38 +7,52 @@ import ./syntax { ExprId, Program, ScopeId }
 import ./values
 import ./variables { Node }
 
-pub data Plan { to_wrap: List<Sentence> = [], findings: List<Finding> = [] }
-pub data Finding { sentence: Sentence, remark: Remark }
+pub data Plan { to_wrap: List<Sentence> = [], left: List<(Sentence, Obstacle)> = [] }
 
-pub type Remark =
+pub type Obstacle =
   | held(Hold)
   | translator_hidden  // its name means something else there
 
 pub fn make(program: Program, functions: Functions, graph: Flow) -> Plan {
   // No wrapped string can get to a comparison, a key or any other use, however long the way.
   claim every sentence in result.to_wrap {
-    every literal in sentence.literals { never_reaches_a_use(graph, node(literal)) }
+    every literal in sentence.literals { never_reaches_a_use(graph, node(literal.id)) }
   }
 
-  all = sentences.find(program, graph, values.infer(program, functions, graph))
-  held = holds.find(graph, all)
-  shown = graph.nearest(graph.displayed, along: [:copied, :glued, :contained, :derived])
+  known = values.infer(program, functions, graph)
+  var constants = sentences.constants(program, known)
+  held = holds.find(graph, sentences.find(program, graph, known, constants))
+  constants.retain((_, literal) => is_fragment(literal.text) and held.on(literal.id) is none)
+  all = sentences.find(program, graph, known, constants).filter(sentence => sentence.has_words())
+
   is_reassigned = is_global_variable(program, functions.translator)
+  is_hidden = all.map(
+    sentence => is_reassigned or is_local(program, functions.translator, sentence.whole.scope)
+  )
+
+  // A fragment that's copied into a message no longer gets to the screen through its variable.
+  var dropped_reads = Set<Node>()
+  for index, sentence in all {
+    if is_hidden[index] or first_hold(held, sentence) is not none { continue }
+    dropped_reads.extend(sentence.literals.filter_map(literal => literal.read_at.map(node)))
+  }
+
+  shown = graph.shown_without(dropped_reads)
 
   var plan = Plan {}
-  for sentence in all {
+  for index, sentence in all {
     invariant every wrapped in plan.to_wrap {
-      every literal in wrapped.literals { never_reaches_a_use(graph, node(literal)) }
+      every literal in wrapped.literals { never_reaches_a_use(graph, node(literal.id)) }
     }
 
-    if not sentence.has_words() or shown[node(sentence.whole)] is none { continue }
+    if not shown[node(sentence.whole)] { continue }
     if first_hold(held, sentence) is some(hold) {
-      plan.findings.push(Finding { sentence, remark: :held(hold) })
-    } else if is_reassigned or is_local(program, functions.translator, sentence.whole.scope) {
-      plan.findings.push(Finding { sentence, remark: :translator_hidden })
+      plan.left.push((sentence, :held(hold)))
+    } else if is_hidden[index] {
+      plan.left.push((sentence, :translator_hidden))
     } else {
-      prove every literal in sentence.literals { never_reaches_a_use(graph, node(literal)) } by {
-        free_values_reach_no_use(held, graph, node(literal))
+      prove every literal in sentence.literals { never_reaches_a_use(graph, node(literal.id)) } by {
+        free_values_reach_no_use(held, graph, node(literal.id))
       }
 
       plan.to_wrap.push(sentence)
@@ -48,10 +62,14 @@ pub fn make(program: Program, functions: Functions, graph: Flow) -> Plan {
   plan
 }
 
-fn first_hold(held: Holds, sentence: Sentence) -> Hold? {
-  claim (result is none) == every literal in sentence.literals { not held.has(node(literal)) }
+// "Could not open " is a piece of a sentence, while "Untitled" is a value to insert in one.
+fn is_fragment(text: Str) -> Bool { text.starts_with(" ") or text.ends_with(" ") }
 
-  held.on(try sentence.literals.first_where(literal => held.on(literal) is not none))
+fn first_hold(held: Holds, sentence: Sentence) -> Hold? {
+  claim (result is none) == every literal in sentence.literals { not held.has(node(literal.id)) }
+
+  first = try sentence.literals.first_where(literal => held.on(literal.id) is not none)
+  held.on(first.id)
 }
 
 // Old code may well have a `tr` that's a table's row.

@@ -8,7 +8,24 @@ import ./syntax { ExprId, Program }
 import ./values { Values }
 
 // `whole` is the expression that has the finished text, and `literals` are those in its parts.
-pub data Sentence { whole: ExprId, span: Span, parts: List<Part>, literals: List<ExprId> }
+pub data Sentence { whole: ExprId, span: Span, parts: List<Part>, literals: List<Literal> }
+
+// If the literal is written outside the sentence, `read_at` is the variable that brings it in.
+pub data Literal { id: ExprId, text: Text, read_at: ExprId? = none }
+
+// The reads of variables that are to count as the literals that they hold.
+pub type Constants = Map<ExprId, Literal>
+
+pub fn constants(program: Program, values: Values) -> Constants {
+  var found = Constants()
+  for read_at: ExprId, expr in program.exprs {
+    if expr.kind is :name(_) and values.literal(read_at) is some(id) and id.kind is :string(text) {
+      found[read_at] = Literal { id, text, read_at }
+    }
+  }
+
+  found
+}
 
 // Text with no letters, such as ": ", has nothing to translate.
 pub fn has_words(text: Str) -> Bool { text.chars.any(unicode.is_letter) }
@@ -21,8 +38,13 @@ pub fn Sentence.message(self) -> Message { message.join(@parts) }
 
 // Every string literal is in one of the sentences, which come in the order of the sources. Of two
 // that start at one place, the outer comes first.
-pub fn find(program: Program, graph: Flow, values: Values) -> List<Sentence> {
-  var finder = Finder { program, values }
+pub fn find(
+  program: Program,
+  graph: Flow,
+  values: Values,
+  known: Constants = Map(),
+) -> List<Sentence> {
+  var finder = Finder { program, values, constants: known }
   for run in runs.find(program, graph) { finder.add_run(run) }
   for index in reverse 0..program.exprs.size {
     id = ExprId(index)
@@ -41,12 +63,13 @@ pub fn find(program: Program, graph: Flow, values: Values) -> List<Sentence> {
 type Finder {
   program: read Program,
   values: read Values,
+  constants: read Constants,
   found: List<Sentence> = [],
   absorbed: Set<ExprId> = Set(),
 }
 
 type Piece =
-  | literal(ExprId, Text)
+  | literal(Literal)
   | value(ExprId)
   | leading(List<ExprId>)  // operands that may be added as numbers, as in 1 + 2 + " files"
 
@@ -54,6 +77,7 @@ type Piece =
 fn Finder.is_text(self, id: ExprId) -> Bool {
   match id.kind {
     :string(_) => true
+    :name(_) => @constants.has(id)
     :group(inner) => @is_text(inner)
     :sum(operands) => @start_of_text(operands) is not none
     else => false
@@ -78,7 +102,8 @@ fn Finder.split(edit self, operands: [ExprId], edit pieces: List<Piece>) {
   for operand in operands[if start > 1 { start } else { 0 }..] {
     id = @program.without_parentheses(operand)
     match id.kind {
-      :string(text) => pieces.push(:literal(id, text))
+      :string(text) => pieces.push(:literal(Literal { id, text }))
+      :name(_) if @constants.get(id) is some(constant) => pieces.push(:literal(constant))
       :sum(inner) if @is_text(id) => @split(inner, edit pieces)
       else => pieces.push(:value(id))
     }
@@ -143,7 +168,7 @@ fn Finder.add_sentence(edit self, whole: ExprId, span: Span, operands: [ExprId])
   last_change = pieces.find_last_where(piece => @may_change_objects(piece))
   var sentence = Sentence { whole, span, parts: [], literals: [] }
   for index, piece in pieces {
-    if piece is :literal(id, _) { sentence.literals.push(id) }
+    if piece is :literal(literal) { sentence.literals.push(literal) }
     sentence.parts.push(@part(piece, precedes_change: last_change is some(last) and index < last))
   }
 
@@ -152,7 +177,7 @@ fn Finder.add_sentence(edit self, whole: ExprId, span: Span, operands: [ExprId])
 
 fn Finder.may_change_objects(self, piece: Piece) -> Bool {
   match piece {
-    :literal(_, _) => false
+    :literal(_) => false
     :value(id) => @program.may_change_objects(id)
     :leading(operands) => operands.any(id => @program.may_change_objects(id))
   }
@@ -162,7 +187,7 @@ fn Finder.may_change_objects(self, piece: Piece) -> Bool {
 // out. So a value that a later one might change, such as a list, is passed as text.
 fn Finder.part(self, piece: Piece, precedes_change: Bool) -> Part {
   match piece {
-    :literal(_, text) => :text(text)
+    :literal(literal) => :text(literal.text)
     :leading(operands) => :insert(Insert { span: @program.span_of(operands) })
     :value(id) if not precedes_change or @values.is_plain(id) => :insert(Insert { span: id.span })
     :value(id) => {

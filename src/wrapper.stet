@@ -5,11 +5,12 @@ import ./flow
 import ./functions { Functions }
 import ./literal
 import ./parser
-import ./plan { Finding }
+import ./plan { Obstacle }
+import ./sentences { Sentence }
 import ./source { Source }
 import ./syntax { ExprId, FileId, Program }
 
-// `texts` has the new text of each source, and `report` has a line for each finding.
+// `texts` has the new text of each source, and `report` has a line for each string that's left.
 pub data Outcome { texts: List<Text>, report: List<Text>, wrapped: Size, left: Size }
 
 pub data BadSyntax { name: Text, error: scan.ParseError }
@@ -33,19 +34,19 @@ pub fn wrap_all(sources: [Source], functions: Functions) -> Outcome {
   reporter = Reporter { program, lines, translator: functions.translator }
   Outcome {
     texts: List.filled_by(sources.size, index => edits.apply(sources[index].text, changes[index])),
-    report: decided.findings.map(finding => reporter.describe(finding)),
+    report: decided.left.map(((sentence, obstacle)) => reporter.describe(sentence, obstacle)),
     wrapped: decided.to_wrap.size,
-    left: decided.findings.size,
+    left: decided.left.size,
   }
 }
 
 type Reporter { program: read Program, lines: [scan.LineIndex], translator: Str }
 
-fn Reporter.describe(self, finding: Finding) -> Text {
-  place = @place(finding.sentence.whole.file, finding.sentence.span.start)
-  template = finding.sentence.message().template
+fn Reporter.describe(self, sentence: Sentence, obstacle: Obstacle) -> Text {
+  place = @place(sentence.whole.file, sentence.span.start)
+  template = sentence.message().template
   text = literal.write(template, originals: "\"{template}\"")
-  match finding.remark {
+  match obstacle {
     :held(hold) => {
       subject = if hold.is_by_text { "shares its text with a string that's" } else { "is" }
       "{place}: not wrapped: {text} {subject} {hold.use.kind.description} at {@place_of(hold.use.value)}"
