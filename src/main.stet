@@ -33,10 +33,11 @@ fn main() -> u8 {
     }
   }
 
-  for line in outcome.report { io.print_error(line) }
+  left = outcome.report.left
+  for line in outcome.report.notes + left { io.print_error(line) }
   verb = if options.write { "wrapped" } else { "to wrap" }
-  io.print_error("{outcome.wrapped} {verb}, {outcome.left} left for a person")
-  if outcome.left > 0 { 1 } else { 0 }
+  io.print_error("{outcome.wrapped} {verb}, {left.size} left for a person")
+  if left.is_empty() { 0 } else { 1 }
 }
 
 fn report_error(exit_code: u8, message: Str) -> u8 {

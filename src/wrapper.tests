@@ -5,15 +5,15 @@ fn run(text: Str) -> Outcome { wrap_all([Source { name: "a.js", text }], samples
 // Returns the new text, and checks that there's nothing to report.
 fn rewritten(text: Str) -> Text {
   outcome = run(text)
-  expect outcome.report == []
+  expect outcome.report.left == []
   outcome.texts[0]
 }
 
 // Returns the report, and checks that nothing is rewritten.
 fn reported(text: Str) -> Text {
   outcome = run(text)
-  expect outcome.texts[0] == text and outcome.left == outcome.report.size
-  outcome.report.join("\n")
+  expect outcome.texts[0] == text
+  outcome.report.left.join("\n")
 }
 
 test "text that reaches the screen is wrapped where it's written" {
@@ -38,7 +38,7 @@ test "a held string is reported with the use that holds it" {
 test "a held string can still be inserted in a message" {
   outcome = run(`var mode = "fast"; speeds[mode]; show("Mode: " + mode);`)
   expect outcome.texts[0] == `var mode = "fast"; speeds[mode]; show(tr("Mode: {0}", mode));`
-  expect outcome.wrapped == 1 and outcome.left == 1
+  expect outcome.wrapped == 1 and outcome.report.left.size == 1
 }
 
 test "nothing is wrapped where the translation call's name is taken" {
@@ -110,9 +110,24 @@ test "a whole word in a variable, or a fragment that isn't certain, is inserted"
 test "a fragment that's compared isn't copied into a message" {
   outcome = run(`var end = " failed"; end == a; show("Backup" + end);`)
   expect outcome.texts[0] == `var end = " failed"; end == a; show(tr("Backup{0}", end));`
-  expect outcome.left == 1
+  expect outcome.report.left.size == 1
 }
 
 test "a text that's compared is held when it's put together from variables" {
   expect reported(`var verb = "Save"; show(verb + " all"); a == "Save all";`).lines().size == 2
+}
+
+test "a note points out a piece that couldn't be joined into its sentence" {
+  expect run(`show(n + " file" + (n == 1 ? "" : "s"));`).report.notes
+    == [`a.js:1:35: note: "s" is wrapped, but is only a piece of the text at a.js:1:20`]
+}
+
+test "a note points out a fragment that was copied" {
+  expect run(`var start = "Saved "; show(start + name);`).report.notes
+    == [`a.js:1:28: note: "Saved {0}" has a copy of the text at a.js:1:13, which may now be unused`]
+}
+
+test "a whole line, or a message that's only glued for the log, gets no note" {
+  text = each(`m = "Done"; show(m); log("shown: " + m);`, `m = ""; if (c) m += "Done\n"; show(m);`)
+  expect run(text).wrapped == 1 and run(text).report.notes == []
 }

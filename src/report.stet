@@ -1,0 +1,68 @@
+// Words what a person has to handle, or may want to look at.
+import scan
+import ./flow { Flow, node }
+import ./literal
+import ./plan { Obstacle, Plan }
+import ./sentences { Sentence }
+import ./syntax { ExprId, FileId, Program }
+
+// `left` has a line for each string that isn't wrapped, and `notes` are about those that are.
+pub data Report { left: List<Text>, notes: List<Text> }
+
+pub fn write(program: Program, graph: Flow, decided: Plan, translator: Str) -> Report {
+  lines = program.files.map(file => scan.LineIndex.new(file.source.text))
+  writer = Writer { program, lines, translator }
+  Report {
+    left: decided.left.map(((sentence, obstacle)) => writer.explain(sentence, obstacle)),
+    notes: writer.notes(graph, decided.to_wrap),
+  }
+}
+
+type Writer { program: read Program, lines: [scan.LineIndex], translator: Str }
+
+fn Writer.explain(self, sentence: Sentence, obstacle: Obstacle) -> Text {
+  reason = match obstacle {
+    :held(hold) => {
+      subject = if hold.is_by_text { "shares its text with a string that's" } else { "is" }
+      "{subject} {hold.use.kind.description} at {@place_of(hold.use.value)}"
+    }
+    :translator_hidden => "is where `{@translator}` means something else"
+  }
+
+  @line(sentence, "not wrapped", reason)
+}
+
+fn Writer.notes(self, graph: Flow, wrapped: [Sentence]) -> List<Text> {
+  shown = graph.shown_without(Set())
+  pieces = graph.edges.filter(edge => edge.kind is :glued and shown[edge.to]).map(edge => edge.from)
+  glued_at = graph.nearest(pieces, along: [:copied])
+
+  var notes = List<Text>()
+  for sentence in wrapped {
+    for copied in sentence.literals.filter(original => original.read_at is not none) {
+      remark = "has a copy of the text at {@place_of(copied.id)}, which may now be unused"
+      notes.push(@line(sentence, "note", remark))
+    }
+
+    is_whole_line = sentence.parts.last() is some(:text(text)) and text.ends_with("\n")
+    if glued_at[node(sentence.whole)] is some(piece) and not is_whole_line {
+      remark = "is wrapped, but is only a piece of the text at {@place_of(ExprId(pieces[piece]))}"
+      notes.push(@line(sentence, "note", remark))
+    }
+  }
+
+  notes
+}
+
+fn Writer.line(self, sentence: Sentence, label: Str, remark: Str) -> Text {
+  template = sentence.message().template
+  quoted = literal.write(template, originals: "\"{template}\"")
+  "{@place(sentence.whole.file, sentence.span.start)}: {label}: {quoted} {remark}"
+}
+
+fn Writer.place_of(self, id: ExprId) -> Text { @place(id.file, id.span.start) }
+
+fn Writer.place(self, file: FileId, offset: Size) -> Text {
+  position = @lines[Int(file)].position(offset)
+  "{file.source.name}:{position.line}:{position.column}"
+}
