@@ -39,6 +39,7 @@ const expressions: List<Text> = [
   "(next() ? E : E)",
   "(E || E)",
   "(V = E)",
+  "list + (A + next()) + A",
   "(V += E)",
   `tr("W{0}", E)`,
 ]
@@ -53,6 +54,7 @@ const statements: List<Text> = [
   "a = A; a += A; a += E;",
   "V = next() ? E : E;",
   "V += E || E;",
+  "a = list; log(1); a += A; a += next();",
   "show(E);",
   "show(V);",
   "show(V + A);",
