@@ -58,6 +58,8 @@ fn Parser.make_target(edit self, target: ExprId) {
 }
 
 fn Parser.binary(edit self, min_precedence: Int) -> ExprId {
+  max_depth 1000
+
   start = @offset()
   var left = @unary()
   while binary_operator(@spelling()) is some((precedence, operator))

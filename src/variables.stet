@@ -1,5 +1,6 @@
 // Works out which assignments each read of a variable can see (its reaching definitions). The
 // caller walks the code in the order that it runs, and reports its reads, writes and jumps.
+import graph { Dominators, Graph }
 import ./syntax { Variable }
 
 // A value, such as an expression's, as numbered in the graph of values.
@@ -16,7 +17,7 @@ type Stretch {
 
 pub type StretchId = index of Tracker.stretches
 
-type Write { variable: Variable, node: Node }
+type Write { variable: Variable, node: Node, stretch: StretchId }
 type Read { variable: Variable, node: Node, stretch: StretchId, write_in_stretch: Node? }
 
 pub type Tracker { stretches: List<Stretch> = [], reads: List<Read> = [], writes: List<Write> = [] }
@@ -56,7 +57,7 @@ pub fn Tracker.start_handler(edit self, attempt: Attempt) {
 
 pub fn Tracker.write(edit self, variable: Variable, node: Node) {
   @stretches[@here()].last_writes[variable] = node
-  @writes.push(Write { variable, node })
+  @writes.push(Write { variable, node, stretch: @here() })
 }
 
 pub fn Tracker.read(edit self, variable: Variable, node: Node) {
@@ -72,17 +73,28 @@ pub data Links { copies: List<(Node, Node)> = [], node_count: Size }
 // each of its reads sees all of its writes.
 pub fn Tracker.link(self, shared: Set<Variable>, unknown: Node, node_count: Size) -> Links {
   var linker = Linker { links: Links { node_count }, unknown }
+  var final_writes = Map<Variable, Write>()
   for write in @writes {
+    final_writes[write.variable] = write
     if shared.has(write.variable) {
       linker.add_copy(write.node, linker.merge(write.variable, none))
     }
   }
 
+  dominators = @dominators()
   for use in @reads {
     source = if shared.has(use.variable) {
       linker.merge(use.variable, none)
+    } else if use.write_in_stretch is some(node) {
+      node
+    } else if final_writes.get(use.variable) is some(write)
+        and write.stretch < use.stretch
+        and dominators.dominates(Int(write.stretch), Int(use.stretch)) {
+      // Every way here passes the variable's final write. Searching back would find the same, but
+      // in a long script that takes a node for each pair of a variable and a stretch.
+      write.node
     } else {
-      use.write_in_stretch else linker.merge(use.variable, use.stretch)
+      linker.merge(use.variable, use.stretch)
     }
 
     linker.add_copy(source, use.node)
@@ -90,6 +102,18 @@ pub fn Tracker.link(self, shared: Set<Variable>, unknown: Node, node_count: Size
 
   while linker.unlinked.pop() is some((merge, node)) { @link_merge(edit linker, merge, node) }
   take linker.links
+}
+
+fn Tracker.dominators(self) -> Dominators {
+  caller = @stretches.size
+  var jumps = List<(Int, Int)>()
+  for index, stretch in @stretches {
+    if stretch.starts_function { jumps.push((caller, index)) }
+    for earlier in stretch.follows { jumps.push((Int(earlier), index)) }
+  }
+
+  control = Graph.from_edges(caller + 1, jumps) else panic("each jump is between two stretches")
+  control.dominators(caller)
 }
 
 // All that a variable may hold at the start of a stretch, or with none, at any time.
