@@ -45,14 +45,13 @@ pub fn wrap(program: Program, sentence: Sentence, translator: Str) -> List<Edit>
   edits
 }
 
-// Returns what goes between a comma and the next insert, in place of the code in `replaced`. It
-// keeps that code's comments, and a line break if it had one.
+// Returns what goes between a comma and the next insert, in place of the code in `replaced`.
 fn spacing(file: File, replaced: Span) -> Text {
   kept = comments(file, replaced)
-  if kept != kept.trim_end() { return kept }
-  kept + (last_line_break(replaced.of(file.source.text)) else " ")
+  if kept == kept.trim_end() { "{kept} " } else { kept }
 }
 
+// Returns the comments in `replaced`, with a line break after each that needs one.
 fn comments(file: File, replaced: Span) -> Text {
   var kept = ""
   first = file.comments.partition_point(comment => comment.start < replaced.start)

@@ -25,9 +25,9 @@ test "a value that's passed as text keeps its grouping" {
   expect wrapped(`"a" + b + (c || d) + f();`) == `tr("a{0}{1}{2}", "" + b, "" + (c || d), f());`
 }
 
-test "comments and line breaks are kept" {
+test "comments are kept, with the line breaks that end them" {
   newline = each("\n", "\r\n", "\r")
   before = ["\"a\" /* 1 */ + b + // 2", "  \"c\" + d +", "\te + // 3", " /* 4 */ \"f\";"]
-  after = [`tr("a{0}c{1}{2}f", /* 1 */ b, // 2`, "  d,", "\te // 3", " /* 4 */);"]
+  after = [`tr("a{0}c{1}{2}f", /* 1 */ b, // 2`, "  d, e // 3", " /* 4 */);"]
   expect wrapped(before.join(newline)) == after.join(newline)
 }

@@ -43,5 +43,5 @@ check_pattern("the deepest nesting", lambda text: "{" * 990 + f"show({'(' * 490}
 check(
     "one message of 20,000 statements",
     'm = "All";\n' + repeat("m += v#;\n", 20_000) + "show(m);\n",
-    'm = tr("All' + repeat("{#}", 20_000) + '"' + repeat(",\nv#", 20_000) + ");\nshow(m);\n",
+    'm = tr("All' + repeat("{#}", 20_000) + '"' + repeat(", v#", 20_000) + ");\nshow(m);\n",
 )
