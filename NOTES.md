@@ -19,3 +19,27 @@
 5. Nothing outside a message changes, and no comment is lost.
 6. Running the command a second time changes nothing.
 7. No source is ever left half written, and none is written unless I ask.
+
+## Other rules
+- A string is also held if it goes where a comparison could hide: if it's returned, thrown, stored
+  in a field, indexed, has a method called on it, or is passed as an unlisted argument. So is one
+  that's glued into a held string, or that a listed function's own body examines.
+- A message is held if one of its literals, or a row of them, has exactly the words of a held string.
+  Text that comes back from the toolkit isn't matched in any looser way.
+- A held string is only reported if it may reach the screen.
+- Text with no letters isn't wrapped, and nor is the first argument of a translation call.
+- Nothing is wrapped where the translation call's name is a variable. That's reported.
+- Operands before the first string may be numbers, so `a + b + " files"` has one placeholder.
+- A value that may be a list is passed as `"" + value` if a later insert could change it, as a call
+  could. Reading a field, and turning a value to text, are taken to change nothing.
+- Statements in a row that add to one variable become one message, if nothing else can see the
+  unfinished text. One that ends with a line break ends the message.
+- If a variable certainly holds a literal that starts or ends with a space, that's copied into the
+  message that it's glued to. Its assignment stays, and a note says so.
+- A wrapped piece that's still glued into a longer shown text gets a note, unless it ends a line.
+  Notes don't affect the exit code.
+- A variable that several functions or files share may hold any value that's ever assigned to it.
+- A source is refused if it has an escape other than `\n \r \t \b \f \\ \" \' \/ \xHH \uHHHH`, nests
+  more than several hundred deep, or chains some 4,000 calls or operators other than `+`.
+- `--write` saves one file at a time, and stops at one that was edited since it was read. Running it
+  again finishes the rest.
