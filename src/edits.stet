@@ -28,11 +28,6 @@ pub fn wrap(program: Program, sentence: Sentence, translator: Str) -> List<Edit>
     invariant edits.size == index
     invariant start
       == if index == 0 { sentence.span.start } else { message.inserts[index - 1].span.end }
-    invariant every done in 0..index {
-      edits[done].span.end == message.inserts[done].span.start
-        and edits[done].span.start
-          == if done == 0 { sentence.span.start } else { message.inserts[done - 1].span.end }
-    }
 
     span = Span { start, end: insert.span.start }
     edits.push(Edit { span, text: "{pending},{spacing(file, span)}{insert.passing.prefix}" })

@@ -54,7 +54,6 @@ pub fn Flow.nearest(self, goals: [Node], along: [EdgeKind]) -> List<Size?> {
 
   var sources = List.filled(@node_count, List<Node>())
   for at, edge in @edges {
-    invariant sources.size == @node_count
     invariant every done in @edges[..at] {
       if along.has(done.kind) { done.to < sources.size and sources[done.to].has(done.from) }
     }

@@ -50,9 +50,7 @@ fn double_braces(text: [u8]) -> List<u8> {
   claim result == doubled(text)
 
   var escaped = List<u8>()
-  for at, byte in text {
-    invariant escaped == doubled(text[..at])
-
+  for byte in text {
     escaped.push(byte)
     if byte is '{' | '}' { escaped.push(byte) }
   }

@@ -41,10 +41,6 @@ pub fn make(program: Program, functions: Functions, graph: Flow) -> Plan {
 
   var plan = Plan {}
   for index, sentence in all {
-    invariant every wrapped in plan.to_wrap {
-      every literal in wrapped.literals { never_reaches_a_use(graph, node(literal.id)) }
-    }
-
     if not shown[node(sentence.whole)] { continue }
     if first_hold(held, sentence) is some(hold) {
       plan.left.push((sentence, :held(hold)))

@@ -17,12 +17,6 @@ pub fn nearest_goals(sources: Sources, goals: [Size]) -> List<Size?> {
 
   var nearest = List.filled<Size?>(sources.size, none), queue = List<Size>()
   for index, goal in goals {
-    invariant nearest.size == sources.size
-    invariant every earlier in goals[..index] { is_found(nearest, earlier) }
-    invariant every node in 0..sources.size {
-      if is_found(nearest, node) { queue.has(node) }
-    }
-
     if nearest[goal] is none {
       nearest[goal] = index
       queue.push(goal)
@@ -31,19 +25,9 @@ pub fn nearest_goals(sources: Sources, goals: [Size]) -> List<Size?> {
 
   var done = 0
   while done < queue.size {
-    invariant nearest.size == sources.size and 0 <= done <= queue.size
-    invariant every goal in goals { is_found(nearest, goal) }
-    invariant every node in 0..sources.size {
-      if is_found(nearest, node) { queue.has(node) }
-    }
-
-    invariant every i in 0..done { has_found_sources(nearest, sources, queue[i]) }
-
     current = queue[done]
     index = nearest[current] else panic("a node is only queued once it's found")
     for at, source in sources[current] {
-      invariant nearest.size == sources.size and done < queue.size and queue[done] == current
-      invariant every goal in goals { is_found(nearest, goal) }
       invariant every node in 0..sources.size {
         if is_found(nearest, node) { queue.has(node) }
       }

@@ -29,7 +29,6 @@ proof fn fill_text(before: [u8], text: [u8], values: [List<u8>]) {
     rest = text[..text.size - 1]
     fill_text(before, rest, values)
     fill_one_more(before + doubled(rest), last, values)
-    fill_one_more(before + doubled(rest) + [last], last, values)
   }
 }
 
@@ -41,7 +40,6 @@ proof fn fill_digits(before: [u8], digits: [u8], values: [List<u8>]) {
 
   rest = digits[..digits.size - 1]
   if rest.size > 0 { fill_digits(before, rest, values) }
-  fill_one_more(before + rest, digits[digits.size - 1], values)
 }
 
 proof fn fill_placeholder(before: [u8], n: Int, values: [List<u8>]) {
@@ -49,10 +47,7 @@ proof fn fill_placeholder(before: [u8], n: Int, values: [List<u8>]) {
   claim fill(before + ['{'] + decimal(n) + ['}'], values)
     == Filling { text: fill(before, values).text + values[n], state: :in_text }
 
-  decimal_back(n)
-  fill_one_more(before, '{', values)
   fill_digits(before + ['{'], decimal(n), values)
-  fill_one_more(before + ['{'] + decimal(n), '}', values)
 }
 
 proof fn template_fills_to_glued(parts: [Part], values: [List<u8>]) {
