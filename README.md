@@ -46,7 +46,8 @@ anything to a string. Classes, arrow functions, template strings and regular exp
 with a line and column.
 
 Strings aren't followed into fields, or through the bodies of unlisted functions. If your own helper
-shows its argument, list it under `display`.
+shows its argument, list it under `display`. Text that comes back from the toolkit, such as a clicked
+button's label, is only known to be compared if the sources spell out the same text for that.
 
 ## What's proved, and what's tested
 Proved:
