@@ -1,20 +1,21 @@
 // The graph of where a program's values go. Each expression is the node with its own number.
 import ./functions { Functions, Listing }
 import ./reach
+import ./slots { Slots }
 import ./syntax {
   Assignment, BlockId, Branch, Case, ExprId, FileId, Function, Loop, Operator, Program, ScopeId,
   Statement, Variable,
 }
-import ./variables { Node, StretchId, Tracker }
+import ./variables { Links, Node, StretchId, Tracker }
 
-part flow_expressions, flow_statements
+part flow_expressions, flow_slots, flow_statements
 
 pub type EdgeKind =
   | copied     // the same value
   | glued      // it becomes a piece of a longer text
   | contained  // it's put in a list or a record
   | derived    // it goes into something that we can't see through, and may come out
-  | entered    // it's an argument of a listed function whose body is in the sources
+  | relayed    // it's put in a field or passed to a function, and comes out here
 
 pub data Edge { from: Node, to: Node, kind: EdgeKind }
 
@@ -76,7 +77,8 @@ type Tracer {
   functions: read Functions,
   flow: Flow,
   variables: Tracker = Tracker.new(),
-  parameters: Map<(Text, Size), Node> = Map(),
+  slots: Slots = Slots {},
+  function: Node? = none,  // the one whose body is being traced
   // The `break` and `continue` statements whose targets haven't been reached yet.
   exits: List<StretchId> = [],
   next_rounds: List<StretchId> = [],
@@ -90,10 +92,22 @@ pub fn trace_values(program: Program, functions: Functions) -> Flow {
     tracer.block(file.body)
   }
 
-  links = tracer.variables.link(shared_variables(program), unknown, tracer.flow.node_count)
-  for (from, to) in links.copies { tracer.flow.edges.push(Edge { from, to, kind: :copied }) }
-  tracer.flow.node_count = links.node_count
-  take tracer.flow
+  var flow = take tracer.flow
+  flow.add(tracer.variables.link(shared_variables(program), unknown, flow.node_count), :copied)
+  flow.add(tracer.slots.link(flow.known_copies(), flow.node_count), :relayed)
+  flow
+}
+
+fn Flow.add(edit self, links: Links, kind: EdgeKind) {
+  for (from, to) in links.copies { @edges.push(Edge { from, to, kind }) }
+  @node_count = links.node_count
+}
+
+// Two values aren't taken to be the same just because nothing is known of either.
+fn Flow.known_copies(self) -> List<(Node, Node)> {
+  @edges
+    .filter(edge => edge.kind is :copied and edge.from != @unknown)
+    .map(edge => (edge.from, edge.to))
 }
 
 // Returns the variables that are used outside their own function, or by several files.

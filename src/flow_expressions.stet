@@ -3,26 +3,35 @@ part of flow
 fn Tracer.visit(edit self, id: ExprId) {
   match id.kind {
     :string(_) | :scalar => {}
-    :name(name) => @variables.read(@program.resolve(name, id.scope), node(id))
+    :name(name) => {
+      @variables.read(@program.resolve(name, id.scope), node(id))
+      @get_implicit(name, id)
+    }
     :group(inner) => @visit_into(inner, id, :copied)
     :sum(operands) => for operand in operands { @visit_into(operand, id, :glued) }
     :operation(operator, operands) => @operation(id, operator, operands)
     :choice(condition, if_true, if_false) => @choice(id, condition, [if_true, if_false])
     :assign(assignment, target, value) => @assign(id, assignment, target, value)
-    :field(container, _) => @look_inside(container, id)
-    :item(container, key) => {
+    :field(container, name) => {
       @look_inside(container, id)
-      @visit_as(key, :key)
+      @get_member(container, name, id)
+    }
+    :item(container, key) => {
+      @visit_item(id, container, key)
+      @get_member(container, @program.field_name(key), id)
     }
     :call(callee, arguments) => @call(id, callee, arguments)
-    :list(items) => for item in items { @visit_into(item, id, :contained) }
+    :list(items) => for item in items {
+      @visit_into(item, id, :contained)
+      @put_member(id, none, item)
+    }
     :record(entries) => for entry in entries {
       @visit_as(entry.key, :key)
       @visit_into(entry.value, id, :contained)
       @mark(entry.value, :stored)
-      @name_if_function(entry.value, entry.key)
+      @put_member(id, @program.field_name(entry.key), entry.value)
     }
-    :function(function) => @function(function)
+    :function(function) => @visit_function(id, function)
   }
 }
 
@@ -40,6 +49,11 @@ fn Tracer.visit_as(edit self, id: ExprId, kind: UseKind) {
 fn Tracer.look_inside(edit self, container: ExprId, found: ExprId) {
   @visit_into(container, found, :derived)
   @mark(container, :inspected)
+}
+
+fn Tracer.visit_item(edit self, id: ExprId, container: ExprId, key: ExprId) {
+  @look_inside(container, id)
+  @visit_as(key, :key)
 }
 
 fn Tracer.operation(edit self, id: ExprId, operator: Operator, operands: [ExprId]) {
@@ -75,18 +89,23 @@ fn Tracer.choice(edit self, id: ExprId, condition: ExprId, outcomes: [ExprId]) {
 }
 
 fn Tracer.assign(edit self, id: ExprId, assignment: Assignment, target: ExprId, value: ExprId) {
-  variable = @program.variable(target)
   match assignment {
     :append => for operand in [target, value] { @visit_into(operand, id, :glued) }
     :compute => for operand in [target, value] { @visit_as(operand, :computed) }
     :set => {
-      if variable is none { @visit(target) }
+      if target.kind is :item(container, key) { @visit_item(target, container, key) }
       @visit_into(value, id, :copied)
-      @name_if_function(value, target)
     }
   }
 
-  if variable is some(assigned) { @variables.write(assigned, node(id)) } else { @mark(id, :stored) }
+  if target.kind is :item(container, key) {
+    @mark(id, :stored)
+    @put_member(container, @program.field_name(key), id)
+  } else {
+    variable = @program.variable(target) else panic("a target is a name or an item")
+    @variables.write(variable, node(id))
+    if value.kind is :function(_) { @slots.put(none, :function(variable.name), node(value)) }
+  }
 }
 
 fn Tracer.call(edit self, id: ExprId, callee: ExprId, arguments: [ExprId]) {
@@ -98,11 +117,8 @@ fn Tracer.call(edit self, id: ExprId, callee: ExprId, arguments: [ExprId]) {
     @visit(argument)
     role = if listing is some(listed) and listed.covers(index) { some(listed.role) } else { none }
     match role {
-      some(:display) => {
-        @flow.displayed.push(node(argument))
-        @enter(argument, name, index)
-      }
-      some(:logging) => @enter(argument, name, index)
+      some(:display) => @flow.displayed.push(node(argument))
+      some(:logging) => {}
       some(:keys) => @mark(argument, :key)
       some(:translate) if index == 0 => @mark(argument, :translated)
       some(:translate) => @link(argument, id, :glued)
@@ -112,41 +128,23 @@ fn Tracer.call(edit self, id: ExprId, callee: ExprId, arguments: [ExprId]) {
       }
     }
   }
+
+  // The translation call has to look at its inserts, and is trusted only to fill them in.
+  if listing?.role is not some(:translate) { @enter(id, callee, name, arguments) }
 }
 
-// A listed function may compare its argument, so that's followed into every function of its name.
-fn Tracer.enter(edit self, argument: ExprId, function_name: Str, index: Size) {
-  to = @parameter(function_name, index)
-  @flow.edges.push(Edge { from: node(argument), to, kind: :entered })
-}
-
-fn Tracer.name_if_function(edit self, value: ExprId, place: ExprId) {
-  if value.kind is :function(function) { @name_function(function, @program.dotted_name(place)) }
-}
-
-fn Tracer.name_function(edit self, function: Function, name: Str) {
-  for index, parameter in function.parameters {
-    from = @parameter(name, index)
-    @flow.edges.push(Edge { from, to: node(parameter), kind: :entered })
-  }
-}
-
-// Only the name's last word counts, since we can't tell which object a method is called on.
-fn Tracer.parameter(edit self, function_name: Str, index: Size) -> Node {
-  (whole, method) = function_name.cut_last('.')
-  key: (Text, Size) = (method else whole, index)
-  if @parameters.get(key) is some(known) { return known }
-  @parameters[key] = @flow.node_count
-  @flow.node_count += 1
-  @flow.node_count - 1
-}
-
-fn Tracer.function(edit self, function: Function) {
-  if function.name is some(name) { @name_function(function, name) }
+fn Tracer.visit_function(edit self, id: ExprId, function: Function) {
+  if function.name is some(name) { @slots.put(none, :function(name), node(id)) }
   outside = @variables.here()
+  outer_function = replace(edit @function, node(id))
   @variables.start_function()
-  for parameter in function.parameters { @bind(parameter) }
+  for index, parameter in function.parameters {
+    @bind(parameter)
+    @slots.get(node(id), :argument(index), node(parameter))
+  }
+
   @block(function.body)
+  @function = outer_function
   @variables.start_after([outside])
 }
 

@@ -13,12 +13,17 @@ fn Tracer.statement(edit self, statement: Statement) {
     :repeat(repetition) => @repeat(repetition, none)
     :for_each(target, collection, body) => {
       @look_inside(collection, target)
+      @get_member(collection, none, target)
       @repeat(Loop { condition: none, body }, target)
     }
     :switch(subject, cases) => @switch(subject, cases)
     :attempt(body, on_error, cleanup) => @attempt(body, on_error, cleanup)
     :leave(value) => {
-      if value is some(returned) { @visit_as(returned, :returned) }
+      if value is some(returned) {
+        @visit_as(returned, :returned)
+        @put_result(returned)
+      }
+
       @variables.start_after([])
     }
     :exit_loop => {

@@ -25,14 +25,14 @@ pub fn find(graph: Flow, all: [Sentence]) -> Holds {
   claim every use in graph.uses { result.has(node(use.value)) }
 
   var holds = Holds { by_node: List.filled<Hold?>(graph.node_count, none) }
-  holds.add_uses(graph, :examined, along: [:copied, :glued, :contained, :entered])
+  holds.add_uses(graph, :examined, along: [:copied, :glued, :contained, :relayed])
 
   // A listed function is expected to hand its argument on to the toolkit.
   holds.add_uses(graph, :out_of_sight, along: [:copied, :glued, :contained])
   holds.spread(graph, holds.namesakes(all), along: [:copied, :glued, :contained])
 
   // This comes last, since a text that's already translated in one place can be in another too.
-  holds.add_uses(graph, :translated, along: [:copied, :glued, :contained, :entered])
+  holds.add_uses(graph, :translated, along: [:copied, :glued, :contained, :relayed])
   holds
 }
 

@@ -79,3 +79,66 @@ test "a listed function's own body counts" {
   expect reason(`show("Save"); function show(t) { draw(tr(t)); }`) == "translated"
   expect reason(`show("Save"); function show(t) { draw(t); pane.text = t; }`) == "free"
 }
+
+fn reason_with(definitions: Str) -> Text { reason_after("{definitions} show(m);") }
+
+test "an argument is followed into the functions that it's handed on to" {
+  code = each(
+    `function count(k) { seen[k] = 1; } function show(x) { count(x); }`,
+    `function count(n, k) { seen[k] = n; } function a(y) { count(1, y); } function show(x) { a(x); }`,
+    `function make() { return function (k) { seen[k]; }; } function show(x) { make()(x); }`,
+    `function show(x) { ui.count(x); } ui = {count: function (k) { seen[k]; }};`,
+  )
+  expect reason_with(code) == "key"
+  expect reason_with(`function show(x) { put(x, 1); } function put(t, n) { draw(t); n == 1; }`)
+    == "free"
+}
+
+test "an argument is followed through the field that it's stored in" {
+  code = each(
+    `if (o.last == z) quit();`,
+    `byId("o")["last"] == z;`,
+    `o[k] == z;`,
+    `for (v of o) v == z;`,
+    `var all = [o]; all[0][k] == z;`,
+    `function look(p) { p[k] == z; } look(o);`,
+    `function look() { arguments[0][k] == z; } look(o);`,
+    `function get() { return o; } get()[k] == z;`,
+    `o.look = function () { this[k] == z; }; o.look();`,
+    `function Box() { o = this; } (new Box())[k] == z;`,
+    `p.next = o.last; p.next == z;`,
+  )
+  expect reason_with("function show(x) \{ o.last = x; } {code}") == "compared"
+}
+
+test "a field is free if only other fields and objects are examined" {
+  code =
+    `o.first == z; files[i] == z; win.add(o); win.add(files); log(o.last); var last; last == z;`
+  expect reason_with("function show(x) \{ o.last = x; } {code}") == "free"
+}
+
+test "`arguments` has the arguments of its own function" {
+  expect reason_with(`function show(x) { if (arguments[0] == z) quit(); }`) == "inspected"
+  expect reason_with(`function show(x) { f = function () { arguments[0] == z; }; }`) == "free"
+}
+
+test "a listed function is found however it gets its name" {
+  definition = each(
+    `function real(x) { x == z; } var show = real;`,
+    `show = (function (x) { x == z; });`,
+    `show = old ? draw : function (x) { x == z; };`,
+    `function make() { return function (x) { x == z; }; } show = make();`,
+    `all = [function (x) { x == z; }]; show = all[0];`,
+    `window.show = function (x) { x == z; };`,
+  )
+  expect reason_with(definition) == "compared"
+  expect reason(`ui[name] = function (x) { x == z; }; ui.setText("Stop");`) == "compared"
+  expect reason(`ui.setText("Stop"); function setText(x) { x == z; }`) == "compared"
+  expect reason(`function f(log) { log("Stop"); } f(function (x) { x == z; });`) == "compared"
+  expect reason_with(`show = ui.draw; files.sort(function (a, b) { return a < b; });`) == "free"
+}
+
+test "the translation call's own body holds no insert" {
+  expect reason(`m = "Stop"; show(tr("{0}!", m)); function tr(t) { return arguments[1]; }`)
+    == "free"
+}

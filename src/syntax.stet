@@ -101,6 +101,12 @@ pub fn Program.dotted_name(self, id: ExprId) -> Text {
   }
 }
 
+// Returns none if the key is only known at run time, or may be a list's index.
+pub fn Program.field_name(self, key: ExprId) -> Str? {
+  :string(name) = @exprs[key].kind else return none
+  if name.get(0) is some('0'..='9') { none } else { name }
+}
+
 pub fn Program.without_parentheses(self, id: ExprId) -> ExprId {
   if id.kind is :group(inner) { @without_parentheses(inner) } else { id }
 }

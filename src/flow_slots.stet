@@ -1,0 +1,55 @@
+// How fields, items and calls use slots.
+part of flow
+
+// A field is matched by its name alone, since the toolkit may give out one object twice, as in
+// `byId("a").text`. With no name, the key is only known at run time, and may be any field's.
+fn Tracer.put_member(edit self, container: ExprId, name: Str?, value: ExprId) {
+  @slots.put(node(container), :contents, node(value))
+  match name {
+    some(known) => @slots.put(none, :field(known), node(value))
+    none => @slots.put(node(container), :items, node(value))
+  }
+}
+
+fn Tracer.get_member(edit self, container: ExprId, name: Str?, value: ExprId) {
+  known = name else return @slots.get(node(container), :contents, node(value))
+  @slots.get(none, :field(known), node(value))
+  @slots.get(node(container), :items, node(value))
+}
+
+// Follows a call into every function that it may be a call of.
+fn Tracer.enter(edit self, call: ExprId, callee: ExprId, name: Str, arguments: [ExprId]) {
+  for index, argument in arguments {
+    @slots.put(node(callee), :argument(index), node(argument))
+    @slots.put(node(callee), :arguments, node(argument))
+  }
+
+  @slots.get(node(callee), :result, node(call))
+  if @program.without_parentheses(callee).kind is :field(object, _) | :item(object, _) {
+    @slots.put(node(callee), :receiver, node(object))
+  }
+
+  // A function may be defined as `alert` and called as `window.alert`, or the other way round.
+  (_, method) = name.cut_last('.')
+  @slots.get(none, if method is some(last) { :function(last) } else { :field(name) }, node(callee))
+}
+
+// Gives a name the values that no assignment does.
+fn Tracer.get_implicit(edit self, name: Str, id: ExprId) {
+  @slots.get(none, :function(name), node(id))
+  function = @function else return
+  if name == "arguments" {
+    item = @flow.node_count
+    @flow.node_count += 1
+    @slots.get(function, :arguments, item)
+    @slots.put(node(id), :contents, item)
+    @flow.edges.push(Edge { from: item, to: node(id), kind: :contained })
+  } else if name == "this" {
+    @slots.get(function, :receiver, node(id))
+    @put_result(id)  // It's the result of a call with `new`.
+  }
+}
+
+fn Tracer.put_result(edit self, value: ExprId) {
+  if @function is some(function) { @slots.put(function, :result, node(value)) }
+}
