@@ -31,7 +31,9 @@ pub table UseKind | description: Str {
   translated      | "looked up for translation"
 }
 
-pub data Use { value: ExprId, kind: UseKind }
+// A handover is how a listed function's body would get its argument to the screen or the log. It
+// sets a named field, or calls a global function and ignores the result.
+pub data Use { value: ExprId, kind: UseKind, is_handover: Bool = false }
 
 pub data Flow {
   node_count: Size,
@@ -75,6 +77,7 @@ pub fn Flow.shown_without(self, dropped: Set<Node>) -> List<Bool> {
 type Tracer {
   program: read Program,
   functions: read Functions,
+  reassigned_globals: Set<Text>,
   flow: Flow,
   variables: Tracker = Tracker.new(),
   slots: Slots = Slots {},
@@ -86,7 +89,13 @@ type Tracer {
 
 pub fn trace_values(program: Program, functions: Functions) -> Flow {
   unknown = program.exprs.size
-  var tracer = Tracer { program, functions, flow: Flow { node_count: unknown + 1, unknown } }
+  var tracer = Tracer {
+    program,
+    functions,
+    reassigned_globals: program.reassigned_globals(),
+    flow: Flow { node_count: unknown + 1, unknown },
+  }
+
   for file in program.files {
     tracer.variables.start_function()
     tracer.block(file.body)
@@ -128,4 +137,6 @@ fn Tracer.link(edit self, from: ExprId, to: ExprId, kind: EdgeKind) {
   @flow.edges.push(Edge { from: node(from), to: node(to), kind })
 }
 
-fn Tracer.mark(edit self, value: ExprId, kind: UseKind) { @flow.uses.push(Use { value, kind }) }
+fn Tracer.mark(edit self, value: ExprId, kind: UseKind, is_handover: Bool = false) {
+  @flow.uses.push(Use { value, kind, is_handover })
+}

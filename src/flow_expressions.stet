@@ -20,7 +20,7 @@ fn Tracer.visit(edit self, id: ExprId) {
       @visit_item(id, container, key)
       @get_member(container, @program.field_name(key), id)
     }
-    :call(callee, arguments) => @call(id, callee, arguments)
+    :call(callee, arguments) => @call(id, callee, arguments, is_statement: false)
     :list(items) => for item in items {
       @visit_into(item, id, :contained)
       @put_member(id, none, item)
@@ -28,8 +28,7 @@ fn Tracer.visit(edit self, id: ExprId) {
     :record(entries) => for entry in entries {
       @visit_as(entry.key, :key)
       @visit_into(entry.value, id, :contained)
-      @mark(entry.value, :stored)
-      @put_member(id, @program.field_name(entry.key), entry.value)
+      @store(id, entry.key, entry.value)
     }
     :function(function) => @visit_function(id, function)
   }
@@ -99,8 +98,7 @@ fn Tracer.assign(edit self, id: ExprId, assignment: Assignment, target: ExprId, 
   }
 
   if target.kind is :item(container, key) {
-    @mark(id, :stored)
-    @put_member(container, @program.field_name(key), id)
+    @store(container, key, id)
   } else {
     variable = @program.variable(target) else panic("a target is a name or an item")
     @variables.write(variable, node(id))
@@ -108,11 +106,18 @@ fn Tracer.assign(edit self, id: ExprId, assignment: Assignment, target: ExprId, 
   }
 }
 
-fn Tracer.call(edit self, id: ExprId, callee: ExprId, arguments: [ExprId]) {
+fn Tracer.store(edit self, container: ExprId, key: ExprId, value: ExprId) {
+  name = @program.field_name(key)
+  @mark(value, :stored, is_handover: name is not none)
+  @put_member(container, name, value)
+}
+
+fn Tracer.call(edit self, id: ExprId, callee: ExprId, arguments: [ExprId], is_statement: Bool) {
   @visit_into(callee, id, :derived)
   @mark(callee, :passed)
   name = @program.dotted_name(callee)
   listing = @functions.find(name)
+  is_handover = is_statement and listing is none and @is_global_function(callee)
   for index, argument in arguments {
     @visit(argument)
     role = if listing is some(listed) and listed.covers(index) { some(listed.role) } else { none }
@@ -123,7 +128,7 @@ fn Tracer.call(edit self, id: ExprId, callee: ExprId, arguments: [ExprId]) {
       some(:translate) if index == 0 => @mark(argument, :translated)
       some(:translate) => @link(argument, id, :glued)
       none => {
-        @mark(argument, :passed)
+        @mark(argument, :passed, is_handover)
         @link(argument, id, :derived)
       }
     }
@@ -131,6 +136,14 @@ fn Tracer.call(edit self, id: ExprId, callee: ExprId, arguments: [ExprId]) {
 
   // The translation call has to look at its inserts, and is trusted only to fill them in.
   if listing?.role is not some(:translate) { @enter(id, callee, name, arguments) }
+}
+
+// A method may look its argument up in its object, as `seen.has(x)` does, and a variable may hold
+// a function that we've lost sight of.
+fn Tracer.is_global_function(self, callee: ExprId) -> Bool {
+  @program.variable(callee) is some(variable)
+    and variable.scope == syntax.global_scope
+    and not @reassigned_globals.has(variable.name)
 }
 
 fn Tracer.visit_function(edit self, id: ExprId, function: Function) {

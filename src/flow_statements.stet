@@ -6,6 +6,8 @@ fn Tracer.block(edit self, block: BlockId) {
 
 fn Tracer.statement(edit self, statement: Statement) {
   match statement {
+    :evaluate(expr) if expr.kind is :call(callee, arguments) =>
+      @call(expr, callee, arguments, is_statement: true)
     :evaluate(expr) => @visit(expr)
     :declare(assignments) => for assignment in assignments { @visit(assignment) }
     :block(block) => @block(block)

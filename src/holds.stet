@@ -12,12 +12,13 @@ pub type Holds { pub readonly by_node: List<Hold?> }
 pub fn Holds.on(self, id: ExprId) -> Hold? { @by_node[node(id)] }
 
 // Why a use holds a string. Where there are several reasons, the first of these is reported.
-type Danger = examined | out_of_sight | translated
+type Danger = examined | out_of_sight | handed_over | translated
 
-table danger(kind: UseKind) -> Danger {
-  :compared or :key or :inspected or :computed or :returned => :examined
-  :stored or :passed => :out_of_sight
-  :translated        => :translated
+table danger(kind: UseKind, is_handover: Bool) -> Danger {
+  :compared or :key or :inspected or :computed or :returned | _ => :examined
+  :stored or :passed | false                                    => :out_of_sight
+  :stored or :passed | true                                     => :handed_over
+  :translated        | _                                        => :translated
 }
 
 pub fn find(graph: Flow, all: [Sentence]) -> Holds {
@@ -26,9 +27,10 @@ pub fn find(graph: Flow, all: [Sentence]) -> Holds {
 
   var holds = Holds { by_node: List.filled<Hold?>(graph.node_count, none) }
   holds.add_uses(graph, :examined, along: [:copied, :glued, :contained, :relayed])
+  holds.add_uses(graph, :out_of_sight, along: [:copied, :glued, :contained, :relayed])
 
-  // A listed function is expected to hand its argument on to the toolkit.
-  holds.add_uses(graph, :out_of_sight, along: [:copied, :glued, :contained])
+  // A listed function is expected to hand its argument over to the toolkit.
+  holds.add_uses(graph, :handed_over, along: [:copied, :glued, :contained])
   holds.spread(graph, holds.namesakes(all), along: [:copied, :glued, :contained])
 
   // This comes last, since a text that's already translated in one place can be in another too.
@@ -42,10 +44,10 @@ fn Holds.add_uses(edit self, graph: Flow, wanted: Danger, along: [EdgeKind]) {
   proved require @is_closed(graph), along.has(:copied), along.has(:glued), along.has(:contained)
   claim @is_closed(graph) and @includes(old self)
   claim every use in graph.uses {
-    if danger(use.kind) == wanted { @has(node(use.value)) }
+    if danger(use.kind, use.is_handover) == wanted { @has(node(use.value)) }
   }
 
-  uses = graph.uses.filter(use => danger(use.kind) == wanted)
+  uses = graph.uses.filter(use => danger(use.kind, use.is_handover) == wanted)
   @spread(graph, uses.map(use => Cause { node: node(use.value), hold: Hold { use } }), along)
 }
 

@@ -142,3 +142,24 @@ test "the translation call's own body holds no insert" {
   expect reason(`m = "Stop"; show(tr("{0}!", m)); function tr(t) { return arguments[1]; }`)
     == "free"
 }
+
+test "a listed function's argument is held where a comparison could hide" {
+  body = each(
+    "if (seen.has(x)) return;",
+    "history.push(x);",
+    "count.call(null, x);",
+    "if (equals(x, z)) quit();",
+    "seen[lower(x)] = 1;",
+    "var listener = listeners.pop(); listener(x);",
+    "listener = listeners.pop(); listener(x);",
+    "label(x, 1);",
+  )
+  expect reason_with("function show(x) \{ {body} }") == "passed"
+  expect reason_with(each("function show(x) \{ a[n] = x; }", "function show(x) \{ a['0'] = x; }"))
+    == "stored"
+}
+
+test "a listed function may hand its argument over, or give it to another that's listed" {
+  body = each("draw(1, x);", `draw({text: x});`, "pane.text += x;", "return pane.setText(x);")
+  expect reason_with("function show(x) \{ {body} }") == "free"
+}

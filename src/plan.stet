@@ -25,7 +25,7 @@ pub fn make(program: Program, functions: Functions, graph: Flow) -> Plan {
   constants.retain((_, literal) => is_fragment(literal.text) and held.on(literal.id) is none)
   all = sentences.find(program, graph, known, constants).filter(sentence => sentence.has_words())
 
-  is_reassigned = is_global_variable(program, functions.translator)
+  is_reassigned = program.reassigned_globals().has(functions.translator)
   is_hidden = all.map(
     sentence => is_reassigned or is_local(program, functions.translator, sentence.whole.scope)
   )
@@ -71,19 +71,6 @@ fn first_hold(held: Holds, sentence: Sentence) -> Hold? {
 // Old code may well have a `tr` that's a table's row.
 fn is_local(program: Program, translator: Str, scope: ScopeId) -> Bool {
   program.resolve(translator.cut('.').0, scope).scope != syntax.global_scope
-}
-
-fn is_global_variable(program: Program, name: Str) -> Bool {
-  global = syntax.Variable { scope: syntax.global_scope, name }
-  is_assigned = program.exprs.any(expr => {
-    expr.kind is :assign(_, target, value)
-      and value.kind is not :function(_)
-      and program.variable(target) == global
-  })
-
-  is_assigned or program.blocks.any(block => block.statements.any(statement => {
-    statement is :for_each(target, _, _) and program.variable(target) == global
-  }))
 }
 
 spec fn never_reaches_a_use(graph: Flow, from: Node) -> Bool {

@@ -91,6 +91,25 @@ pub fn Program.variable(self, id: ExprId) -> Variable? {
   @resolve(name, id.scope)
 }
 
+// Returns the global variables that are ever given anything but a function's definition.
+pub fn Program.reassigned_globals(self) -> Set<Text> {
+  var targets = List<ExprId>()
+  for expr in @exprs {
+    if expr.kind is :assign(_, target, value) and value.kind is not :function(_) {
+      targets.push(target)
+    }
+  }
+
+  for block in @blocks {
+    for statement in block.statements {
+      if statement is :for_each(target, _, _) { targets.push(target) }
+    }
+  }
+
+  variables = targets.filter_map(target => @variable(target))
+  Set.of(variables.filter(variable => variable.scope == global_scope).map(global => global.name))
+}
+
 // Returns a name such as ui.pane.setText, with a ? for any part that's only known at run time.
 pub fn Program.dotted_name(self, id: ExprId) -> Text {
   match id.kind {
