@@ -116,7 +116,8 @@ fn Tracer.call(edit self, id: ExprId, callee: ExprId, arguments: [ExprId], is_st
   @visit_into(callee, id, :derived)
   @mark(callee, :passed)
   name = @program.dotted_name(callee)
-  listing = @functions.find(name)
+  is_other_function = name == @functions.translator and @program.is_local(name, id.scope)
+  listing = if is_other_function { none } else { @functions.find(name) }
   is_handover = is_statement and listing is none and @is_global_function(callee)
   for index, argument in arguments {
     @visit(argument)

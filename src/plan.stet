@@ -3,7 +3,7 @@ import ./flow { Edge, Flow, node }
 import ./functions { Functions }
 import ./holds { Hold, Holds }
 import ./sentences { Sentence }
-import ./syntax { ExprId, Program, ScopeId }
+import ./syntax { ExprId, Program }
 import ./values
 import ./variables { Node }
 
@@ -25,9 +25,10 @@ pub fn make(program: Program, functions: Functions, graph: Flow) -> Plan {
   constants.retain((_, literal) => is_fragment(literal.text) and held.on(literal.id) is none)
   all = sentences.find(program, graph, known, constants).filter(sentence => sentence.has_words())
 
+  // Old code may well have a `tr` that's a table's row.
   is_reassigned = program.reassigned_globals().has(functions.translator)
   is_hidden = all.map(
-    sentence => is_reassigned or is_local(program, functions.translator, sentence.whole.scope)
+    sentence => is_reassigned or program.is_local(functions.translator, sentence.whole.scope)
   )
 
   // A fragment that's copied into a message no longer gets to the screen through its variable.
@@ -66,11 +67,6 @@ fn first_hold(held: Holds, sentence: Sentence) -> Hold? {
 
   first = try sentence.literals.first_where(literal => held.on(literal.id) is not none)
   held.on(first.id)
-}
-
-// Old code may well have a `tr` that's a table's row.
-fn is_local(program: Program, translator: Str, scope: ScopeId) -> Bool {
-  program.resolve(translator.cut('.').0, scope).scope != syntax.global_scope
 }
 
 spec fn never_reaches_a_use(graph: Flow, from: Node) -> Bool {

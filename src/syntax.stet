@@ -91,6 +91,11 @@ pub fn Program.variable(self, id: ExprId) -> Variable? {
   @resolve(name, id.scope)
 }
 
+// Whether the first word of a name such as `tr` or `ui.tr` is a local variable in a scope.
+pub fn Program.is_local(self, name: Str, scope: ScopeId) -> Bool {
+  @resolve(name.cut('.').0, scope).scope != global_scope
+}
+
 // Returns the global variables that are ever given anything but a function's definition.
 pub fn Program.reassigned_globals(self) -> Set<Text> {
   var targets = List<ExprId>()

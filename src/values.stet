@@ -50,7 +50,13 @@ fn made_by(program: Program, functions: Functions, id: ExprId) -> Value {
   match id.kind {
     :string(_) => :literal(id)
     :scalar | :sum(_) | :operation(_, _) | :assign(_, _, _) => :plain
-    :call(callee, _) if program.dotted_name(callee) == functions.translator => :plain
+    :call(callee, _) if program.dotted_name(callee) == functions.translator => if program.is_local(
+      functions.translator, id.scope,
+    ) {
+      :anything
+    } else {
+      :plain
+    }
     else => :anything
   }
 }

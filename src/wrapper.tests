@@ -50,6 +50,13 @@ test "nothing is wrapped where the translation call's name is taken" {
   expect reported(text).ends_with("not wrapped: \"Hi\" is where `tr` means something else")
 }
 
+test "a local function with the translation call's name is like any other" {
+  expect reported(`m = "Stop"; show(m); function f(tr) { tr(1, m); }`)
+    == `a.js:1:5: not wrapped: "Stop" is passed as an unlisted argument at a.js:1:45`
+  expect rewritten(`{ let tr = rows; a = tr(); } show("A" + a + a.pop());`)
+    == `{ let tr = rows; a = tr(); } show(tr("A{0}{1}", "" + a, a.pop()));`
+}
+
 test "the sources may define the translation call" {
   definition = each(
     `function tr(t) { return t; }`,
