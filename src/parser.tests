@@ -1,3 +1,5 @@
+import ./reader
+
 fn parse(text: Str) -> Program { add_file(Program {}, Source { name: "a.js", text }) }
 
 fn outlines(program: Program, ids: [ExprId]) -> Text {
@@ -37,6 +39,37 @@ test "a chain of + is one sum, up to a -" {
 test "operators bind as they do in C" {
   expect shape("a = b += c || !d == e + f ? g : h in i")
     == "set(a append(b choice(either(c comparison(negation(d) sum(e f))) g has_key(h i))))"
+}
+
+// Puts parentheses around each operation, as the parser found it.
+fn with_parentheses(text: Str) -> Text {
+  spans = parse(text).exprs
+    .filter(expr => expr.kind is :sum(_) | :operation(_, _) | :choice(_, _, _) | :assign(_, _, _))
+    .map(expr => expr.span)
+  var grouped = ""
+  for at in 0..text.size {
+    grouped.add(")".repeat(spans.count(span => span.end == at)))
+    grouped.add("(".repeat(spans.count(span => span.start == at)))
+    grouped.add(text[at..at + 1])
+  }
+
+  grouped
+}
+
+const operators: List<Text> = [
+  "||", "&&", "|", "^", "&", "==", "!=", "===", "!==", "<", "<=", ">", ">=", "in", "<<", ">>", "+",
+  "-", "*", "/", "%", "? x :", "? x = y :", "+ -", "+ !", "- typeof", "* +", "++ +", ".f(x) +",
+]
+
+test "any three operators are grouped as the tests' own reader groups them" {
+  for first in operators + ["=", "+=", "-="] {
+    for second in operators {
+      for third in operators {
+        text = "a {first} b {second} c {third} d;"
+        expect reader.read_source(with_parentheses(text)) == reader.read_source(text)
+      }
+    }
+  }
 }
 
 test "calls, fields, lists and records" {
