@@ -41,7 +41,7 @@ const expressions: List<Text> = [
   "(V = E)",
   "list + (A + next()) + A",
   "(V += E)",
-  `tr("W{0}", E)`,
+  `tr("old W{0}", E)`,
 ]
 
 const statements: List<Text> = [
@@ -76,7 +76,7 @@ fn expand(pattern: Str, edit rng: random.Rng, depth: Int) -> Text {
   for char in pattern.chars {
     match char {
       'V' => text.add(one_of(variables, edit rng, depth))
-      'W' => text.add("w{rng.below(1000)}")
+      'W' => text.add("w{rng.below(1000).zero_pad(3)}")
       'A' => text.add(one_of(atoms, edit rng, depth))
       'E' => text.add(one_of(if depth > 0 { expressions } else { atoms }, edit rng, depth))
       'S' => for _ in 0..depth { text.add(one_of(statements, edit rng, depth) + "\n") }
@@ -97,14 +97,15 @@ fn rewrite(text: Str) -> Outcome {
 
 fn broken_rule(text: Str, outcome: Outcome) -> Str? {
   rewritten = outcome.texts[0]
-  before = observe(text)
-  after = observe(rewritten)
+  before = observe([text])
+  after = observe([rewritten])
   if after.calls != before.calls { return "its texts or its calls changed" }
-  if after.examined_a_translation and not before.examined_a_translation {
-    return "a translation is compared or used as a key"
+  if after.examined_a_translation { return "a translation is compared or used as a key" }
+  report = outcome.report.left.join("\n")
+  if after.bare_words_shown.any(word => not report.contains(word)) {
+    return "shown words were neither wrapped nor reported"
   }
 
-  if after.showed_bare_words and outcome.report.left.is_empty() { return "shown words were missed" }
   if rewritten.count("kept") != text.count("kept") { return "its comments changed" }
   if rewrite(rewritten).texts[0] != rewritten { return "a second run changed it" }
   none
