@@ -1,104 +1,18 @@
 // Runs generated programs before and after they're rewritten, to test the rules in NOTES.md.
-import random
+import ./grammars { Generator, Grammar }
 import ./interpreter { observe }
 import ./samples
 import ./source { Source }
 import ./wrapper { Outcome }
 
-// In these patterns, V is a variable, W a new word, A an atom, E an expression and S statements.
-const variables: List<Text> = ["a", "a", "a", "b", "b", "c"]
-
-const atoms: List<Text> = [
-  "V",
-  "V",
-  "V",
-  "1",
-  "list",
-  "next()",
-  `"W"`,
-  `"W "`,
-  `' W"'`,
-  `"{0}W"`,
-  `"W\n"`,
-  `": "`,
-  `""`,
-  `"same"`,
-  "/* kept */ V",
-]
-
-const expressions: List<Text> = [
-  "A",
-  "A",
-  "A",
-  "A + A",
-  "A + A + A",
-  "E + E",
-  "(E) + (E)",
-  "A + (E) + A",
-  "E // kept\n + A",
-  "(next() ? E : E)",
-  "(E || E)",
-  "(V = E)",
-  "list + (A + next()) + A",
-  "(V += E)",
-  `tr("old W{0}", E)`,
-]
-
-const statements: List<Text> = [
-  "V = E;",
-  "V = A;",
-  "var V = E;",
-  "V += E;",
-  "V += A;",
-  "a = a + E;",
-  "a = A; a += A; a += E;",
-  "V = next() ? E : E;",
-  "V += E || E;",
-  "a = list; log(1); a += A; a += next();",
-  "show(E);",
-  "show(V);",
-  "show(V + A);",
-  "log(E);",
-  "V == A;",
-  "keys[V];",
-  "other(A);",
-  `if (next()) { S } else { S }`,
-  `while (next()) { S }`,
-  `{ let b = A; S }`,
-  `while (next()) { S if (next()) break; S }`,
-  `while (next()) { S if (next()) continue; S }`,
-  `try { S a += A + crash(); } catch (e) { S }`,
-  `f = function () { show(V); V = A; }; S a += A + f();`,
-]
-
-fn expand(pattern: Str, edit rng: random.Rng, depth: Int) -> Text {
-  var text = ""
-  for char in pattern.chars {
-    match char {
-      'V' => text.add(one_of(variables, edit rng, depth))
-      'W' => text.add("w{rng.below(1000).zero_pad(3)}")
-      'A' => text.add(one_of(atoms, edit rng, depth))
-      'E' => text.add(one_of(if depth > 0 { expressions } else { atoms }, edit rng, depth))
-      'S' => for _ in 0..depth { text.add(one_of(statements, edit rng, depth) + "\n") }
-      else => text.push_char(char)
-    }
-  }
-
-  text
+fn rewrite(texts: [Text]) -> Outcome {
+  wrapper.wrap_all(texts.map(text => Source { name: "a.js", text }), samples.lists())
 }
 
-fn one_of(patterns: [Text], edit rng: random.Rng, depth: Int) -> Text {
-  expand(patterns[rng.below(patterns.size)], edit rng, depth - 1)
-}
-
-fn rewrite(text: Str) -> Outcome {
-  wrapper.wrap_all([Source { name: "a.js", text }], samples.lists())
-}
-
-fn broken_rule(text: Str, outcome: Outcome) -> Str? {
-  rewritten = outcome.texts[0]
-  before = observe([text])
-  after = observe([rewritten])
+fn broken_rule(texts: [Text], outcome: Outcome) -> Str? {
+  rewritten = outcome.texts
+  before = observe(texts)
+  after = observe(rewritten)
   if after.calls != before.calls { return "its texts or its calls changed" }
   if after.examined_a_translation { return "a translation is compared or used as a key" }
   report = outcome.report.left.join("\n")
@@ -106,26 +20,50 @@ fn broken_rule(text: Str, outcome: Outcome) -> Str? {
     return "shown words were neither wrapped nor reported"
   }
 
-  if rewritten.count("kept") != text.count("kept") { return "its comments changed" }
-  if rewrite(rewritten).texts[0] != rewritten { return "a second run changed it" }
+  if rewritten.map(text => text.count("kept")) != texts.map(text => text.count("kept")) {
+    return "its comments changed"
+  }
+
+  if rewrite(rewritten).texts != rewritten { return "a second run changed it" }
   none
 }
 
-test "generated programs keep every rule" {
-  set_time_limit(120s)
-  var wrapped = 0, left = 0
-  for seed in 0..10_000 {
-    var rng = random.new(seed)
-    text = expand("S S show(a);", edit rng, depth: 1 + seed % 3)
-    outcome = rewrite(text)
-    if broken_rule(text, outcome) is some(rule) {
-      panic("{rule}:\n{text}\nbecame\n{outcome.texts[0]}")
+type Totals { wrapped: Int = 0, left: Int = 0 }
+
+// Each program has a file for each of the patterns.
+fn check_programs(grammar: Grammar, patterns: [Str], count: Int) -> Totals {
+  var totals = Totals {}
+  for seed in 0..count {
+    var generator = Generator(grammar, seed)
+    texts = patterns.map(pattern => generator.expand(pattern, depth: 1 + seed % 3))
+    outcome = rewrite(texts)
+    if broken_rule(texts, outcome) is some(rule) {
+      panic("{rule}:\n{texts.join("\n----\n")}\nbecame\n{outcome.texts.join("\n----\n")}")
     }
 
-    wrapped += outcome.wrapped
-    left += outcome.report.left.size
+    totals.wrapped += outcome.wrapped
+    totals.left += outcome.report.left.size
   }
 
+  totals
+}
+
+test "programs that glue text keep every rule" {
+  set_time_limit(120s)
+  totals = check_programs(grammars.gluing, ["S S show(a);"], count: 10_000)
+
   // The programs have plenty of both.
-  expect wrapped > 10_000 and left > 1000
+  expect totals.wrapped > 10_000 and totals.left > 1000
+}
+
+test "programs with every kind of statement keep every rule" {
+  set_time_limit(120s)
+  totals = check_programs(grammars.whole_language, ["S S show(a);"], count: 10_000)
+  expect totals.wrapped > 10_000 and totals.left > 1000
+}
+
+test "programs in two files keep every rule" {
+  set_time_limit(120s)
+  totals = check_programs(grammars.whole_language, ["S show(a);", "S show(b);"], count: 3000)
+  expect totals.wrapped > 3000 and totals.left > 300
 }

@@ -42,7 +42,7 @@ const max_rounds = 6
 const max_entries = 12
 
 // Runs the files one after another. The toolkit has given them two objects, `o` and `pane`.
-pub fn observe(files: [Str]) -> Observed {
+pub fn observe(files: [Text]) -> Observed {
   var machine = Machine {}
   machine.set("list", :list, global)
   for name in ["o", "pane"] {
@@ -321,6 +321,7 @@ fn Machine.call(edit self, callee: Expr, arguments: [Expr], scope: ScopeId) -> V
 
   @observed.calls.push("{name}{texts.map(marked => marked.text)}")
   if name is "show" | "setText" { @observed.bare_words_shown.extend(texts[0].bare_words) }
+  if name == "label" { @observed.bare_words_shown.extend(texts[1].bare_words) }
   if function is :function(defined, outer) { return @enter(defined, outer, this, values) }
   match name {
     "crash" => fail Jump.thrown(:number(0))

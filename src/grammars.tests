@@ -1,0 +1,163 @@
+// Generates programs from patterns, in which V is a variable, W a new word, A an atom, E an
+// expression and S statements.
+import random
+
+pub data Grammar { atoms: List<Text>, expressions: List<Text>, statements: List<Text> }
+
+// Few kinds of code, so that the ways of building up a sentence often meet.
+pub const gluing = Grammar { atoms, expressions, statements }
+
+pub const whole_language = Grammar {
+  atoms: atoms + more_atoms,
+  expressions: expressions + more_expressions,
+  statements: statements + more_statements,
+}
+
+const variables: List<Text> = ["a", "a", "a", "b", "b", "c"]
+
+const atoms: List<Text> = [
+  "V",
+  "V",
+  "V",
+  "1",
+  "list",
+  "next()",
+  `"W"`,
+  `"W "`,
+  `' W"'`,
+  `"{0}W"`,
+  `"W\n"`,
+  `": "`,
+  `""`,
+  `"same"`,
+  "/* kept */ V",
+]
+
+const expressions: List<Text> = [
+  "A",
+  "A",
+  "A",
+  "A + A",
+  "A + A + A",
+  "E + E",
+  "(E) + (E)",
+  "A + (E) + A",
+  "E // kept\n + A",
+  "(next() ? E : E)",
+  "(E || E)",
+  "(V = E)",
+  "list + (A + next()) + A",
+  "(V += E)",
+  `tr("old W{0}", E)`,
+]
+
+const statements: List<Text> = [
+  "V = E;",
+  "V = A;",
+  "var V = E;",
+  "V += E;",
+  "V += A;",
+  "a = a + E;",
+  "a = A; a += A; a += E;",
+  "V = next() ? E : E;",
+  "V += E || E;",
+  "a = list; log(1); a += A; a += next();",
+  "show(E);",
+  "show(V);",
+  "show(V + A);",
+  "log(E);",
+  "V == A;",
+  "keys[V];",
+  "other(A);",
+  `if (next()) { S } else { S }`,
+  `while (next()) { S }`,
+  `{ let b = A; S }`,
+  `while (next()) { S if (next()) break; S }`,
+  `while (next()) { S if (next()) continue; S }`,
+  `try { S a += A + crash(); } catch (e) { S }`,
+  `f = function () { show(V); V = A; }; S a += A + f();`,
+]
+
+const more_atoms: List<Text> = [
+  "V",
+  `"W"`,
+  `"W "`,
+  "o.x",
+  `'\'W\\n\t'`,
+  `"\xe9W\u007b\r\/"`,
+  `"é\"W}\ud83d\ude00\b\f"`,
+]
+
+const more_expressions: List<Text> = [
+  "A + A",
+  "A + 1 - 1 + A",
+  "1 - 1 + A + A",
+  "A + 2 * 3 + -1 + A",
+  "A + i++ + A + i",
+  "(E && E)",
+  "(A + A || A + A)",
+  "(next() ? A : A + A)",
+  "(A + A < A + A)",
+  "A + !V + A",
+  "A + [A, A]",
+  "A + g(A) + A",
+  "A + (o.x = A)",
+  "A + r + (r[0] = A)",
+]
+
+const more_statements: List<Text> = [
+  "V = A; V += A;",
+  "var V = A;",
+  "pane.setText(E);",
+  "label(A, E);",
+  "setting(V);",
+  "V in o;",
+  "V.length;",
+  "o.x = E;",
+  "o.x += A;",
+  "r = [A]; show(A + r + (r[0] = 2));",
+  `o = {x: A};`,
+  `if (next()) { S } else if (next()) { S }`,
+  `if (next()) V = A; else V += A;`,
+  `do { S } while (next());`,
+  `do { S if (next()) continue; S if (next()) break; S } while (next() && V);`,
+  `for (var i = 0; i < 2; i++) { S }`,
+  `for (V = A; next(); V += A) { S if (next()) continue; S }`,
+  `for (V of [1, A]) { S }`,
+  `switch (next()) { case 0: S break; case 1: S default: S }`,
+  `switch (next()) { default: S case 1: S break; case (V = A) && 2: S }`,
+  `switch (V) { case A: S }`,
+  `while (next()) { switch (next()) { case 0: S continue; case 1: S break; } S }`,
+  `try { S if (next()) throw A; S } catch (b) { S } finally { S }`,
+  `try { try { S a += A + crash(); } finally { S } } catch (e) { S }`,
+  `while (next()) { try { S if (next()) break; S if (next()) continue; } finally { S } S }`,
+  `function g(a) { var b = A; var c = A; S if (next()) return A; S } g(A);`,
+  `(function (a, b, c) { try { S if (next()) return; S } finally { S } S })(A, list);`,
+  `(function () { var a = A; var b = A; f = function () { S }; S })(); S f();`,
+]
+
+pub type Generator { grammar: read Grammar, rng: random.Rng }
+
+pub fn Generator.new(grammar: Grammar, seed: Int) -> Generator {
+  Generator { grammar, rng: random.new(seed) }
+}
+
+pub fn Generator.expand(edit self, pattern: Str, depth: Int) -> Text {
+  var text = ""
+  for char in pattern.chars {
+    match char {
+      'V' => text.add(@one_of(variables, depth))
+      'W' => text.add("w{@rng.below(1000).zero_pad(3)}")
+      'A' => text.add(@one_of(@grammar.atoms, depth))
+      'E' => text.add(@one_of(if depth > 0 { @grammar.expressions } else { @grammar.atoms }, depth))
+      'S' => for _ in 0..depth { text.add(@one_of(@grammar.statements, depth) + "\n") }
+      else => text.push_char(char)
+    }
+  }
+
+  text
+}
+
+fn Generator.one_of(edit self, patterns: [Text], depth: Int) -> Text {
+  @expand(patterns[@rng.below(patterns.size)], depth - 1)
+}
