@@ -31,7 +31,7 @@ fn broken_rule(texts: [Text], outcome: Outcome) -> Str? {
 type Totals { wrapped: Int = 0, left: Int = 0 }
 
 // Each program has a file for each of the patterns.
-fn check_programs(grammar: Grammar, patterns: [Str], count: Int) -> Totals {
+fn check_programs(grammar: Grammar, patterns: [Text], count: Int) -> Totals {
   var totals = Totals {}
   for seed in 0..count {
     var generator = Generator(grammar, seed)
@@ -66,4 +66,12 @@ test "programs in two files keep every rule" {
   set_time_limit(120s)
   totals = check_programs(grammars.whole_language, ["S show(a);", "S show(b);"], count: 3000)
   expect totals.wrapped > 3000 and totals.left > 300
+}
+
+test "programs that define their listed functions keep every rule" {
+  set_time_limit(120s)
+  caller = `last = "last"; a = "W" + A; show(a); L show(a); L`
+  files: List<Text> = each([grammars.listed_function + caller], [grammars.listed_function, caller])
+  totals = check_programs(grammars.gluing, files, count: 10_000)
+  expect totals.wrapped > 1000 and totals.left > 1000
 }

@@ -1,5 +1,6 @@
 // Generates programs from patterns, in which V is a variable, W a new word, A an atom, E an
-// expression and S statements.
+// expression and S statements. For listed functions that have a body, D is a definition, H a way to
+// handle the parameter x, X a value that may have x in it and L a later look at where it went.
 import random
 
 pub data Grammar { atoms: List<Text>, expressions: List<Text>, statements: List<Text> }
@@ -136,6 +137,76 @@ const more_statements: List<Text> = [
   `(function () { var a = A; var b = A; f = function () { S }; S })(); S f();`,
 ]
 
+const definitions: List<Text> = [
+  `function show(x) { H H }`,
+  `function show(x) { H H }`,
+  `function show() { var x = arguments[0]; H }`,
+  `show = function (x) { H H };`,
+  `function real(x) { H H } show = next() ? real : draw;`,
+  `function make() { return function (x) { H H }; } show = make();`,
+  `all = [function (x) { H H }]; show = all[0];`,
+  `pane.setText = function (x) { H H }; function show(x) { pane.setText(X); }`,
+  `key = "setText"; pane[key] = function (x) { H H }; function show(x) { pane.setText(X); }`,
+  `function label(y, x) { H H } function show(x) { label(1, X); }`,
+  `function log(x) { H H } function show(x) { log(X); }`,
+]
+
+const handlings: List<Text> = [
+  "draw(X);",
+  "draw(X);",
+  "y = X;",
+  "y += X;",
+  "o.last = X;",
+  "o.last = X;",
+  "pane.last += X;",
+  "this.last = X;",
+  `p = {last: X};`,
+  `draw({last: X});`,
+  "helper(X);",
+  "helper(X);",
+  "second(1, X);",
+  "o.pass(X);",
+  "callback(X);",
+  "o[1] = X;",
+  "r = [1]; r[0] = X;",
+  "keys[X];",
+  "seen.has(X);",
+  "if (equals(X, 1)) draw(1);",
+  "if (next()) return X;",
+  `try { throw X; } catch (y) { keys[y]; }`,
+]
+
+const carriers: List<Text> = ["x", "x", "x", "x", "y", "x + 1", "(x || 1)", "[x]", "arguments[0]"]
+
+const looks: List<Text> = [
+  "log(o.last);",
+  "o.first == 1;",
+  "y == 1;",
+  "r == 1;",
+  "o.last == 1;",
+  "p.last == 1;",
+  `setting(pane["last"]);`,
+  "o[last] == 1;",
+  "p[last] == 1;",
+  "o[1] == 1;",
+  "for (q of pane) keys[q];",
+  "q = [o]; q[0][last] == 1;",
+  "pane.other = o; pane.other[last] == 1;",
+  "function look(q) \{ q[last] == 1; } look(o);",
+  "function look() \{ arguments[0][last] == 1; } look(o);",
+  "function get() \{ return o; } get()[last] == 1;",
+  "o.look = function () \{ this[last] == 1; }; o.look();",
+]
+
+// A listed function, and the functions that it may hand its argument on to.
+pub const listed_function = """
+  D
+  function helper(x) \{ H }
+  function second(y, x) \{ H }
+  o.pass = function (x) \{ H };
+  callback = function (x) \{ H };
+  """
+
 pub type Generator { grammar: read Grammar, rng: random.Rng }
 
 pub fn Generator.new(grammar: Grammar, seed: Int) -> Generator {
@@ -151,6 +222,10 @@ pub fn Generator.expand(edit self, pattern: Str, depth: Int) -> Text {
       'A' => text.add(@one_of(@grammar.atoms, depth))
       'E' => text.add(@one_of(if depth > 0 { @grammar.expressions } else { @grammar.atoms }, depth))
       'S' => for _ in 0..depth { text.add(@one_of(@grammar.statements, depth) + "\n") }
+      'D' => text.add(@one_of(definitions, depth))
+      'H' => text.add(@one_of(handlings, depth))
+      'X' => text.add(@one_of(carriers, depth))
+      'L' => text.add(@one_of(looks, depth))
       else => text.push_char(char)
     }
   }
