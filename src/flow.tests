@@ -32,6 +32,7 @@ test "loops" {
   expect shown(`var m = "A"; while (c) { show(m); m = "B"; if (d) continue; m = "x"; break; }`)
     == "AB"
   expect shown(`var m = "x"; do { m = "A"; if (d) break; m = "B"; } while (c); show(m);`) == "AB"
+  expect shown(`var m = "x"; do { m = "y"; continue; } while (m = "A"); show(m);`) == "A"
   expect shown(`for (var m = "A"; c; m = "B") { show(m); m = "x"; }`) == "AB"
   expect shown(`var m = "x"; for (m of list) show(m);`) == ""
 }
@@ -48,6 +49,7 @@ test "a switch falls through, and may match no case" {
 test "a catch or a finally can be entered from anywhere in its try" {
   expect shown(`var m = "A"; try { m = "B"; f(); m = "C"; } catch (e) { show(m); }`) == "ABC"
   expect shown(`while (c) { try { break; } finally { m = "A"; } m = 0; } show(m);`) == "A"
+  expect shown(`while (c) { try { continue; } finally { m = "A"; } m = 0; } show(m);`) == "A"
 }
 
 test "variables of one name are kept apart, and shared ones are followed" {

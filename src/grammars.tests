@@ -132,6 +132,9 @@ const more_statements: List<Text> = [
   `try { S if (next()) throw A; S } catch (b) { S } finally { S }`,
   `try { try { S a += A + crash(); } finally { S } } catch (e) { S }`,
   `while (next()) { try { S if (next()) break; S if (next()) continue; } finally { S } S }`,
+  `while (next()) { try { if (next()) break; } finally { a = A; } a = A; }`,
+  `while (next()) { try { if (next()) continue; } finally { a = A; } a = A; }`,
+  `do { S } while ((V = A) && next());`,
   `function g(a) { var b = A; var c = A; S if (next()) return A; S } g(A);`,
   `(function (a, b, c) { try { S if (next()) return; S } finally { S } S })(A, list);`,
   `(function () { var a = A; var b = A; f = function () { S }; S })(); S f();`,
