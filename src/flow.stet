@@ -17,6 +17,10 @@ pub type EdgeKind =
   | derived    // it goes into something that we can't see through, and may come out
   | relayed    // it's put in a field or passed to a function, and comes out here
 
+// The ways that a text becomes all or part of another value, by variables alone or by any route.
+pub const direct: List<EdgeKind> = [:copied, :glued, :contained]
+pub const direct_or_relayed: List<EdgeKind> = [:copied, :glued, :contained, :relayed]
+
 pub data Edge { from: Node, to: Node, kind: EdgeKind }
 
 // The uses that may depend on a string's exact text.
@@ -48,11 +52,12 @@ pub fn node(id: ExprId) -> Node { Int(id) }
 // For each node, returns the index of the nearest goal that it reaches by these kinds of edge.
 pub fn Flow.nearest(self, goals: [Node], along: [EdgeKind]) -> List<Size?> {
   claim result.size == @node_count
-  claim every goal in goals { reach.is_found(result, goal) }
-  claim every edge in @edges {
-    if along.has(edge.kind) and reach.is_found(result, edge.to) {
-      reach.is_found(result, edge.from)
+  claim every goal in goals {
+    every path: List<Edge>, from: Node {
+      if @leads(path, along, from, goal) { reach.is_found(result, from) }
     }
+  } by {
+    found_along(self, result, path, along, from, goal)
   }
 
   var sources = List.filled(@node_count, List<Node>())
@@ -65,6 +70,36 @@ pub fn Flow.nearest(self, goals: [Node], along: [EdgeKind]) -> List<Size?> {
   }
 
   reach.nearest_goals(sources, goals)
+}
+
+// Whether the value at `from` gets to `to` by this path, which has only these kinds of edge.
+pub spec fn Flow.leads(self, path: [Edge], along: [EdgeKind], from: Node, to: Node) -> Bool {
+  first = path.first() else return from == to
+  @edges.has(first)
+    and along.has(first.kind)
+    and first.from == from
+    and @leads(path[1..], along, first.to, to)
+}
+
+proof fn found_along(
+  flow: Flow,
+  nearest: [Size?],
+  path: [Edge],
+  along: [EdgeKind],
+  from: Node,
+  to: Node,
+) {
+  require every edge in flow.edges {
+    if along.has(edge.kind) and reach.is_found(nearest, edge.to) {
+      reach.is_found(nearest, edge.from)
+    }
+  }
+
+  claim if flow.leads(path, along, from, to) and reach.is_found(nearest, to) {
+    reach.is_found(nearest, from)
+  }
+
+  if path.first() is some(first) { found_along(flow, nearest, path[1..], along, first.to, to) }
 }
 
 // For each node, returns whether it may reach the screen once the `dropped` nodes are gone.

@@ -1,5 +1,5 @@
 // Finds the values that must keep their exact text, and so are held back from translation.
-import ./flow { EdgeKind, Flow, Use, UseKind, node }
+import ./flow { Edge, EdgeKind, Flow, Use, UseKind, node }
 import ./sentences { Sentence }
 import ./syntax { ExprId }
 import ./variables { Node }
@@ -21,41 +21,54 @@ table danger(kind: UseKind, is_handover: Bool) -> Danger {
   :translated        | _                                        => :translated
 }
 
+fn danger_of(use: Use) -> Danger { danger(use.kind, use.is_handover) }
+
+// A listed function is expected to hand its argument over to the toolkit.
+fn carriers(wanted: Danger) -> List<EdgeKind> {
+  if wanted is :handed_over { flow.direct } else { flow.direct_or_relayed }
+}
+
 pub fn find(graph: Flow, all: [Sentence]) -> Holds {
-  claim result.is_closed(graph)
-  claim every use in graph.uses { result.has(node(use.value)) }
+  claim every use in graph.uses {
+    along = if use.kind is :stored | :passed and use.is_handover {
+      flow.direct
+    } else {
+      flow.direct_or_relayed
+    }
+
+    result.covers(graph, node(use.value), along)
+  }
 
   var holds = Holds { by_node: List.filled<Hold?>(graph.node_count, none) }
-  holds.add_uses(graph, :examined, along: [:copied, :glued, :contained, :relayed])
-  holds.add_uses(graph, :out_of_sight, along: [:copied, :glued, :contained, :relayed])
-
-  // A listed function is expected to hand its argument over to the toolkit.
-  holds.add_uses(graph, :handed_over, along: [:copied, :glued, :contained])
-  holds.spread(graph, holds.namesakes(all), along: [:copied, :glued, :contained])
+  holds.add_uses(graph, :examined)
+  holds.add_uses(graph, :out_of_sight)
+  holds.add_uses(graph, :handed_over)
+  holds.spread(graph, holds.namesakes(all), along: flow.direct)
 
   // This comes last, since a text that's already translated in one place can be in another too.
-  holds.add_uses(graph, :translated, along: [:copied, :glued, :contained, :relayed])
+  holds.add_uses(graph, :translated)
   holds
 }
 
 type Cause { node: Node, hold: Hold }
 
-fn Holds.add_uses(edit self, graph: Flow, wanted: Danger, along: [EdgeKind]) {
-  proved require @is_closed(graph), along.has(:copied), along.has(:glued), along.has(:contained)
-  claim @is_closed(graph) and @includes(old self)
+fn Holds.add_uses(edit self, graph: Flow, wanted: Danger) {
+  proved require @by_node.size == graph.node_count
+  claim @includes(old self)
   claim every use in graph.uses {
-    if danger(use.kind, use.is_handover) == wanted { @has(node(use.value)) }
+    if danger_of(use) == wanted { @covers(graph, node(use.value), carriers(wanted)) }
   }
 
-  uses = graph.uses.filter(use => danger(use.kind, use.is_handover) == wanted)
-  @spread(graph, uses.map(use => Cause { node: node(use.value), hold: Hold { use } }), along)
+  uses = graph.uses.filter(use => danger_of(use) == wanted)
+  causes = uses.map(use => Cause { node: node(use.value), hold: Hold { use } })
+  @spread(graph, causes, along: carriers(wanted))
 }
 
 // Holds each cause, and all that flows into it.
 fn Holds.spread(edit self, graph: Flow, causes: [Cause], along: [EdgeKind]) {
-  proved require @is_closed(graph), along.has(:copied), along.has(:glued), along.has(:contained)
-  claim @is_closed(graph) and @includes(old self)
-  claim every cause in causes { @has(cause.node) }
+  proved require @by_node.size == graph.node_count
+  claim @includes(old self)
+  claim every cause in causes { @covers(graph, cause.node, along) }
 
   nearest = graph.nearest(causes.map(cause => cause.node), along)
   @by_node = List.filled_by(
@@ -102,15 +115,15 @@ pub spec fn Holds.has(self, at: Int) -> Bool {
   0 <= at < @by_node.size and @by_node[at] is not none
 }
 
-// Whatever becomes part of a held value is held too.
-pub spec fn Holds.is_closed(self, graph: Flow) -> Bool {
-  @by_node.size == graph.node_count and every edge in graph.edges {
-    if edge.kind is :copied | :glued | :contained and @has(edge.to) { @has(edge.from) }
+// Whether all that gets to `goal` by these kinds of edge is held.
+pub spec fn Holds.covers(self, graph: Flow, goal: Node, along: [EdgeKind]) -> Bool {
+  every path: List<Edge>, from: Node {
+    if graph.leads(path, along, from, goal) { @has(from) }
   }
 }
 
 spec fn Holds.includes(self, other: Holds) -> Bool {
-  every at in 0..other.by_node.size {
+  @by_node.size == other.by_node.size and every at in 0..other.by_node.size {
     if other.has(at) { @has(at) }
   }
 }

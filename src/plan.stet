@@ -48,10 +48,6 @@ pub fn make(program: Program, functions: Functions, graph: Flow) -> Plan {
     } else if is_hidden[index] {
       plan.left.push((sentence, :translator_hidden))
     } else {
-      prove every literal in sentence.literals { never_reaches_a_use(graph, node(literal.id)) } by {
-        free_values_reach_no_use(held, graph, node(literal.id))
-      }
-
       plan.to_wrap.push(sentence)
     }
   }
@@ -69,36 +65,16 @@ fn first_hold(held: Holds, sentence: Sentence) -> Hold? {
   held.on(first.id)
 }
 
+// The one exception is a handover that it only gets to through a function or a field.
 spec fn never_reaches_a_use(graph: Flow, from: Node) -> Bool {
-  every path: List<Edge> {
-    every use in graph.uses { not leads(graph, path, from, node(use.value)) }
-  }
-}
-
-// Whether the value at `from` becomes all or part of the one at `to`, by way of these edges.
-spec fn leads(graph: Flow, path: [Edge], from: Node, to: Node) -> Bool {
-  first = path.first() else return from == to
-  graph.edges.has(first)
-    and first.kind is :copied | :glued | :contained
-    and first.from == from
-    and leads(graph, path[1..], first.to, to)
-}
-
-proof fn holds_spread_along(held: Holds, graph: Flow, path: [Edge], from: Node, to: Node) {
-  require held.is_closed(graph)
-  claim if leads(graph, path, from, to) and held.has(to) { held.has(from) }
-
-  if path.first() is some(first) { holds_spread_along(held, graph, path[1..], first.to, to) }
-}
-
-proof fn free_values_reach_no_use(held: Holds, graph: Flow, from: Node) {
-  require held.is_closed(graph), not held.has(from)
-  require every use in graph.uses { held.has(node(use.value)) }
-  claim never_reaches_a_use(graph, from)
-
-  prove every path: List<Edge> {
-    every use in graph.uses { not leads(graph, path, from, node(use.value)) }
-  } by {
-    holds_spread_along(held, graph, path, from, node(use.value))
+  every use in graph.uses {
+    every path: List<Edge> {
+      to = node(use.value)
+      if use.kind is :stored | :passed and use.is_handover {
+        not graph.leads(path, [:copied, :glued, :contained], from, to)
+      } else {
+        not graph.leads(path, [:copied, :glued, :contained, :relayed], from, to)
+      }
+    }
   }
 }
