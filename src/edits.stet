@@ -18,14 +18,24 @@ pub fn wrap(program: Program, sentence: Sentence, translator: Str) -> List<Edit>
   claim result[0].span.start == sentence.span.start
     and result[result.size - 1].span.end == sentence.span.end
 
+  // The call opens with a literal whose value is exactly the template.
+  claim any spelling: Text {
+    literal.stands_for(spelling, sentence.message().template)
+      and result[0].text.starts_with("{translator}({spelling}")
+  }
+
   file = program.files[sentence.whole.file]
   message = sentence.message()
   originals = sentence.literals.map(original => original.id.span.of(file.source.text)).join("")
 
   var edits = List<Edit>(), start = sentence.span.start
-  var pending = "{translator}({literal.write(message.template, originals)}"
+  spelling = literal.write(message.template, originals)
+  var pending = "{translator}({spelling}"
   for index, insert in message.inserts {
     invariant edits.size == index
+    invariant (if index == 0 { pending } else { edits[0].text }).starts_with(
+      "{translator}({spelling}"
+    )
     invariant start
       == if index == 0 { sentence.span.start } else { message.inserts[index - 1].span.end }
 
@@ -71,14 +81,60 @@ fn last_line_break(code: Str) -> Str? {
   code[start..code.size - code[last + 1..].trim_start().size]
 }
 
-// Insertions at one place are made in the order that they're given.
+// Insertions at one place are made in the order that they're given. Edits that overlap are a bug,
+// and it panics on them.
 pub fn apply(text: Str, edits: [Edit]) -> Text {
+  require every change in edits { change.span.end <= text.size }
+  claim result.bytes == spliced(text.bytes, in_order(edits))
+
+  // No byte that's outside the edits is changed or lost, and nothing else is added.
+  claim every at in 0..text.size {
+    if is_untouched(edits, at) { result.bytes.get(at + growth_before(edits, at)) == text[at] }
+  }
+
+  claim result.size == text.size + edits.sum(growth)
+
+  ordered = in_order(edits)
   var edited = "", done = 0
-  for change in edits.sorted_by(change => (change.span.start, change.span.end)) {
+  for index, change in ordered {
+    invariant done <= text.size and every earlier in ordered[..index] { earlier.span.end <= done }
+    invariant edited.bytes == spliced(text.bytes[..done], ordered[..index])
+    invariant edited.size == done + ordered[..index].sum(growth)
+    invariant every at in 0..done {
+      if is_untouched(ordered[..index], at) {
+        edited.bytes.get(at + growth_before(ordered[..index], at)) == text[at]
+      }
+    }
+
     edited.add(text[done..change.span.start])
     edited.add(change.text)
     done = change.span.end
   }
 
   edited + text[done..]
+}
+
+fn in_order(edits: [Edit]) -> List<Edit> {
+  claim is_permutation(result, edits)
+
+  edits.sorted_by(change => (change.span.start, change.span.end))
+}
+
+// The text with each edit's span replaced, starting from the last.
+spec fn spliced(text: [u8], edits: [Edit]) -> [u8] {
+  last = edits.last() else return text
+  if last.span.end > text.size { return [] }
+  spliced(text[..last.span.start], edits[..edits.size - 1])
+    + last.text.bytes
+    + text[last.span.end..]
+}
+
+spec fn is_untouched(edits: [Edit], at: Int) -> Bool {
+  every change in edits { not change.span.start <= at < change.span.end }
+}
+
+spec fn growth(change: Edit) -> Int { change.text.size - (change.span.end - change.span.start) }
+
+spec fn growth_before(edits: [Edit], at: Int) -> Int {
+  edits.sum(change => if change.span.end <= at { growth(change) } else { 0 })
 }
