@@ -25,6 +25,8 @@ type SourceFiles = List<cli.File> where it.size > 0
 type Failure = bad_input(Text) | write_failed(Text)
 
 fn main() -> u8 {
+  claim never uses files except [run]
+
   options = cli.read<Options>("wrap-strings") catch e { return cli.report(e) }
   outcome = run(options) catch failure {
     return match failure {
@@ -48,6 +50,9 @@ fn run(options: Options) -> Outcome {
   // Only --write changes a file.
   claim never uses files except [files.read, save]
   claim if not options.write { save never called }
+
+  // Nothing is written until every source has been understood.
+  claim before save(_, _, _) { wrapper.wrap_all returned _ }
 
   lists = read_lists(options.functions)
   files = without_repeats(options.sources) catch e { fail Failure.bad_input("{e}") }
@@ -96,6 +101,8 @@ fn without_repeats(files: [cli.File]) -> List<cli.File> {
 
 // Replaces the file all at once, unless somebody has edited it since it was read.
 fn save(path: Path, before: Str, after: Str) {
+  claim never uses files except [io.update, io.sync, io.sync_parent]
+
   // An earlier run may have been stopped just before its change was safe on the disk.
   if after == before {
     io.sync(path)
