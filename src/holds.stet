@@ -70,6 +70,7 @@ fn Holds.spread(edit self, graph: Flow, causes: [Cause], along: [EdgeKind]) {
   claim @includes(old self)
   claim every cause in causes { @covers(graph, cause.node, along) }
 
+  if causes.is_empty() { return }
   nearest = graph.nearest(causes.map(cause => cause.node), along)
   @by_node = List.filled_by(
     @by_node.size,

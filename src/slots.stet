@@ -30,7 +30,8 @@ pub fn Slots.get(edit self, owner: Node?, take slot: Slot, value: Node) {
 
 // Links each put to the gets that may see it, through new nodes that are numbered from
 // `node_count`. `same` has the pairs of values that may be the same to begin with.
-pub fn Slots.link(self, same: [(Node, Node)], node_count: Size) -> Links {
+pub fn Slots.link(take self, same: [(Node, Node)], node_count: Size) -> Links {
+  @drop_unmatched()
   var groups = @groups(same)
   var links = Links { node_count }, slot_nodes = Map<(Node?, Slot), Node>()
   for access in @gets {
@@ -45,6 +46,14 @@ pub fn Slots.link(self, same: [(Node, Node)], node_count: Size) -> Links {
 
   links.node_count += slot_nodes.size
   links
+}
+
+// This only saves time. Most names aren't functions, and most programs never read `arguments`.
+fn Slots.drop_unmatched(edit self) {
+  filled = Set.of(@puts.map(access => access.slot))
+  @gets.retain(access => filled.has(access.slot))
+  wanted = Set.of(@gets.map(access => access.slot))
+  @puts.retain(access => wanted.has(access.slot))
 }
 
 fn Slots.groups(self, same: [(Node, Node)]) -> Groups {

@@ -10,12 +10,13 @@ def repeat(pattern, count):
     return "".join(pattern.replace("#", str(n)) for n in range(count))
 
 
-def check(name, before, after):
+def check(name, before, after, exit_code=0):
     Path("source.js").write_text(before)
     started = time.monotonic()
     for options in [], ["--write"]:
         command = [os.environ["PROGRAM"], "--functions", "lists", *options, "source.js"]
-        subprocess.run(command, check=True, capture_output=True, timeout=50)
+        result = subprocess.run(command, capture_output=True, timeout=50)
+        assert result.returncode == exit_code, (name, result.returncode, result.stderr[-500:])
     assert Path("source.js").read_text() == after, name
     print(f"{name}: {time.monotonic() - started:.1f} s")
 
@@ -44,4 +45,33 @@ check(
     "one message of 20,000 statements",
     'm = "All";\n' + repeat("m += v#;\n", 20_000) + "show(m);\n",
     'm = tr("All' + repeat("{#}", 20_000) + '"' + repeat(", v#", 20_000) + ");\nshow(m);\n",
+)
+
+
+# Each of these hands the argument on 20,000 times, to an x that's either drawn or compared.
+def check_relay(name, before_end, after_end=""):
+    source = before_end + "END" + after_end + "\nshow(TEXT);\n"
+    drawn, compared = source.replace("END", "draw(x);"), source.replace("END", "x == z;")
+    check(name, drawn.replace("TEXT", '"Stop"'), drawn.replace("TEXT", 'tr("Stop")'))
+    held = compared.replace("TEXT", '"Stop"')
+    check(f"{name}, compared", held, held, exit_code=1)
+
+
+def chain(pattern):
+    return "".join(pattern.replace("#", str(n)).replace("@", str(n + 1)) for n in range(20_000))
+
+
+check_relay(
+    "a chain of calls",
+    "function show(x) { f0(x); }\n" + chain("function f#(x) { f@(x); }\n") + "function f20000(x) { ",
+    " }",
+)
+check_relay(
+    "a chain of fields",
+    "function show(x) { o.f0 = x; }\n" + chain("o.f@ = o.f#;\n") + "x = o.f20000; ",
+)
+check_relay(
+    "a function inside many lists",
+    "a0 = function (x) { ",
+    " };\n" + chain("a@ = [a#];\n") + "b0 = a20000;\n" + chain("b@ = b#[0];\n") + "show = b20000;",
 )
