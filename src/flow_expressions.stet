@@ -135,6 +135,8 @@ fn Tracer.call(edit self, id: ExprId, callee: ExprId, arguments: [ExprId], is_st
     }
   }
 
+  if listing is none { @call_back(id, callee, arguments) }
+
   // The translation call has to look at its inserts, and is trusted only to fill them in.
   if listing?.role is not some(:translate) { @enter(id, callee, name, arguments) }
 }
@@ -155,6 +157,7 @@ fn Tracer.visit_function(edit self, id: ExprId, function: Function) {
   for index, parameter in function.parameters {
     @bind(parameter)
     @slots.get(node(id), :argument(index), node(parameter))
+    @slots.get(node(id), :any_argument, node(parameter))
   }
 
   @block(function.body)

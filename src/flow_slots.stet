@@ -25,13 +25,35 @@ fn Tracer.enter(edit self, call: ExprId, callee: ExprId, name: Str, arguments: [
   }
 
   @slots.get(node(callee), :result, node(call))
-  if @program.without_parentheses(callee).kind is :field(object, _) | :item(object, _) {
-    @slots.put(node(callee), :receiver, node(object))
-  }
+  if @receiver(callee) is some(object) { @slots.put(node(callee), :receiver, node(object)) }
 
   // A function may be defined as `alert` and called as `window.alert`, or the other way round.
   (_, method) = name.cut_last('.')
   @slots.get(none, if method is some(last) { :function(last) } else { :field(name) }, node(callee))
+}
+
+// The toolkit may call a function that it's given, with the other arguments as `later(f, x)` does,
+// or with those that the result is called with, as `f.bind(o)` does.
+fn Tracer.call_back(edit self, call: ExprId, callee: ExprId, arguments: [ExprId]) {
+  passed = @new_node()
+  @slots.get(node(call), :arguments, passed)
+  if @receiver(callee) is some(object) { @slots.put(node(object), :any_argument, passed) }
+  for argument in arguments {
+    @flow.edges.push(Edge { from: node(argument), to: passed, kind: :relayed })
+    @slots.put(node(argument), :any_argument, passed)
+  }
+}
+
+fn Tracer.receiver(self, callee: ExprId) -> ExprId? {
+  match @program.without_parentheses(callee).kind {
+    :field(object, _) | :item(object, _) => object
+    else => none
+  }
+}
+
+fn Tracer.new_node(edit self) -> Node {
+  @flow.node_count += 1
+  @flow.node_count - 1
 }
 
 // Gives a name the values that no assignment does.
@@ -39,9 +61,9 @@ fn Tracer.get_implicit(edit self, name: Str, id: ExprId) {
   @slots.get(none, :function(name), node(id))
   function = @function else return
   if name == "arguments" {
-    item = @flow.node_count
-    @flow.node_count += 1
+    item = @new_node()
     @slots.get(function, :arguments, item)
+    @slots.get(function, :any_argument, item)
     @slots.put(node(id), :contents, item)
     @flow.edges.push(Edge { from: item, to: node(id), kind: :contained })
   } else if name == "this" {

@@ -147,6 +147,8 @@ const definitions: List<Text> = [
   `show = function (x) { H H };`,
   `function real(x) { H H } show = next() ? real : draw;`,
   `function make() { return function (x) { H H }; } show = make();`,
+  `function real(x) { H H } show = real.bind(o);`,
+  `show = once(function (x) { H H });`,
   `all = [function (x) { H H }]; show = all[0];`,
   `pane.setText = function (x) { H H }; function show(x) { pane.setText(X); }`,
   `key = "setText"; pane[key] = function (x) { H H }; function show(x) { pane.setText(X); }`,
@@ -168,6 +170,8 @@ const handlings: List<Text> = [
   "helper(X);",
   "helper(X);",
   "second(1, X);",
+  "later(second, 1, X);",
+  `later(function () { var x = arguments[0]; keys[x]; }, X);`,
   "o.pass(X);",
   "callback(X);",
   "o[1] = X;",

@@ -163,3 +163,14 @@ test "a listed function may hand its argument over, or give it to another that's
   body = each("draw(1, x);", `draw({text: x});`, "pane.text += x;", "return pane.setText(x);")
   expect reason_with("function show(x) \{ {body} }") == "free"
 }
+
+test "a function that's given to the toolkit may be called back" {
+  code = each(
+    `function show(x) { later(count, 100, x); }`,
+    `show = count.bind(o);`,
+    `show = once(count);`,
+  )
+  expect reason_with("function count(k) \{ seen[k] = 1; } {code}") == "key"
+  expect reason_with(`function show(x) { draw(x); onClick(ok, function (k) { seen[k]; }); }`)
+    == "free"
+}

@@ -325,6 +325,10 @@ fn Machine.call(edit self, callee: Expr, arguments: [Expr], scope: ScopeId) -> V
   if function is :function(defined, outer) { return @enter(defined, outer, this, values) }
   match name {
     "crash" => fail Jump.thrown(:number(0))
+    "bind" => return this
+    "once" => return values[0]
+    "later" if values[0] is :function(defined, outer) =>
+      _ = @enter(defined, outer, this, values[1..])
     "next" => @list_size += 1
     "setting" | "equals" | "has" => for value in values { _ = @examine(value) }
     else => {}

@@ -12,6 +12,7 @@ pub type Slot =
   | contents        // all of the fields and items
   | argument(Size)
   | arguments
+  | any_argument  // what the toolkit may pass, in any position
   | receiver
   | result
 
