@@ -3,6 +3,9 @@
 ## Open questions
 - **Which language are the utilities in?** The spec only says "a simple call syntax". We read a
   small language with braces and `+` that's spelled like JavaScript, which README.md describes.
+- **Does it have JavaScript's back doors to a variable?** We assume not: `window.m` isn't the global
+  `m` (except to call a function), `arguments` doesn't change with the parameters, and there's no
+  `eval`. If it does, a comparison made that way is missed.
 - **How does the vendor's translation call write a placeholder?** We write `tr("{0} of {1}", a, b)`,
   with `{{` and `}}` for braces. The call's name can be chosen, but not this form.
 - **Is "a string used in a comparison" one value, or a text wherever it's written?** We take the
@@ -23,12 +26,21 @@
 ## Other rules
 - A string is also held if it goes where a comparison could hide: if it's returned, thrown, stored
   in a field, indexed, has a method called on it, or is passed as an unlisted argument. So is one
-  that's glued into a held string, or that a listed function's own body examines.
+  that's glued into a held string.
+- The same goes for a listed function's argument inside its body, except that it may be stored in a
+  named field, or passed in a statement of its own to a global function that's never reassigned.
+  It's then followed, and held if it goes on to any other of those uses.
+- A stored string may come out of any object's field of that name, so `pane.text = x` in a listed
+  function and `box.text == ""` anywhere hold all that the function is given. With a computed key,
+  as in `o[k]`, it only comes out of an object that may be the same one.
+- A function that's passed to an unlisted one may be called with the other arguments, or with those
+  that the result is called with.
 - A message is held if one of its literals, or a row of them, has exactly the words of a held string.
   Text that comes back from the toolkit isn't matched in any looser way.
 - A held string is only reported if it may reach the screen.
 - Text with no letters isn't wrapped, and nor is the first argument of a translation call.
-- Nothing is wrapped where the translation call's name is a variable. That's reported.
+- Nothing is wrapped where the translation call's name is a variable. That's reported. A local
+  function of that name counts as unlisted.
 - Operands before the first string may be numbers, so `a + b + " files"` has one placeholder.
 - A value that may be a list is passed as `"" + value` if a later insert could change it, as a call
   could. Reading a field, and turning a value to text, are taken to change nothing.

@@ -45,24 +45,42 @@ They're UTF-8, in a small language that's spelled like JavaScript. It has calls,
 anything to a string. Classes, arrow functions, template strings and regular expressions are refused,
 with a line and column.
 
-Strings aren't followed into fields, or through the bodies of unlisted functions. If your own helper
-shows its argument, list it under `display`. Text that comes back from the toolkit, such as a clicked
-button's label, is only known to be compared if the sources spell out the same text for that.
+To find what's shown, strings are only followed through variables. If your own helper shows its
+argument, list it under `display`.
+
+If a listed function is defined in the sources, its argument is followed on through calls, fields
+and `arguments`, to see whether it's compared. The function may hand it to the toolkit by setting a
+field, as in `pane.text = x;`, or by a plain call whose result is ignored, as in `draw(x);`. Any
+other unlisted call holds the string, so list that one too if it only shows or logs.
+
+The command can't see what the toolkit does, and that includes the methods of lists. Text that comes
+back from it, such as a clicked button's label, is only known to be compared if the sources spell
+out the same text for that. An object that comes back from it is only matched by its fields' names.
 
 ## What's proved, and what's tested
 Proved:
 - Filling in a message's template gives exactly the text that gluing its pieces did, whatever is
-  inserted. Finding the pieces, and spelling the template as a literal, are only tested.
+  inserted. Finding the pieces is only tested.
+- The translation call opens with a literal that stands for exactly that template, by JavaScript's
+  rules for escapes. Reading the old literals, and the commas, comments, `"" +` and parentheses that
+  come after the new one, are only tested.
 - A message's edits begin and end where it does, and what they leave between them is each inserted
-  expression, once and in order. The text that they put in, and applying them, are only tested.
-- In the graph of where values go, no wrapped literal is copied, glued or listed into a comparison
-  or a key, by any path. Building that graph, following it into a listed function, and holding other
-  strings with the same text are only tested.
-- No file is changed without `--write`.
+  expression, once and in order.
+- Applying a file's edits replaces each one's span with its text, and changes no other byte. That
+  edits don't overlap is checked on every run, before anything is written. The order of two that
+  insert at one place, and giving each file its own edits, are only tested.
+- In the graph of where values go, no wrapped literal gets to a comparison or a key by any path of
+  copying, gluing, lists, fields and calls. Building that graph, and holding other strings with the
+  same text, are only tested.
+- No file is changed without `--write`, or before every source has been parsed.
 
 Only tested:
-- 10,000 generated programs are run in an interpreter before and after. They make the same calls
-  with the same texts, no translation is compared or used as a key, and unless something is reported
-  no words are shown untranslated. They keep their comments, and a second run changes nothing.
+- 43,000 generated programs are run before and after, in an interpreter that shares no code with the
+  command. They have every kind of statement, parameters, fields, second files and listed functions
+  with bodies. They make the same calls with the same texts, no translation is compared or used as a
+  key, and each word that's shown by way of variables is translated or in the report. They keep their
+  comments, and a second run changes nothing. `new`, `delete` and leaving logged words alone only
+  have single examples. No real JavaScript engine has run the output.
+- The parser groups the binary operators, and reads each escape, as that interpreter's own reader does.
 - After a crash, a power cut or a disk error, a source is the old one or the new one.
-- Large sources come out right. 100,000 lines take well under a second.
+- Large sources come out right. Timed by hand, 100,000 lines take about half a second or less.
