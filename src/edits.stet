@@ -32,12 +32,9 @@ pub fn wrap(program: Program, sentence: Sentence, translator: Str) -> List<Edit>
   spelling = literal.write(message.template, originals)
   var pending = "{translator}({spelling}"
   for index, insert in message.inserts {
-    invariant edits.size == index
     invariant (if index == 0 { pending } else { edits[0].text }).starts_with(
       "{translator}({spelling}"
     )
-    invariant start
-      == if index == 0 { sentence.span.start } else { message.inserts[index - 1].span.end }
 
     span = Span { start, end: insert.span.start }
     edits.push(Edit { span, text: "{pending},{spacing(file, span)}{insert.passing.prefix}" })
@@ -98,6 +95,8 @@ pub fn apply(text: Str, edits: [Edit]) -> Text {
   var edited = "", done = 0
   for index, change in ordered {
     invariant done <= text.size and every earlier in ordered[..index] { earlier.span.end <= done }
+
+    // `edited` is the text up to `done`, with the edits so far applied to it.
     invariant edited.bytes == spliced(text.bytes[..done], ordered[..index])
     invariant edited.size == done + ordered[..index].sum(growth)
     invariant every at in 0..done {

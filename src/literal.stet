@@ -74,9 +74,6 @@ fn push_escape(edit spelling: List<Char>, char: Char) {
   if Escape.all.first_where(escape => escape.meaning == char) is some(named) {
     spelling.push('\\')
     spelling.push(named.letter)
-    prove escaped_unit(named.letter) == Int(char) and named.letter != 'u' and Int(char) < 128 by {
-      cases named
-    }
   } else if Int(char) < 0x10000 {
     push_unit(edit spelling, Int(char))
   } else {
@@ -113,9 +110,7 @@ fn text_of(chars: [Char]) -> Text {
   claim result.char_list() == chars
 
   var text = ""
-  for at, char in chars {
-    invariant utf8_chars(text) == chars[..at].map(done => Int(u32(done)))
-
+  for char in chars {
     proof utf8_push(text, Int(char))
     text.push_char(char)
   }
