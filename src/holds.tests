@@ -35,7 +35,7 @@ test "other uses that may depend on the text" {
   expect reason_after(
     each("m.length;", "m.equals(a);", "m[0];", "for (c of m) ;", "[m].indexOf(a);")
   ) == "inspected"
-  expect reason_after("m * 2;") == "computed"
+  expect reason_after(each("m * 2;", "m -= 1;", "a |= m;", "a >>= m;")) == "computed"
   expect reason_after(each("return m;", "throw m;")) == "returned"
   expect reason_after(each("a.b = m;", "a[0] += m;", "a = \{b: m};")) == "stored"
   expect reason_after(each("f(m);", "new F([m]);", "label(m, a);")) == "passed"

@@ -77,6 +77,8 @@ test "calls, fields, lists and records" {
     == "ui.Box([a #] record('b' c 'd e' #))[compute(n #)].f()"
 }
 
+test "`new` is a call, even with no arguments" { expect shape("new ui.Box") == "ui.Box()" }
+
 test "a field that's assigned to is a key" { expect shape("a.b.c = d") == "set(a.b['c'] d)" }
 
 test "a mistake has its line and column" {
@@ -150,4 +152,8 @@ test "a var belongs to its function, and a let to its block" {
   expect meanings_of_x(`function f(x) { { let x; x; } x; g(function () { x; }); }`)
     == [0, 1, 1, 0, 0]
   expect meanings_of_x(`x; try { } catch (x) { x; } for (let x of y) x; x;`) == [0, 1, 1, 2, 2, 0]
+}
+
+test "the name of a function that's used as a value is only seen inside it" {
+  expect meanings_of_x(`x; f(function x() { x; }); x;`) == [0, 1, 0]
 }

@@ -97,6 +97,7 @@ test "statements aren't joined if that could change a sum, a list's text or a de
     `m = 1; m += 2; m += "A"; show(m);`,
     `m += "A"; m += list.pop(); show(m);`,
     `m = "A"; var m = m + b; show(m);`,
+    `m = 1; m -= 2; m += "A"; show(m);`,
   )
 
   expect run(text).texts[0] == text.replace(`"A"`, `tr("A")`)
