@@ -66,6 +66,11 @@ test "the sources may define the translation call" {
   expect rewritten("{definition} show('Hi');") == "{definition} show(tr('Hi'));"
 }
 
+test "the translation call isn't made to call itself" {
+  expect reported(`function tr(t) { log(t); return t; } function log(x) { show("Log: " + x); }`)
+    == "a.js:1:61: not wrapped: \"Log: \{0}\" is in code that `tr` may run"
+}
+
 test "statements that build up a sentence are joined" {
   expect rewritten(`var m = "Copied "; m += n; m = m + " of " + all; m += "."; show(m);`)
     == `var m = tr("Copied {0} of {1}.", n, all); show(m);`
