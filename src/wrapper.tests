@@ -1,3 +1,4 @@
+import ./routes
 import ./samples
 
 fn run(text: Str) -> Outcome { wrap_all([Source { name: "a.js", text }], samples.lists()) }
@@ -69,6 +70,44 @@ test "the sources may define the translation call" {
 test "the translation call isn't made to call itself" {
   expect reported(`function tr(t) { log(t); return t; } function log(x) { show("Log: " + x); }`)
     == "a.js:1:61: not wrapped: \"Log: \{0}\" is in code that `tr` may run"
+}
+
+// Checks that the code's own messages are left, and that those of another function aren't.
+fn check_translator(name: Str, code: Str) {
+  text = code + ` function greet() { show("Hi"); } greet();`
+  lists = functions.parse("display: show\ntranslate: {name}")
+  outcome = wrap_all([Source { name: "a.js", text }], lists)
+  expect outcome.texts[0] == text.replace(`"Hi"`, "{name}(\"Hi\")")
+  expect outcome.report.left.size == 1
+}
+
+test "all that the translation call may run is left, however it's defined" {
+  (name, definition) = each(
+    ("tr", `function tr(t) { BODY }`),
+    ("tr", `var tr = function (t) { BODY };`),
+    ("tr", `window.tr = function (t) { BODY };`),
+    ("i18n.t", `i18n = {t: function (t) { BODY }};`),
+    ("i18n.t", `function real(t) { BODY } i18n.t = real;`),
+  )
+  (body, rest) = each(
+    (`{ show("Missing"); }`, ""),
+    (`warn();`, `function warn() { show("Missing"); }`),
+    (`ui.check();`, `ui.check = function () { warn(); }; function warn() { show("Missing"); }`),
+    (`new Warning;`, `function Warning() { show("Missing"); }`),
+    (`warn.call(null);`, `function warn() { show("Missing"); }`),
+    (`load(path, warn);`, `function warn() { show("Missing"); }`),
+    (`t.replace(braces, function () { show("Missing"); });`, ""),
+  )
+  check_translator(name, "{definition.replace("BODY", body)} {rest}")
+}
+
+test "a function that the translation call runs is found by any route" {
+  for one in routes.all {
+    for other in routes.all {
+      ends = `first = function () { show("Missing"); }; function tr(t) { last(); } `
+      check_translator("tr", ends + routes.chain(one, other))
+    }
+  }
 }
 
 test "statements that build up a sentence are joined" {
