@@ -41,6 +41,8 @@
 - Text with no letters isn't wrapped, and nor is the first argument of a translation call.
 - Nothing is wrapped where the translation call's name is a variable. That's reported. A local
   function of that name counts as unlisted.
+- Nothing is wrapped in a function that the translation call may run, such as a logging function
+  that it tells of a missing text, since the two would call each other without end. That's reported.
 - Operands before the first string may be numbers, so `a + b + " files"` has one placeholder.
 - A value that may be a list is passed as `"" + value` if a later insert could change it, as a call
   could. Reading a field, and turning a value to text, are taken to change nothing.

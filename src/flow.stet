@@ -41,13 +41,18 @@ pub data Use { value: ExprId, kind: UseKind, is_handover: Bool = false }
 
 pub data Flow {
   node_count: Size,
-  unknown: Node,  // stands for any value that no assignment accounts for
+  unknown: Node,      // stands for any value that no assignment accounts for
+  translation: Node,  // stands for a run of the translation call
+  first_run: Node,
   edges: List<Edge> = [],
   uses: List<Use> = [],
   displayed: List<Node> = [],
 }
 
 pub fn node(id: ExprId) -> Node { Int(id) }
+
+// Returns the node that stands for a run of a function. It's relayed to the runs of its callers.
+pub fn Flow.run_of(self, function: ScopeId) -> Node { @first_run + Int(function) }
 
 // For each node, returns the index of the nearest goal that it reaches by these kinds of edge.
 pub fn Flow.nearest(self, goals: [Node], along: [EdgeKind]) -> List<Size?> {
@@ -124,13 +129,16 @@ type Tracer {
 
 pub fn trace_values(program: Program, functions: Functions) -> Flow {
   unknown = program.exprs.size
+  translation = unknown + 1
+  first_run = translation + 1
   var tracer = Tracer {
     program,
     functions,
     reassigned_globals: program.reassigned_globals(),
-    flow: Flow { node_count: unknown + 1, unknown },
+    flow: Flow { node_count: first_run + program.scopes.size, unknown, translation, first_run },
   }
 
+  tracer.run_translation()
   for file in program.files {
     tracer.variables.start_function()
     tracer.block(file.body)

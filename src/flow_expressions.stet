@@ -151,6 +151,7 @@ fn Tracer.is_global_function(self, callee: ExprId) -> Bool {
 
 fn Tracer.visit_function(edit self, id: ExprId, function: Function) {
   if function.name is some(name) { @slots.put(none, :function(name), node(id)) }
+  @slots.put(node(id), :run, @flow.run_of(function.scope))
   outside = @variables.here()
   outer_function = replace(edit @function, node(id))
   @variables.start_function()

@@ -24,6 +24,7 @@ fn Tracer.enter(edit self, call: ExprId, callee: ExprId, name: Str, arguments: [
     @slots.put(node(callee), :arguments, node(argument))
   }
 
+  @may_run(callee)
   @slots.get(node(callee), :result, node(call))
   if @receiver(callee) is some(object) { @slots.put(node(callee), :receiver, node(object)) }
 
@@ -37,11 +38,29 @@ fn Tracer.enter(edit self, call: ExprId, callee: ExprId, name: Str, arguments: [
 fn Tracer.call_back(edit self, call: ExprId, callee: ExprId, arguments: [ExprId]) {
   passed = @new_node()
   @slots.get(node(call), :arguments, passed)
-  if @receiver(callee) is some(object) { @slots.put(node(object), :any_argument, passed) }
+  if @receiver(callee) is some(object) { @may_call(object, passed) }
   for argument in arguments {
     @flow.edges.push(Edge { from: node(argument), to: passed, kind: :relayed })
-    @slots.put(node(argument), :any_argument, passed)
+    @may_call(argument, passed)
   }
+}
+
+fn Tracer.may_call(edit self, function: ExprId, passed: Node) {
+  @slots.put(node(function), :any_argument, passed)
+  @may_run(function)
+}
+
+fn Tracer.may_run(edit self, function: ExprId) {
+  @slots.get(node(function), :run, @flow.run_of(function.scope.function))
+}
+
+// Finds the translation call's definition by its last word, since nothing may call it yet.
+fn Tracer.run_translation(edit self) {
+  name = @functions.translator.cut_last('.').1 else @functions.translator
+  callee = @new_node()
+  @slots.get(none, :function(name), callee)
+  @slots.get(none, :field(name), callee)
+  @slots.get(callee, :run, @flow.translation)
 }
 
 fn Tracer.receiver(self, callee: ExprId) -> ExprId? {

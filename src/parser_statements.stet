@@ -203,10 +203,10 @@ fn Parser.function_expression(edit self) -> ExprKind {
 
 fn Parser.function(edit self, take name: Text?) -> ExprKind {
   @open_scope(is_function: true)
-  parameters = @parameters()
-  body = @block()
+  @program.scopes[@scope].names.add("arguments")
+  function = Function { name, scope: @scope, parameters: @parameters(), body: @block() }
   @close_scope()
-  :function(Function { name, parameters, body })
+  :function(function)
 }
 
 fn Parser.parameters(edit self) -> List<ExprId> {

@@ -12,6 +12,7 @@ pub data Plan { to_wrap: List<Sentence> = [], left: List<(Sentence, Obstacle)> =
 pub type Obstacle =
   | held(Hold)
   | translator_hidden  // its name means something else there
+  | run_by_translator  // it would call itself without end
 
 pub fn make(program: Program, functions: Functions, graph: Flow) -> Plan {
   // No wrapped string can get to a comparison, a key or any other use, however long the way.
@@ -25,16 +26,12 @@ pub fn make(program: Program, functions: Functions, graph: Flow) -> Plan {
   constants.retain((_, literal) => is_fragment(literal.text) and held.on(literal.id) is none)
   all = sentences.find(program, graph, known, constants).filter(sentence => sentence.has_words())
 
-  // Old code may well have a `tr` that's a table's row.
-  is_reassigned = program.reassigned_globals().has(functions.translator)
-  is_hidden = all.map(
-    sentence => is_reassigned or program.is_local(functions.translator, sentence.whole.scope)
-  )
+  obstacles = obstacles_to_calling(program, graph, functions.translator, all)
 
   // A fragment that's copied into a message no longer gets to the screen through its variable.
   var dropped_reads = Set<Node>()
   for index, sentence in all {
-    if is_hidden[index] or first_hold(held, sentence) is not none { continue }
+    if obstacles[index] is not none or first_hold(held, sentence) is not none { continue }
     dropped_reads.extend(sentence.literals.filter_map(literal => literal.read_at.map(node)))
   }
 
@@ -45,14 +42,36 @@ pub fn make(program: Program, functions: Functions, graph: Flow) -> Plan {
     if not shown[node(sentence.whole)] { continue }
     if first_hold(held, sentence) is some(hold) {
       plan.left.push((sentence, :held(hold)))
-    } else if is_hidden[index] {
-      plan.left.push((sentence, :translator_hidden))
+    } else if obstacles[index] is some(obstacle) {
+      plan.left.push((sentence, obstacle))
     } else {
       plan.to_wrap.push(sentence)
     }
   }
 
   plan
+}
+
+// For each sentence, returns why the translation call can't be made where it is.
+fn obstacles_to_calling(
+  program: Program,
+  graph: Flow,
+  translator: Str,
+  all: [Sentence],
+) -> List<Obstacle?> {
+  // Old code may well have a `tr` that's a table's row.
+  is_reassigned = program.reassigned_globals().has(translator)
+  in_translation = graph.nearest([graph.translation], along: [:relayed])
+  all.map(sentence => {
+    scope = program.exprs[sentence.whole].scope
+    if is_reassigned or program.is_local(translator, scope) {
+      some(Obstacle.translator_hidden)
+    } else if in_translation[graph.run_of(scope.function)] is not none {
+      some(Obstacle.run_by_translator)
+    } else {
+      none
+    }
+  })
 }
 
 // "Could not open " is a piece of a sentence, while "Untitled" is a value to insert in one.

@@ -27,6 +27,7 @@ fn Writer.explain(self, sentence: Sentence, obstacle: Obstacle) -> Text {
       "{subject} {hold.use.kind.description} at {@place_of(hold.use.value)}"
     }
     :translator_hidden => "is where `{@translator}` means something else"
+    :run_by_translator => "is in code that `{@translator}` may run"
   }
 
   @line(sentence, "not wrapped", reason)

@@ -1,5 +1,5 @@
-// The ways that a program can hand an object or a function on, for tests whose answer mustn't depend
-// on the way.
+// The ways that a program can hand an object or a function on, for tests whose answer mustn't
+// depend on the way.
 
 // Each gives B the value that A has. T stands for a name that's the route's own.
 pub const all: List<Text> = [

@@ -15,6 +15,7 @@ pub type Slot =
   | any_argument  // what the toolkit may pass, in any position
   | receiver
   | result
+  | run  // a function's run, which is part of its callers' runs
 
 // A slot with no owner is one that the whole program shares.
 pub data Access { owner: Node?, slot: Slot, value: Node }

@@ -46,7 +46,7 @@ pub type Operator =
 
 pub type Assignment = set | append | compute
 pub data Entry { key: ExprId, value: ExprId }
-pub data Function { name: Text?, parameters: List<ExprId>, body: BlockId }
+pub data Function { name: Text?, scope: ScopeId, parameters: List<ExprId>, body: BlockId }
 
 pub data Block { statements: List<Statement> }
 

@@ -110,6 +110,13 @@ test "a function that the translation call runs is found by any route" {
   }
 }
 
+test "the translation call doesn't run what's in another function's `arguments`" {
+  check_translator(
+    "tr",
+    `function tr(t) { show("Missing"); fill(t, arguments[1]); } function on() { listen(arguments[0]); } on(greet);`,
+  )
+}
+
 test "statements that build up a sentence are joined" {
   expect rewritten(`var m = "Copied "; m += n; m = m + " of " + all; m += "."; show(m);`)
     == `var m = tr("Copied {0} of {1}.", n, all); show(m);`
