@@ -174,3 +174,17 @@ test "a function that's given to the toolkit may be called back" {
   expect reason_with(`function show(x) { draw(x); onClick(ok, function (k) { seen[k]; }); }`)
     == "free"
 }
+
+test "an object is followed through a list's method, or a throw" {
+  code = each(`all.push(o); all[0][k] == z;`, `try { throw o; } catch (e) { e[k] == z; }`)
+  expect reason_with("function show(x) \{ o.last = x; } {code}") == "compared"
+}
+
+test "a listed function is found in a list, a new object or two wrappers" {
+  code = each(
+    `all = [count]; show = all.pop();`,
+    `function Box() { this.f = count; } show = new Box().f;`,
+    `show = once(count.bind(o));`,
+  )
+  expect reason_with("function count(k) \{ seen[k] = 1; } {code}") == "key"
+}
