@@ -1,3 +1,4 @@
+import ./routes
 import ./samples
 import ./values
 
@@ -187,4 +188,23 @@ test "a listed function is found in a list, a new object or two wrappers" {
     `show = once(count.bind(o));`,
   )
   expect reason_with("function count(k) \{ seen[k] = 1; } {code}") == "key"
+}
+
+// Checks that m is held if USE compares v, and free if it only logs it, by every pair of routes.
+fn check_routes(ways: [Text], ends: Str) {
+  for one in ways {
+    for other in ways {
+      code = ends.replace("ROUTES", routes.chain(one, other))
+      reasons = ["v == z;", "log(v);"].map(use => reason_with(code.replace("USE", use)))
+      if reasons != ["compared", "free"] { panic("{reasons} for {code}") }
+    }
+  }
+}
+
+test "a comparison is found by whatever route the object came" {
+  check_routes(routes.all, `function show(x) { first.text = x; } show(m); ROUTES v = last[k]; USE`)
+}
+
+test "a comparison is found by whatever route the listed function came" {
+  check_routes(routes.for_functions, `first = function (v) { USE }; ROUTES show = last;`)
 }

@@ -13,7 +13,34 @@ pub const all: List<Text> = [
   `function T(p) { B = p; } T(A);`,
   `function T() { B = arguments[0]; } T(A);`,
   `A.T = function () { B = this; }; A.T();`,
+  `try { throw A; } catch (e) { B = e; }`,
+  `function T() { this.T = A; } B = new T().T;`,
+  `function T() {} T.prototype[n] = A; B = new T()[n];`,
+  `function T() {} T.prototype = {T: A}; B = new T()[n];`,
+  `T.push(A); B = T[0];`,
+  `T.unshift(1, A); B = T.shift();`,
+  `T.splice(0, 0, A); B = T.splice(0, 1)[0];`,
+  `B = [A].slice().reverse().sort().pop();`,
+  `B = [A].filter(T).find(T);`,
+  `B = [A].concat()[0];`,
+  `B = [].concat(A)[0];`,
+  `B = [].concat([A])[0];`,
+  `B = [[A]].flat()[0];`,
+  `[A].forEach(function (p) { B = p; });`,
+  `[A].some(function (p, i, all) { B = all[i]; });`,
+  `[1].every(function () { B = this; }, A);`,
+  `B = [1].map(function () { return A; })[0];`,
+  `[1].reduce(function (p) { B = p; }, A);`,
+  `B = [1, 2].reduce(function () { return A; });`,
+  `function T(p) { B = p; } T.call(null, A);`,
+  `function T() { return this; } B = T.call(A);`,
+  `function T(p) { return p; } B = T.apply(null, [A]);`,
+  `function T(p) { return p; } B = T.bind(null, A)();`,
+  `function T(i, p) { B = p; } T.bind(null, 1)(A);`,
 ]
+
+// Each of the others gives B a function that calls A.
+pub const for_functions: List<Text> = all + [`B = once(A);`, `B = A.bind(o);`]
 
 // Returns code that takes the value of `first` to `last`, by one route and then another.
 pub fn chain(one: Str, other: Str) -> Text {

@@ -102,8 +102,8 @@ test "all that the translation call may run is left, however it's defined" {
 }
 
 test "a function that the translation call runs is found by any route" {
-  for one in routes.all {
-    for other in routes.all {
+  for one in routes.for_functions {
+    for other in routes.for_functions {
       ends = `first = function () { show("Missing"); }; function tr(t) { last(); } `
       check_translator("tr", ends + routes.chain(one, other))
     }
