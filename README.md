@@ -53,9 +53,9 @@ and `arguments`, to see whether it's compared. The function may hand it to the t
 field, as in `pane.text = x;`, or by a plain call whose result is ignored, as in `draw(x);`. Any
 other unlisted call holds the string, so list that one too if it only shows or logs.
 
-The command can't see what the toolkit does, and that includes the methods of lists. Text that comes
-back from it, such as a clicked button's label, is only known to be compared if the sources spell
-out the same text for that. An object that comes back from it is only matched by its fields' names.
+The command can't see what the toolkit does. Text that comes back from it, such as a clicked button's
+label, is only known to be compared if the sources spell out the same text for that. An object that
+comes back from it is only matched by its fields' names.
 
 ## What's proved, and what's tested
 Proved:

@@ -3,12 +3,12 @@ import ./functions { Functions, Listing }
 import ./reach
 import ./slots { Slots }
 import ./syntax {
-  Assignment, BlockId, Branch, Case, ExprId, FileId, Function, Loop, Operator, Program, ScopeId,
-  Statement, Variable,
+  Assignment, BlockId, Branch, Case, ExprId, FileId, Function, Handler, Loop, Operator, Program,
+  ScopeId, Statement, Variable,
 }
 import ./variables { Links, Node, StretchId, Tracker }
 
-part flow_expressions, flow_slots, flow_statements
+part flow_builtins, flow_expressions, flow_slots, flow_statements
 
 pub type EdgeKind =
   | copied     // the same value

@@ -135,7 +135,12 @@ fn Tracer.call(edit self, id: ExprId, callee: ExprId, arguments: [ExprId], is_st
     }
   }
 
-  if listing is none { @call_back(id, callee, arguments) }
+  method = name.cut_last('.').1 else ""
+  if @receiver(callee) is some(object) { @call_builtin(id, object, method, arguments) }
+  if listing is none and list_method(method) is none {
+    // `f.call(o)` gives the result of f, where `f.bind(o)` gives a function that calls it.
+    @call_back(id, if method is "call" | "apply" { none } else { @receiver(callee) }, arguments)
+  }
 
   // The translation call has to look at its inserts, and is trusted only to fill them in.
   if listing?.role is not some(:translate) { @enter(id, callee, name, arguments) }

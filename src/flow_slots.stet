@@ -4,17 +4,27 @@ part of flow
 // A field is matched by its name alone, since the toolkit may give out one object twice, as in
 // `byId("a").text`. With no name, the key is only known at run time, and may be any field's.
 fn Tracer.put_member(edit self, container: ExprId, name: Str?, value: ExprId) {
+  @inherit(container, name, value)
   @slots.put(node(container), :contents, node(value))
   match name {
     some(known) => @slots.put(none, :field(known), node(value))
-    none => @slots.put(node(container), :items, node(value))
+    none => {
+      @slots.put(node(container), :items, node(value))
+      @slots.put(node(container), :elements, node(value))
+    }
   }
 }
 
 fn Tracer.get_member(edit self, container: ExprId, name: Str?, value: ExprId) {
+  @inherit(container, name, value)
   known = name else return @slots.get(node(container), :contents, node(value))
   @slots.get(none, :field(known), node(value))
   @slots.get(node(container), :items, node(value))
+}
+
+// A function's prototype counts as the same object as those that `new` makes from it.
+fn Tracer.inherit(edit self, function: ExprId, name: Str?, value: ExprId) {
+  if name == "prototype" { @slots.put(node(function), :result, node(value)) }
 }
 
 // Follows a call into every function that it may be a call of.
@@ -24,7 +34,7 @@ fn Tracer.enter(edit self, call: ExprId, callee: ExprId, name: Str, arguments: [
     @slots.put(node(callee), :arguments, node(argument))
   }
 
-  @may_run(callee)
+  @run(callee)
   @slots.get(node(callee), :result, node(call))
   if @receiver(callee) is some(object) { @slots.put(node(callee), :receiver, node(object)) }
 
@@ -35,19 +45,32 @@ fn Tracer.enter(edit self, call: ExprId, callee: ExprId, name: Str, arguments: [
 
 // The toolkit may call a function that it's given, with the other arguments as `later(f, x)` does,
 // or with those that the result is called with, as `f.bind(o)` does.
-fn Tracer.call_back(edit self, call: ExprId, callee: ExprId, arguments: [ExprId]) {
+fn Tracer.call_back(edit self, call: ExprId, receiver: ExprId?, arguments: [ExprId]) {
+  forwarded = @new_from(node(call), :arguments)
+  @slots.get(node(call), :forwarded, forwarded)
   passed = @new_node()
-  @slots.get(node(call), :arguments, passed)
-  if @receiver(callee) is some(object) { @may_call(object, passed) }
-  for argument in arguments {
-    @flow.edges.push(Edge { from: node(argument), to: passed, kind: :relayed })
-    @may_call(argument, passed)
+  for from in arguments.map(node) + [forwarded] {
+    @flow.edges.push(Edge { from, to: passed, kind: :relayed })
+  }
+
+  wrapped_run = @new_node()
+  @slots.put(node(call), :wrapped_run, wrapped_run)
+
+  var functions = arguments.filter(argument => argument.kind is not :string(_) | :scalar | :sum(_))
+  if receiver is some(object) { functions.push(object) }
+  for function in functions {
+    @slots.put(node(function), :any_argument, passed)
+    @slots.put(node(function), :forwarded, forwarded)
+    @slots.get(node(function), :run, wrapped_run)
+    @slots.get(node(function), :wrapped_run, wrapped_run)
+    @may_run(function)
   }
 }
 
-fn Tracer.may_call(edit self, function: ExprId, passed: Node) {
-  @slots.put(node(function), :any_argument, passed)
-  @may_run(function)
+// What's called is certainly a function, so it may be a wrapper too.
+fn Tracer.run(edit self, callee: ExprId) {
+  @may_run(callee)
+  @slots.get(node(callee), :wrapped_run, @flow.run_of(callee.scope.function))
 }
 
 fn Tracer.may_run(edit self, function: ExprId) {
@@ -75,6 +98,13 @@ fn Tracer.new_node(edit self) -> Node {
   @flow.node_count - 1
 }
 
+// Returns a new node for what's in a slot.
+fn Tracer.new_from(edit self, owner: Node, take slot: slots.Slot) -> Node {
+  value = @new_node()
+  @slots.get(owner, slot, value)
+  value
+}
+
 // Gives a name the values that no assignment does.
 fn Tracer.get_implicit(edit self, name: Str, id: ExprId) {
   @slots.get(none, :function(name), node(id))
@@ -83,7 +113,7 @@ fn Tracer.get_implicit(edit self, name: Str, id: ExprId) {
     item = @new_node()
     @slots.get(function, :arguments, item)
     @slots.get(function, :any_argument, item)
-    @slots.put(node(id), :contents, item)
+    @put_items(node(id), [item])
     @flow.edges.push(Edge { from: item, to: node(id), kind: :contained })
   } else if name == "this" {
     @slots.get(function, :receiver, node(id))

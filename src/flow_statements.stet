@@ -28,6 +28,14 @@ fn Tracer.statement(edit self, statement: Statement) {
 
       @variables.start_after([])
     }
+    :throw(value) => {
+      if value is some(thrown) {
+        @visit_as(thrown, :returned)
+        @slots.put(none, :thrown, node(thrown))
+      }
+
+      @variables.start_after([])
+    }
     :exit_loop => {
       @exits.push(@variables.here())
       @variables.start_after([])
@@ -102,15 +110,20 @@ fn Tracer.switch(edit self, subject: ExprId, cases: [Case]) {
   @variables.start_after(@exits.split_off(outer_exits) + [@variables.here()])
 }
 
-fn Tracer.attempt(edit self, body: BlockId, on_error: BlockId?, cleanup: BlockId?) {
+fn Tracer.attempt(edit self, body: BlockId, on_error: Handler?, cleanup: BlockId?) {
   outer_exits = @exits.size
   outer_rounds = @next_rounds.size
   attempt = @variables.start_attempt()
   @block(body)
-  if on_error is some(block) {
+  if on_error is some(handler) {
     succeeded = @variables.here()
     @variables.start_handler(attempt)
-    @block(block)
+    for parameter in handler.parameters {
+      @bind(parameter)
+      @slots.get(none, :thrown, node(parameter))
+    }
+
+    @block(handler.body)
     @variables.start_after([succeeded, @variables.here()])
   }
 

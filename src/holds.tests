@@ -190,13 +190,17 @@ test "a listed function is found in a list, a new object or two wrappers" {
   expect reason_with("function count(k) \{ seen[k] = 1; } {code}") == "key"
 }
 
-// Checks that m is held if USE compares v, and free if it only logs it, by every pair of routes.
+// Checks that m is held if USE compares v, and free if it only logs it. Two routes in a row can put
+// different values in one group, which may hold a string that's only logged, or for another reason.
 fn check_routes(ways: [Text], ends: Str) {
   for one in ways {
+    alone = ends.replace("ROUTES", routes.chain(one, "B = A;"))
+    reasons = ["v == z;", "log(v);"].map(use => reason_with(alone.replace("USE", use)))
+    expect "{reasons.join(" ")}: {alone}" == "compared free: {alone}"
+
     for other in ways {
-      code = ends.replace("ROUTES", routes.chain(one, other))
-      reasons = ["v == z;", "log(v);"].map(use => reason_with(code.replace("USE", use)))
-      if reasons != ["compared", "free"] { panic("{reasons} for {code}") }
+      code = ends.replace("ROUTES", routes.chain(one, other)).replace("USE", "v == z;")
+      if reason_with(code) == "free" { panic("a comparison is missed in {code}") }
     }
   }
 }
@@ -207,4 +211,13 @@ test "a comparison is found by whatever route the object came" {
 
 test "a comparison is found by whatever route the listed function came" {
   check_routes(routes.for_functions, `first = function (v) { USE }; ROUTES show = last;`)
+}
+
+test "functions that are bound to one object are kept apart" {
+  code = each(
+    `show = paint.bind(o); onKey = test.bind(o);`,
+    `show = proxy(paint, o); onKey = proxy(test, o);`,
+  )
+  functions = `function paint(x) { draw(x); } function test(k) { k == z; }`
+  expect reason_with("{functions} {code} onKey(1);") == "free"
 }

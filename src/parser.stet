@@ -4,8 +4,8 @@ import scan
 import ./lexer { Token }
 import ./source { Source, Span }
 import ./syntax {
-  Assignment, Block, BlockId, Branch, Case, Function, Loop, Scope, ScopeId, Entry, Expr, ExprId,
-  ExprKind, File, FileId, Operator, Program, Statement,
+  Assignment, Block, BlockId, Branch, Case, Function, Handler, Loop, Scope, ScopeId, Entry, Expr,
+  ExprId, ExprKind, File, FileId, Operator, Program, Statement,
 }
 
 part parser_expressions, parser_statements

@@ -79,6 +79,10 @@ test "calls, fields, lists and records" {
 
 test "`new` is a call, even with no arguments" { expect shape("new ui.Box") == "ui.Box()" }
 
+test "`new` ends with its first arguments" {
+  expect shape("new Box(a).title = new new Maker()().b") == "set(Box(a)['title'] Maker()().b)"
+}
+
 test "a field that's assigned to is a key" { expect shape("a.b.c = d") == "set(a.b['c'] d)" }
 
 test "a mistake has its line and column" {
@@ -89,7 +93,7 @@ test "a mistake has its line and column" {
 
 test "nesting that would overflow the stack is refused" {
   expect parse(
-    each("(", "[", "!", "a=", "a?", "f(", "\{", "if(a)", "a||", "a.").repeat(50_000)
+    each("(", "[", "!", "a=", "a?", "f(", "\{", "if(a)", "a||", "a.", "new ").repeat(50_000)
   ) fails scan.ParseError { message: "this is nested too deeply", .. }
 }
 

@@ -82,7 +82,7 @@ fn Parser.unary(edit self) -> ExprId {
   max_depth 1000
 
   start = @offset()
-  if @spelling() is not "!" | "-" | "+" | "~" | "typeof" | "delete" | "new" | "++" | "--" {
+  if @spelling() is not "!" | "-" | "+" | "~" | "typeof" | "delete" | "++" | "--" {
     return @postfix()
   }
 
@@ -92,7 +92,6 @@ fn Parser.unary(edit self) -> ExprId {
   match operator {
     "++" | "--" | "delete" => @add_step(start, operand)
     "!" => @add(start, :operation(:negation, [operand]))
-    "new" => @add_construction(start, operand)
     else => @add(start, :operation(:arithmetic, [operand]))
   }
 }
@@ -104,25 +103,12 @@ fn Parser.add_step(edit self, start: Size, target: ExprId) -> ExprId {
   @add(start, :assign(:compute, target, amount))
 }
 
-// `new Dialog(…)` is read as a call of Dialog.
-fn Parser.add_construction(edit self, start: Size, operand: ExprId) -> ExprId {
-  if operand.kind is not :call(_, _) { return @add(start, :call(operand, [])) }
-  @program.exprs[operand].span = Span { start, end: operand.span.end }
-  operand
-}
-
 fn Parser.postfix(edit self) -> ExprId {
   start = @offset()
-  kind = @primary()
-  var left = @add(start, kind)
+  var left = @operand()
   loop {
-    if @eat(".") {
-      name = @word()
-      left = @add(start, :field(left, name))
-    } else if @eat("[") {
-      key = @expression()
-      @need("]")
-      left = @add(start, :item(left, key))
+    if @member(start, left) is some(member) {
+      left = member
     } else if @eat("(") {
       arguments = @expressions_until(")")
       left = @add(start, :call(left, arguments))
@@ -132,6 +118,34 @@ fn Parser.postfix(edit self) -> ExprId {
       return left
     }
   }
+}
+
+fn Parser.member(edit self, start: Size, container: ExprId) -> ExprId? {
+  if @eat(".") {
+    name = @word()
+    return @add(start, :field(container, name))
+  }
+
+  if not @eat("[") { return none }
+  key = @expression()
+  @need("]")
+  @add(start, :item(container, key))
+}
+
+// `new ui.Dialog(…)` is read as a call of ui.Dialog, and ends with its first arguments.
+fn Parser.operand(edit self) -> ExprId {
+  max_depth 1000
+
+  start = @offset()
+  if not @eat("new") {
+    kind = @primary()
+    return @add(start, kind)
+  }
+
+  var callee = @operand()
+  while @member(start, callee) is some(member) { callee = member }
+  arguments = if @eat("(") { @expressions_until(")") } else { List<ExprId>() }
+  @add(start, :call(callee, arguments))
 }
 
 fn Parser.primary(edit self) -> ExprKind {

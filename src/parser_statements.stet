@@ -48,7 +48,8 @@ fn Parser.statement(edit self) -> Statement {
 fn Parser.before_semicolon(edit self) -> Statement {
   if @eat("break") { return :exit_loop }
   if @eat("continue") { return :next_round }
-  if @eat("return") or @eat("throw") { return :leave(@optional_expression()) }
+  if @eat("return") { return :leave(@optional_expression()) }
+  if @eat("throw") { return :throw(@optional_expression()) }
   if @eat("do") {
     body = @body()
     @need("while")
@@ -171,11 +172,11 @@ fn Parser.switch_statement(edit self) -> Statement {
 
 fn Parser.try_statement(edit self) -> Statement {
   body = @block()
-  var on_error: BlockId? = none
+  var on_error: Handler? = none
   if @eat("catch") {
     @open_scope()
-    if @spelling() == "(" { _ = @parameters() }
-    on_error = @block()
+    parameters = if @spelling() == "(" { @parameters() } else { List<ExprId>() }
+    on_error = Handler { parameters, body: @block() }
     @close_scope()
   }
 

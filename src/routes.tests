@@ -35,12 +35,14 @@ pub const all: List<Text> = [
   `function T(p) { B = p; } T.call(null, A);`,
   `function T() { return this; } B = T.call(A);`,
   `function T(p) { return p; } B = T.apply(null, [A]);`,
+  `function T(p) { B = p; } (function () { T.apply(null, arguments); })(A);`,
   `function T(p) { return p; } B = T.bind(null, A)();`,
   `function T(i, p) { B = p; } T.bind(null, 1)(A);`,
 ]
 
 // Each of the others gives B a function that calls A.
-pub const for_functions: List<Text> = all + [`B = once(A);`, `B = A.bind(o);`]
+pub const for_functions: List<Text> =
+  all + [`B = once(A);`, `B = once.call(o, A);`, `B = A.bind(o);`]
 
 // Returns code that takes the value of `first` to `last`, by one route and then another.
 pub fn chain(one: Str, other: Str) -> Text {

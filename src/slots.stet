@@ -9,13 +9,17 @@ pub type Slot =
   | field(Text)
   | function(Text)  // the functions that have this name
   | items           // what's stored under keys that are only known at run time
+  | elements        // what a list's methods see, which is the items and what those methods add
   | contents        // all of the fields and items
   | argument(Size)
   | arguments
   | any_argument  // what the toolkit may pass, in any position
+  | forwarded     // the arguments of the functions that the toolkit may have made from this one
   | receiver
   | result
-  | run  // a function's run, which is part of its callers' runs
+  | thrown
+  | run          // a function's run, which is part of its callers' runs
+  | wrapped_run  // the runs of the functions that the toolkit may have made this one from
 
 // A slot with no owner is one that the whole program shares.
 pub data Access { owner: Node?, slot: Slot, value: Node }

@@ -58,12 +58,14 @@ pub type Statement =
   | repeat(Loop)
   | for_each(target: ExprId, collection: ExprId, body: BlockId)
   | switch(subject: ExprId, List<Case>)
-  | attempt(body: BlockId, on_error: BlockId?, cleanup: BlockId?)
-  | leave(ExprId?)  // return or throw
+  | attempt(body: BlockId, on_error: Handler?, cleanup: BlockId?)
+  | leave(ExprId?)  // return
+  | throw(ExprId?)
   | exit_loop
   | next_round
 
 pub data Branch { condition: ExprId, body: BlockId }
+pub data Handler { parameters: List<ExprId>, body: BlockId }
 pub data Case { label: ExprId?, body: BlockId }
 
 pub data Loop {
