@@ -154,6 +154,12 @@ test "statements aren't joined if that could change a sum, a list's text or a de
   expect run(text).texts[0] == text.replace(`"A"`, `tr("A")`)
 }
 
+test "an object is turned to text before a variable that its toString reads is changed" {
+  object = `o = {toString: function () { return n; }};`
+  expect rewritten(object + `show("From " + o + " to " + ++n);`)
+    == object + `show(tr("From {0} to {1}", "" + o, ++n));`
+}
+
 test "a fragment that's kept in a variable is joined into its sentence" {
   expect rewritten(`var start = "Could not open "; f(); show(start + name + ".");`)
     == `var start = "Could not open "; f(); show(tr("Could not open {0}.", name));`
