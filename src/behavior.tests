@@ -62,6 +62,12 @@ test "programs with every kind of statement keep every rule" {
   expect totals.wrapped > 10_000 and totals.left > 1000
 }
 
+test "programs with an object that works out its own text keep every rule" {
+  set_time_limit(120s)
+  totals = check_programs(grammars.counting, [grammars.counter + "S S show(a);"], count: 5000)
+  expect totals.wrapped > 5000 and totals.left > 300
+}
+
 test "programs in two files keep every rule" {
   set_time_limit(120s)
   totals = check_programs(grammars.whole_language, ["S show(a);", "S show(b);"], count: 3000)

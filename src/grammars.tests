@@ -1,6 +1,7 @@
 // Generates programs from patterns, in which V is a variable, W a new word, A an atom, E an
 // expression and S statements. For listed functions that have a body, D is a definition, H a way to
 // handle the parameter x, X a value that may have x in it and L a later look at where it went.
+// T is toString, which has an S in it.
 import random
 
 pub data Grammar { atoms: List<Text>, expressions: List<Text>, statements: List<Text> }
@@ -13,6 +14,15 @@ pub const whole_language = Grammar {
   expressions: expressions + more_expressions,
   statements: statements + more_statements,
 }
+
+// For programs that start with `counter`, whose text changes with a variable.
+pub const counting = Grammar { atoms: atoms + counting_atoms, expressions, statements }
+
+pub const counter = `counter = {T: function () { return "" + i; }};`
+
+const counting_atoms: List<Text> = [
+  "counter", "counter", "[counter]", "i++", "(i = i + 2)", "(i += 3)",
+]
 
 const variables: List<Text> = ["a", "a", "a", "b", "b", "c"]
 
@@ -233,6 +243,7 @@ pub fn Generator.expand(edit self, pattern: Str, depth: Int) -> Text {
       'H' => text.add(@one_of(handlings, depth))
       'X' => text.add(@one_of(carriers, depth))
       'L' => text.add(@one_of(looks, depth))
+      'T' => text.add("toString")
       else => text.push_char(char)
     }
   }

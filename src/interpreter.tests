@@ -241,16 +241,18 @@ fn glue(a: Marked, b: Marked) -> Marked {
 }
 
 // A list's text leaves out lists that are nested deeply, since one may be inside itself.
-fn Machine.as_text(self, value: Value, depth: Int = 2) -> Marked {
+fn Machine.as_text(edit self, value: Value, depth: Int = 2) -> Marked {
   match value {
     :text(marked) => marked
     :number(number) => Marked { text: "{number}" }
     :list => Marked { text: "[{@list_size}]" }
     :object(id) if id.is_list and depth > 0 => {
       var joined = Marked { text: "" }
-      for _, item in id.members { joined = glue(joined, @as_text(item, depth - 1)) }
+      for item in id.members.values() { joined = glue(joined, @as_text(item, depth - 1)) }
       joined
     }
+    :object(id) if id.members.get("toString") is some(:function(method, outer)) =>
+      @as_text(@enter(method, outer, value, []))
     :object(_) | :function(_, _) => Marked { text: "()" }
   }
 }
