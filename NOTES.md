@@ -6,6 +6,9 @@
 - **Does it have JavaScript's back doors to a variable?** We assume not: `window.m` isn't the global
   `m` (except to call a function), `arguments` doesn't change with the parameters, and there's no
   `eval`. If it does, a comparison made that way is missed.
+- **Does any `toString`, or reading a field, change something?** We assume not. If o's `toString` adds
+  to n, `"A" + o + n` shows another text once it's wrapped. The alternative is to pass nearly every
+  insert as `"" + value`.
 - **How does the vendor's translation call write a placeholder?** We write `tr("{0} of {1}", a, b)`,
   with `{{` and `}}` for braces. The call's name can be chosen, but not this form.
 - **Is "a string used in a comparison" one value, or a text wherever it's written?** We take the
@@ -46,8 +49,8 @@
 - Nothing is wrapped in a function that the translation call may run, such as a logging function
   that it tells of a missing text, since the two would call each other without end. That's reported.
 - Operands before the first string may be numbers, so `a + b + " files"` has one placeholder.
-- A value that may be a list is passed as `"" + value` if a later insert could change it, as a call
-  could. Reading a field, and turning a value to text, are taken to change nothing.
+- A value that may be a list or an object is passed as `"" + value` if a later insert could change
+  its text, as a call could, or an assignment to a field or to a variable that functions share.
 - Statements in a row that add to one variable become one message, if nothing else can see the
   unfinished text. One that ends with a line break ends the message.
 - If a variable certainly holds a literal that starts or ends with a space, that's copied into the

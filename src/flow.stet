@@ -44,6 +44,7 @@ pub data Flow {
   unknown: Node,      // stands for any value that no assignment accounts for
   translation: Node,  // stands for a run of the translation call
   first_run: Node,
+  shared: Set<Variable>,
   edges: List<Edge> = [],
   uses: List<Use> = [],
   displayed: List<Node> = [],
@@ -135,7 +136,13 @@ pub fn trace_values(program: Program, functions: Functions) -> Flow {
     program,
     functions,
     reassigned_globals: program.reassigned_globals(),
-    flow: Flow { node_count: first_run + program.scopes.size, unknown, translation, first_run },
+    flow: Flow {
+      node_count: first_run + program.scopes.size,
+      unknown,
+      translation,
+      first_run,
+      shared: shared_variables(program),
+    },
   }
 
   tracer.run_translation()
@@ -145,7 +152,7 @@ pub fn trace_values(program: Program, functions: Functions) -> Flow {
   }
 
   var flow = take tracer.flow
-  flow.add(tracer.variables.link(shared_variables(program), unknown, flow.node_count), :copied)
+  flow.add(tracer.variables.link(flow.shared, unknown, flow.node_count), :copied)
   flow.add(tracer.slots.link(flow.known_copies(), flow.node_count), :relayed)
   flow
 }

@@ -4,7 +4,7 @@ import ./flow { Flow }
 import ./message { Insert, Message, Part }
 import ./runs { Step }
 import ./source { Span }
-import ./syntax { ExprId, Program }
+import ./syntax { ExprId, Program, Variable }
 import ./values { Values }
 
 // `whole` is the expression that has the finished text, and `literals` are those in its parts.
@@ -44,7 +44,7 @@ pub fn find(
   values: Values,
   known: Constants = Map(),
 ) -> List<Sentence> {
-  var finder = Finder { program, values, constants: known }
+  var finder = Finder { program, values, constants: known, shared: graph.shared }
   for run in runs.find(program, graph) { finder.add_run(run) }
   for index in reverse 0..program.exprs.size {
     id = ExprId(index)
@@ -64,6 +64,7 @@ type Finder {
   program: read Program,
   values: read Values,
   constants: read Constants,
+  shared: read Set<Variable>,
   found: List<Sentence> = [],
   absorbed: Set<ExprId> = Set(),
 }
@@ -88,7 +89,7 @@ fn Finder.is_text(self, id: ExprId) -> Bool {
 // list is turned to text only after the call, so that operand can't be the start.
 fn Finder.start_of_text(self, operands: [ExprId]) -> Size? {
   for index, operand in operands {
-    if @is_text(operand) and (index == 0 or not @program.may_change_objects(operand)) {
+    if @is_text(operand) and (index == 0 or not @program.may_change_objects(operand, @shared)) {
       return index
     }
   }
@@ -145,7 +146,7 @@ fn Finder.joinable_steps(self, steps: [Step]) -> Size {
       or @is_text(first.value)
       or (not appends and @start_of_text([first.value, next.operands[0]]) is not none)
     if not is_text or @ends_line(steps[count - 1].value) { break }
-    if extends_object and @program.may_change_objects(next.value) { break }
+    if extends_object and @program.may_change_objects(next.value, @shared) { break }
     count += 1
   }
 
@@ -178,8 +179,8 @@ fn Finder.add_sentence(edit self, whole: ExprId, span: Span, operands: [ExprId])
 fn Finder.may_change_objects(self, piece: Piece) -> Bool {
   match piece {
     :literal(_) => false
-    :value(id) => @program.may_change_objects(id)
-    :leading(operands) => operands.any(id => @program.may_change_objects(id))
+    :value(id) => @program.may_change_objects(id, @shared)
+    :leading(operands) => operands.any(id => @program.may_change_objects(id, @shared))
   }
 }
 

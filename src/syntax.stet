@@ -142,12 +142,15 @@ pub fn Program.span_of(self, ids: [ExprId]) -> Span {
   Span { start: ids[0].span.start, end: ids[ids.size - 1].span.end }
 }
 
-// Whether the expression has a call in it, or an assignment to a field or an item.
-pub fn Program.may_change_objects(self, id: ExprId) -> Bool {
+// Whether the expression has a call in it, or an assignment to a field, an item or a variable
+// that's shared. An object's toString may read such a variable.
+pub fn Program.may_change_objects(self, id: ExprId, shared: Set<Variable>) -> Bool {
   for inner in reverse @exprs[..Int(id) + 1] {
     if inner.file != id.file or inner.span.start < id.span.start { return false }
     if inner.kind is :call(_, _) { return true }
-    if inner.kind is :assign(_, target, _) and target.kind is not :name(_) { return true }
+    :assign(_, target, _) = inner.kind else continue
+    variable = @variable(target) else return true
+    if shared.has(variable) { return true }
   }
 
   false
