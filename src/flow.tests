@@ -56,3 +56,16 @@ test "variables of one name are kept apart, and shared ones are followed" {
   expect shown(`function f() { var m = "x"; } function g(m) { show(m); }`) == ""
   expect shown(`var m = "A"; function f() { show(m); } function g() { m = "B"; }`) == "AB"
 }
+
+// Returns the pattern `count` times, with each one's number in place of #.
+fn numbered(pattern: Str, count: Size) -> Text {
+  List.filled_by(count, number => pattern.replace("#", "{number}")).join("\n")
+}
+
+fn edge_count(text: Str) -> Size {
+  trace_values(samples.program([text]), samples.lists()).edges.size
+}
+
+test "a script that sets up many buttons has a few edges for each" {
+  expect edge_count(numbered(`button#.onClick = function () { show("Hi"); };`, 500)) < 500 * 20
+}
