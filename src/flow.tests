@@ -69,3 +69,26 @@ fn edge_count(text: Str) -> Size {
 test "a script that sets up many buttons has a few edges for each" {
   expect edge_count(numbered(`button#.onClick = function () { show("Hi"); };`, 500)) < 500 * 20
 }
+
+const growing: List<Text> = [
+  `var m# = "A";`,
+  `if (c) m# = "A";`,
+  `if (c) show(m#);`,
+  `m# = c ? m# : d && m#;`,
+  `function m#() {}`,
+  `while (c) { m# += "A"; if (d) break; }`,
+  `switch (c) { case 1: m# = "A"; case m#: return; }`,
+  `try { m# = f(); } catch (e) { log(e); } finally { log(m#); }`,
+]
+
+test "twice the code has no more than twice the edges" {
+  around = each("@", `function f() { @ }`, `while (c) { @ }`, `try { @ } finally { @ }`)
+  for first in growing {
+    for second in growing {
+      sizes = [20, 40].map(
+        count => edge_count(around.replace("@", numbered(first, count) + numbered(second, count)))
+      )
+      if sizes[1] > 2 * sizes[0] + 10 { panic("{sizes} edges for {first} {second}") }
+    }
+  }
+}
