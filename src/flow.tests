@@ -83,12 +83,9 @@ const growing: List<Text> = [
 
 test "twice the code has no more than twice the edges" {
   around = each("@", `function f() { @ }`, `while (c) { @ }`, `try { @ } finally { @ }`)
-  for first in growing {
-    for second in growing {
-      sizes = [20, 40].map(
-        count => edge_count(around.replace("@", numbered(first, count) + numbered(second, count)))
-      )
-      if sizes[1] > 2 * sizes[0] + 10 { panic("{sizes} edges for {first} {second}") }
-    }
-  }
+  (first, second) = (each(growing), each(growing))
+  sizes = [20, 40].map(
+    count => edge_count(around.replace("@", numbered(first, count) + numbered(second, count)))
+  )
+  expect sizes[1] <= 2 * sizes[0] + 10
 }

@@ -1,6 +1,7 @@
 // Works out which assignments each read of a variable can see (its reaching definitions). The
 // caller walks the code in the order that it runs, and reports its reads, writes and jumps.
 import graph { Dominators, Graph }
+import ./ancestors { Forest }
 import ./syntax { Variable }
 
 // A value, such as an expression's, as numbered in the graph of values.
@@ -13,6 +14,8 @@ type Stretch {
   last_writes: Map<Variable, Node> = Map(),
   // For a catch or a finally, the writes after any of which it may be entered.
   interrupted_writes: Map<Variable, List<Node>> = Map(),
+  // For the top of a loop, the variables that the loop writes.
+  loop_writes: Set<Variable> = Set(),
 }
 
 pub type StretchId = index of Tracker.stretches
@@ -35,7 +38,12 @@ pub fn Tracker.start_after(edit self, take follows: List<StretchId>) {
   @stretches.push(Stretch { follows })
 }
 
-pub fn Tracker.jump_back_to(edit self, start: StretchId) { @stretches[start].follows.push(@here()) }
+// Ends a loop. Loops have to nest, and be entered only at their start.
+pub fn Tracker.jump_back_to(edit self, start: StretchId) {
+  @stretches[start].follows.push(@here())
+  first = @writes.partition_point(write => write.stretch < start)
+  @stretches[start].loop_writes = Set.of(@writes[first..].map(write => write.variable))
+}
 
 pub type Attempt { before: StretchId, first_write: Size }
 
@@ -72,29 +80,18 @@ pub data Links { copies: List<(Node, Node)> = [], node_count: Size }
 // come before any write is linked to `unknown`. A shared variable can change during any call, so
 // each of its reads sees all of its writes.
 pub fn Tracker.link(self, shared: Set<Variable>, unknown: Node, node_count: Size) -> Links {
-  var linker = Linker { links: Links { node_count }, unknown }
-  var final_writes = Map<Variable, Write>()
+  var linker = Linker { links: Links { node_count }, unknown, shortcuts: @shortcuts() }
   for write in @writes {
-    final_writes[write.variable] = write
     if shared.has(write.variable) {
       linker.add_copy(write.node, linker.merge(write.variable, none))
     }
   }
 
-  dominators = @dominators()
   for use in @reads {
     source = if shared.has(use.variable) {
       linker.merge(use.variable, none)
-    } else if use.write_in_stretch is some(node) {
-      node
-    } else if final_writes.get(use.variable) is some(write)
-        and write.stretch < use.stretch
-        and dominators.dominates(Int(write.stretch), Int(use.stretch)) {
-      // Every way here passes the variable's final write. Searching back would find the same, but
-      // in a long script that takes a node for each pair of a variable and a stretch.
-      write.node
     } else {
-      linker.merge(use.variable, use.stretch)
+      use.write_in_stretch else @at_start(edit linker, use.variable, use.stretch)
     }
 
     linker.add_copy(source, use.node)
@@ -102,6 +99,29 @@ pub fn Tracker.link(self, shared: Set<Variable>, unknown: Node, node_count: Size
 
   while linker.unlinked.pop() is some((merge, node)) { @link_merge(edit linker, merge, node) }
   take linker.links
+}
+
+// What lets a search skip the code that doesn't write its variable. Going back a stretch at a time
+// would find the same, but take a node for each pair of a variable and a stretch.
+type Shortcuts {
+  dominators: Dominators,
+  tree: Forest,                        // of the dominators
+  changes: Map<Variable, List<Size>>,  // the stretches that it may change in or on the way into
+}
+
+fn Tracker.shortcuts(self) -> Shortcuts {
+  dominators = @dominators()
+  var tree = Forest.new(), changes = Map<Variable, List<Size>>()
+  for index, stretch in @stretches {
+    tree.add(if stretch.starts_function { none } else { dominators.immediate_dominator(index) })
+    for variable in stretch.last_writes.keys()
+        + stretch.interrupted_writes.keys()
+        + stretch.loop_writes.keys() {
+      changes.get_or_insert(variable, []).push(index)
+    }
+  }
+
+  Shortcuts { dominators, tree, changes }
 }
 
 fn Tracker.dominators(self) -> Dominators {
@@ -122,6 +142,7 @@ type Merge { variable: Variable, stretch: StretchId? }
 type Linker {
   links: Links,
   unknown: Node,
+  shortcuts: Shortcuts,
   merges: Map<Merge, Node> = Map(),
   unlinked: List<(Merge, Node)> = [],
 }
@@ -142,11 +163,39 @@ fn Tracker.link_merge(self, edit linker: Linker, merge: Merge, node: Node) {
   stretch = merge.stretch else return linker.add_copy(linker.unknown, node)
   if stretch.starts_function { linker.add_copy(linker.unknown, node) }
   for earlier in stretch.follows {
-    source = earlier.last_writes.get(merge.variable) else linker.merge(merge.variable, earlier)
+    source = @at_end(edit linker, merge.variable, earlier)
     linker.add_copy(source, node)
   }
 
   if stretch.interrupted_writes.get(merge.variable) is some(writes) {
     for write in writes { linker.add_copy(write, node) }
   }
+}
+
+// Returns the node for a variable's value at the start of a stretch. That's its value at any point
+// since its last change that every way here passes.
+fn Tracker.at_start(self, edit linker: Linker, variable: Variable, stretch: StretchId) -> Node {
+  if stretch.loop_writes.has(variable) or stretch.interrupted_writes.has(variable) {
+    return linker.merge(variable, stretch)
+  }
+
+  var unchanged_from: Size = 0
+  if linker.shortcuts.last_change(variable, before: Int(stretch)) is some(change) {
+    if linker.shortcuts.dominators.dominates(change, Int(stretch)) {
+      return @at_end(edit linker, variable, StretchId(change))
+    }
+
+    unchanged_from = change + 1
+  }
+
+  linker.merge(variable, StretchId(linker.shortcuts.tree.farthest(Int(stretch), unchanged_from)))
+}
+
+fn Tracker.at_end(self, edit linker: Linker, variable: Variable, stretch: StretchId) -> Node {
+  stretch.last_writes.get(variable) else @at_start(edit linker, variable, stretch)
+}
+
+fn Shortcuts.last_change(self, variable: Variable, before: Size) -> Size? {
+  changes = try @changes.get(variable)
+  changes[..changes.partition_point(change => change < before)].last()
 }

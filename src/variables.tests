@@ -1,4 +1,5 @@
 import graph
+import random
 import ./syntax
 
 const x = Variable { scope: syntax.global_scope, name: "x" }
@@ -9,11 +10,15 @@ const unknown = 9
 
 fn Tracker.seen(self, is_shared: Bool = false) -> List<Size> {
   links = @link(if is_shared { Set.of([x]) } else { Set() }, unknown, node_count: 10)
+  sources_of(the_read, links).filter(node => node <= unknown)
+}
+
+fn sources_of(reader: Node, links: Links) -> List<Node> {
   sources = graph.reachable<Size>(
-    [the_read],
+    [reader],
     node => links.copies.filter(link => link.1 == node).map(link => link.0),
   )
-  sources.keys().filter(node => node < the_read or node == unknown).sorted()
+  sources.keys().filter(node => node != reader).sorted()
 }
 
 fn in_function() -> Tracker {
@@ -62,4 +67,81 @@ test "a handler sees every write of its attempt" {
   tracker.start_handler(attempt)
   tracker.read(x, the_read)
   expect tracker.seen() == [2, 3, 4]
+}
+
+// Reports made-up code, in which each read and write of x has the next node.
+fn Tracker.make_up(edit self, edit rng: random.Rng, depth: Int) {
+  for _ in 0..rng.below(4) {
+    before = @here()
+    match rng.below(if depth > 0 { 7 } else { 3 }) {
+      0 => @write(x, @reads.size + @writes.size)
+      1 | 2 => @read(x, @reads.size + @writes.size)
+      3 | 4 => {
+        var ends = List<StretchId>()
+        for _ in 0..2 {
+          @start_after([before])
+          @make_up(edit rng, depth - 1)
+          ends.push(@here())
+        }
+
+        @start_after(ends[rng.below(2)..])  // The first branch may return.
+      }
+      5 => {
+        @start_after([before])
+        top = @here()
+        var exits = List<StretchId>()
+        for _ in 0..2 {
+          @make_up(edit rng, depth - 1)
+          exits.push(@here())
+          @start_after([@here()])
+        }
+
+        @jump_back_to(top)
+        @start_after(exits[..1 + rng.below(2)])
+      }
+      else => {
+        attempt = @start_attempt()
+        @make_up(edit rng, depth - 1)
+        succeeded = @here()
+        @start_handler(attempt)
+        @make_up(edit rng, depth - 1)
+        @start_after([succeeded, @here()])
+      }
+    }
+  }
+}
+
+// The slow model, which goes back one stretch at a time.
+fn Tracker.search_back(self, use: Read, no_write: Node) -> List<Node> {
+  if use.write_in_stretch is some(write) { return [write] }
+  var found = Set<Node>(), entered: List<StretchId> = [use.stretch], done = 0
+  while done < entered.size {
+    stretch = @stretches[entered[done]]
+    if stretch.starts_function { found.add(no_write) }
+    if stretch.interrupted_writes.get(x) is some(writes) { found.extend(writes) }
+    for earlier in stretch.follows {
+      if earlier.last_writes.get(x) is some(write) {
+        found.add(write)
+      } else {
+        entered.push_unique(earlier)
+      }
+    }
+
+    done += 1
+  }
+
+  found.keys().sorted()
+}
+
+test "a read sees just what a search with no shortcuts finds" {
+  for seed in 0..1000 {
+    var tracker = in_function(), rng = random.new(seed)
+    tracker.make_up(edit rng, depth: 3)
+    no_write = tracker.reads.size + tracker.writes.size
+    links = tracker.link(Set(), no_write, node_count: no_write + 1)
+    for use in tracker.reads {
+      expect sources_of(use.node, links).filter(node => node <= no_write)
+        == tracker.search_back(use, no_write)
+    }
+  }
 }

@@ -38,6 +38,14 @@ check_pattern(
     "2,000 variables across as many branches",
     lambda text: repeat(f"var m# = {text};\n", 2000) + repeat("if (n) show(m#);\n", 2000),
 )
+check_pattern(
+    "20,000 functions and their calls",
+    lambda text: repeat(f"function f#() {{ show({text}); }}\n", 20_000) + repeat("f#();\n", 20_000),
+)
+check_pattern(
+    "20,000 try statements",
+    lambda text: repeat(f"try {{ m# = {text}; }} catch (e) {{ log(e); }}\nshow(m#);\n", 20_000),
+)
 check_pattern("20,000 messages on one line", lambda text: repeat(f"show({text});", 20_000))
 check_pattern("the tallest expression", lambda text: f"show({text}{' || n' * 3990});")
 check_pattern("the deepest nesting", lambda text: "{" * 990 + f"show({'(' * 490}{text}{')' * 490});" + "}" * 990)
