@@ -20,3 +20,13 @@ test -x written.js
 
 "$PROGRAM" --functions lists written.js > change.diff
 test ! -s change.diff
+
+# Replacing a file parts it from its hard links, so each name that's given has to be written.
+echo 'show("Hi");' > first.js
+ln first.js second.js
+ln -s first.js link.js
+"$PROGRAM" --functions lists --write link.js first.js second.js
+test -L link.js
+for name in link.js first.js second.js; do
+  echo 'show(tr("Hi"));' | cmp - "$name"
+done
