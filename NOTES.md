@@ -62,3 +62,5 @@
   more than several hundred deep, or chains some 4,000 calls or operators other than `+`.
 - `--write` saves one file at a time, and stops at one that was edited since it was read. Running it
   again finishes the rest.
+- `--write` follows a symbolic link, and replaces even a read-only file. A hard link that isn't named
+  keeps the old text.

@@ -55,14 +55,15 @@ fn run(options: Options) -> Outcome {
   claim before save(_, _, _) { wrapper.wrap_all returned _ }
 
   lists = read_lists(options.functions)
-  files = without_repeats(options.sources) catch e { fail Failure.bad_input("{e}") }
-  sources = files.map(file => Source { name: file.text(), text: read_text(file) })
+  files = group_by_file(options.sources) catch e { fail Failure.bad_input("{e}") }
+  sources = files.map(names => Source { name: names[0].text(), text: read_text(names[0]) })
   outcome = wrapper.wrap_all(sources, lists) catch e { fail syntax_error(e.name, e.error) }
   {
     for index, source in sources {
       text = outcome.texts[index]
       if options.write {
-        save(files[index].path(), source.text, text)
+        // Replacing a file parts it from its hard links.
+        for name in files[index] { save(name.path(), source.text, text) }
       } else {
         print_diff(source, text)
       }
@@ -88,15 +89,14 @@ fn syntax_error(name: Str, error: scan.ParseError) -> Failure {
 }
 
 // One file may be named twice, or by two names.
-fn without_repeats(files: [cli.File]) -> List<cli.File> {
-  var seen = Set<(Int, Int)>(), distinct = List<cli.File>()
-  for file in files {
-    stat = io.stat(file.path()) else fail io.error(file.path(), :missing)
-    if not seen.has((stat.device, stat.inode)) { distinct.push(file) }
-    seen.add((stat.device, stat.inode))
+fn group_by_file(names: [cli.File]) -> List<List<cli.File>> {
+  var files = Map<(Int, Int), List<cli.File>>()
+  for name in names {
+    stat = io.stat(name.path()) else fail io.error(name.path(), :missing)
+    files.get_or_insert((stat.device, stat.inode), []).push(name)
   }
 
-  distinct
+  files.values()
 }
 
 // Replaces the file all at once, unless somebody has edited it since it was read.
