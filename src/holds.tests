@@ -221,3 +221,9 @@ test "functions that are bound to one object are kept apart" {
   functions = `function paint(x) { draw(x); } function test(k) { k == z; }`
   expect reason_with("{functions} {code} onKey(1);") == "free"
 }
+
+test "asking for a string's type holds nothing" {
+  expect reason_after(`typeof m == "string";`) == "free"
+  expect reason_with(`function show(x) { if (typeof x == "string") draw(x); }`) == "free"
+  expect reason_after(`typeof a[m];`) == "key"
+}
