@@ -227,3 +227,9 @@ test "asking for a string's type holds nothing" {
   expect reason_with(`function show(x) { if (typeof x == "string") draw(x); }`) == "free"
   expect reason_after(`typeof a[m];`) == "key"
 }
+
+test "a prefix operator holds a string just if its answer depends on the words" {
+  operator = each("!", "typeof", "-", "+", "~", "++", "--")
+  expect reason_after("{operator} m == z;")
+    == if operator is "!" | "typeof" { "free" } else { "computed" }
+}
