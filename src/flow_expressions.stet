@@ -59,7 +59,7 @@ fn Tracer.operation(edit self, id: ExprId, operator: Operator, operands: [ExprId
   match operator {
     :comparison => for operand in operands { @visit_as(operand, :compared) }
     :arithmetic => for operand in operands { @visit_as(operand, :computed) }
-    :negation => @visit(operands[0])
+    :probe => @visit(operands[0])
     :has_key => {
       @visit_as(operands[0], :key)
       @visit_as(operands[1], :inspected)

@@ -38,7 +38,7 @@ test "a chain of + is one sum, up to a -" {
 
 test "operators bind as they do in C" {
   expect shape("a = b += c || !d == e + f ? g : h in i")
-    == "set(a append(b choice(either(c comparison(negation(d) sum(e f))) g has_key(h i))))"
+    == "set(a append(b choice(either(c comparison(probe(d) sum(e f))) g has_key(h i))))"
 }
 
 // Puts parentheses around each operation, as the parser found it.

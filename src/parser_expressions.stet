@@ -91,7 +91,7 @@ fn Parser.unary(edit self) -> ExprId {
   operand = @unary()
   match operator {
     "++" | "--" | "delete" => @add_step(start, operand)
-    "!" => @add(start, :operation(:negation, [operand]))
+    "!" | "typeof" => @add(start, :operation(:probe, [operand]))
     else => @add(start, :operation(:arithmetic, [operand]))
   }
 }

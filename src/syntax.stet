@@ -41,7 +41,7 @@ pub type Operator =
   | either  // && and ||, which give one of their operands
   | comparison
   | has_key
-  | negation
+  | probe  // ! and typeof, whose answers don't depend on a string's words
   | arithmetic
 
 pub type Assignment = set | append | compute
