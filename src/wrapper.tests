@@ -154,6 +154,11 @@ test "statements aren't joined if that could change a sum, a list's text or a de
   expect run(text).texts[0] == text.replace(`"A"`, `tr("A")`)
 }
 
+test "an assignment isn't moved into its own variable's declaration" {
+  expect rewritten(`let m = "A"; m += (m = b); show(m);`)
+    == `let m = tr("A"); m += (m = b); show(m);`
+}
+
 test "an object is turned to text before a variable that its toString reads is changed" {
   object = `o = {toString: function () { return n; }};`
   expect rewritten(object + `show("From " + o + " to " + ++n);`)
