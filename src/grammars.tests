@@ -119,6 +119,7 @@ const more_expressions: List<Text> = [
 const more_statements: List<Text> = [
   "V = A; V += A;",
   "var V = A;",
+  `{ let a = A; a += E; a = a + E; show(a); }`,
   "pane.setText(E);",
   "label(A, E);",
   "setting(V);",

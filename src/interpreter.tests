@@ -13,7 +13,9 @@ type Value =
   | function(Frozen<Function>, ScopeId)
 
 type Object { is_list: Bool, members: Map<Text, Value> = Map() }
-type Scope { parent: ScopeId?, values: Map<Text, Value> = Map() }
+
+// `undeclared` has the names whose `let` hasn't run yet.
+type Scope { parent: ScopeId?, values: Map<Text, Value> = Map(), undeclared: Set<Text> = Set() }
 type ObjectId = index of Machine.objects
 type ScopeId = index of Machine.scopes
 
@@ -77,7 +79,11 @@ fn Machine.set(edit self, name: Str, take value: Value, scope: ScopeId) {
 
 fn Machine.hoist(edit self, statements: [Statement], scope: ScopeId) {
   for statement in statements {
-    if statement is :let(name, _) { @scopes[scope].values[name] = :number(0) }
+    if statement is :let(name, _) {
+      @scopes[scope].values[name] = :number(0)
+      @scopes[scope].undeclared.add(name)
+    }
+
     if statement is :define(name, function) { @set(name, :function(function, scope), scope) }
   }
 }
@@ -90,7 +96,10 @@ fn Machine.run_all(edit self, statements: [Statement], scope: ScopeId) {
 fn Machine.run(edit self, statement: Statement, scope: ScopeId) {
   match statement {
     :run(expr) => _ = @evaluate(expr, scope)
-    :let(name, value) => @set(name, @evaluate(value, scope), scope)
+    :let(name, value) => {
+      @set(name, @evaluate(value, scope), scope)
+      _ = @scopes[scope].undeclared.swap_remove(name)
+    }
     :define(_, _) => {}
     :block(statements) => @run_all(statements, @new_scope(scope))
     :branch(condition, yes, no) => @run(if @holds(condition, scope) { yes } else { no }, scope)
@@ -295,6 +304,7 @@ fn Machine.assign(edit self, operator: Str, target: Expr, operand: Expr, scope: 
 
   :name(name) = target else panic("a target is a name or a member")
   value = @update(operator, @evaluate(target, scope), operand, scope)
+  if @owner(name, scope).undeclared.has(name) { fail Jump.thrown(:number(0)) }
   @set(name, value, scope)
   value
 }
