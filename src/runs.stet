@@ -1,11 +1,17 @@
 // Finds statements in a row that build up one variable, as in `m = "Copied "; m += count;`.
 import ./flow { Flow, node }
-import ./syntax { ExprId, Program, Statement }
+import ./syntax { ExprId, Program, Statement, Variable }
 import ./variables { Node }
 
 // `operands` are what the assignment gives to its variable, or adds to it. If it adds, `extends` is
 // its read of the earlier text.
-pub data Step { assignment: ExprId, value: ExprId, operands: List<ExprId>, extends: ExprId? }
+pub data Step {
+  assignment: ExprId,
+  variable: Variable,
+  value: ExprId,
+  operands: List<ExprId>,
+  extends: ExprId?,
+}
 
 // In a run, nothing sees a step's result but the next step, so they could be one statement.
 pub fn find(program: Program, graph: Flow) -> List<List<Step>> {
@@ -20,9 +26,11 @@ pub fn find(program: Program, graph: Flow) -> List<List<Step>> {
     for statement in block.statements {
       step = as_step(program, statement)
       continues = statement is :evaluate(_)
-        and step?.extends is some(reader)
+        and step is some(adding)
+        and adding.extends is some(reader)
         and run.last() is some(last)
         and readers[node(last.assignment)] == [node(reader)]
+        and not assigns_again(program, adding)
       if not continues { finish(edit run, edit runs) }
       if step is some(next) { run.push(next) }
     }
@@ -31,6 +39,11 @@ pub fn find(program: Program, graph: Flow) -> List<List<Step>> {
   }
 
   runs
+}
+
+// Joining could move the assignment into the variable's own `let`, where it's an error.
+fn assigns_again(program: Program, step: Step) -> Bool {
+  program.assigns(step.value, step.variable)
 }
 
 fn finish(edit run: List<Step>, edit runs: List<List<Step>>) {
@@ -49,11 +62,11 @@ fn as_step(program: Program, statement: Statement) -> Step? {
   variable = try program.variable(target)
   match how {
     :compute => none
-    :append => Step { assignment, value, operands: [value], extends: target }
+    :append => Step { assignment, variable, value, operands: [value], extends: target }
     // `m = m + a + b` adds two operands.
     :set if value.kind is :sum(operands) and program.variable(operands[0]) == variable => {
-      Step { assignment, value, operands: operands[1..], extends: operands[0] }
+      Step { assignment, variable, value, operands: operands[1..], extends: operands[0] }
     }
-    :set => Step { assignment, value, operands: [value], extends: none }
+    :set => Step { assignment, variable, value, operands: [value], extends: none }
   }
 }

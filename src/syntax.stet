@@ -146,7 +146,7 @@ pub fn Program.span_of(self, ids: [ExprId]) -> Span {
 // that's shared. An object's toString may read such a variable.
 pub fn Program.may_change_objects(self, id: ExprId, shared: Set<Variable>) -> Bool {
   for inner in reverse @exprs[..Int(id) + 1] {
-    if inner.file != id.file or inner.span.start < id.span.start { return false }
+    if not @is_within(inner, id) { return false }
     if inner.kind is :call(_, _) { return true }
     :assign(_, target, _) = inner.kind else continue
     variable = @variable(target) else return true
@@ -154,4 +154,18 @@ pub fn Program.may_change_objects(self, id: ExprId, shared: Set<Variable>) -> Bo
   }
 
   false
+}
+
+// Whether the expression has an assignment to the variable in it.
+pub fn Program.assigns(self, id: ExprId, variable: Variable) -> Bool {
+  for inner in reverse @exprs[..Int(id) + 1] {
+    if not @is_within(inner, id) { return false }
+    if inner.kind is :assign(_, target, _) and @variable(target) == variable { return true }
+  }
+
+  false
+}
+
+fn Program.is_within(self, earlier: Expr, id: ExprId) -> Bool {
+  earlier.file == id.file and earlier.span.start >= id.span.start
 }
