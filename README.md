@@ -14,8 +14,9 @@ can't see a comparison in a file that's left out.
 
     tmp/main --functions example/functions.txt example/backup.js
 
-That prints a diff for `patch -p0`. With `--write` it changes the sources instead. Either way the
-report goes to standard error:
+That prints a diff for `patch -p0`, which needs the sources named from a folder above them, and not
+by a link. With `--write` it changes the sources instead. Either way the report goes to standard
+error:
 
     example/backup.js:5:37: not wrapped: "Careful" is compared at example/backup.js:10:32
     example/backup.js:5:49: not wrapped: "Quick" is compared at example/backup.js:10:32
@@ -35,8 +36,9 @@ nothing), and 3 if a write failed.
 `display` is required. `keys` are functions that look up or compare their arguments.
 
 You supply the translation call. With no translation loaded, it has to read its first argument once
-from left to right, replacing `{0}`, `{1}`, … with the text of the others, and `{{` and `}}` with
-single braces.
+from left to right, replacing `{0}`, `{1}`, … with the others, as `"" + value` gives them, and `{{`
+and `}}` with single braces. It has to be ready before the first message. If the sources already
+have a global function of that name, it's taken to be the translation call.
 
 ## The sources
 They're UTF-8, in a small language that's spelled like JavaScript. It has calls, functions, `var`,
@@ -55,7 +57,7 @@ other unlisted call holds the string, so list that one too if it only shows or l
 
 The command can't see what the toolkit does. Text that comes back from it, such as a clicked button's
 label, is only known to be compared if the sources spell out the same text for that. An object that
-comes back from it is only matched by its fields' names.
+comes back from it is only matched by its fields' names. NOTES.md has examples of what's missed.
 
 ## What's proved, and what's tested
 Proved:
@@ -70,17 +72,23 @@ Proved:
   edits don't overlap is checked on every run, before anything is written. The order of two that
   insert at one place, and giving each file its own edits, are only tested.
 - In the graph of where values go, no wrapped literal gets to a comparison or a key by any path of
-  copying, gluing, lists, fields and calls. Building that graph, and holding other strings with the
-  same text, are only tested.
-- No file is changed without `--write`, or before every source has been parsed.
+  copying, gluing, lists, fields and calls. Building that graph, holding other strings with the same
+  text, and wrapping the strings that are free, are only tested.
+- No file is changed without `--write`, or before the rewriting has been worked out. That a mistake
+  in any one source stops the rewriting is only tested.
 
 Only tested:
-- 43,000 generated programs are run before and after, in an interpreter that shares no code with the
+- 48,000 generated programs are run before and after, in an interpreter that shares no code with the
   command. They have every kind of statement, parameters, fields, second files and listed functions
   with bodies. They make the same calls with the same texts, no translation is compared or used as a
   key, and each word that's shown by way of variables is translated or in the report. They keep their
-  comments, and a second run changes nothing. `new`, `delete` and leaving logged words alone only
-  have single examples. No real JavaScript engine has run the output.
+  comments, and a second run changes nothing. `delete` and leaving logged words alone only have
+  single examples. No real JavaScript engine has run the output.
+- An object or a function is followed through every pair of some 35 ways to hand it on, both to find
+  a comparison and to keep the translation call from calling itself.
 - The parser groups the binary operators, and reads each escape, as that interpreter's own reader does.
 - After a crash, a power cut or a disk error, a source is the old one or the new one.
-- Large sources come out right. Timed by hand, 100,000 lines take about half a second or less.
+- Large sources come out right. Timed by hand, 100,000 lines take about half a second or less. Time
+  and memory still grow with the square of the size where each case of one `switch` or `else if` sets
+  its own variable to be read afterward, and in code that's never reached. 3,000 of either take some
+  4 seconds and 1.5 GB.
