@@ -50,7 +50,7 @@
   that the result is called with.
 - Objects and functions are followed through `throw`, prototypes, `call`, `apply`, `bind` and the
   usual methods of JavaScript's lists, such as `push`, `pop` and `forEach`, which are known by name.
- of its literals, or a row of them, has exactly the words of a held string.
+- A message is held if one of its literals, or a row of them, has exactly the words of a held string.
   Text that comes back from the toolkit isn't matched in any looser way.
 - A held string is only reported if it may reach the screen.
 - Text with no letters isn't wrapped, and nor is the first argument of a translation call.
