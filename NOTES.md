@@ -1,30 +1,16 @@
 # Notes
 
 ## Open questions
-- **Which language are the utilities in?** The spec only says "a simple call syntax". We read a
-  small language with braces and `+` that's spelled like JavaScript, which README.md describes.
 - **Does it have JavaScript's back doors to a variable?** We assume not: `window.m` isn't the global
   `m` (except to find a function's body), `arguments` doesn't change with the parameters, and there's
   no `eval`. If it does, a comparison made that way is missed, and so is an assignment:
   `var p = "Saved "; window.p = "x"; alert(p + n);` shows another text once it's wrapped.
-- **Do the utilities compare text that they get back from the toolkit?** We wrap the string in
-  `b.setText("Start"); b.getText() == z;` unless the sources spell out "Start" for the comparison too.
-  Once a listed function has set `app.state.last`, we also miss `JSON.stringify(app.state) == z`, and
-  `app.state[k] == z` if only the toolkit sets `state`. The alternative holds nearly every message.
-- **Does any `toString`, or reading a field, change something?** We assume not. If o's `toString` adds
-  to n, `"A" + o + n` shows another text once it's wrapped. The alternative is to pass nearly every
-  insert as `"" + value`.
-- **How does the vendor's translation call write a placeholder?** We write `tr("{0} of {1}", a, b)`,
-  with `{{` and `}}` for braces. The call's name can be chosen, but not this form.
 - **Is "a string used in a comparison" one value, or a text wherever it's written?** We take the
   safer reading, both, since a button's label often comes back from the toolkit to be compared. But
   `alert(verb + " all")` isn't matched with a compared "Save all" if `verb` is shared or may vary.
   That only gets a note.
 - **Is a display function ever called by another name?** `window.alert("Hi")` and
   `say = alert; say("Hi")` are neither wrapped nor reported until that name is listed too.
-- **May a string that's shown and also logged be translated?** The spec only holds back comparisons
-  and keys, so it's wrapped, and the log gets the translation. So is one that only seems to be shown,
-  such as e's in `alert(e && "Failed")`, or one that's replaced in a `try` that has a `finally`.
 
 ## Rules that must always hold
 1. With no translation loaded, my program shows exactly the text that it showed before.
@@ -37,6 +23,12 @@
 7. No source is ever left half written, and none is written unless I ask.
 
 ## Other rules
+- The sources are in a small language with braces and `+` that's spelled like JavaScript.
+- A message is written as `tr("{0} of {1}", a, b)`, with `{{` and `}}` for braces. The call's name can
+  be chosen, but not this form.
+- A string that's shown and also logged is wrapped, and the log gets the translation. So is one that
+  only seems to be shown, such as e's in `alert(e && "Failed")`, or one that's replaced in a `try`
+  that has a `finally`.
 - A string is also held if it goes where a comparison could hide: if it's returned, thrown, stored
   in a field, indexed, has a method called on it, or is passed as an unlisted argument. So is one
   that's glued into a held string.

@@ -55,9 +55,14 @@ and `arguments`, to see whether it's compared. The function may hand it to the t
 field, as in `pane.text = x;`, or by a plain call whose result is ignored, as in `draw(x);`. Any
 other unlisted call holds the string, so list that one too if it only shows or logs.
 
-The command can't see what the toolkit does. Text that comes back from it, such as a clicked button's
-label, is only known to be compared if the sources spell out the same text for that. An object that
-comes back from it is only matched by its fields' names. NOTES.md has examples of what's missed.
+## Limits
+- The command can't see what the toolkit does. Text that comes back from it, such as a button's
+  label, is only known to be compared if the sources spell out the same text for that. So "Start" is
+  wrapped in `b.setText("Start"); b.getText() == z;`. An object that comes back is only matched by its
+  fields' names. Once a listed function has set `app.state.last`, `JSON.stringify(app.state) == z` is
+  missed, and so is `app.state[k] == z` if only the toolkit sets `state`.
+- Turning a value to text, and reading a field, are taken to change nothing. If o's `toString` adds
+  to n, `"A" + o + n` shows another text once it's wrapped.
 
 ## What's proved, and what's tested
 Proved:
