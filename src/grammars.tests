@@ -1,7 +1,7 @@
 // Generates programs from patterns, in which V is a variable, W a new word, A an atom, E an
 // expression and S statements. For listed functions that have a body, D is a definition, H a way to
 // handle the parameter x, X a value that may have x in it and L a later look at where it went.
-// T is toString, which has an S in it.
+// A capital that follows a small letter, as in toString, stands for itself.
 import random
 
 pub data Grammar { atoms: List<Text>, expressions: List<Text>, statements: List<Text> }
@@ -18,7 +18,7 @@ pub const whole_language = Grammar {
 // For programs that start with `counter`, whose text changes with a variable.
 pub const counting = Grammar { atoms: atoms + counting_atoms, expressions, statements }
 
-pub const counter = `counter = {T: function () { return "" + i; }};`
+pub const counter = `counter = {toString: function () { return "" + i; }};`
 
 const counting_atoms: List<Text> = [
   "counter", "counter", "[counter]", "i++", "(i = i + 2)", "(i += 3)",
@@ -232,9 +232,11 @@ pub fn Generator.new(grammar: Grammar, seed: Int) -> Generator {
 }
 
 pub fn Generator.expand(edit self, pattern: Str, depth: Int) -> Text {
-  var text = ""
+  var text = "", previous: Char = ' '
   for char in pattern.chars {
+    is_in_word = replace(edit previous, char) is 'a'..='z'
     match char {
+      _ if is_in_word => text.push_char(char)
       'V' => text.add(@one_of(variables, depth))
       'W' => text.add("w{@rng.below(1000).zero_pad(3)}")
       'A' => text.add(@one_of(@grammar.atoms, depth))
@@ -244,7 +246,6 @@ pub fn Generator.expand(edit self, pattern: Str, depth: Int) -> Text {
       'H' => text.add(@one_of(handlings, depth))
       'X' => text.add(@one_of(carriers, depth))
       'L' => text.add(@one_of(looks, depth))
-      'T' => text.add("toString")
       else => text.push_char(char)
     }
   }
