@@ -201,3 +201,14 @@ test "a whole line, or a message that's only glued for the log, gets no note" {
   text = each(`m = "Done"; show(m); log("shown: " + m);`, `m = ""; if (c) m += "Done\n"; show(m);`)
   expect run(text).wrapped == 1 and run(text).report.notes == []
 }
+
+test "a global that's compared through `window` is held" {
+  text = `var m = "Stop"; var d = "Done"; show(m); show(d); if (window.m == z) quit();`
+  expect run(text).texts[0] == text.replace(`"Done"`, `tr("Done")`)
+  expect run(text).report.left == [`a.js:1:9: not wrapped: "Stop" is compared at a.js:1:55`]
+}
+
+test "a fragment isn't copied from a global that's assigned through `window`" {
+  expect rewritten(`var p = "Saved "; window.p = other; show(p + n);`)
+    == `var p = tr("Saved "); window.p = other; show(p + n);`
+}
