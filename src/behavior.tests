@@ -81,3 +81,9 @@ test "programs that define their listed functions keep every rule" {
   totals = check_programs(grammars.gluing, files, count: 10_000)
   expect totals.wrapped > 1000 and totals.left > 1000
 }
+
+test "programs that reach globals through `window` keep every rule" {
+  set_time_limit(120s)
+  totals = check_programs(grammars.named_globals, ["S S show(a);"], count: 5000)
+  expect totals.wrapped > 3000 and totals.left > 1000
+}

@@ -1,7 +1,7 @@
 // Generates programs from patterns, in which V is a variable, W a new word, A an atom, E an
 // expression and S statements. For listed functions that have a body, D is a definition, H a way to
 // handle the parameter x, X a value that may have x in it and L a later look at where it went.
-// A capital that follows a small letter, as in toString, stands for itself.
+// G is the global object. A capital that follows a small letter, as in toString, stands for itself.
 import random
 
 pub data Grammar { atoms: List<Text>, expressions: List<Text>, statements: List<Text> }
@@ -23,6 +23,20 @@ pub const counter = `counter = {toString: function () { return "" + i; }};`
 const counting_atoms: List<Text> = [
   "counter", "counter", "[counter]", "i++", "(i = i + 2)", "(i += 3)",
 ]
+
+pub const named_globals = with_other_names([`G.V`, `G["V"]`])
+
+// The gluing programs, with other ways to spell a variable.
+fn with_other_names(names: [Str]) -> Grammar {
+  uses = ["@ = E;", "@ = A;", "@ += A;", "@ == 1;", "keys[@];", "show(@);", "a += (@ = A);"]
+  Grammar {
+    atoms: atoms + names.map(name => copy name),
+    expressions,
+    statements: statements + names.flat_map(name => uses.map(use => use.replace("@", name))),
+  }
+}
+
+const global_objects: List<Text> = ["window", "globalThis", "this", "(window)", "this.window"]
 
 const variables: List<Text> = ["a", "a", "a", "b", "b", "c"]
 
@@ -242,6 +256,7 @@ pub fn Generator.expand(edit self, pattern: Str, depth: Int) -> Text {
       'A' => text.add(@one_of(@grammar.atoms, depth))
       'E' => text.add(@one_of(if depth > 0 { @grammar.expressions } else { @grammar.atoms }, depth))
       'S' => for _ in 0..depth { text.add(@one_of(@grammar.statements, depth) + "\n") }
+      'G' => text.add(@one_of(global_objects, depth))
       'D' => text.add(@one_of(definitions, depth))
       'H' => text.add(@one_of(handlings, depth))
       'X' => text.add(@one_of(carriers, depth))

@@ -9,6 +9,7 @@ type Value =
   | number(Int)
   | text(Marked)
   | list  // the global `list`, whose text each call of `next` changes
+  | window
   | object(ObjectId)
   | function(Frozen<Function>, ScopeId)
 
@@ -47,6 +48,7 @@ const max_entries = 12
 pub fn observe(files: [Text]) -> Observed {
   var machine = Machine {}
   machine.set("list", :list, global)
+  for name in ["window", "globalThis", "this"] { machine.set(name, :window, global) }
   for name in ["o", "pane"] {
     machine.set(name, machine.new_object(is_list: false), global)
   }
@@ -262,7 +264,7 @@ fn Machine.as_text(edit self, value: Value, depth: Int = 2) -> Marked {
     }
     :object(id) if id.members.get("toString") is some(:function(method, outer)) =>
       @as_text(@enter(method, outer, value, []))
-    :object(_) | :function(_, _) => Marked { text: "()" }
+    :window | :object(_) | :function(_, _) => Marked { text: "()" }
   }
 }
 
@@ -278,12 +280,14 @@ fn Machine.new_list(edit self, items: [Value]) -> Value {
 }
 
 fn Machine.store(edit self, container: Value, key: Str, value: Value) {
+  if container is :window { @set(key, value, global) }
   if container is :object(id) and (not id.is_list or key.to_int() is not none) {
     @objects[id].members[key] = out_of_sight(value)
   }
 }
 
 fn Machine.member(edit self, container: Value, key: Str) -> Value {
+  if container is :window { return @evaluate(:name(key), global) }
   :object(id) = container else return :number(@examine(container).size)
   out_of_sight(id.members.get(key) else :number(0))
 }
@@ -409,6 +413,7 @@ test "it notices a translation that's examined, by any route" {
     "keys[m];",
     "switch (1) \{ case m: }",
     "m.length;",
+    "window.n = this.m; n == 1;",
     "[m] < 1;",
     "o.x = m; for (v of o) v in o;",
     "function f() \{ setting(arguments[0]); } f(m);",
