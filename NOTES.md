@@ -1,10 +1,8 @@
 # Notes
 
 ## Open questions
-- **Does it have JavaScript's back doors to a variable?** We assume not: `window.m` isn't the global
-  `m` (except to find a function's body), `arguments` doesn't change with the parameters, and there's
-  no `eval`. If it does, a comparison made that way is missed, and so is an assignment:
-  `var p = "Saved "; window.p = "x"; alert(p + n);` shows another text once it's wrapped.
+- **Does it have JavaScript's back doors to a variable?** We assume that `window[k]` isn't a global,
+  `arguments` doesn't change with the parameters, and there's no `eval`.
 - **Is "a string used in a comparison" one value, or a text wherever it's written?** We take the
   safer reading, both, since a button's label often comes back from the toolkit to be compared. But
   `alert(verb + " all")` isn't matched with a compared "Save all" if `verb` is shared or may vary.
@@ -59,7 +57,12 @@
   message that it's glued to. Its assignment stays, and a note says so.
 - A wrapped piece that's still glued into a longer shown text gets a note, unless it ends a line.
   Notes don't affect the exit code.
-- A variable that several functions or files share may hold any value that's ever assigned to it.
+- A variable that several functions or files share may hold any value that's ever assigned to it. So
+  no text is copied from it, and its statements aren't joined. The same goes for one that's reached
+  through `window` anywhere.
+- `window.m` and `window["m"]` may read or assign the global `m`. So may `globalThis`, and `this`
+  outside any function. These go by spelling, even where `window` is a parameter. They're fields too,
+  so a string that's assigned that way is held as stored.
 - A source is refused if it has an escape other than `\n \r \t \b \f \\ \" \' \/ \xHH \uHHHH`, nests
   more than several hundred deep, or chains some 4,000 calls or operators other than `+`.
 - `--write` saves one file at a time, and stops at one that was edited since it was read. Running it

@@ -8,7 +8,7 @@ import ./syntax {
 }
 import ./variables { Links, Node, StretchId, Tracker }
 
-part flow_builtins, flow_expressions, flow_slots, flow_statements
+part flow_back_doors, flow_builtins, flow_expressions, flow_slots, flow_statements
 
 pub type EdgeKind =
   | copied     // the same value

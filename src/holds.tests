@@ -233,3 +233,19 @@ test "a prefix operator holds a string just if its answer depends on the words" 
   expect reason_after("{operator} m == z;")
     == if operator is "!" | "typeof" { "free" } else { "computed" }
 }
+
+test "the global object is known by its spelling" {
+  code = each(
+    `globalThis["m"] == z;`,
+    `{ this.m == z; }`,
+    `(window).window.m == z;`,
+    `function f(window, m) { window.m == z; }`,
+  )
+  expect reason_after(code) == "compared"
+}
+
+test "no other object has the globals, and `window` has no other variables" {
+  code = each(`self.m == z;`, `o.window.m == z;`, `function f() { this.m == z; }`, `window.n == z;`)
+  expect reason_after(code) == "free"
+  expect reason(`function f() { var m = "Save"; window.m == z; }`) == "free"
+}

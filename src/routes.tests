@@ -5,6 +5,8 @@
 pub const all: List<Text> = [
   `B = A;`,
   `B = c ? A : A || d;`,
+  `T = A; B = window.T;`,
+  `this["T"] = A; B = T;`,
   `T = [A]; B = T[0];`,
   `T = []; T[n] = A; for (B of T) ;`,
   `T = {T: A}; B = T.T;`,

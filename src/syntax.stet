@@ -80,6 +80,8 @@ pub data Scope { parent: ScopeId?, function: ScopeId, names: Set<Text> = Set() }
 
 pub data Variable { scope: ScopeId, name: Text }
 
+pub fn global(name: Str) -> Variable { Variable { scope: global_scope, name } }
+
 // Returns what a name means in a scope. A name that's never declared is global.
 pub fn Program.resolve(self, name: Str, from: ScopeId) -> Variable {
   var scope = from
@@ -98,6 +100,33 @@ pub fn Program.is_local(self, name: Str, scope: ScopeId) -> Bool {
   @resolve(name.cut('.').0, scope).scope != global_scope
 }
 
+// Whether the expression is the global object. This goes by spelling, since old code often passes
+// `window` to a function as a parameter of that name.
+pub fn Program.is_window(self, id: ExprId) -> Bool {
+  match id.kind {
+    :name(name) => means_window(name) or (name == "this" and id.scope.function == global_scope)
+    :group(inner) => @is_window(inner)
+    else => @name_after_window(id) is some(name) and means_window(name)
+  }
+}
+
+fn means_window(name: Str) -> Bool { name is "window" | "globalThis" }
+
+// Returns the m of `window.m` or `window["m"]`.
+pub fn Program.name_after_window(self, id: ExprId) -> Str? {
+  match @exprs[id].kind {
+    :field(container, name) if @is_window(container) => name
+    :item(container, key) if @is_window(container) => @field_name(key)
+    else => none
+  }
+}
+
+// Returns the name of the global variable that the expression spells out, if it does.
+fn Program.global_name(self, id: ExprId) -> Str? {
+  :name(name) = @exprs[id].kind else return @name_after_window(id)
+  if @is_local(name, id.scope) { none } else { name }
+}
+
 // Returns the global variables that are ever given anything but a function's definition.
 pub fn Program.reassigned_globals(self) -> Set<Text> {
   var targets = List<ExprId>()
@@ -113,8 +142,7 @@ pub fn Program.reassigned_globals(self) -> Set<Text> {
     }
   }
 
-  variables = targets.filter_map(target => @variable(target))
-  Set.of(variables.filter(variable => variable.scope == global_scope).map(global => global.name))
+  Set.of(targets.filter_map(target => @global_name(target).map(name => copy name)))
 }
 
 // Returns a name such as ui.pane.setText, with a ? for any part that's only known at run time.

@@ -46,6 +46,7 @@ test "nothing is wrapped where the translation call's name is taken" {
   text = each(
     `function f(tr) { show("Hi"); }`,
     `tr = row(); show("Hi");`,
+    `window.tr = row(); show("Hi");`,
     `for (tr of rows) show("Hi");`,
   )
   expect reported(text).ends_with("not wrapped: \"Hi\" is where `tr` means something else")
@@ -133,6 +134,7 @@ test "each line of a report is a message of its own" {
 test "statements aren't joined if anything could see the unfinished text" {
   text = each(
     `var m = "A"; m += m; show(m);`,
+    `var m = "A"; m += window.m; show(m);`,
     `var m = "A"; m += f(); show(m); function f() { log(m); }`,
     `try { var m = "A"; m += f(); } catch (e) { } show(m);`,
     `var m = "A"; log(m); m += b; show(m);`,
