@@ -214,3 +214,15 @@ test "a fragment isn't copied from a global that's assigned through `window`" {
   expect rewritten(`var p = "Saved "; window.p = other; show(p + n);`)
     == `var p = tr("Saved "); window.p = other; show(p + n);`
 }
+
+test "any global is held if one that's picked at run time is used as a key" {
+  text =
+    `var m = "Stop"; function f() { var m = "Ready"; show(m); } show(m); setting(globalThis[k]);`
+  expect run(text).texts[0] == text.replace(`"Ready"`, `tr("Ready")`)
+  expect run(text).report.left == [`a.js:1:9: not wrapped: "Stop" is used as a key at a.js:1:77`]
+}
+
+test "a fragment isn't copied from a global if one that's picked at run time is assigned" {
+  expect rewritten(`var p = "Saved "; window[k] = other; show(p + n);`)
+    == `var p = tr("Saved "); window[k] = other; show(p + n);`
+}
