@@ -84,6 +84,7 @@ test "programs that define their listed functions keep every rule" {
 
 test "programs that reach globals through `window` keep every rule" {
   set_time_limit(120s)
-  totals = check_programs(grammars.named_globals, ["S S show(a);"], count: 10_000)
+  grammar = each(grammars.named_globals, grammars.picked_globals)
+  totals = check_programs(grammar, ["S S show(a);"], count: 10_000)
   expect totals.wrapped > 3000 and totals.left > 1000
 }
