@@ -119,6 +119,7 @@ type Tracer {
   program: read Program,
   functions: read Functions,
   reassigned_globals: Set<Text>,
+  reassigns_any_global: Bool,
   flow: Flow,
   variables: Tracker = Tracker.new(),
   slots: Slots = Slots {},
@@ -126,6 +127,9 @@ type Tracer {
   // The `break` and `continue` statements whose targets haven't been reached yet.
   exits: List<StretchId> = [],
   next_rounds: List<StretchId> = [],
+  // The values that are read as `window[k]`, and those that are assigned to it.
+  picked: List<Node> = [],
+  assigned: List<Node> = [],
 }
 
 pub fn trace_values(program: Program, functions: Functions) -> Flow {
@@ -136,6 +140,7 @@ pub fn trace_values(program: Program, functions: Functions) -> Flow {
     program,
     functions,
     reassigned_globals: program.reassigned_globals(),
+    reassigns_any_global: program.reassigns_any_global(),
     flow: Flow {
       node_count: first_run + program.scopes.size,
       unknown,
@@ -150,6 +155,8 @@ pub fn trace_values(program: Program, functions: Functions) -> Flow {
     tracer.variables.start_function()
     tracer.block(file.body)
   }
+
+  tracer.reach_any_global()
 
   var flow = take tracer.flow
   flow.add(tracer.variables.link(flow.shared, unknown, flow.node_count), :copied)

@@ -152,6 +152,7 @@ fn Tracer.is_global_function(self, callee: ExprId) -> Bool {
   @program.variable(callee) is some(variable)
     and variable.scope == syntax.global_scope
     and not @reassigned_globals.has(variable.name)
+    and not @reassigns_any_global
 }
 
 fn Tracer.visit_function(edit self, id: ExprId, function: Function) {

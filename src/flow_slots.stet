@@ -5,7 +5,7 @@ part of flow
 // `byId("a").text`. With no name, the key is only known at run time, and may be any field's.
 fn Tracer.put_member(edit self, container: ExprId, name: Str?, value: ExprId) {
   @inherit(container, name, value)
-  if @program.is_window(container) and name is some(known) { @write_global(known, node(value)) }
+  if @program.is_window(container) { @write_global(name, node(value)) }
   @slots.put(node(container), :contents, node(value))
   match name {
     some(known) => @slots.put(none, :field(known), node(value))
@@ -18,8 +18,8 @@ fn Tracer.put_member(edit self, container: ExprId, name: Str?, value: ExprId) {
 
 fn Tracer.get_member(edit self, container: ExprId, name: Str?, value: ExprId) {
   @inherit(container, name, value)
+  if @program.is_window(container) { @read_global(name, node(value)) }
   known = name else return @slots.get(node(container), :contents, node(value))
-  if @program.is_window(container) { @read_global(known, node(value)) }
   @slots.get(none, :field(known), node(value))
   @slots.get(node(container), :items, node(value))
 }

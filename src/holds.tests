@@ -153,6 +153,8 @@ test "a listed function's argument is held where a comparison could hide" {
     "seen[lower(x)] = 1;",
     "var listener = listeners.pop(); listener(x);",
     "listener = listeners.pop(); listener(x);",
+    "window.listener = listeners.pop(); listener(x);",
+    "window[k] = listeners.pop(); listener(x);",
     "label(x, 1);",
   )
   expect reason_with("function show(x) \{ {body} }") == "passed"

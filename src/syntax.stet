@@ -127,8 +127,29 @@ fn Program.global_name(self, id: ExprId) -> Str? {
   if @is_local(name, id.scope) { none } else { name }
 }
 
-// Returns the global variables that are ever given anything but a function's definition.
+// Returns the name of each global variable that the sources declare or use.
+pub fn Program.globals(self) -> Set<Text> {
+  var names = copy @scopes[global_scope].names
+  for id: ExprId, _ in @exprs {
+    if @global_name(id) is some(name) { names.add(name) }
+  }
+
+  names
+}
+
+// Returns the global variables that are ever given anything but a function's definition, by name.
 pub fn Program.reassigned_globals(self) -> Set<Text> {
+  Set.of(@reassigned().filter_map(target => @global_name(target).map(name => copy name)))
+}
+
+// Whether any global may be, as in `window[k] = v`.
+pub fn Program.reassigns_any_global(self) -> Bool {
+  @reassigned().any(target => {
+    target.kind is :item(container, key) and @is_window(container) and @field_name(key) is none
+  })
+}
+
+fn Program.reassigned(self) -> List<ExprId> {
   var targets = List<ExprId>()
   for expr in @exprs {
     if expr.kind is :assign(_, target, value) and value.kind is not :function(_) {
@@ -142,7 +163,7 @@ pub fn Program.reassigned_globals(self) -> Set<Text> {
     }
   }
 
-  Set.of(targets.filter_map(target => @global_name(target).map(name => copy name)))
+  targets
 }
 
 // Returns a name such as ui.pane.setText, with a ? for any part that's only known at run time.
