@@ -251,3 +251,31 @@ test "no other object has the globals, and `window` has no other variables" {
   expect reason_after(code) == "free"
   expect reason(`function f() { var m = "Save"; window.m == z; }`) == "free"
 }
+
+test "an object or a function is followed through a global that's picked at run time" {
+  (ways, ends) = each(
+    (routes.all, `show = function (x) { first.text = x; }; ROUTES last[k] == z;`),
+    (routes.for_functions, `first = function (v) { v == z; }; ROUTES var show = last;`),
+  )
+  for route in routes.through_any_global(ways) {
+    body = ends.replace("ROUTES", route)
+    code = "(function () \{ show('Save'); var first, middle, last; {body} })();"
+    if reason(code.replace("this[", "globalThis[")) == "free" {
+      panic("a comparison is missed in {code}")
+    }
+  }
+}
+
+test "two computed keys may reach one object" {
+  code = each(
+    `function show(x) { window[i].text = x; } this[j][k] == z;`,
+    `function show(x) { a.text = x; } function set(o) { window[i] = window[j] = o; } b[k] == z;`,
+  )
+  expect reason("show('Save'); {code}") == "compared"
+}
+
+test "a computed key doesn't make one function of all the globals" {
+  uses = ["window[k](1);", "window[k] = other;", "h = window[k] || function (e) \{ e == 1; };"]
+  functions = `function check(a) { a == z; } window.onload = function (e) { e.x; }; check(1);`
+  expect reason("show('Save'); {functions} {each(uses)} {each(uses)}") == "free"
+}

@@ -51,6 +51,27 @@ pub fn chain(one: Str, other: Str) -> Text {
   "{spell(one, "first", "middle")} {spell(other, "middle", "last")}"
 }
 
+// These may hand on any other global too.
+const by_computed_key: List<Text> = [
+  `T = A; B = window[n];`,
+  `window[n] = A; B = T;`,
+  `window[n] = A; B = this[n];`,
+  `T = A; window[n] = window[j]; B = T2;`,
+  `T = [A]; B = window[n][0];`,
+  `function T(p) { B = p; } window[n](A);`,
+  `function T() { return A; } B = window[n]();`,
+  `window[n] = function () { return A; }; B = T();`,
+  `(function (window) { B = window[n]; })([A]);`,
+]
+
+// Returns each chain in which one or both of the routes go through `window[n]`.
+pub fn through_any_global(others: [Text]) -> List<Text> {
+  by_computed_key.flat_map(one => (by_computed_key + others).flat_map(other => [
+    chain(one, other),
+    chain(other, one),
+  ]))
+}
+
 fn spell(route: Str, from: Str, to: Str) -> Text {
   route.replace("A", from).replace("B", to).replace("T", "to_{to}")
 }

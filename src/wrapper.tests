@@ -111,6 +111,13 @@ test "a function that the translation call runs is found by any route" {
   }
 }
 
+test "a function that the translation call runs is found through any global" {
+  for route in routes.through_any_global(routes.for_functions) {
+    ends = `first = function () { show("Missing"); }; function tr(t) { last(); } `
+    expect reported(ends + route).contains("Missing")
+  }
+}
+
 test "the translation call doesn't run what's in another function's `arguments`" {
   check_translator(
     "tr",
