@@ -63,6 +63,8 @@
 - `window.m` and `window["m"]` may read or assign the global `m`, and `window[k]` any global. So may
   `globalThis`, and `this` outside any function. These go by spelling, even where `window` is a
   parameter. They're fields too, so a string that's assigned that way is held as stored.
+- A function that's assigned to `window[k]` may be any listed one, and an object may be several
+  globals at once. After `window[a] = window[b]`, any global may be any other.
 - `window[k] = v` counts as reassigning every global function, so a listed function's argument is then
   held if it's passed to an unlisted one. It doesn't make a variable of the translation call's name.
 - A source is refused if it has an escape other than `\n \r \t \b \f \\ \" \' \/ \xHH \uHHHH`, nests

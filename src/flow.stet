@@ -127,9 +127,10 @@ type Tracer {
   // The `break` and `continue` statements whose targets haven't been reached yet.
   exits: List<StretchId> = [],
   next_rounds: List<StretchId> = [],
-  // The values that are read as `window[k]`, and those that are assigned to it.
+  // The values that are read as `window[k]`, those that are assigned to it, and all that it may be.
   picked: List<Node> = [],
   assigned: List<Node> = [],
+  globals: List<Node> = [],
 }
 
 pub fn trace_values(program: Program, functions: Functions) -> Flow {
@@ -157,11 +158,17 @@ pub fn trace_values(program: Program, functions: Functions) -> Flow {
   }
 
   tracer.reach_any_global()
+  copies = tracer.variables.link(tracer.flow.shared, unknown, tracer.flow.node_count)
+  tracer.flow.add(copies, :copied)
+  tracer.mix_copied_globals()
 
   var flow = take tracer.flow
-  flow.add(tracer.variables.link(flow.shared, unknown, flow.node_count), :copied)
-  flow.add(tracer.slots.link(flow.known_copies(), flow.node_count), :relayed)
+  flow.add_slots(take tracer.slots)
   flow
+}
+
+fn Flow.add_slots(edit self, take accesses: Slots) {
+  @add(accesses.link(@known_copies(), @node_count), :relayed)
 }
 
 fn Flow.add(edit self, links: Links, kind: EdgeKind) {

@@ -5,23 +5,28 @@ part of flow
 // `byId("a").text`. With no name, the key is only known at run time, and may be any field's.
 fn Tracer.put_member(edit self, container: ExprId, name: Str?, value: ExprId) {
   @inherit(container, name, value)
-  if @program.is_window(container) { @write_global(name, node(value)) }
-  @slots.put(node(container), :contents, node(value))
+  member = if @program.is_window(container) {
+    @write_global(name, node(value))
+  } else {
+    node(value)
+  }
+
+  @slots.put(node(container), :contents, member)
   match name {
-    some(known) => @slots.put(none, :field(known), node(value))
+    some(known) => @slots.put(none, :field(known), member)
     none => {
-      @slots.put(node(container), :items, node(value))
-      @slots.put(node(container), :elements, node(value))
+      @slots.put(node(container), :items, member)
+      @slots.put(node(container), :elements, member)
     }
   }
 }
 
 fn Tracer.get_member(edit self, container: ExprId, name: Str?, value: ExprId) {
   @inherit(container, name, value)
-  if @program.is_window(container) { @read_global(name, node(value)) }
-  known = name else return @slots.get(node(container), :contents, node(value))
-  @slots.get(none, :field(known), node(value))
-  @slots.get(node(container), :items, node(value))
+  member = if @program.is_window(container) { @read_global(name, node(value)) } else { node(value) }
+  known = name else return @slots.get(node(container), :contents, member)
+  @slots.get(none, :field(known), member)
+  @slots.get(node(container), :items, member)
 }
 
 // A function's prototype counts as the same object as those that `new` makes from it.

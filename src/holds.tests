@@ -255,14 +255,12 @@ test "no other object has the globals, and `window` has no other variables" {
 test "an object or a function is followed through a global that's picked at run time" {
   (ways, ends) = each(
     (routes.all, `show = function (x) { first.text = x; }; ROUTES last[k] == z;`),
-    (routes.for_functions, `first = function (v) { v == z; }; ROUTES var show = last;`),
+    (routes.for_functions, `first = function (v) { v == z; }; ROUTES show = last;`),
   )
   for route in routes.through_any_global(ways) {
     body = ends.replace("ROUTES", route)
-    code = "(function () \{ show('Save'); var first, middle, last; {body} })();"
-    if reason(code.replace("this[", "globalThis[")) == "free" {
-      panic("a comparison is missed in {code}")
-    }
+    code = "\{ let m = 'Save', first, middle, last, show; {body} show(m); }"
+    expect "{reason(code)}: {code}" != "free: {code}"
   }
 }
 

@@ -25,12 +25,23 @@ fn Slots.relays_by_model(self, same: [(Node, Node)], node_count: Size) -> Set<(N
     for put in @puts {
       for get in @gets {
         has_same_owner = put.owner.map(at => group[at]) == get.owner.map(at => group[at])
-        if has_same_owner and put.slot == get.slot { found.add((put.value, get.value)) }
+        if put.slot == get.slot and (has_same_owner or @share_by_role(put, get, group)) {
+          found.add((put.value, get.value))
+        }
       }
     }
 
     if found.size == size { return found }
   }
+}
+
+fn Slots.share_by_role(self, put: Access, get: Access, group: [Int]) -> Bool {
+  (some(putter), some(getter)) = (put.owner, get.owner) else return false
+  @roles.any(((one, from)) => @roles.any(((other, to)) => {
+    group[one] == group[putter]
+      and group[other] == group[getter]
+      and crosses(from, to, put.slot.is_argument())
+  }))
 }
 
 test "a value comes out of its own slot, in any object that may be the same" {
@@ -60,15 +71,31 @@ test "objects that are put in a slot that nothing reads stay apart" {
   expect slots.relays(same: [], node_count: 5).is_empty()
 }
 
+test "a picked value shares its slots with each global, and they don't with each other" {
+  var slots = Slots {}
+  slots.give_role([0], :picked)
+  slots.give_role([1, 2], :global)
+  slots.put(0, :items, 3)
+  slots.put(1, :items, 4)
+  slots.get(2, :items, 5)
+  expect slots.relays(same: [], node_count: 6).keys() == [(3, 5)]
+}
+
 test "it agrees with a plain model" {
+  role_count = each(0, 6)
+  kinds: List<Slot> = [:argument(0), :argument(1), :items]
   for seed in 0..2000 {
     var rng = random.new(seed), slots = Slots {}
     node_count = 2 + rng.below(30)
     var same = List<(Node, Node)>()
     for _ in 0..rng.below(6) { same.push((rng.below(node_count), rng.below(node_count))) }
+    for _ in 0..role_count {
+      slots.give_role([rng.below(node_count)], Role.all[rng.below(3)])
+    }
+
     for _ in 0..rng.below(40) {
       owner: Node? = if rng.below(10) == 0 { none } else { rng.below(node_count) }
-      access = Access { owner, slot: :argument(rng.below(3)), value: rng.below(node_count) }
+      access = Access { owner, slot: kinds[rng.below(3)], value: rng.below(node_count) }
       if rng.below(2) == 0 { slots.puts.push(access) } else { slots.gets.push(access) }
     }
 
