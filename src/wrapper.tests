@@ -233,3 +233,8 @@ test "a fragment isn't copied from a global if one that's picked at run time is 
   expect rewritten(`var p = "Saved "; window[k] = other; show(p + n);`)
     == `var p = tr("Saved "); window[k] = other; show(p + n);`
 }
+
+test "a listed function may be called through `window`" {
+  calls = `window.log(m); window.show(m); show(window.tr("Bye"));`
+  expect rewritten(`var m = "Hi " + name; ` + calls) == `var m = tr("Hi {0}", name); ` + calls
+}
