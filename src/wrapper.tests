@@ -238,3 +238,30 @@ test "a listed function may be called through `window`" {
   calls = `window.log(m); window.show(m); show(window.tr("Bye"));`
   expect rewritten(`var m = "Hi " + name; ` + calls) == `var m = tr("Hi {0}", name); ` + calls
 }
+
+test "`window.` before a listed name changes nothing, in any of the lists" {
+  lists = functions.parse("""
+    display: show, ui.label(2), *.write, window.confirm
+    logging: log, file.write
+    keys: setting
+    """)
+  text = each(
+    `@show("Hi"); @ui.label("id", "Name"); @window.confirm("Sure?");`,
+    `m = "Hi"; show(m); @log(m); @file.write("done");`,
+    `function show(x) { @setting(x); } show("Hi"); ui.label(1, @setting("title"));`,
+    `m = "Hi"; show(@tr("{0}!", m));`,
+    `show("A" + @tr("B") + f());`,
+  )
+  prefix = each("window.", "globalThis.", "this.", "(window).", `this["globalThis"].`)
+  plain = wrap_all([Source { name: "a.js", text: text.replace("@", "") }], lists)
+  outcome = wrap_all([Source { name: "a.js", text: text.replace("@", prefix) }], lists)
+  expect outcome.texts[0].replace(prefix, "") == plain.texts[0]
+  expect outcome.report.left.size == plain.report.left.size
+}
+
+test "a listed name has to be spelled out, right after the global object" {
+  text = each(`window[k]("Hi");`, `o.window.show("Hi");`, `function f() { this.show("Hi"); }`)
+  expect rewritten(text) == text
+  expect rewritten(`function f(window) { window["show"]("Hi"); }`)
+    == `function f(window) { window["show"](tr("Hi")); }`
+}
