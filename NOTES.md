@@ -7,8 +7,6 @@
   safer reading, both, since a button's label often comes back from the toolkit to be compared. But
   `alert(verb + " all")` isn't matched with a compared "Save all" if `verb` is shared or may vary.
   That only gets a note.
-- **Is a display function ever called by another name?** `window.alert("Hi")` and
-  `say = alert; say("Hi")` are neither wrapped nor reported until that name is listed too.
 
 ## Rules that must always hold
 1. With no translation loaded, my program shows exactly the text that it showed before.

@@ -33,7 +33,9 @@ nothing), and 3 if a write failed.
     translate: tr
 
 `*.setText` is that method of any object, and `(2, 3)` picks arguments, counted from 1. Only
-`display` is required. `keys` are functions that look up or compare their arguments.
+`display` is required. `keys` are functions that look up or compare their arguments. In all four
+lists, a name also counts where it's spelled out after `window`, `globalThis`, or `this` outside any
+function, as in `window.alert`.
 
 You supply the translation call. With no translation loaded, it has to read its first argument once
 from left to right, replacing `{0}`, `{1}`, … with the others, as `"" + value` gives them, and `{{`
@@ -56,6 +58,8 @@ field, as in `pane.text = x;`, or by a plain call whose result is ignored, as in
 other unlisted call holds the string, so list that one too if it only shows or logs.
 
 ## Limits
+- Any other name for `window`, or for a display function, isn't followed. `self.alert("Hi")` and
+  `say = alert; say("Hi")` are neither wrapped nor reported. List the function under that name too.
 - The command can't see what the toolkit does. Text that comes back from it, such as a button's
   label, is only known to be compared if the sources spell out the same text for that. So "Start" is
   wrapped in `b.setText("Start"); b.getText() == z;`. An object that comes back is only matched by its

@@ -116,8 +116,7 @@ fn Tracer.call(edit self, id: ExprId, callee: ExprId, arguments: [ExprId], is_st
   @visit_into(callee, id, :derived)
   @mark(callee, :passed)
   name = @program.dotted_name(callee)
-  is_other_function = name == @functions.translator and @program.is_local(name, id.scope)
-  listing = if is_other_function { none } else { @functions.find(name) }
+  listing = @functions.of_callee(@program, callee)
   is_handover = is_statement and listing is none and @is_global_function(callee)
   for index, argument in arguments {
     @visit(argument)

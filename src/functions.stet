@@ -1,6 +1,7 @@
 // The user's lists of functions, which say what each does with the strings that it's given.
 import scan
 import ./lexer
+import ./syntax { ExprId, Program }
 
 pub type Role = display | logging | keys | translate
 
@@ -15,11 +16,21 @@ pub type Functions { listed: Map<Text, Listing>, pub readonly translator: Text }
 
 const default_translator = "tr"
 
-// Looks up a name such as ui.setText, and failing that *.setText.
-pub fn Functions.find(self, name: Str) -> Listing? {
-  if @listed.get(name) is some(listing) { return listing }
-  (_, method) = name.cut_last('.')
+// Looks up each spelling of a name such as ui.setText, and failing that *.setText.
+fn Functions.find(self, spellings: [Str]) -> Listing? {
+  for name in spellings {
+    if @listed.get(name) is some(listing) { return listing }
+  }
+
+  (_, method) = spellings[0].cut_last('.')
   @listed.get("*.{try method}")
+}
+
+// A local function that has the translation call's name is unlisted.
+pub fn Functions.of_callee(self, program: Program, callee: ExprId) -> Listing? {
+  name = program.dotted_name(callee)
+  if name == @translator and program.is_local(name, callee.scope) { return none }
+  @find(program.spellings(name, callee.scope))
 }
 
 // Reads lists such as `display: alert, *.setText, setLabel(2)`.

@@ -6,18 +6,18 @@ test "a whole name is preferred to a method of any object" {
     logging: logFile.write
     """)
 
-  expect functions.find("alert") == Listing { role: :display }
-  expect functions.find("box") == Listing { role: :display, positions: [2, 3] }
-  expect functions.find("app.pane.write") == Listing { role: :display }
-  expect functions.find("logFile.write") == Listing { role: :logging }
-  expect functions.find("write") is none and functions.find("window.alert") is none
+  expect functions.find(["alert"]) == Listing { role: :display }
+  expect functions.find(["box"]) == Listing { role: :display, positions: [2, 3] }
+  expect functions.find(["app.pane.write"]) == Listing { role: :display }
+  expect functions.find(["logFile.write"]) == Listing { role: :logging }
+  expect functions.find(["write"]) is none and functions.find(["ui.alert"]) is none
 }
 
 test "the translation call is tr unless another is named" {
   expect parse("display: a").translator == "tr"
   functions = parse("display: a\ntranslate: i18n.t")
-  expect functions.translator == "i18n.t" and functions.find("tr") is none
-  expect functions.find("i18n.t") == Listing { role: :translate }
+  expect functions.translator == "i18n.t" and functions.find(["tr"]) is none
+  expect functions.find(["i18n.t"]) == Listing { role: :translate }
 }
 
 fn complaint(text: Str) -> Text {

@@ -172,8 +172,23 @@ pub fn Program.dotted_name(self, id: ExprId) -> Text {
     :name(name) | :string(name) => name
     :field(container, name) => "{@dotted_name(container)}.{name}"
     :item(container, key) if key.kind is :string(name) => "{@dotted_name(container)}.{name}"
+    :group(inner) if @is_window(inner) => @dotted_name(inner)
     else => "?"
   }
+}
+
+// Returns a dotted name, and what's left of it after each `window.` at its start.
+pub fn Program.spellings(self, name: Str, scope: ScopeId) -> List<Str> {
+  var found: List<Str> = [name]
+  if scope.function == global_scope and name.strip_prefix("this.") is some(rest) {
+    found.push(rest)
+  }
+
+  while found[found.size - 1].cut('.') is (word, some(rest)) and means_window(word) {
+    found.push(rest)
+  }
+
+  found
 }
 
 // Returns none if the key is only known at run time, or may be a list's index.

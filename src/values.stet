@@ -50,13 +50,7 @@ fn made_by(program: Program, functions: Functions, id: ExprId) -> Value {
   match id.kind {
     :string(_) => :literal(id)
     :scalar | :sum(_) | :operation(_, _) | :assign(_, _, _) => :plain
-    :call(callee, _) if program.dotted_name(callee) == functions.translator => if program.is_local(
-      functions.translator, id.scope,
-    ) {
-      :anything
-    } else {
-      :plain
-    }
+    :call(callee, _) if functions.of_callee(program, callee)?.role is some(:translate) => :plain
     else => :anything
   }
 }

@@ -255,7 +255,7 @@ test "`window.` before a listed name changes nothing, in any of the lists" {
   prefix = each("window.", "globalThis.", "this.", "(window).", `this["globalThis"].`)
   plain = wrap_all([Source { name: "a.js", text: text.replace("@", "") }], lists)
   outcome = wrap_all([Source { name: "a.js", text: text.replace("@", prefix) }], lists)
-  expect outcome.texts[0].replace(prefix, "") == plain.texts[0]
+  expect outcome.texts[0].replace(prefix, "") == plain.texts[0].replace(prefix, "")
   expect outcome.report.left.size == plain.report.left.size
 }
 
