@@ -5,17 +5,13 @@ part of flow
 // `byId("a").text`. With no name, the key is only known at run time, and may be any field's.
 fn Tracer.put_member(edit self, container: ExprId, name: Str?, value: ExprId) {
   @inherit(container, name, value)
-  member = if @program.is_window(container) {
-    @write_global(name, node(value))
-  } else {
-    node(value)
-  }
-
+  is_window = @program.is_window(container)
+  member = if is_window { @write_global(name, node(value)) } else { node(value) }
   @slots.put(node(container), :contents, member)
   match name {
     some(known) => @slots.put(none, :field(known), member)
     none => {
-      @slots.put(node(container), :items, member)
+      @slots.put(node(container), if is_window { :window_items } else { :items }, member)
       @slots.put(node(container), :elements, member)
     }
   }
@@ -23,10 +19,12 @@ fn Tracer.put_member(edit self, container: ExprId, name: Str?, value: ExprId) {
 
 fn Tracer.get_member(edit self, container: ExprId, name: Str?, value: ExprId) {
   @inherit(container, name, value)
-  member = if @program.is_window(container) { @read_global(name, node(value)) } else { node(value) }
+  is_window = @program.is_window(container)
+  member = if is_window { @read_global(name, node(value)) } else { node(value) }
   known = name else return @slots.get(node(container), :contents, member)
   @slots.get(none, :field(known), member)
   @slots.get(node(container), :items, member)
+  if not is_window { @slots.get(node(container), :window_items, member) }
 }
 
 // A function's prototype counts as the same object as those that `new` makes from it.

@@ -274,6 +274,12 @@ test "two computed keys may reach one object" {
 
 test "a computed key doesn't make one function of all the globals" {
   uses = ["window[k](1);", "window[k] = other;", "h = window[k] || function (e) \{ e == 1; };"]
-  functions = `function check(a) { a == z; } window.onload = function (e) { e.x; }; check(1);`
-  expect reason("show('Save'); {functions} {each(uses)} {each(uses)}") == "free"
+  functions = `function check(a) { a == z; } window.onload = function (e) { e.x; };`
+  calls = each(`show("Save"); check(1);`, `window.show("Save"); window.check(1);`)
+  expect reason("{calls} {functions} {each(uses)} {each(uses)}") == "free"
+}
+
+test "a parameter that's named `window` may be an ordinary object" {
+  definition = `function define(window) { window[k] = function (x) { x == z; }; }`
+  expect reason(`ui.setText("Stop"); define(ui); ` + definition) == "compared"
 }

@@ -9,6 +9,7 @@ pub type Slot =
   | field(Text)
   | function(Text)  // the functions that have this name
   | items           // what's stored under keys that are only known at run time
+  | window_items    // the same for `window[k]`, which `window.m` gets from its global instead
   | elements        // what a list's methods see, which is the items and what those methods add
   | contents        // all of the fields and items
   | argument(Size)
