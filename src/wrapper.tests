@@ -265,3 +265,11 @@ test "a listed name has to be spelled out, right after the global object" {
   expect rewritten(`function f(window) { window["show"]("Hi"); }`)
     == `function f(window) { window["show"](tr("Hi")); }`
 }
+
+test "a parameter that's compared through `arguments` is held" {
+  text = `function f(a) { a = "Stop"; show(a); if (arguments[0] == z) quit(); } `
+    + `function g(a) { a = "Ready"; show(a); }`
+  expect run(text).texts[0] == text.replace(`"Ready"`, `tr("Ready")`)
+  expect run(text).report.left
+    == [`a.js:1:21: not wrapped: "Stop" is indexed or inspected at a.js:1:42`]
+}
