@@ -26,6 +26,7 @@ const counting_atoms: List<Text> = [
 
 pub const named_globals = with_other_names([`G.V`, `G["V"]`])
 pub const picked_globals = with_other_names([`G["" + "V"]`])
+pub const parameters = with_other_names(["arguments[0]", "arguments[1]"])
 
 // The gluing programs, with other ways to spell a variable.
 fn with_other_names(names: [Str]) -> Grammar {

@@ -13,7 +13,12 @@ type Value =
   | object(ObjectId)
   | function(Frozen<Function>, ScopeId)
 
-type Object { is_list: Bool, members: Map<Text, Value> = Map() }
+// For `arguments`, `parameters` has the variable that each key stands for.
+type Object {
+  is_list: Bool,
+  members: Map<Text, Value> = Map(),
+  parameters: Map<Text, (Text, ScopeId)> = Map(),
+}
 
 // `undeclared` has the names whose `let` hasn't run yet.
 type Scope { parent: ScopeId?, values: Map<Text, Value> = Map(), undeclared: Set<Text> = Set() }
@@ -259,7 +264,7 @@ fn Machine.as_text(edit self, value: Value, depth: Int = 2) -> Marked {
     :list => Marked { text: "[{@list_size}]" }
     :object(id) if id.is_list and depth > 0 => {
       var joined = Marked { text: "" }
-      for item in id.members.values() { joined = glue(joined, @as_text(item, depth - 1)) }
+      for item in @members(id) { joined = glue(joined, @as_text(item, depth - 1)) }
       joined
     }
     :object(id) if id.members.get("toString") is some(:function(method, outer)) =>
@@ -283,18 +288,26 @@ fn Machine.store(edit self, container: Value, key: Str, value: Value) {
   if container is :window { @set(key, value, global) }
   if container is :object(id) and (not id.is_list or key.to_int() is not none) {
     @objects[id].members[key] = out_of_sight(value)
+    if id.parameters.get(key) is some((name, scope)) { @set(name, value, scope) }
   }
 }
 
 fn Machine.member(edit self, container: Value, key: Str) -> Value {
   if container is :window { return @evaluate(:name(key), global) }
   :object(id) = container else return :number(@examine(container).size)
+  if id.parameters.get(key) is some((name, scope)) { return @evaluate(:name(name), scope) }
   out_of_sight(id.members.get(key) else :number(0))
+}
+
+fn Machine.members(self, id: ObjectId) -> List<Value> {
+  id.members.map((key, value) => {
+    if id.parameters.get(key) is some((name, scope)) { scope.values[name] } else { value }
+  })
 }
 
 fn Machine.items(edit self, collection: Value) -> List<Value> {
   :object(id) = collection else return [:number(@examine(collection).size)]
-  id.members.values().map(out_of_sight)
+  @members(id).map(out_of_sight)
 }
 
 fn Machine.assign(edit self, operator: Str, target: Expr, operand: Expr, scope: ScopeId) -> Value {
@@ -372,6 +385,11 @@ fn Machine.enter(
   }
 
   scope = @new_scope(outer)
+  some(:object(list)) = values.get("arguments") else panic("no test has a variable of that name")
+  for index, name in function.parameters.first_items(arguments.size) {
+    @objects[list].parameters["{index}"] = (name, scope)
+  }
+
   @scopes[scope].values = values
   @run_all(function.body, scope) catch :returned(value) { return value }
   :number(0)
@@ -413,6 +431,7 @@ test "it notices a translation that's examined, by any route" {
     "keys[m];",
     "switch (1) \{ case m: }",
     "m.length;",
+    "function f(a, b) \{ a = m; arguments[1] = arguments[0]; b == 1; } f(1, 1);",
     "window.n = this.m; n == 1;",
     "[m] < 1;",
     "o.x = m; for (v of o) v in o;",
