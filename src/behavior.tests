@@ -92,6 +92,6 @@ test "programs that reach globals through `window` keep every rule" {
 test "programs that reach parameters through `arguments` keep every rule" {
   set_time_limit(120s)
   function = `(function (a, b) { var c = 1; S S show(a); })(1, list);`
-  totals = check_programs(grammars.parameters, [function], count: 10_000)
+  totals = check_programs(grammars.parameters, [function], count: 20_000)
   expect totals.wrapped > 3000 and totals.left > 1000
 }

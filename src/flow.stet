@@ -131,6 +131,7 @@ type Tracer {
   picked: List<Node> = [],
   assigned: List<Node> = [],
   globals: List<Node> = [],
+  arguments: Map<Node, Arguments> = Map(),  // for each function that uses them
 }
 
 pub fn trace_values(program: Program, functions: Functions) -> Flow {

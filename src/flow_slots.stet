@@ -7,6 +7,7 @@ fn Tracer.put_member(edit self, container: ExprId, name: Str?, value: ExprId) {
   @inherit(container, name, value)
   is_window = @program.is_window(container)
   member = if is_window { @write_global(name, node(value)) } else { node(value) }
+  if name is none { @write_arguments(container, node(value)) }
   @slots.put(node(container), :contents, member)
   match name {
     some(known) => @slots.put(none, :field(known), member)
@@ -115,11 +116,7 @@ fn Tracer.get_implicit(edit self, name: Str, id: ExprId) {
   @slots.get(none, :function(name), node(id))
   function = @function else return
   if name == "arguments" {
-    item = @new_node()
-    @slots.get(function, :arguments, item)
-    @slots.get(function, :any_argument, item)
-    @put_items(node(id), [item])
-    @flow.edges.push(Edge { from: item, to: node(id), kind: :contained })
+    @read_arguments(function, node(id))
   } else if name == "this" {
     @slots.get(function, :receiver, node(id))
     @put_result(id)  // It's the result of a call with `new`.

@@ -14,6 +14,8 @@ pub const all: List<Text> = [
   `function T() { return A; } B = T();`,
   `function T(p) { B = p; } T(A);`,
   `function T() { B = arguments[0]; } T(A);`,
+  `function T(p) { p = A; B = arguments[0]; } T(1);`,
+  `function T(p) { var all = arguments; all[0] = A; B = p; } T(1);`,
   `A.T = function () { B = this; }; A.T();`,
   `try { throw A; } catch (e) { B = e; }`,
   `function T() { this.T = A; } B = new T().T;`,

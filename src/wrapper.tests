@@ -273,3 +273,12 @@ test "a parameter that's compared through `arguments` is held" {
   expect run(text).report.left
     == [`a.js:1:21: not wrapped: "Stop" is indexed or inspected at a.js:1:42`]
 }
+
+test "a parameter that `arguments` may see or replace isn't copied or joined" {
+  text = each(
+    `function f(p) { p = "A "; arguments[0] = other; show(p + n); }`,
+    `function f(p) { var all = arguments; p = "A "; p += log(all); show(p); }`,
+    `function f(p) { log(arguments); p = "A "; show(p + n); }`,
+  )
+  expect not run(text).texts[0].contains("\{0}")
+}
