@@ -282,3 +282,12 @@ test "a parameter that `arguments` may see or replace isn't copied or joined" {
   )
   expect not run(text).texts[0].contains("\{0}")
 }
+
+test "a variable that `eval` can reach is held, and text that's shown directly isn't" {
+  text = `function f() { var m = "Stop"; show(m); show("Done"); if (eval("m == z")) quit(); } `
+    + `function g() { var m = "Ready"; show(m); }`
+  expect run(text).texts[0]
+    == text.replace(`"Done"`, `tr("Done")`).replace(`"Ready"`, `tr("Ready")`)
+  expect run(text).report.left
+    == ["a.js:1:24: not wrapped: \"Stop\" is within reach of the `eval` at a.js:1:59"]
+}
