@@ -95,3 +95,9 @@ test "programs that reach parameters through `arguments` keep every rule" {
   totals = check_programs(grammars.parameters, [function], count: 20_000)
   expect totals.wrapped > 3000 and totals.left > 1000
 }
+
+test "programs that call `eval` keep every rule" {
+  set_time_limit(120s)
+  totals = check_programs(grammars.evaluating, ["S S show(a);"], count: 5000)
+  expect totals.wrapped > 3000 and totals.left > 1000
+}

@@ -28,6 +28,15 @@ pub const named_globals = with_other_names([`G.V`, `G["V"]`])
 pub const picked_globals = with_other_names([`G["" + "V"]`])
 pub const parameters = with_other_names(["arguments[0]", "arguments[1]"])
 
+pub const evaluating = Grammar { atoms, expressions, statements: statements + eval_statements }
+
+const eval_statements: List<Text> = [
+  `eval("V == 1; V = 2;");`,
+  `a += A + !G.eval("log(V); keys[V]; V = list;");`,
+  `(function (a) { var b = A; S show(b); })(A);`,
+  `{ let a = A; let c = A; S show(a + c); }`,
+]
+
 // The gluing programs, with other ways to spell a variable.
 fn with_other_names(names: [Str]) -> Grammar {
   uses = ["@ = E;", "@ = A;", "@ += A;", "@ == 1;", "keys[@];", "show(@);", "a += (@ = A);"]

@@ -354,6 +354,8 @@ fn Machine.call(edit self, callee: Expr, arguments: [Expr], scope: ScopeId) -> V
   if function is :function(defined, outer) { return @enter(defined, outer, this, values) }
   match name {
     "crash" => fail Jump.thrown(:number(0))
+    "eval" =>
+      @run_all(reader.read_source(texts[0].text), if this is :window { global } else { scope })
     "bind" => return this
     "once" => return values[0]
     "later" if values[0] is :function(defined, outer) =>
@@ -431,6 +433,7 @@ test "it notices a translation that's examined, by any route" {
     "keys[m];",
     "switch (1) \{ case m: }",
     "m.length;",
+    `(function (n) { eval("n == 1;"); })(m);`,
     "function f(a, b) \{ a = m; arguments[1] = arguments[0]; b == 1; } f(1, 1);",
     "window.n = this.m; n == 1;",
     "[m] < 1;",
