@@ -1,7 +1,9 @@
 # Notes
 
 ## Open questions
-- **Does it have JavaScript's back doors to a variable?** We assume that there's no `eval`.
+- **Does code that's given to `eval` do more than compare or assign variables?** We assume not, since
+  text that's shown directly is to be wrapped. So we miss `eval("pane.text == z")` after a listed
+  function has set that field, an `eval` that replaces a function, and `run = eval; run("m == z")`.
 - **Is "a string used in a comparison" one value, or a text wherever it's written?** We take the
   safer reading, both, since a button's label often comes back from the toolkit to be compared. But
   `alert(verb + " all")` isn't matched with a compared "Save all" if `verb` is shared or may vary.
@@ -56,7 +58,7 @@
   Notes don't affect the exit code.
 - A variable that several functions or files share may hold any value that's ever assigned to it. So
   no text is copied from it, and its statements aren't joined. The same goes for one that's reached
-  through `window` or `arguments` anywhere.
+  through `window`, `arguments` or `eval` anywhere.
 - `window.m` and `window["m"]` may read or assign the global `m`, and `window[k]` any global. So may
   `globalThis`, and `this` outside any function. These go by spelling, even where `window` is a
   parameter. They're fields too, so a string that's assigned that way is held as stored.
@@ -65,6 +67,11 @@
 - `window[k] = v` counts as reassigning every global function, so a listed function's argument is then
   held if it's passed to an unlisted one. It doesn't make a variable of the translation call's name.
 - `arguments` may read or assign any parameter of its function.
+- A call of `eval` may compare or assign any variable that's in scope there, and any global, even a
+  shadowed one. Its argument isn't read. A string in such a variable is held, and the report names
+  the first such `eval`. `window.eval`, `eval.call` and `eval.apply` count too. Text that's given
+  straight to a display function is still wrapped, unless that function puts it in such a variable,
+  or a held string has the same words.
 - A source is refused if it has an escape other than `\n \r \t \b \f \\ \" \' \/ \xHH \uHHHH`, nests
   more than several hundred deep, or chains some 4,000 calls or operators other than `+`.
 - `--write` saves one file at a time, and stops at one that was edited since it was read. Running it

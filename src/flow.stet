@@ -27,6 +27,7 @@ pub data Edge { from: Node, to: Node, kind: EdgeKind }
 pub table UseKind | description: Str {
   compared        | "compared"
   key             | "used as a key"
+  evaluated       | "within reach of the `eval`"
   inspected       | "indexed or inspected"
   computed        | "used in arithmetic"
   returned        | "returned or thrown"
@@ -131,7 +132,8 @@ type Tracer {
   picked: List<Node> = [],
   assigned: List<Node> = [],
   globals: List<Node> = [],
-  arguments: Map<Node, Arguments> = Map(),  // for each function that uses them
+  arguments: Map<Node, Arguments> = Map(),     // for each function that uses them
+  unreached: Map<ScopeId, Set<Text>> = Map(),  // the variables that no `eval` has reached yet
 }
 
 pub fn trace_values(program: Program, functions: Functions) -> Flow {

@@ -115,6 +115,7 @@ fn Tracer.store(edit self, container: ExprId, key: ExprId, value: ExprId) {
 fn Tracer.call(edit self, id: ExprId, callee: ExprId, arguments: [ExprId], is_statement: Bool) {
   @visit_into(callee, id, :derived)
   @mark(callee, :passed)
+  if @program.is_eval(callee) { @call_eval(callee) }
   name = @program.dotted_name(callee)
   listing = @functions.of_callee(@program, callee)
   is_handover = is_statement and listing is none and @is_global_function(callee)

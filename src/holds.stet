@@ -12,9 +12,10 @@ pub type Holds { pub readonly by_node: List<Hold?> }
 pub fn Holds.on(self, id: ExprId) -> Hold? { @by_node[node(id)] }
 
 // Why a use holds a string. Where there are several reasons, the first of these is reported.
-type Danger = examined | out_of_sight | handed_over | translated
+type Danger = evaluated | examined | out_of_sight | handed_over | translated
 
 table danger(kind: UseKind, is_handover: Bool) -> Danger {
+  :evaluated         | _                                        => :evaluated
   :compared or :key or :inspected or :computed or :returned | _ => :examined
   :stored or :passed | false                                    => :out_of_sight
   :stored or :passed | true                                     => :handed_over
@@ -40,6 +41,7 @@ pub fn find(graph: Flow, all: [Sentence]) -> Holds {
   }
 
   var holds = Holds { by_node: List.filled<Hold?>(graph.node_count, none) }
+  holds.add_uses(graph, :evaluated)
   holds.add_uses(graph, :examined)
   holds.add_uses(graph, :out_of_sight)
   holds.add_uses(graph, :handed_over)

@@ -283,3 +283,27 @@ test "a parameter that's named `window` may be an ordinary object" {
   definition = `function define(window) { window[k] = function (x) { x == z; }; }`
   expect reason(`ui.setText("Stop"); define(ui); ` + definition) == "compared"
 }
+
+test "`eval` holds each variable that's in scope, whatever else does" {
+  code = each(
+    `(eval)(s); m == z;`,
+    `window["eval"](s);`,
+    `eval.call(null, s);`,
+    `function f(m) { eval(s); }`,
+  )
+  expect reason_after(code) == "evaluated"
+  expect reason(`m = "Save"; eval(s);`) == "evaluated"
+  expect reason(
+    `function f() { var m = "Save"; { let m; eval(s); } g = function () { eval(s); }; }`
+  ) == "evaluated"
+  expect reason(`show("Save"); function show() { eval(s); }`) == "evaluated"
+}
+
+test "`eval` holds no variable that's out of scope" {
+  code = each(
+    `{ let m = "Save"; } eval("m == z");`,
+    `function f() { var m = "Save"; function g(m) { eval(s); } }`,
+    `var m = "Save"; calculator.eval(s);`,
+  )
+  expect reason(code) == "free"
+}

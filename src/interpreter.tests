@@ -354,8 +354,8 @@ fn Machine.call(edit self, callee: Expr, arguments: [Expr], scope: ScopeId) -> V
   if function is :function(defined, outer) { return @enter(defined, outer, this, values) }
   match name {
     "crash" => fail Jump.thrown(:number(0))
-    "eval" =>
-      @run_all(reader.read_source(texts[0].text), if this is :window { global } else { scope })
+    "eval" if callee is :name(_) => @run_all(reader.read_source(texts[0].text), scope)
+    "eval" if this is :window => @run_all(reader.read_source(texts[0].text), global)
     "bind" => return this
     "once" => return values[0]
     "later" if values[0] is :function(defined, outer) =>

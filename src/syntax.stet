@@ -121,6 +121,15 @@ pub fn Program.name_after_window(self, id: ExprId) -> Str? {
   }
 }
 
+// Whether calling the expression calls `eval`.
+pub fn Program.is_eval(self, callee: ExprId) -> Bool {
+  match callee.kind {
+    :name(name) => name == "eval"
+    :group(inner) | :field(inner, "call" | "apply") => @is_eval(inner)
+    else => @name_after_window(callee) == "eval"
+  }
+}
+
 // Returns the name of the global variable that the expression spells out, if it does.
 fn Program.global_name(self, id: ExprId) -> Str? {
   :name(name) = @exprs[id].kind else return @name_after_window(id)
