@@ -291,3 +291,21 @@ test "a variable that `eval` can reach is held, and text that's shown directly i
   expect run(text).report.left
     == ["a.js:1:24: not wrapped: \"Stop\" is within reach of the `eval` at a.js:1:59"]
 }
+
+test "a glued label that's compared whole is held, with the strings in it" {
+  text = """
+    var verb = k ? "Save" : "Close";
+    b.setText(verb + " all");
+    c.setText(n + " files");
+    d.setText(n + " folders");
+    if (b.getText() == "Save all") go();
+    if (c.getText() == "0 files") quit();
+    """
+  expect run(text).texts[0] == text.replace(`n + " folders"`, `tr("{0} folders", n)`)
+  expect run(text).report.left == [
+    `a.js:1:16: not wrapped: "Save" may make up a text that's compared at a.js:5:20`,
+    `a.js:1:25: not wrapped: "Close" may make up a text that's compared at a.js:5:20`,
+    `a.js:2:11: not wrapped: "{0} all" may make up a text that's compared at a.js:5:20`,
+    `a.js:3:11: not wrapped: "{0} files" may make up a text that's compared at a.js:6:20`,
+  ]
+}
