@@ -101,3 +101,30 @@ test "programs that call `eval` keep every rule" {
   totals = check_programs(grammars.evaluating, ["S S show(a);"], count: 5000)
   expect totals.wrapped > 3000 and totals.left > 1000
 }
+
+// Each gives the label a message with letters of its own.
+const labels: List<Text> = [
+  `pane.setText(A + " W");`,
+  `pane.setText("W " + (E));`,
+  `pane.setText(A + "W" + A + ": " + A);`,
+  `var m = E; m += " W"; m += 1; pane.setText(m);`,
+  `var p = "W "; pane.setText(p + A); show(p + A + "W");`,
+  `function label(y, x) { pane.setText(x + " W"); } label(1, E);`,
+]
+
+test "programs that compare a label with the text that it really gets keep every rule" {
+  set_time_limit(120s)
+  use = each(`pane.getText() == @;`, `var key = @; setting(key); setting(pane.getText());`)
+  var wrapped = 0
+  for seed in 0..3000 {
+    var generator = Generator(grammars.gluing, seed)
+    start = generator.expand("S " + labels[seed % labels.size], depth: 1 + seed / labels.size % 2)
+    call = observe([start]).calls.first_where(made => made.starts_with("setText")) else continue
+    text = start + use.replace("@", call.trim_prefix("setText[").trim_suffix("]"))
+    outcome = rewrite([text])
+    if broken_rule([text], outcome) is some(rule) { panic("{rule}:\n{text}") }
+    wrapped += outcome.wrapped
+  }
+
+  expect wrapped > 300
+}

@@ -37,6 +37,7 @@ type Machine {
   scopes: List<Scope> = [Scope { parent: none }],
   objects: List<Object> = [],
   list_size: Int = 0,
+  label: Value = :number(0),  // what `setText` was last given
   rounds: Int = 0,
   entries: Int = 0,
   observed: Observed = Observed {},
@@ -356,6 +357,8 @@ fn Machine.call(edit self, callee: Expr, arguments: [Expr], scope: ScopeId) -> V
     "crash" => fail Jump.thrown(:number(0))
     "eval" if callee is :name(_) => @run_all(reader.read_source(texts[0].text), scope)
     "eval" if this is :window => @run_all(reader.read_source(texts[0].text), global)
+    "setText" => @label = values[0]
+    "getText" => return @label
     "bind" => return this
     "once" => return values[0]
     "later" if values[0] is :function(defined, outer) =>
@@ -433,6 +436,7 @@ test "it notices a translation that's examined, by any route" {
     "keys[m];",
     "switch (1) \{ case m: }",
     "m.length;",
+    "pane.setText(m); pane.getText() == 1;",
     `(function (n) { eval("n == 1;"); })(m);`,
     "function f(a, b) \{ a = m; arguments[1] = arguments[0]; b == 1; } f(1, 1);",
     "window.n = this.m; n == 1;",
