@@ -4,10 +4,9 @@
 - **Does code that's given to `eval` do more than compare or assign variables?** We assume not, since
   text that's shown directly is to be wrapped. So we miss `eval("pane.text == z")` after a listed
   function has set that field, an `eval` that replaces a function, and `run = eval; run("m == z")`.
-- **Is "a string used in a comparison" one value, or a text wherever it's written?** We take the
-  safer reading, both, since a button's label often comes back from the toolkit to be compared. But
-  `alert(verb + " all")` isn't matched with a compared "Save all" if `verb` is shared or may vary.
-  That only gets a note.
+- **Should a label be held if it's glued from pieces that aren't one message?** As the rule stands,
+  it isn't. With a compared "Save all", the words in `b.setText(verb + " " + what)` and in
+  `m = verb; if (c) m += " all"; b.setText(m);` are wrapped, and only get a note.
 
 ## Rules that must always hold
 1. With no translation loaded, my program shows exactly the text that it showed before.
@@ -40,7 +39,10 @@
 - Objects and functions are followed through `throw`, prototypes, `call`, `apply`, `bind` and the
   usual methods of JavaScript's lists, such as `push`, `pop` and `forEach`, which are known by name.
 - A message is held if one of its literals, or a row of them, has exactly the words of a held string.
-  Text that comes back from the toolkit isn't matched in any looser way.
+- A message with letters of its own is held if a literal that's compared, or used as a key, would equal
+  it with some text, even none, in each placeholder. The strings that are inserted in it are held with
+  it, but not others with their words. A row of literals counts as one, and a literal that `eval` can
+  reach counts as compared. Text that comes back from the toolkit isn't matched in any looser way.
 - A held string is only reported if it may reach the screen.
 - Text with no letters isn't wrapped, and nor is the first argument of a translation call.
 - Nothing is wrapped where the translation call's name is a variable. That's reported. A local

@@ -61,10 +61,11 @@ other unlisted call holds the string, so list that one too if it only shows or l
 - Any other name for `window`, or for a display function, isn't followed. `self.alert("Hi")` and
   `say = alert; say("Hi")` are neither wrapped nor reported. List the function under that name too.
 - The command can't see what the toolkit does. Text that comes back from it, such as a button's
-  label, is only known to be compared if the sources spell out the same text for that. So "Start" is
-  wrapped in `b.setText("Start"); b.getText() == z;`. An object that comes back is only matched by its
-  fields' names. Once a listed function has set `app.state.last`, `JSON.stringify(app.state) == z` is
-  missed, and so is `app.state[k] == z` if only the toolkit sets `state`.
+  label, is only known to be compared if the sources spell out the same text for that, or one that a
+  message with letters could give, as `n + " files"` could give "0 files". So "Start" is wrapped in
+  `b.setText("Start"); b.getText() == z;`. An object that comes back is only matched by its fields'
+  names. Once a listed function has set `app.state.last`, `JSON.stringify(app.state) == z` is missed,
+  and so is `app.state[k] == z` if only the toolkit sets `state`.
 - Turning a value to text, and reading a field, are taken to change nothing. If o's `toString` adds
   to n, `"A" + o + n` shows another text once it's wrapped.
 

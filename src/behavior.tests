@@ -102,12 +102,12 @@ test "programs that call `eval` keep every rule" {
   expect totals.wrapped > 3000 and totals.left > 1000
 }
 
-// Each gives the label a message with letters of its own.
+// Each makes the whole label one message, with letters of its own.
 const labels: List<Text> = [
   `pane.setText(A + " W");`,
   `pane.setText("W " + (E));`,
   `pane.setText(A + "W" + A + ": " + A);`,
-  `var m = E; m += " W"; m += 1; pane.setText(m);`,
+  `var m = (E) + 1; m += " W"; m += 1; pane.setText(m);`,
   `var p = "W "; pane.setText(p + A); show(p + A + "W");`,
   `function label(y, x) { pane.setText(x + " W"); } label(1, E);`,
 ]

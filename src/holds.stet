@@ -1,11 +1,18 @@
 // Finds the values that must keep their exact text, and so are held back from translation.
 import ./flow { Edge, EdgeKind, Flow, Use, UseKind, node }
+import ./patterns
 import ./sentences { Sentence }
 import ./syntax { ExprId }
 import ./variables { Node }
 
-// With `is_by_text`, it's another string with the same text that has this use.
-pub data Hold { use: Use, is_by_text: Bool = false }
+// How a held string is tied to the use.
+pub table Tie | subject: Str {
+  itself      | "is"
+  same_text   | "shares its text with a string that's"
+  in_label    | "may make up a text that's"
+}
+
+pub data Hold { use: Use, tie: Tie = :itself }
 
 pub type Holds { pub readonly by_node: List<Hold?> }
 
@@ -30,15 +37,8 @@ fn carriers(wanted: Danger) -> List<EdgeKind> {
 }
 
 pub fn find(graph: Flow, all: [Sentence]) -> Holds {
-  claim every use in graph.uses {
-    along = if use.kind is :stored | :passed and use.is_handover {
-      flow.direct
-    } else {
-      flow.direct_or_relayed
-    }
-
-    result.covers(graph, node(use.value), along)
-  }
+  claim result.by_node.size == graph.node_count
+  claim result.covers_uses(graph)
 
   var holds = Holds { by_node: List.filled<Hold?>(graph.node_count, none) }
   holds.add_uses(graph, :evaluated)
@@ -93,11 +93,46 @@ fn Holds.namesakes(self, all: [Sentence]) -> List<Cause> {
   for sentence in all {
     for text in texts(sentence) {
       use = held_texts.get(text) else continue
-      causes.push(Cause { node: node(sentence.whole), hold: Hold { use, is_by_text: true } })
+      causes.push(Cause { node: node(sentence.whole), hold: Hold { use, tie: :same_text } })
     }
   }
 
   causes
+}
+
+// Returns each text that's spelled out to be compared or used as a key.
+pub fn compared_texts(graph: Flow, all: [Sentence]) -> Map<Text, Use> {
+  uses = graph.uses.filter(use => use.kind is :compared | :key | :evaluated)
+  nearest = graph.nearest(uses.map(use => node(use.value)), along: flow.direct_or_relayed)
+  var found = Map<Text, Use>()
+  for sentence in all {
+    index = nearest[node(sentence.whole)] else continue
+    for text in texts(sentence) { _ = found.get_or_insert(text, uses[index]) }
+  }
+
+  found
+}
+
+// A label comes back from the toolkit whole. So a message is held, with all that's inserted in it,
+// if filling it in could give a text that's compared.
+pub fn Holds.add_labels(edit self, graph: Flow, messages: [Sentence], compared: Map<Text, Use>) {
+  proved require @by_node.size == graph.node_count
+  claim @includes(old self)
+
+  if compared.is_empty() { return }
+
+  // One that's held may be shown out of our sight, as in a listed function's `draw(x + " all")`.
+  shown = graph.shown_without(Set())
+  labels = messages.filter(label => shown[node(label.whole)] or @on(label.whole) is not none)
+  uses = compared.values()
+  var causes = List<Cause>()
+  for at, found in patterns.find_fitting(labels.map(label => label.pattern()), compared.keys()) {
+    index = found else continue
+    hold = Hold { use: uses[index], tie: :in_label }
+    causes.push(Cause { node: node(labels[at].whole), hold })
+  }
+
+  @spread(graph, causes, along: flow.direct_or_relayed)
 }
 
 // Returns the words of each of the sentence's own literals, and of neighboring literals together.
@@ -125,7 +160,19 @@ pub spec fn Holds.covers(self, graph: Flow, goal: Node, along: [EdgeKind]) -> Bo
   }
 }
 
-spec fn Holds.includes(self, other: Holds) -> Bool {
+pub spec fn Holds.covers_uses(self, graph: Flow) -> Bool {
+  every use in graph.uses {
+    along = if use.kind is :stored | :passed and use.is_handover {
+      flow.direct
+    } else {
+      flow.direct_or_relayed
+    }
+
+    @covers(graph, node(use.value), along)
+  }
+}
+
+pub spec fn Holds.includes(self, other: Holds) -> Bool {
   @by_node.size == other.by_node.size and every at in 0..other.by_node.size {
     if other.has(at) { @has(at) }
   }

@@ -8,7 +8,7 @@ fn reason_among(sources: [Str]) -> Text {
   graph = flow.trace_values(program, samples.lists())
   all = sentences.find(program, graph, values.infer(program, samples.lists(), graph))
   hold = find(graph, all).on(all[0].literals[0].id) else return "free"
-  if hold.is_by_text { "text {hold.use.kind.name}" } else { hold.use.kind.name }
+  if hold.tie is :same_text { "text {hold.use.kind.name}" } else { hold.use.kind.name }
 }
 
 fn reason(text: Str) -> Text { reason_among([text]) }

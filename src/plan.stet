@@ -20,12 +20,7 @@ pub fn make(program: Program, functions: Functions, graph: Flow) -> Plan {
     every literal in sentence.literals { never_reaches_a_use(graph, node(literal.id)) }
   }
 
-  known = values.infer(program, functions, graph)
-  var constants = sentences.constants(program, known)
-  held = holds.find(graph, sentences.find(program, graph, known, constants))
-  constants.retain((_, literal) => is_fragment(literal.text) and held.on(literal.id) is none)
-  all = sentences.find(program, graph, known, constants).filter(sentence => sentence.has_words())
-
+  (all, held) = messages_and_holds(program, functions, graph)
   obstacles = obstacles_to_calling(program, graph, functions.translator, all)
 
   // A fragment that's copied into a message no longer gets to the screen through its variable.
@@ -50,6 +45,28 @@ pub fn make(program: Program, functions: Functions, graph: Flow) -> Plan {
   }
 
   plan
+}
+
+fn messages_and_holds(
+  program: Program,
+  functions: Functions,
+  graph: Flow,
+) -> (List<Sentence>, Holds) {
+  claim result.1.covers_uses(graph)
+
+  known = values.infer(program, functions, graph)
+  var constants = sentences.constants(program, known)
+  spelled_out = sentences.find(program, graph, known, constants)
+  compared = holds.compared_texts(graph, spelled_out)
+  var held = holds.find(graph, spelled_out)
+
+  // Holding a label may hold a fragment, which then leaves a placeholder in other messages.
+  loop {
+    constants.retain((_, literal) => is_fragment(literal.text) and held.on(literal.id) is none)
+    all = sentences.find(program, graph, known, constants).filter(sentence => sentence.has_words())
+    held.add_labels(graph, all, compared)
+    if constants.all((_, literal) => held.on(literal.id) is none) { return (all, held) }
+  }
 }
 
 // For each sentence, returns why the translation call can't be made where it is.

@@ -22,10 +22,7 @@ type Writer { program: read Program, lines: [scan.LineIndex], translator: Str }
 
 fn Writer.explain(self, sentence: Sentence, obstacle: Obstacle) -> Text {
   reason = match obstacle {
-    :held(hold) => {
-      subject = if hold.is_by_text { "shares its text with a string that's" } else { "is" }
-      "{subject} {hold.use.kind.description} at {@place_of(hold.use.value)}"
-    }
+    :held(hold) => "{hold.tie.subject} {hold.use.kind.description} at {@place_of(hold.use.value)}"
     :translator_hidden => "is where `{@translator}` means something else"
     :run_by_translator => "is in code that `{@translator}` may run"
   }

@@ -2,6 +2,7 @@
 import unicode
 import ./flow { Flow }
 import ./message { Insert, Message, Part }
+import ./patterns { Pattern }
 import ./runs { Step }
 import ./source { Span }
 import ./syntax { ExprId, Program, Variable }
@@ -35,6 +36,19 @@ pub fn Sentence.has_words(self) -> Bool {
 }
 
 pub fn Sentence.message(self) -> Message { message.join(@parts) }
+
+// Returns the text before, between and after the inserts.
+pub fn Sentence.pattern(self) -> Pattern {
+  var pieces: List<Text> = [""]
+  for part in @parts {
+    match part {
+      :text(text) => pieces[pieces.size - 1].add(text)
+      :insert(_) => pieces.push("")
+    }
+  }
+
+  pieces
+}
 
 // Every string literal is in one of the sentences, which come in the order of the sources. Of two
 // that start at one place, the outer comes first.
