@@ -336,3 +336,10 @@ test "a fragment that's held with one label is a placeholder in the others" {
   expect run(text).texts[0] == text.replace(`p + n + " dirs"`, `tr("{0} dirs", p + n)`)
   expect run(text).report.left.size == 2
 }
+
+test "a text that's put together is still held once its variables have a back door" {
+  label = each(`a = "Save"; a += " all"; show(a);`, `a = "Save"; b = "all"; show(a + " " + b);`)
+  around =
+    each(`@ log(window.a);`, `@ window[k] = 1;`, `function f(a) { var b; @ log(arguments); }`)
+  expect reported(around.replace("@", label) + `t == "Save all";`).lines().size == 2
+}
