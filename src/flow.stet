@@ -49,6 +49,8 @@ pub data Flow {
   edges: List<Edge> = [],
   uses: List<Use> = [],
   displayed: List<Node> = [],
+  // If there are back doors to variables, this has just the copies that are made without them.
+  by_name: Frozen<Flow>? = none,
 }
 
 pub fn node(id: ExprId) -> Node { Int(id) }
@@ -128,6 +130,9 @@ type Tracer {
   // The `break` and `continue` statements whose targets haven't been reached yet.
   exits: List<StretchId> = [],
   next_rounds: List<StretchId> = [],
+  // The reads and writes that are made through a back door.
+  shared_reads: List<(Variable, Node)> = [],
+  shared_writes: List<(Variable, Node)> = [],
   // The values that are read as `window[k]`, those that are assigned to it, and all that it may be.
   picked: List<Node> = [],
   assigned: List<Node> = [],
@@ -161,13 +166,17 @@ pub fn trace_values(program: Program, functions: Functions) -> Flow {
   }
 
   tracer.reach_any_global()
-  copies = tracer.variables.link(tracer.flow.shared, unknown, tracer.flow.node_count)
-  tracer.flow.add(copies, :copied)
+  tracer.open_back_doors()
+  tracer.flow.add_variables(tracer.variables)
   tracer.mix_copied_globals()
 
   var flow = take tracer.flow
   flow.add_slots(take tracer.slots)
   flow
+}
+
+fn Flow.add_variables(edit self, tracker: Tracker) {
+  @add(tracker.link(@shared, @unknown, @node_count), :copied)
 }
 
 fn Flow.add_slots(edit self, take accesses: Slots) {

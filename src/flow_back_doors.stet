@@ -3,13 +3,29 @@
 part of flow
 
 fn Tracer.read_shared(edit self, variable: Variable, value: Node) {
-  @flow.shared.add(variable)
-  @variables.read(variable, value)
+  @shared_reads.push((variable, value))
 }
 
 fn Tracer.write_shared(edit self, variable: Variable, value: Node) {
-  @flow.shared.add(variable)
-  @variables.write(variable, value)
+  @shared_writes.push((variable, value))
+}
+
+fn Tracer.open_back_doors(edit self) {
+  if @shared_reads.is_empty() and @shared_writes.is_empty() { return }
+
+  var by_name = copy @flow
+  by_name.add_variables(@variables)
+  @flow.by_name = Frozen.of(by_name)
+
+  for (variable, value) in @shared_reads {
+    @flow.shared.add(variable)
+    @variables.read(variable, value)
+  }
+
+  for (variable, value) in @shared_writes {
+    @flow.shared.add(variable)
+    @variables.write(variable, value)
+  }
 }
 
 // `window` may be an ordinary object too, so this returns the node that's to get its member. With

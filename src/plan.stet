@@ -56,7 +56,15 @@ fn messages_and_holds(
 
   known = values.infer(program, functions, graph)
   var constants = sentences.constants(program, known)
-  spelled_out = sentences.find(program, graph, known, constants)
+
+  // A back door needn't be used, so the text that's put together without it still counts.
+  spelled_out = if graph.by_name is some(by_name) {
+    certain = values.infer(program, functions, by_name)
+    sentences.find(program, by_name, certain, sentences.constants(program, certain))
+  } else {
+    sentences.find(program, graph, known, constants)
+  }
+
   compared = holds.compared_texts(graph, spelled_out)
   var held = holds.find(graph, spelled_out)
 
