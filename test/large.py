@@ -83,3 +83,33 @@ check_relay(
     "a0 = function (x) { ",
     " };\n" + chain("a@ = [a#];\n") + "b0 = a20000;\n" + chain("b@ = b#[0];\n") + "show = b20000;",
 )
+
+
+# The messages in which @ is a could give one of the compared literals, and those with b couldn't.
+def check_labels(name, message, wrapped, literal):
+    compared = repeat(f'if (t == "{literal}") go();\nif (t == "~{literal}~") go();\n', 20_000)
+    held = repeat(f"show({message});\n", 20_000).replace("@", "a") + compared.replace("@", "a")
+    before, after = (repeat(f"show({text});\n", 40_000).replace("@", "b") for text in (message, wrapped))
+    check(name, held + before, held + after, exit_code=1)
+
+
+check_labels("labels that differ at one end", 'n + " files in @#"', 'tr("{0} files in @#", n)', "0 files in @#")
+check_labels(
+    "labels that differ in the middle",
+    '"Copied " + n + " of @# to " + d + " today"',
+    'tr("Copied {0} of @# to {1} today", n, d)',
+    "Copied 1 of @# to disk today",
+)
+check_pattern(
+    "20,000 globals and computed keys",
+    lambda text: repeat(
+        f"var g# = {text};\nfunction f#(n) {{ if (n == 1) show(g#); }}\nf#(1);\nwindow[k] = v#;\nlog(window[k]);\n",
+        20_000,
+    ),
+)
+check_pattern(
+    "20,000 functions that use arguments",
+    lambda text: repeat(f"function f#(m, n) {{\n m = {text};\n log(arguments);\n show(m);\n}}\n", 20_000),
+)
+evals = "function main() {\n" + repeat('var m# = "Held";\nfunction f#() {\n eval(s);\n show(m#, TEXT);\n}\n', 20_000) + "}"
+check("20,000 evals", evals.replace("TEXT", '"Done"'), evals.replace("TEXT", 'tr("Done")'), exit_code=1)
