@@ -15,7 +15,7 @@ fn Tracer.statement(edit self, statement: Statement) {
     :repeat(repetition) => @repeat(repetition, none)
     :for_each(target, collection, body) => {
       @look_inside(collection, target)
-      @get_member(collection, none, target)
+      @slots.get(node(collection), :contents, node(target))
       @repeat(Loop { condition: none, body }, target)
     }
     :switch(subject, cases) => @switch(subject, cases)

@@ -252,6 +252,10 @@ test "no other object has the globals, and `window` has no other variables" {
   expect reason(`function f() { var m = "Save"; window.m == z; }`) == "free"
 }
 
+test "a loop over `window` gets the globals' names, and not their values" {
+  expect reason_after(`for (k in window) log(window[k]);`) == "free"
+}
+
 test "an object or a function is followed through a global that's picked at run time" {
   (ways, ends) = each(
     (routes.all, `show = function (x) { first.text = x; }; ROUTES last[k] == z;`),
