@@ -293,6 +293,7 @@ test "`eval` holds each variable that's in scope, whatever else does" {
     `(eval)(s); m == z;`,
     `window["eval"](s);`,
     `eval.call(null, s);`,
+    `eval["apply"](null, [s]);`,
     `function f(m) { eval(s); }`,
   )
   expect reason_after(code) == "evaluated"

@@ -126,6 +126,7 @@ pub fn Program.is_eval(self, callee: ExprId) -> Bool {
   match callee.kind {
     :name(name) => name == "eval"
     :group(inner) | :field(inner, "call" | "apply") => @is_eval(inner)
+    :item(inner, key) if key.kind is :string("call" | "apply") => @is_eval(inner)
     else => @name_after_window(callee) == "eval"
   }
 }
