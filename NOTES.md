@@ -65,13 +65,14 @@
   `globalThis`, and `this` outside any function. These go by spelling, even where `window` is a
   parameter. They're fields too, so a string that's assigned that way is held as stored.
 - A function that's assigned to `window[k]` may be any listed one, and an object may be several
-  globals at once. After `window[a] = window[b]`, any global may be any other.
+  globals at once, though a method that's added to one by a computed key isn't found through another.
+  After `window[a] = window[b]`, any global may be any other.
 - `window[k] = v` counts as reassigning every global function, so a listed function's argument is then
   held if it's passed to an unlisted one. It doesn't make a variable of the translation call's name.
 - `arguments` may read or assign any parameter of its function.
 - A call of `eval` may compare or assign any variable that's in scope there, and any global, even a
   shadowed one. Its argument isn't read. A string in such a variable is held, and the report names
-  the first such `eval`. `window.eval`, `eval.call` and `eval.apply` count too. Text that's given
+  one such `eval`. `window.eval`, `eval.call` and `eval.apply` count too. Text that's given
   straight to a display function is still wrapped, unless that function puts it in such a variable,
   or a held string has the same words.
 - A source is refused if it has an escape other than `\n \r \t \b \f \\ \" \' \/ \xHH \uHHHH`, nests

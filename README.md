@@ -52,6 +52,11 @@ with a line and column.
 To find what's shown, strings are only followed through variables. If your own helper shows its
 argument, list it under `display`.
 
+A variable needn't be reached by its name. `window.m` and `window[k]` may read or assign a global, as
+may `globalThis`, and `this` outside any function. `arguments` may read or assign its function's
+parameters. A call of `eval` may compare or assign all that's in scope, so one `eval` anywhere holds
+the strings in every global. NOTES.md has the exact rules.
+
 If a listed function is defined in the sources, its argument is followed on through calls, fields
 and `arguments`, to see whether it's compared. The function may hand it to the toolkit by setting a
 field, as in `pane.text = x;`, or by a plain call whose result is ignored, as in `draw(x);`. Any
@@ -82,23 +87,30 @@ Proved:
   edits don't overlap is checked on every run, before anything is written. The order of two that
   insert at one place, and giving each file its own edits, are only tested.
 - In the graph of where values go, no wrapped literal gets to a comparison or a key by any path of
-  copying, gluing, lists, fields and calls. Building that graph, holding other strings with the same
-  text, and wrapping the strings that are free, are only tested.
+  copying, gluing, lists, fields and calls. Building that graph, with its paths through `window`,
+  `arguments` and `eval`, is only tested. So are holding other strings with the same text, holding a
+  message that could give a compared text, and wrapping the strings that are free.
 - No file is changed without `--write`, or before the rewriting has been worked out. That a mistake
   in any one source stops the rewriting is only tested.
 
 Only tested:
-- 48,000 generated programs are run before and after, in an interpreter that shares no code with the
-  command. They have every kind of statement, parameters, fields, second files and listed functions
-  with bodies. They make the same calls with the same texts, no translation is compared or used as a
-  key, and each word that's shown by way of variables is translated or in the report. They keep their
-  comments, and a second run changes nothing. `delete` and leaving logged words alone only have
-  single examples. No real JavaScript engine has run the output.
-- An object or a function is followed through every pair of some 35 ways to hand it on, both to find
+- Nearly 100,000 generated programs are run before and after, in an interpreter that shares no code
+  with the command. They have every kind of statement, parameters, fields, second files, listed
+  functions with bodies, `window`, `arguments`, `eval` and labels that come back to be compared. They
+  make the same calls with the same texts, no translation is compared or used as a key, and each word
+  that's shown by way of variables is translated or in the report. They keep their comments, and a
+  second run changes nothing. `delete` and leaving logged words alone only have single examples. No
+  real JavaScript engine has run the output.
+- An object or a function is followed through every pair of some 50 ways to hand it on, both to find
   a comparison and to keep the translation call from calling itself.
+- The search for a compared literal that a message could give agrees with one that tries every filling.
 - The parser groups the binary operators, and reads each escape, as that interpreter's own reader does.
 - After a crash, a power cut or a disk error, a source is the old one or the new one.
-- Large sources come out right. Timed by hand, 100,000 lines take about half a second or less. Time
-  and memory still grow with the square of the size where each case of one `switch` or `else if` sets
-  its own variable to be read afterward, and in code that's never reached. 3,000 of either take some
-  4 seconds and 1.5 GB.
+- Large sources come out right. Timed by hand, 100,000 lines take about a second or less, also with
+  60,000 different messages and 40,000 compared literals. Some shapes still take time that grows with
+  the square of their size:
+  - Each case of one `switch` or `else if` sets its own variable to be read afterward, or code is never
+    reached. 3,000 of either take some 4 seconds and 1.5 GB.
+  - The messages and the compared literals are all made of the same 15 words. 10,000 of each take a
+    quarter of a second, and 50,000 take 6 seconds.
+  - Each held message has a fragment whose loss makes the next one match. A chain of 2,000 takes 6 seconds.
