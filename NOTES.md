@@ -1,22 +1,21 @@
 # Notes
 
 ## Open questions
-- **Does code that's given to `eval` do more than compare or assign variables?** We assume not, since
-  text that's shown directly is to be wrapped. So we miss `eval("pane.text == z")` after a listed
-  function has set that field, an `eval` that replaces a function, and `run = eval; run("m == z")`.
-- **Should a label be held if it's glued from pieces that aren't one message?** As the rule stands,
-  it isn't. With a compared "Save all", the words in `b.setText(verb + " " + what)` and in
-  `m = verb; if (c) m += " all"; b.setText(m);` are wrapped, and only get a note.
+- **Which `if` statements are choices?** We take only the forms that the ticket spells out, with one
+  statement in each branch. As with `?:`, each branch must add text, and one must have letters. So
+  `else if`, `if (c) { m += a; m += "b"; }`, `if (c) m += name;` and `if (c) m += "!";` aren't joined.
 
 ## Rules that must always hold
 1. With no translation loaded, my program shows exactly the text that it showed before.
 2. A string that my program compares, or uses as a key, is never wrapped.
-3. Each expression that's inserted in a message runs once, in its original order.
+3. Each expression that's inserted in a message runs once, in its original order, and none runs from
+   a branch that isn't taken. A condition that acts runs exactly when it did before.
 4. Words that reach the screen through variables are wrapped, or I'm told why not. Words that are
    only logged are left alone.
 5. Nothing outside a message changes, and no comment is lost.
 6. Running the command a second time changes nothing.
 7. No source is ever left half written, and none is written unless I ask.
+8. Whichever way its conditions go, a split message shows one whole sentence.
 
 ## Other rules
 - The sources are in a small language with braces and `+` that's spelled like JavaScript.
@@ -39,6 +38,7 @@
 - Objects and functions are followed through `throw`, prototypes, `call`, `apply`, `bind` and the
   usual methods of JavaScript's lists, such as `push`, `pop` and `forEach`, which are known by name.
 - A message is held if one of its literals, or a row of them, has exactly the words of a held string.
+  In a split message, a branch's literal only counts as part of the row that it lands in.
 - A message with letters of its own is held if a literal that's compared, or used as a key, would equal
   it with some text, even none, in each placeholder. The strings that are inserted in it are held with
   it, but not others with their words. A row of literals counts as one, and a literal that `eval` can
@@ -58,6 +58,22 @@
   message that it's glued to. Its assignment stays, and a note says so.
 - A wrapped piece that's still glued into a longer shown text gets a note, unless it ends a line.
   Notes don't affect the exit code.
+- A choice is a `?:` that's glued into a shown text. Each branch is a literal, glued text or another
+  choice, and one has letters. Its message is split into a whole sentence for each outcome.
+- Among statements that are joined, `if (c) m += …;` is a choice too, with or without braces or
+  `else m += …;`, unless its condition uses `m`. It never starts a message. Either kind of choice ends
+  one if a branch ends with a line break.
+- Conditions keep their spelling and their order, with the first outermost. Inner choices get
+  parentheses, and the whole does only where it needs them. Each sentence numbers its placeholders
+  from 0, and counts as one in the total. An outcome with no letters is left as unwrapped text.
+- Code *acts* if it has a call, `new`, an assignment, `++`, `--` or `delete`. Conditions that are
+  spelled alike, apart from spaces and comments, are tested once, unless they or the code that runs
+  between them act.
+- A message is not split, and a note says why, if a condition has inserts before it and it or one of
+  them acts, if there would be more than eight outcomes, or if code that would be written out twice
+  has a function in it, or another message to wrap. Its choices are then inserts like any other.
+- The rules that hold a message apply to each outcome. If one is held, none is wrapped, and each is
+  reported.
 - A variable that several functions or files share may hold any value that's ever assigned to it. So
   no text is copied from it, and its statements aren't joined. The same goes for one that's reached
   through `window`, `arguments` or `eval` anywhere.
