@@ -62,6 +62,8 @@ fn as_step(program: Program, statement: Statement) -> Step? {
   variable = try program.variable(target)
   match how {
     :compute => none
+    // `let m;` has no value for a sentence to take the place of.
+    :set if value.span == assignment.span => none
     :append => Step { assignment, variable, value, operands: [value], extends: target }
     // `m = m + a + b` adds two operands.
     :set if value.kind is :sum(operands) and program.variable(operands[0]) == variable => {

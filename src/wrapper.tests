@@ -168,6 +168,10 @@ test "an assignment isn't moved into its own variable's declaration" {
     == `let m = tr("A"); m += (m = b); show(m);`
 }
 
+test "a declaration with no value doesn't start a message" {
+  expect rewritten(`let m; m += "A"; m += n; show(m);`) == `let m; m += tr("A{0}", n); show(m);`
+}
+
 test "an object is turned to text before a variable that its toString reads is changed" {
   object = `o = {toString: function () { return n; }};`
   expect rewritten(object + `show("From " + o + " to " + ++n);`)
