@@ -6,7 +6,14 @@ part proofs/message
 // A part is fixed text, or an expression whose text is only known when the program runs.
 pub type Part = text(Text) | insert(Insert)
 
-pub data Insert { span: Span, passing: Passing = :as_it_is }
+// One that `is_loose` needs parentheses to be an operand of +. One that `is_late` mustn't be turned
+// to text until the inserts after it have run.
+pub data Insert {
+  span: Span,
+  passing: Passing = :as_it_is,
+  is_loose: Bool = false,
+  is_late: Bool = false,
+}
 
 pub table Passing | prefix: Str | suffix: Str {
   as_it_is        | ""          | ""

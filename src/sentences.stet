@@ -1,18 +1,28 @@
 // Finds the pieces of text that are glued together, and could be one message.
 import unicode
 import ./flow { Flow }
-import ./message { Insert, Message, Part }
+import ./lexer
+import ./message { Insert, Message, Part, Passing }
 import ./patterns { Pattern }
 import ./runs { Step }
 import ./source { Span }
 import ./syntax { ExprId, Program, Variable }
 import ./values { Values }
 
-// `whole` is the expression that has the finished text, and `literals` are those in its parts.
-pub data Sentence { whole: ExprId, span: Span, parts: List<Part>, literals: List<Literal> }
+part sentences_splits
+
+// `whole` is the expression that has the finished text, and `literals` are those in its parts. With
+// a `split`, each choice is an insert here, and `literals` are those in all of its outcomes.
+pub data Sentence {
+  whole: ExprId,
+  span: Span,
+  parts: List<Part>,
+  literals: List<Literal>,
+  split: Split? = none,
+}
 
 // If the literal is written outside the sentence, `read_at` is the variable that brings it in.
-pub data Literal { id: ExprId, text: Text, read_at: ExprId? = none }
+pub data Literal { id: ExprId, text: Text, read_at: ExprId? = none, in_branch: Bool = false }
 
 // The reads of variables that are to count as the literals that they hold.
 pub type Constants = Map<ExprId, Literal>
@@ -59,18 +69,7 @@ pub fn find(
   known: Constants = Map(),
 ) -> List<Sentence> {
   var finder = Finder { program, values, constants: known, shared: graph.shared }
-  for run in runs.find(program, graph) { finder.add_run(run) }
-  for index in reverse 0..program.exprs.size {
-    id = ExprId(index)
-    if id.kind is :string(_) | :sum(_) and not finder.absorbed.has(id) and finder.is_text(id) {
-      finder.add_sentence(id, id.span, [id])
-    }
-  }
-
-  finder.found.sort_by(sentence => {
-    (Int(program.exprs[sentence.whole].file), sentence.span.start, -sentence.span.end)
-  })
-
+  finder.add_all(runs.find(program, graph))
   take finder.found
 }
 
@@ -79,6 +78,8 @@ type Finder {
   values: read Values,
   constants: read Constants,
   shared: read Set<Variable>,
+  seeks_splits: Bool = false,  // and no other sentences
+  choices: Set<ExprId> = Set(),
   found: List<Sentence> = [],
   absorbed: Set<ExprId> = Set(),
 }
@@ -87,6 +88,23 @@ type Piece =
   | literal(Literal)
   | value(ExprId)
   | leading(List<ExprId>)  // operands that may be added as numbers, as in 1 + 2 + " files"
+  | fork(Fork)
+  | late(ExprId, until: Size)  // a value that's only turned to text after the code up to there
+
+fn Finder.add_all(edit self, all_runs: [List<Step>]) {
+  for run in all_runs { @add_run(run) }
+  for index in reverse 0..@program.exprs.size {
+    id = ExprId(index)
+    if id.kind is :string(_) | :sum(_) and not @absorbed.has(id) and @is_text(id) {
+      @add_sentence(id, id.span, [id], first_absorbed: @absorbed.size)
+    }
+  }
+
+  program = @program
+  @found.sort_by(sentence => {
+    (Int(program.exprs[sentence.whole].file), sentence.span.start, -sentence.span.end)
+  })
+}
 
 // Whether the expression is certainly a string, which can be taken apart into pieces.
 fn Finder.is_text(self, id: ExprId) -> Bool {
@@ -95,15 +113,18 @@ fn Finder.is_text(self, id: ExprId) -> Bool {
     :name(_) => @constants.has(id)
     :group(inner) => @is_text(inner)
     :sum(operands) => @start_of_text(operands) is not none
+    :choice(_, _, _) => @is_choice(id)
     else => false
   }
 }
 
 // Returns the operand from which on + certainly joins text. In `list + ("a" + empty(list))`, the
-// list is turned to text only after the call, so that operand can't be the start.
+// list is turned to text only after the call, so that operand can't be the start. A choice can,
+// since it's to be split or reported either way.
 fn Finder.start_of_text(self, operands: [ExprId]) -> Size? {
   for index, operand in operands {
-    if @is_text(operand) and (index == 0 or not @program.may_change_objects(operand, @shared)) {
+    if not @is_text(operand) { continue }
+    if index == 0 or @is_choice(operand) or not @program.may_change_objects(operand, @shared) {
       return index
     }
   }
@@ -111,20 +132,32 @@ fn Finder.start_of_text(self, operands: [ExprId]) -> Size? {
   none
 }
 
-fn Finder.split(edit self, operands: [ExprId], edit pieces: List<Piece>) {
-  start = @start_of_text(operands) else panic("only text is split")
+fn Finder.take_apart(edit self, operands: [ExprId], edit pieces: List<Piece>) {
+  start = @start_of_text(operands) else panic("only text is taken apart")
   if start > 1 { pieces.push(:leading(operands[..start])) }
-  for operand in operands[if start > 1 { start } else { 0 }..] {
-    id = @program.without_parentheses(operand)
-    match id.kind {
-      :string(text) => pieces.push(:literal(Literal { id, text }))
-      :name(_) if @constants.get(id) is some(constant) => pieces.push(:literal(constant))
-      :sum(inner) if @is_text(id) => @split(inner, edit pieces)
-      else => pieces.push(:value(id))
-    }
-
+  if start == 1 {
+    id = @program.without_parentheses(operands[0])
+    is_late = @is_choice(operands[1]) and not @values.is_plain(id)
+    pieces.push(if is_late { :late(id, operands[1].span.end) } else { :value(id) })
     @absorbed.add(id)
   }
+
+  for operand in operands[start..] { @add_pieces(operand, edit pieces) }
+}
+
+fn Finder.add_pieces(edit self, operand: ExprId, edit pieces: List<Piece>) {
+  id = @program.without_parentheses(operand)
+  match id.kind {
+    :string(text) => pieces.push(:literal(Literal { id, text }))
+    :name(_) if @constants.get(id) is some(constant) => pieces.push(:literal(constant))
+    :sum(inner) if @is_text(id) => @take_apart(inner, edit pieces)
+    :choice(condition, if_true, if_false) if @is_choice(id) => {
+      pieces.push(:fork(@fork(condition, [if_true], [if_false])))
+    }
+    else => pieces.push(:value(id))
+  }
+
+  @absorbed.add(id)
 }
 
 // A sentence of several steps takes the place of the first one's value, and of the other steps.
@@ -135,13 +168,15 @@ fn Finder.add_run(edit self, run: [Step]) {
     start += steps.size
     if steps.size == 1 { continue }
 
+    first_absorbed = @absorbed.size
     var operands: List<ExprId> = [steps[0].value]
     for step in steps[1..] {
       operands.extend(step.operands)
       @absorbed.add(step.value)
     }
 
-    @add_sentence(steps[steps.size - 1].assignment, @program.span_of(operands), operands)
+    whole = steps[steps.size - 1].assignment
+    @add_sentence(whole, @program.span_of(operands), operands, first_absorbed)
   }
 }
 
@@ -172,14 +207,27 @@ fn Finder.ends_line(self, id: ExprId) -> Bool {
   match id.kind {
     :string(text) => text.ends_with("\n")
     :sum(operands) => @ends_line(operands[operands.size - 1])
-    else => false
+    else => @choice_ends_line(id)
   }
 }
 
-fn Finder.add_sentence(edit self, whole: ExprId, span: Span, operands: [ExprId]) {
+fn Finder.add_sentence(
+  edit self,
+  whole: ExprId,
+  span: Span,
+  operands: [ExprId],
+  first_absorbed: Size,
+) {
   var pieces = List<Piece>()
-  @split(operands, edit pieces)
+  @take_apart(operands, edit pieces)
+  if not @seeks_splits {
+    @found.push(@sentence(whole, span, pieces))
+  } else if pieces.any(piece => piece is :fork(_)) {
+    @found.push(@split(whole, span, pieces, first_absorbed))
+  }
+}
 
+fn Finder.sentence(self, whole: ExprId, span: Span, pieces: [Piece]) -> Sentence {
   last_change = pieces.find_last_where(piece => @may_change_objects(piece))
   var sentence = Sentence { whole, span, parts: [], literals: [] }
   for index, piece in pieces {
@@ -187,13 +235,13 @@ fn Finder.add_sentence(edit self, whole: ExprId, span: Span, operands: [ExprId])
     sentence.parts.push(@part(piece, precedes_change: last_change is some(last) and index < last))
   }
 
-  @found.push(sentence)
+  sentence
 }
 
 fn Finder.may_change_objects(self, piece: Piece) -> Bool {
   match piece {
-    :literal(_) => false
-    :value(id) => @program.may_change_objects(id, @shared)
+    :literal(_) | :fork(_) => false
+    :value(id) | :late(id, _) => @program.may_change_objects(id, @shared)
     :leading(operands) => operands.any(id => @program.may_change_objects(id, @shared))
   }
 }
@@ -203,14 +251,23 @@ fn Finder.may_change_objects(self, piece: Piece) -> Bool {
 fn Finder.part(self, piece: Piece, precedes_change: Bool) -> Part {
   match piece {
     :literal(literal) => :text(literal.text)
-    :leading(operands) => :insert(Insert { span: @program.span_of(operands) })
-    :value(id) if not precedes_change or @values.is_plain(id) => :insert(Insert { span: id.span })
+    :leading(operands) => :insert(Insert { span: @program.span_of(operands), is_loose: true })
+    :fork(fork) => :insert(Insert { span: fork.condition.span })
+    :late(id, _) => :insert(Insert { span: id.span, is_loose: @is_loose(id), is_late: true })
     :value(id) => {
-      binds_loosely = id.kind is :operation(_, _) | :choice(_, _, _) | :assign(_, _, _)
-      :insert(Insert {
-        span: id.span,
-        passing: if binds_loosely { :as_grouped_text } else { :as_text },
-      })
+      is_loose = @is_loose(id)
+      as_text: Passing = if is_loose { :as_grouped_text } else { :as_text }
+      passing: Passing = if precedes_change and not @values.is_plain(id) {
+        as_text
+      } else {
+        :as_it_is
+      }
+
+      :insert(Insert { span: id.span, passing, is_loose })
     }
   }
+}
+
+fn Finder.is_loose(self, id: ExprId) -> Bool {
+  id.kind is :sum(_) | :operation(_, _) | :choice(_, _, _) | :assign(_, _, _)
 }

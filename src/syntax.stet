@@ -232,9 +232,19 @@ pub fn Program.may_change_objects(self, id: ExprId, shared: Set<Variable>) -> Bo
 
 // Whether the expression has an assignment to the variable in it.
 pub fn Program.assigns(self, id: ExprId, variable: Variable) -> Bool {
+  @has(id, inner => inner.kind is :assign(_, target, _) and @variable(target) == variable)
+}
+
+// Whether the expression has a call, `new`, an assignment, `++`, `--` or `delete` in it.
+pub fn Program.acts(self, id: ExprId) -> Bool {
+  @has(id, inner => inner.kind is :call(_, _) | :assign(_, _, _))
+}
+
+// Whether the expression, or any that's inside it, is wanted.
+pub fn Program.has(self, id: ExprId, is_wanted: fn(Expr) -> Bool) -> Bool {
   for inner in reverse @exprs[..Int(id) + 1] {
     if not @is_within(inner, id) { return false }
-    if inner.kind is :assign(_, target, _) and @variable(target) == variable { return true }
+    if is_wanted(inner) { return true }
   }
 
   false

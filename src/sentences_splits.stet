@@ -1,0 +1,237 @@
+// Splits a message that has choices in it into a whole sentence for each outcome.
+part of sentences
+
+// `repeated` is the code that would be written out twice, and `absorbed` has the expressions that
+// the outcomes take the place of. With too many outcomes, it has just the first few.
+pub data Split {
+  outcomes: List<Sentence>,
+  form: Form,
+  repeated: List<Span>,
+  absorbed: List<ExprId>,
+  refusal: Refusal?,
+}
+
+// How the conditions pick one of the outcomes.
+pub type Form = outcome(Size) | test(condition: ExprId, if_true: Form, if_false: Form)
+
+pub table Refusal  | reason: Str {
+  order_matters    | "a condition has inserts before it, and it or one of them acts"
+  too_many         | "it would have more than eight outcomes"
+  repeats_function | "code with a function in it would be written out twice"
+  changes_value    | "a value would be turned to text at the wrong time"
+  drops_code       | "a branch that's never taken would be lost"
+}
+
+const max_outcomes = 8
+
+// Returns a sentence with a split for each message that has choices, whether or not it's shown.
+pub fn find_splits(
+  program: Program,
+  graph: Flow,
+  values: Values,
+  known: Constants = Map(),
+) -> List<Sentence> {
+  var finder = Finder {
+    program,
+    values,
+    constants: known,
+    shared: graph.shared,
+    seeks_splits: true,
+  }
+
+  for id: ExprId, expr in program.exprs {
+    if expr.kind is :choice(_, if_true, if_false) and finder.are_branches([if_true], [if_false]) {
+      finder.choices.add(id)
+    }
+  }
+
+  finder.add_all(runs.find(program, graph))
+  take finder.found
+}
+
+fn Finder.is_choice(self, id: ExprId) -> Bool { @choices.has(@program.without_parentheses(id)) }
+
+// Each branch is given as the operands that it glues on.
+fn Finder.are_branches(self, if_true: [ExprId], if_false: [ExprId]) -> Bool {
+  @is_branch(if_true)
+    and @is_branch(if_false)
+    and (if_true.any(id => @has_letters(id)) or if_false.any(id => @has_letters(id)))
+}
+
+fn Finder.is_branch(self, operands: [ExprId]) -> Bool {
+  is_name = operands.size == 1 and @program.without_parentheses(operands[0]).kind is :name(_)
+  not is_name and operands.any(id => @is_text(id))
+}
+
+fn Finder.has_letters(self, id: ExprId) -> Bool {
+  match id.kind {
+    :string(text) => has_words(text)
+    :name(_) => @constants.get(id) is some(constant) and has_words(constant.text)
+    :group(inner) => @has_letters(inner)
+    :sum(operands) if @start_of_text(operands) is some(start) => {
+      operands[start..].any(operand => @has_letters(operand))
+    }
+    else => @is_choice(id)
+  }
+}
+
+fn Finder.choice_ends_line(self, id: ExprId) -> Bool {
+  @is_choice(id)
+    and @program.without_parentheses(id).kind is :choice(_, if_true, if_false)
+    and [if_true, if_false].any(branch => @ends_line(@program.without_parentheses(branch)))
+}
+
+// Conditions with the same `spelling` differ only in spaces, comments and outer parentheses.
+type Fork { condition: ExprId, spelling: Text, if_true: List<Piece>, if_false: List<Piece> }
+
+fn Finder.fork(edit self, condition: ExprId, if_true: [ExprId], if_false: [ExprId]) -> Fork {
+  code = @program.without_parentheses(condition).span.of(condition.file.source.text)
+  tokens = lexer.tokens(code) catch _ { panic("the parser has read this code") }
+  spelling =
+    tokens.filter(token => token.kind is not :comment).map(token => token.span.of(code)).join(" ")
+  Fork { condition, spelling, if_true: @branch(if_true), if_false: @branch(if_false) }
+}
+
+fn Finder.branch(edit self, operands: [ExprId]) -> List<Piece> {
+  var pieces = List<Piece>()
+  for operand in operands { @add_pieces(operand, edit pieces) }
+  for edit piece in pieces {
+    if piece is :literal(literal) { piece = :literal(Literal { ..literal, in_branch: true }) }
+  }
+
+  pieces
+}
+
+// Returns the code in a piece, apart from its text.
+fn Piece.code(self) -> List<ExprId> {
+  match self {
+    :literal(_) => []
+    :value(id) | :late(id, _) => [id]
+    :leading(operands) => operands
+    :fork(fork) => [fork.condition] + (fork.if_true + fork.if_false).flat_map(piece => piece.code())
+  }
+}
+
+// One way through a message, so far. `ahead` is in reverse order.
+type Route {
+  ahead: List<Piece>,
+  behind: List<Piece> = [],
+  answers: Map<Text, Bool> = Map(),  // of the conditions that needn't be tested again
+  has_inserts: Bool = false,
+  inserts_act: Bool = false,
+}
+
+fn Route.turn(edit self, fork: Fork, answer: Bool) {
+  @ahead.append((if answer { fork.if_true } else { fork.if_false }).reversed())
+}
+
+// `copies` says how often each bit of code that's reached is written out.
+type Expansion {
+  outcomes: List<List<Piece>> = [],
+  tests: Size = 0,
+  copies: Map<ExprId, Int> = Map(),
+  refusal: Refusal? = none,
+}
+
+fn Expansion.refuse(edit self, refusal: Refusal) { @refusal = @refusal else refusal }
+fn Expansion.count(edit self, code: ExprId, more: Int) { @copies.get_or_insert(code, 0) += more }
+
+fn Finder.split(
+  self,
+  whole: ExprId,
+  span: Span,
+  pieces: [Piece],
+  first_absorbed: Size,
+) -> Sentence {
+  var found = Expansion {}
+  form = @expand(Route { ahead: pieces.reversed() }, edit found)
+  outcomes = found.outcomes.map(outcome => @sentence(whole, span, outcome))
+  repeated = found.copies.keys().filter(id => found.copies[id] > 1)
+  if repeated.any(id => @program.has(id, inner => inner.kind is :function(_))) {
+    found.refuse(:repeats_function)
+  }
+
+  // Code that's gone can't hold a string, so a second run might wrap more.
+  lost = pieces.flat_map(piece => piece.code()).filter(id => not found.copies.has(id))
+  if lost.any(id => id.kind is not :name(_)) or not outcomes.any(outcome => outcome.has_words()) {
+    found.refuse(:drops_code)
+  }
+
+  Sentence {
+    ..@sentence(whole, span, pieces),
+    literals: outcomes.flat_map(outcome => outcome.literals),
+    split: Split {
+      outcomes,
+      form,
+      repeated: repeated.map(id => id.span),
+      absorbed: List.filled_by(
+        @absorbed.size - first_absorbed,
+        index => @absorbed.key_at(first_absorbed + index),
+      ),
+      refusal: found.refusal,
+    },
+  }
+}
+
+// Follows a route to its end, both ways at each condition that has to be tested.
+fn Finder.expand(self, take start: Route, edit found: Expansion) -> Form {
+  var route = start
+  while route.ahead.pop() is some(piece) {
+    if piece is not :fork(_) {
+      route.has_inserts = route.has_inserts or piece is not :literal(_)
+      route.inserts_act = route.inserts_act or piece.code().any(id => @program.acts(id))
+      route.behind.push(piece)
+      continue
+    }
+
+    :fork(fork) = piece else continue
+    acts = @program.acts(fork.condition)
+    if route.has_inserts and (acts or route.inserts_act) { found.refuse(:order_matters) }
+    if acts or route.inserts_act { route.answers.clear() }
+    if route.answers.get(fork.spelling) is some(answer) {
+      found.count(fork.condition, 0)
+      route.turn(fork, answer)
+    } else if found.tests + 1 == max_outcomes {
+      found.refuse(:too_many)
+      return :outcome(0)
+    } else {
+      found.tests += 1
+      found.count(fork.condition, 1)
+      forms = [true, false].map(answer => {
+        var next = copy route
+        next.answers[fork.spelling] = answer
+        next.turn(fork, answer)
+        @expand(next, edit found)
+      })
+
+      return :test(fork.condition, forms[0], forms[1])
+    }
+  }
+
+  for id in route.behind.flat_map(piece => piece.code()) { found.count(id, 1) }
+  found.outcomes.push(@settle_late_values(take route.behind, edit found))
+  :outcome(found.outcomes.size - 1)
+}
+
+// In `list + (c ? "a" + f() : "b")`, the list is turned to text after f has run. The translation
+// call does the same, so long as nothing after the choice could change the list again.
+fn Finder.settle_late_values(
+  self,
+  take outcome: List<Piece>,
+  edit found: Expansion,
+) -> List<Piece> {
+  var pieces = outcome, changes = List<Size>()
+  for edit piece in reverse pieces {
+    if piece is :late(id, until) {
+      if not (changes.last() is some(next) and next < until) {
+        piece = :value(id)
+      } else if changes[0] >= until {
+        found.refuse(:changes_value)
+      }
+    }
+
+    if @may_change_objects(piece) { changes.push(piece.code()[0].span.start) }
+  }
+
+  pieces
+}
