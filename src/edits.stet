@@ -1,9 +1,12 @@
 // Turns sentences into translation calls. Only the code between a sentence's inserts is replaced.
 // So an insert is never moved, repeated or dropped, and a sentence inside one has edits of its own.
 import ./literal
-import ./sentences { Sentence }
+import ./message { Insert }
+import ./sentences { Form, Sentence, Split }
 import ./source { Span }
-import ./syntax { File, Program }
+import ./syntax { ExprId, File, Program }
+
+part edits_splits
 
 pub data Edit { span: Span, text: Text }
 
@@ -26,10 +29,9 @@ pub fn wrap(program: Program, sentence: Sentence, translator: Str) -> List<Edit>
 
   file = program.files[sentence.whole.file]
   message = sentence.message()
-  originals = sentence.literals.map(original => original.id.span.of(file.source.text)).join("")
 
   var edits = List<Edit>(), start = sentence.span.start
-  spelling = literal.write(message.template, originals)
+  spelling = literal.write(message.template, originals(program, sentence))
   var pending = "{translator}({spelling}"
   for index, insert in message.inserts {
     invariant (if index == 0 { pending } else { edits[0].text }).starts_with(
@@ -45,6 +47,10 @@ pub fn wrap(program: Program, sentence: Sentence, translator: Str) -> List<Edit>
   span = Span { start, end: sentence.span.end }
   edits.push(Edit { span, text: "{pending}{comments(file, span)})" })
   edits
+}
+
+fn originals(program: Program, sentence: Sentence) -> Text {
+  sentence.literals.map(original => original.id.span.of(original.id.file.source.text)).join("")
 }
 
 // Returns what goes between a comma and the next insert, in place of the code in `replaced`.

@@ -61,14 +61,26 @@ pub fn Sentence.pattern(self) -> Pattern {
 }
 
 // Every string literal is in one of the sentences, which come in the order of the sources. Of two
-// that start at one place, the outer comes first.
+// that start at one place, the outer comes first. `splits` are among them, and any other choice is
+// just an insert.
 pub fn find(
   program: Program,
   graph: Flow,
   values: Values,
   known: Constants = Map(),
+  splits: [Sentence] = [],
 ) -> List<Sentence> {
-  var finder = Finder { program, values, constants: known, shared: graph.shared }
+  taken = absorbed_by(splits)
+  var finder = Finder {
+    program,
+    values,
+    constants: known,
+    shared: graph.shared,
+    taken,
+    found: splits,
+    absorbed: taken,
+  }
+
   finder.add_all(runs.find(program, graph))
   take finder.found
 }
@@ -78,6 +90,7 @@ type Finder {
   values: read Values,
   constants: read Constants,
   shared: read Set<Variable>,
+  taken: Set<ExprId> = Set(),  // by the splits that it was given
   seeks_splits: Bool = false,  // and no other sentences
   choices: Set<ExprId> = Set(),
   found: List<Sentence> = [],
@@ -112,7 +125,7 @@ fn Finder.is_text(self, id: ExprId) -> Bool {
     :string(_) => true
     :name(_) => @constants.has(id)
     :group(inner) => @is_text(inner)
-    :sum(operands) => @start_of_text(operands) is not none
+    :sum(operands) => not @taken.has(id) and @start_of_text(operands) is not none
     :choice(_, _, _) => @is_choice(id)
     else => false
   }
@@ -172,7 +185,7 @@ fn Finder.add_run(edit self, run: [Step]) {
     var operands: List<ExprId> = [steps[0].value]
     for step in steps[1..] {
       operands.extend(step.operands)
-      @absorbed.add(step.value)
+      @absorbed.add(@program.without_parentheses(step.value))
     }
 
     whole = steps[steps.size - 1].assignment
@@ -189,7 +202,7 @@ fn Finder.joinable_steps(self, steps: [Step]) -> Size {
   extends_object = appends and first.extends is some(earlier) and not @values.is_plain(earlier)
 
   var count = 1
-  while steps.get(count) is some(next) {
+  while steps.get(count) is some(next) and not @is_taken(first) and not @is_taken(next) {
     // Until there's a string, the steps may be adding numbers.
     is_text = count > 1
       or @is_text(first.value)
@@ -200,6 +213,10 @@ fn Finder.joinable_steps(self, steps: [Step]) -> Size {
   }
 
   count
+}
+
+fn Finder.is_taken(self, step: Step) -> Bool {
+  @taken.has(@program.without_parentheses(step.value))
 }
 
 // A report that's built a line at a time is best translated a line at a time.

@@ -9,6 +9,7 @@ pub data Split {
   repeated: List<Span>,
   absorbed: List<ExprId>,
   refusal: Refusal?,
+  is_operand: Bool = false,  // as in `a || "b" + (c ? "d" : "e")`
 }
 
 // How the conditions pick one of the outcomes.
@@ -23,6 +24,8 @@ pub table Refusal  | reason: Str {
 }
 
 const max_outcomes = 8
+
+pub fn Sentence.refusal(self) -> Refusal? { (try @split).refusal }
 
 // Returns a sentence with a split for each message that has choices, whether or not it's shown.
 pub fn find_splits(
@@ -46,7 +49,26 @@ pub fn find_splits(
   }
 
   finder.add_all(runs.find(program, graph))
+
+  var operands = Set<ExprId>()
+  for expr in program.exprs {
+    if expr.kind is :operation(_, ids) { operands.extend(ids.filter(id => id.kind is :sum(_))) }
+  }
+
+  for edit sentence in finder.found {
+    if edit sentence.split is some(split) { split.is_operand = operands.has(sentence.whole) }
+  }
+
   take finder.found
+}
+
+pub fn absorbed_by(splits: [Sentence]) -> Set<ExprId> {
+  var ids = Set<ExprId>()
+  for sentence in splits {
+    if sentence.split is some(split) { ids.extend(split.absorbed) }
+  }
+
+  ids
 }
 
 fn Finder.is_choice(self, id: ExprId) -> Bool { @choices.has(@program.without_parentheses(id)) }

@@ -1,0 +1,116 @@
+// Writes out a split message. Its code is copied into the outcomes, so one edit replaces it all.
+part of edits
+
+// The sentences are those of one file, each before any that's inside it.
+pub fn wrap_each(program: Program, in_file: [Sentence], translator: Str) -> List<Edit> {
+  var edits = List<Edit>(), rest = in_file
+  while rest.first() is some(sentence) {
+    rest = rest[1..]
+    if sentence.split is some(split) {
+      inside = rest.partition_point(next => next.span.start < sentence.span.end)
+      inner = in_order(wrap_each(program, rest[..inside], translator))
+      var copier = Copier { program, file: program.files[sentence.whole.file], translator, inner }
+      edits.push(Edit { span: sentence.span, text: copier.whole(sentence.span, split) })
+      rest = rest[inside..]
+    } else {
+      edits.append(wrap(program, sentence, translator))
+    }
+  }
+
+  edits
+}
+
+type Copier {
+  program: read Program,
+  file: read File,
+  translator: Str,
+  inner: List<Edit>,  // for the messages in its inserts and conditions
+  copied: Set<Span> = Set(),
+}
+
+// Comments that aren't in any code that's copied go at the end.
+fn Copier.whole(edit self, span: Span, split: Split) -> Text {
+  var text = @form(split.form, split.outcomes, is_grouped: split.is_operand), start = span.start
+  for code in @copied.keys().sorted_by(code => code.start) {
+    text.add(comments(@file, Span { start, end: code.start }))
+    start = code.end
+  }
+
+  text + comments(@file, Span { start, end: span.end })
+}
+
+fn Copier.form(edit self, form: Form, outcomes: [Sentence], is_grouped: Bool) -> Text {
+  match form {
+    :outcome(index) => @outcome(outcomes[index])
+    :test(condition, if_true, if_false) => {
+      tested = @code(condition.span)
+      first = @form(if_true, outcomes, is_grouped: true)
+      second = @form(if_false, outcomes, is_grouped: true)
+      grouped("{tested} ? {first} : {second}", is_grouped)
+    }
+  }
+}
+
+fn grouped(code: Str, is_needed: Bool) -> Text {
+  if is_needed { "({code})" } else { code }
+}
+
+fn Copier.outcome(edit self, outcome: Sentence) -> Text {
+  joined = outcome.message()
+  style = originals(@program, outcome)
+  if not outcome.has_words() { return @glued(outcome.pattern(), joined.inserts, style) }
+
+  var call = "{@translator}({literal.write(joined.template, style)}"
+  for insert in joined.inserts {
+    call.add(", {insert.passing.prefix}{@code(insert.span)}{insert.passing.suffix}")
+  }
+
+  call + ")"
+}
+
+// `texts` go before, between and after the inserts. An empty one is only needed to keep the first
+// two operands from being added as numbers.
+fn Copier.glued(edit self, texts: [Text], inserts: [Insert], style: Str) -> Text {
+  var operands = List<Text>()
+  for index, text in texts {
+    if text != "" or (index == 0 and texts.get(1) is none | some("")) {
+      operands.push(literal.write(text, style))
+    }
+
+    insert = inserts.get(index) else break
+    code = grouped(@code(insert.span), insert.is_loose)
+    if insert.is_late {
+      operands.push("({code} + ({@glued(texts[index + 1..], inserts[index + 1..], style)}))")
+      break
+    }
+
+    operands.push(code)
+  }
+
+  operands.join(" + ")
+}
+
+// Only the first copy of some code has its comments. Code with a message in it has no second copy.
+fn Copier.code(edit self, span: Span) -> Text {
+  if not @copied.add(span) { return without_comments(@file, span) }
+
+  rest = @inner[@inner.partition_point(change => change.span.start < span.start)..]
+  changes = rest[..rest.partition_point(change => change.span.end <= span.end)].map(change => Edit {
+    span: Span { start: change.span.start - span.start, end: change.span.end - span.start },
+    text: change.text,
+  })
+
+  apply(span.of(@file.source.text), changes)
+}
+
+fn without_comments(file: File, span: Span) -> Text {
+  var pieces = List<Str>(), start = span.start
+  for comment in file.comments[file.comments.partition_point(comment => comment.start < start)..] {
+    if comment.start >= span.end { break }
+    pieces.push(file.source.text[start..comment.start].trim())
+    start = comment.end
+  }
+
+  pieces.push(file.source.text[start..span.end].trim())
+  pieces.join(" ")
+}
