@@ -45,7 +45,7 @@ pub fn find(graph: Flow, all: [Sentence]) -> Holds {
   holds.add_uses(graph, :examined)
   holds.add_uses(graph, :out_of_sight)
   holds.add_uses(graph, :handed_over)
-  holds.spread(graph, holds.namesakes(all), along: flow.direct)
+  holds.add_namesakes(graph, all, others: [])
 
   // This comes last, since a text that's already translated in one place can be in another too.
   holds.add_uses(graph, :translated)
@@ -81,12 +81,22 @@ fn Holds.spread(edit self, graph: Flow, causes: [Cause], along: [EdgeKind]) {
 }
 
 // Text that's given to the toolkit can come back from it, as a clicked button's label does. So a
-// sentence is held if it shares a text with one that is.
-fn Holds.namesakes(self, all: [Sentence]) -> List<Cause> {
+// sentence is held if it shares a text with one that a use holds, among these or the `others`.
+pub fn Holds.add_namesakes(edit self, graph: Flow, all: [Sentence], others: [Sentence]) {
+  proved require @by_node.size == graph.node_count
+  claim @includes(old self)
+
+  @spread(graph, @namesakes(all, others), along: flow.direct)
+}
+
+fn Holds.namesakes(self, all: [Sentence], others: [Sentence]) -> List<Cause> {
   var held_texts = Map<Text, Use>()
-  for sentence in all {
-    hold = @on(sentence.whole) else continue
-    for text in texts(sentence) { _ = held_texts.get_or_insert(text, hold.use) }
+  for group in [all, others] {
+    for sentence in group {
+      hold = @on(sentence.whole) else continue
+      if hold.tie is not :itself or hold.use.kind is :translated { continue }
+      for text in texts(sentence) { _ = held_texts.get_or_insert(text, hold.use) }
+    }
   }
 
   var causes = List<Cause>()
@@ -136,14 +146,16 @@ pub fn Holds.add_labels(edit self, graph: Flow, messages: [Sentence], compared: 
 }
 
 // Returns the words of each of the sentence's own literals, and of neighboring literals together.
+// A branch's literal only counts with its neighbors, so "s" is no part of "{0} files".
 fn texts(sentence: Sentence) -> List<Text> {
-  var found =
-    sentence.literals.filter(literal => literal.read_at is none).map(literal => literal.text)
+  own = sentence.literals.filter(literal => literal.read_at is none and not literal.in_branch)
+  var found = own.map(literal => literal.text), rest = sentence.literals[..]
   for neighbors in sentence.parts.split_where(part => part is :insert(_)) {
-    if neighbors.size < 2 { continue }
-    found.push(
-      neighbors.filter_map(part => if part is :text(text) { some(text) } else { none }).join("")
-    )
+    row = rest[..neighbors.size]
+    rest = rest[neighbors.size..]
+    if row.size > 1 or row.any(literal => literal.in_branch) {
+      found.push(row.map(literal => literal.text).join(""))
+    }
   }
 
   found.filter(text => sentences.has_words(text))

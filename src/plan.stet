@@ -2,12 +2,16 @@
 import ./flow { Edge, Flow, node }
 import ./functions { Functions }
 import ./holds { Hold, Holds }
-import ./sentences { Sentence }
+import ./sentences { Constants, Sentence }
 import ./syntax { ExprId, Program }
-import ./values
+import ./values { Values }
 import ./variables { Node }
 
-pub data Plan { to_wrap: List<Sentence> = [], left: List<(Sentence, Obstacle)> = [] }
+pub data Plan {
+  to_wrap: List<Sentence> = [],
+  left: List<(Sentence, Obstacle)> = [],
+  unsplit: List<Sentence>,
+}
 
 pub type Obstacle =
   | held(Hold)
@@ -20,7 +24,7 @@ pub fn make(program: Program, functions: Functions, graph: Flow) -> Plan {
     every literal in sentence.literals { never_reaches_a_use(graph, node(literal.id)) }
   }
 
-  (all, held) = messages_and_holds(program, functions, graph)
+  Messages { all, unsplit, held } = messages_and_holds(program, functions, graph)
   obstacles = obstacles_to_calling(program, graph, functions.translator, all)
 
   // A fragment that's copied into a message no longer gets to the screen through its variable.
@@ -32,7 +36,7 @@ pub fn make(program: Program, functions: Functions, graph: Flow) -> Plan {
 
   shown = graph.shown_without(dropped_reads)
 
-  var plan = Plan {}
+  var plan = Plan { unsplit }
   for index, sentence in all {
     if not shown[node(sentence.whole)] { continue }
     if first_hold(held, sentence) is some(hold) {
@@ -47,34 +51,96 @@ pub fn make(program: Program, functions: Functions, graph: Flow) -> Plan {
   plan
 }
 
-fn messages_and_holds(
-  program: Program,
-  functions: Functions,
-  graph: Flow,
-) -> (List<Sentence>, Holds) {
-  claim result.1.covers_uses(graph)
+// `unsplit` has the shown messages whose choices are left as inserts.
+type Messages { all: List<Sentence>, unsplit: List<Sentence>, held: Holds }
+
+fn messages_and_holds(program: Program, functions: Functions, graph: Flow) -> Messages {
+  claim result.held.covers_uses(graph)
 
   known = values.infer(program, functions, graph)
   var constants = sentences.constants(program, known)
 
   // A back door needn't be used, so the text that's put together without it still counts.
-  spelled_out = if graph.by_name is some(by_name) {
+  spelled = if graph.by_name is some(by_name) {
     certain = values.infer(program, functions, by_name)
-    sentences.find(program, by_name, certain, sentences.constants(program, certain))
+    spell_out(program, by_name, certain, sentences.constants(program, certain))
   } else {
-    sentences.find(program, graph, known, constants)
+    spell_out(program, graph, known, constants)
   }
 
-  compared = holds.compared_texts(graph, spelled_out)
-  var held = holds.find(graph, spelled_out)
+  compared = holds.compared_texts(graph, spelled.plain + spelled.outcomes)
+  shown = graph.shown_without(Set())
+  var held =
+    holds.find(graph, spelled.plain.filter(plain => not plain.is_among(spelled.in_choices)))
+  var crowded = Set<ExprId>()
 
-  // Holding a label may hold a fragment, which then leaves a placeholder in other messages.
+  // Holding a label may hold a fragment, which then leaves a placeholder in other messages. And a
+  // message that turns out not to be split has its branches held one by one.
   loop {
     constants.retain((_, literal) => is_fragment(literal.text) and held.on(literal.id) is none)
-    all = sentences.find(program, graph, known, constants).filter(sentence => sentence.has_words())
-    held.add_labels(graph, all, compared)
-    if constants.all((_, literal) => held.on(literal.id) is none) { return (all, held) }
+    choosing = shown_splits(sentences.find_splits(program, graph, known, constants), shown, crowded)
+    splits = choosing.filter(sentence => sentence.refusal() is none)
+    all = sentences.find(program, graph, known, constants, splits)
+      .filter(found => found.has_words())
+    if not spelled.outcomes.is_empty() or not splits.is_empty() {
+      held.add_namesakes(graph, spelled.with_outcomes(splits), others: spelled.outcomes)
+    }
+
+    held.add_labels(graph, all.flat_map(sentence => sentence.to_translate()), compared)
+    if constants.any((_, literal) => held.on(literal.id) is not none) { continue }
+
+    free =
+      all.filter(sentence => shown[node(sentence.whole)] and first_hold(held, sentence) is none)
+    more = repeating_a_message(program, free)
+    if more.is_empty() {
+      return Messages { all, unsplit: choosing.filter(found => found.refusal() is not none), held }
+    }
+
+    crowded.extend(more)
   }
+}
+
+// All the text that's certain to be put together, first with no message split, and then as the
+// outcomes of each that has choices, shown or not.
+type Spelled { plain: List<Sentence>, outcomes: List<Sentence>, in_choices: Set<ExprId> }
+
+fn spell_out(program: Program, graph: Flow, known: Values, constants: Constants) -> Spelled {
+  splits = sentences.find_splits(program, graph, known, constants)
+  Spelled {
+    plain: sentences.find(program, graph, known, constants),
+    outcomes: splits.flat_map(sentence => sentence.to_translate()),
+    in_choices: sentences.absorbed_by(splits),
+  }
+}
+
+// Returns the sentences, with outcomes in place of those that these splits take up.
+fn Spelled.with_outcomes(self, splits: [Sentence]) -> List<Sentence> {
+  taken = sentences.absorbed_by(splits)
+  @plain.filter(sentence => not sentence.is_among(taken))
+    + @outcomes.filter(outcome => outcome.is_among(taken))
+    + splits.flat_map(sentence => sentence.to_translate())
+}
+
+fn shown_splits(found: [Sentence], shown: [Bool], crowded: Set<ExprId>) -> List<Sentence> {
+  var splits = found.filter(sentence => shown[node(sentence.whole)])
+  for edit sentence in splits {
+    if crowded.has(sentence.whole) and edit sentence.split is some(split) {
+      split.refusal = :repeats_message
+    }
+  }
+
+  splits
+}
+
+// Returns the splits among some messages that would have another of them written out twice.
+fn repeating_a_message(program: Program, messages: [Sentence]) -> List<ExprId> {
+  wholes = Set.of(messages.map(sentence => sentence.whole))
+  repeating = messages.filter(sentence => {
+    sentence.split is some(split)
+      and split.repeated.any(code => program.has(code, inner => wholes.has(inner)))
+  })
+
+  repeating.map(sentence => sentence.whole)
 }
 
 // For each sentence, returns why the translation call can't be made where it is.

@@ -6,15 +6,17 @@ import ./plan { Obstacle, Plan }
 import ./sentences { Sentence }
 import ./syntax { ExprId, FileId, Program }
 
-// `left` has a line for each string that isn't wrapped, and `notes` are about those that are.
+// `left` has a line for each string that isn't wrapped, and `notes` are about the others.
 pub data Report { left: List<Text>, notes: List<Text> }
 
 pub fn write(program: Program, graph: Flow, decided: Plan, translator: Str) -> Report {
   lines = program.files.map(file => scan.LineIndex.new(file.source.text))
   writer = Writer { program, lines, translator }
   Report {
-    left: decided.left.map(((sentence, obstacle)) => writer.explain(sentence, obstacle)),
-    notes: writer.notes(graph, decided.to_wrap),
+    left: decided.left.flat_map(((sentence, obstacle)) => {
+      sentence.to_translate().map(outcome => writer.explain(outcome, obstacle))
+    }),
+    notes: writer.notes(graph, decided),
   }
 }
 
@@ -30,13 +32,21 @@ fn Writer.explain(self, sentence: Sentence, obstacle: Obstacle) -> Text {
   @line(sentence, "not wrapped", reason)
 }
 
-fn Writer.notes(self, graph: Flow, wrapped: [Sentence]) -> List<Text> {
+fn Writer.notes(self, graph: Flow, decided: Plan) -> List<Text> {
   shown = graph.shown_without(Set())
   pieces = graph.edges.filter(edge => edge.kind is :glued and shown[edge.to]).map(edge => edge.from)
   glued_at = graph.nearest(pieces, along: [:copied])
 
+  var subjects = decided.unsplit + decided.to_wrap.flat_map(sentence => sentence.to_translate())
+  sentences.sort(@program, edit subjects)
+
   var notes = List<Text>()
-  for sentence in wrapped {
+  for sentence in subjects {
+    if sentence.refusal() is some(refusal) {
+      notes.push(@line(sentence, "note", "is not split, since {refusal.reason}"))
+      continue
+    }
+
     for copied in sentence.literals.filter(original => original.read_at is not none) {
       remark = "has a copy of the text at {@place_of(copied.id)}, which may now be unused"
       notes.push(@line(sentence, "note", remark))

@@ -41,9 +41,7 @@ pub fn constants(program: Program, values: Values) -> Constants {
 // Text with no letters, such as ": ", has nothing to translate.
 pub fn has_words(text: Str) -> Bool { text.chars.any(unicode.is_letter) }
 
-pub fn Sentence.has_words(self) -> Bool {
-  @parts.any(part => part is :text(text) and has_words(text))
-}
+pub fn Sentence.has_words(self) -> Bool { @literals.any(literal => has_words(literal.text)) }
 
 pub fn Sentence.message(self) -> Message { message.join(@parts) }
 
@@ -85,6 +83,12 @@ pub fn find(
   take finder.found
 }
 
+pub fn sort(program: Program, edit all: List<Sentence>) {
+  all.sort_by(sentence => {
+    (Int(program.exprs[sentence.whole].file), sentence.span.start, -sentence.span.end)
+  })
+}
+
 type Finder {
   program: read Program,
   values: read Values,
@@ -113,10 +117,7 @@ fn Finder.add_all(edit self, all_runs: [List<Step>]) {
     }
   }
 
-  program = @program
-  @found.sort_by(sentence => {
-    (Int(program.exprs[sentence.whole].file), sentence.span.start, -sentence.span.end)
-  })
+  sort(@program, edit @found)
 }
 
 // Whether the expression is certainly a string, which can be taken apart into pieces.

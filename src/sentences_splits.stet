@@ -6,7 +6,7 @@ part of sentences
 pub data Split {
   outcomes: List<Sentence>,
   form: Form,
-  repeated: List<Span>,
+  repeated: List<ExprId>,
   absorbed: List<ExprId>,
   refusal: Refusal?,
   is_operand: Bool = false,  // as in `a || "b" + (c ? "d" : "e")`
@@ -19,6 +19,7 @@ pub table Refusal  | reason: Str {
   order_matters    | "a condition has inserts before it, and it or one of them acts"
   too_many         | "it would have more than eight outcomes"
   repeats_function | "code with a function in it would be written out twice"
+  repeats_message  | "code with another message in it would be written out twice"
   changes_value    | "a value would be turned to text at the wrong time"
   drops_code       | "a branch that's never taken would be lost"
 }
@@ -26,6 +27,18 @@ pub table Refusal  | reason: Str {
 const max_outcomes = 8
 
 pub fn Sentence.refusal(self) -> Refusal? { (try @split).refusal }
+
+// Returns what translators would get: the outcomes that have letters, or just the sentence itself.
+pub fn Sentence.to_translate(self) -> List<Sentence> {
+  split = @split else return [self]
+  split.outcomes.filter(outcome => outcome.has_words())
+}
+
+// Whether all the literals that are written in the sentence are among these.
+pub fn Sentence.is_among(self, ids: Set<ExprId>) -> Bool {
+  own = @literals.filter(literal => literal.read_at is none)
+  not own.is_empty() and own.all(literal => ids.has(literal.id))
+}
 
 // Returns a sentence with a split for each message that has choices, whether or not it's shown.
 pub fn find_splits(
@@ -185,7 +198,7 @@ fn Finder.split(
     split: Split {
       outcomes,
       form,
-      repeated: repeated.map(id => id.span),
+      repeated,
       absorbed: List.filled_by(
         @absorbed.size - first_absorbed,
         index => @absorbed.key_at(first_absorbed + index),

@@ -241,10 +241,10 @@ pub fn Program.acts(self, id: ExprId) -> Bool {
 }
 
 // Whether the expression, or any that's inside it, is wanted.
-pub fn Program.has(self, id: ExprId, is_wanted: fn(Expr) -> Bool) -> Bool {
-  for inner in reverse @exprs[..Int(id) + 1] {
-    if not @is_within(inner, id) { return false }
-    if is_wanted(inner) { return true }
+pub fn Program.has(self, id: ExprId, is_wanted: fn(ExprId) -> Bool) -> Bool {
+  for index in reverse 0..Int(id) + 1 {
+    if not @is_within(@exprs[index], id) { return false }
+    if is_wanted(ExprId(index)) { return true }
   }
 
   false

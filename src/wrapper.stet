@@ -1,11 +1,12 @@
 // The whole job, from sources to rewritten sources and a report. It uses no ports.
 import scan
-import ./edits { Edit }
+import ./edits
 import ./flow
 import ./functions { Functions }
 import ./parser
 import ./plan
 import ./report { Report }
+import ./sentences { Sentence }
 import ./source { Source }
 import ./syntax { Program }
 
@@ -24,15 +25,16 @@ pub fn wrap_all(sources: [Source], functions: Functions) -> Outcome {
 
   graph = flow.trace_values(program, functions)
   decided = plan.make(program, functions, graph)
-  var changes = List.filled(sources.size, List<Edit>())
+  var by_file = List.filled(sources.size, List<Sentence>())
   for sentence in decided.to_wrap {
-    file = program.exprs[sentence.whole].file
-    changes[Int(file)].append(edits.wrap(program, sentence, functions.translator))
+    by_file[Int(program.exprs[sentence.whole].file)].push(sentence)
   }
+
+  changes = by_file.map(in_file => edits.wrap_each(program, in_file, functions.translator))
 
   Outcome {
     texts: List.filled_by(sources.size, index => edits.apply(sources[index].text, changes[index])),
-    wrapped: decided.to_wrap.size,
+    wrapped: decided.to_wrap.sum(sentence => sentence.to_translate().size),
     report: report.write(program, graph, decided, functions.translator),
   }
 }

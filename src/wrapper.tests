@@ -201,8 +201,8 @@ test "a text that's compared is held when it's put together from variables" {
 }
 
 test "a note points out a piece that couldn't be joined into its sentence" {
-  expect run(`show(n + " file" + (n == 1 ? "" : "s"));`).report.notes
-    == [`a.js:1:35: note: "s" is wrapped, but is only a piece of the text at a.js:1:20`]
+  expect run(`s = n == 1 ? "" : "s"; show(n + " file" + s);`).report.notes
+    == [`a.js:1:19: note: "s" is wrapped, but is only a piece of the text at a.js:1:43`]
 }
 
 test "a note points out a fragment that was copied" {

@@ -1,0 +1,190 @@
+// Messages with choices in them, from source to rewritten source and report.
+import ./samples
+import ./source { Source }
+import ./wrapper { Outcome }
+
+fn run(text: Str) -> Outcome {
+  wrapper.wrap_all([Source { name: "a.js", text }], samples.lists())
+}
+
+// Checks that there's no note and nothing to report, and that a second run changes nothing.
+fn check_split(before: Str, after: Str, total: Int) {
+  outcome = run(before)
+  expect outcome.texts[0] == after
+  expect outcome.wrapped == total
+  expect outcome.report.left == [] and outcome.report.notes == []
+  expect run(after).texts[0] == after
+}
+
+fn check_unsplit(before: Str, after: Str, why: Str) {
+  outcome = run(before)
+  expect outcome.texts[0] == after
+  notes = outcome.report.notes.filter(note => note.contains("not split"))
+  expect notes.size == 1 and notes[0].contains(why)
+  expect run(after).texts[0] == after
+}
+
+// Checks that nothing is rewritten, and returns the report.
+fn held(text: Str) -> List<Text> {
+  outcome = run(text)
+  expect outcome.texts[0] == text
+  outcome.report.left
+}
+
+test "a plural becomes two whole sentences" {
+  check_split(
+    `show("Delete " + n + " file" + (n == 1 ? "" : "s") + " from " + dir + "?");`,
+    `show(n == 1 ? tr("Delete {0} file from {1}?", n, dir) : tr("Delete {0} files from {1}?", n, dir));`,
+    total: 2,
+  )
+}
+
+test "no sentence is made that can't be shown" {
+  check_split(
+    `show(n + " file" + (n == 1 ? "" : "s") + (n==1 ? " is" : " are") + " locked.");`,
+    `show(n == 1 ? tr("{0} file is locked.", n) : tr("{0} files are locked.", n));`,
+    total: 2,
+  )
+}
+
+test "choices may nest, or follow one another" {
+  check_split(
+    `show("Found " + (n == 0 ? "nothing" : n == 1 ? "one match" : n + " matches") + ".");`,
+    `show(n == 0 ? tr("Found nothing.") : (n == 1 ? tr("Found one match.") : tr("Found {0} matches.", n)));`,
+    total: 3,
+  )
+  check_split(
+    `show((ok ? "Saved " : "Could not save ") + name + (all ? " and " + n + " more" : "") + ".");`,
+    `show(ok ? (all ? tr("Saved {0} and {1} more.", name, n) : tr("Saved {0}.", name)) : `
+      + `(all ? tr("Could not save {0} and {1} more.", name, n) : tr("Could not save {0}.", name)));`,
+    total: 4,
+  )
+}
+
+test "an outcome with no letters isn't counted" {
+  check_split(`show(n + (c ? " new" : ""));`, `show(c ? tr("{0} new", n) : "" + n);`, total: 1)
+}
+
+test "a choice that isn't shown is left alone, with no note" {
+  text = each(`log(n + " file" + (c ? "" : "s"));`, `log(n + " file" + (f() ? "" : "s"));`)
+  check_split(text, text, total: 0)
+}
+
+test "a condition that acts is only split off if no insert comes before it" {
+  check_split(
+    `show("The drive is " + (isLocked(d) ? "locked" : "free") + " since " + when(d) + ".");`,
+    `show(isLocked(d) ? tr("The drive is locked since {0}.", when(d)) : tr("The drive is free since {0}.", when(d)));`,
+    total: 2,
+  )
+  check_unsplit(
+    `show("Item " + i + " is " + (next() ? "new" : "old"));`,
+    `show(tr("Item {0} is {1}", "" + i, next() ? tr("new") : tr("old")));`,
+    why: `a.js:1:6: note: "Item {0} is {1}" is not split, since a condition has inserts before it`,
+  )
+  check_unsplit(
+    `show(i + (next() ? " new" : ""));`,
+    `show(i + (next() ? tr(" new") : ""));`,
+    why: "acts",
+  )
+}
+
+test "a message with too many outcomes isn't split, even in part" {
+  check_unsplit(
+    `show("Style: " + (a ? "bold " : "") + (b ? "italic " : "") + (c ? "wide " : "") + (d ? "red " : "") + "text");`,
+    `show(tr("Style: {0}{1}{2}{3}text", a ? tr("bold ") : "", b ? tr("italic ") : "", c ? tr("wide ") : "", d ? tr("red ") : ""));`,
+    why: "more than eight",
+  )
+  check_unsplit(
+    `show(x + (f() ? "A" + (b ? "c" : "") : ""));`,
+    `show(x + (f() ? tr("A{0}", b ? tr("c") : "") : ""));`,
+    why: "acts",
+  )
+}
+
+test "any other `?:` is an insert" {
+  outcome = run(`show("Owner: " + (name ? name : "nobody"));`)
+  expect outcome.texts[0] == `show(tr("Owner: {0}", name ? name : tr("nobody")));`
+  expect not outcome.report.notes.any(note => note.contains("not split"))
+}
+
+test "a function or another message isn't written out twice" {
+  check_unsplit(
+    `show((c ? "A" : "B") + f(function () {}));`,
+    `show((c ? tr("A") : tr("B")) + f(function () {}));`,
+    why: "a function",
+  )
+  check_unsplit(
+    `show((c ? "A" : "B") + (name || "nobody"));`,
+    `show((c ? tr("A") : tr("B")) + (name || tr("nobody")));`,
+    why: "another message",
+  )
+}
+
+test "a string that isn't to be wrapped may be written out twice" {
+  code = each(`setting("name")`, `tr("nobody")`, `(name || "?")`)
+  inserted = code.replace(`(name || "?")`, `name || "?"`)
+  check_split(
+    `show((c ? "A" : "B") + @);`.replace("@", code),
+    `show(c ? tr("A{0}", @) : tr("B{0}", @));`.replace("@", inserted),
+    total: 2,
+  )
+}
+
+test "a fragment is copied into each outcome" {
+  outcome = run(`var p = "Saved "; show(p + (c ? "one" : "all"));`)
+  expect outcome.texts[0] == `var p = "Saved "; show(c ? tr("Saved one") : tr("Saved all"));`
+  expect outcome.report.notes.count(note => note.contains("has a copy")) == 2
+}
+
+test "if one outcome is held, none is wrapped" {
+  expect held(
+    `b.setText((ok ? "Save" : "Close") + " " + name); if (b.getText() == "Save all") go();`
+  )
+    == [
+      `a.js:1:11: not wrapped: "Save {0}" may make up a text that's compared at a.js:1:69`,
+      `a.js:1:11: not wrapped: "Close {0}" may make up a text that's compared at a.js:1:69`,
+    ]
+}
+
+test "each rule that holds a message holds an outcome" {
+  use = each(
+    `m == z;`,
+    `other(" files");`,
+    `other(" file");`,
+    `t == "2 files";`,
+    `other(" fil" + (d ? "es" : "ms"));`,
+    `t == (d ? "2 fil" : "3 fil") + "es";`,
+    `tr = row();`,
+  )
+  expect held(`m = n + " file" + (c ? "" : "s"); show(m); ` + use).size == 2
+  expect held(`v = "Save"; show(v + (c ? " all" : "")); other("Save all");`).size == 2
+}
+
+test "a branch's literal only counts as part of its row" {
+  use = each(`if (key == "s") save();`, `function f() { return "s"; }`)
+  check_split(
+    `show(n + " file" + (n == 1 ? "" : "s")); ` + use,
+    `show(n == 1 ? tr("{0} file", n) : tr("{0} files", n)); ` + use,
+    total: 2,
+  )
+  expect held(`show(n + (c ? "" : "s") + m); other("s");`).size == 1
+}
+
+test "a held plural doesn't hold the others" {
+  first = `m = n + " file" + (c ? "" : "s"); show(m); other(m); `
+  expect run(first + `show(n + " dir" + (c ? "" : "s")); show("s");`).texts[0]
+    == first + `show(c ? tr("{0} dir", n) : tr("{0} dirs", n)); show(tr("s"));`
+}
+
+test "in a message that isn't split, a branch is held by its own words" {
+  check_unsplit(
+    `show(n + " file" + (f() ? "" : "s")); k == "s";`,
+    `show(tr("{0} file{1}", "" + n, f() ? "" : "s")); k == "s";`,
+    why: "acts",
+  )
+  check_unsplit(
+    `show("File" + (c ? "" : "s") + (x || "none")); k == "s";`,
+    `show(tr("File{0}{1}", c ? "" : "s", x || tr("none"))); k == "s";`,
+    why: "another message",
+  )
+}
