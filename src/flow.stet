@@ -46,6 +46,7 @@ pub data Flow {
   translation: Node,  // stands for a run of the translation call
   first_run: Node,
   shared: Set<Variable>,
+  interrupted: Set<Node> = Set(),  // the assignments that a catch or a finally may let be read
   edges: List<Edge> = [],
   uses: List<Use> = [],
   displayed: List<Node> = [],
@@ -185,6 +186,7 @@ fn Flow.add_slots(edit self, take accesses: Slots) {
 
 fn Flow.add(edit self, links: Links, kind: EdgeKind) {
   for (from, to) in links.copies { @edges.push(Edge { from, to, kind }) }
+  @interrupted.add_all(links.interrupted)
   @node_count = links.node_count
 }
 

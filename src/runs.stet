@@ -1,7 +1,6 @@
 // Finds statements in a row that build up one variable, as in `m = "Copied "; m += count;`.
 import ./flow { Flow, node }
 import ./syntax { ExprId, Program, Statement, Variable }
-import ./variables { Node }
 
 // `operands` are what the assignment gives to its variable, or adds to it. If it adds, `extends` is
 // its read of the earlier text.
@@ -15,11 +14,6 @@ pub data Step {
 
 // In a run, nothing sees a step's result but the next step, so they could be one statement.
 pub fn find(program: Program, graph: Flow) -> List<List<Step>> {
-  var readers = List.filled(program.exprs.size, List<Node>())
-  for edge in graph.edges {
-    if edge.kind is :copied and edge.from < readers.size { readers[edge.from].push(edge.to) }
-  }
-
   var runs = List<List<Step>>()
   for block in program.blocks {
     var run = List<Step>()
@@ -27,10 +21,10 @@ pub fn find(program: Program, graph: Flow) -> List<List<Step>> {
       step = as_step(program, statement)
       continues = statement is :evaluate(_)
         and step is some(adding)
-        and adding.extends is some(reader)
         and run.last() is some(last)
-        and readers[node(last.assignment)] == [node(reader)]
-        and not assigns_again(program, adding)
+        and only_adds_to(program, adding, last.variable)
+        and not graph.shared.has(last.variable)
+        and not graph.interrupted.has(node(last.assignment))
       if not continues { finish(edit run, edit runs) }
       if step is some(next) { run.push(next) }
     }
@@ -41,9 +35,12 @@ pub fn find(program: Program, graph: Flow) -> List<List<Step>> {
   runs
 }
 
-// Joining could move the assignment into the variable's own `let`, where it's an error.
-fn assigns_again(program: Program, step: Step) -> Bool {
-  program.assigns(step.value, step.variable)
+// Another read would see the unfinished text. Another assignment could be moved into the variable's
+// own `let`, where it's an error.
+fn only_adds_to(program: Program, step: Step, variable: Variable) -> Bool {
+  step.variable == variable
+    and step.extends is not none
+    and not step.operands.any(id => program.mentions(id, variable))
 }
 
 fn finish(edit run: List<Step>, edit runs: List<List<Step>>) {

@@ -230,9 +230,12 @@ pub fn Program.may_change_objects(self, id: ExprId, shared: Set<Variable>) -> Bo
   false
 }
 
-// Whether the expression has an assignment to the variable in it.
-pub fn Program.assigns(self, id: ExprId, variable: Variable) -> Bool {
-  @has(id, inner => inner.kind is :assign(_, target, _) and @variable(target) == variable)
+// Whether the expression reads or assigns the variable.
+pub fn Program.mentions(self, id: ExprId, variable: Variable) -> Bool {
+  @has(
+    id,
+    inner => inner.kind is :name(name) and name == variable.name and @variable(inner) == variable,
+  )
 }
 
 // Whether the expression has a call, `new`, an assignment, `++`, `--` or `delete` in it.

@@ -73,8 +73,9 @@ pub fn Tracker.read(edit self, variable: Variable, node: Node) {
   @reads.push(Read { variable, node, stretch, write_in_stretch: stretch.last_writes.get(variable) })
 }
 
-// Each copy is from a value to one that may be the same.
-pub data Links { copies: List<(Node, Node)> = [], node_count: Size }
+// Each copy is from a value to one that may be the same. `interrupted` has the writes that may be
+// read by way of a catch or a finally, whatever comes after them.
+pub data Links { copies: List<(Node, Node)> = [], node_count: Size, interrupted: Set<Node> = Set() }
 
 // Links writes to reads, through new nodes that are numbered from `node_count`. A read that may
 // come before any write is linked to `unknown`. A shared variable can change during any call, so
@@ -169,6 +170,7 @@ fn Tracker.link_merge(self, edit linker: Linker, merge: Merge, node: Node) {
 
   if stretch.interrupted_writes.get(merge.variable) is some(writes) {
     for write in writes { linker.add_copy(write, node) }
+    linker.links.interrupted.extend(writes)
   }
 }
 
