@@ -188,3 +188,114 @@ test "in a message that isn't split, a branch is held by its own words" {
     why: "another message",
   )
 }
+
+test "an `if` among joined statements is a choice" {
+  check_split(
+    """
+      var s = "Removed " + n + " file";
+      if (n != 1) s += "s";
+      s += " from " + dir + ".";
+      show(s);
+      var t = "The disk is ";
+      if (ok) \{ t += "ready."; } else \{ t += "full."; }
+      show(t);
+      """,
+    """
+      var s = n != 1 ? tr("Removed \{0} files from \{1}.", n, dir) : tr("Removed \{0} file from \{1}.", n, dir);
+      show(s);
+      var t = ok ? tr("The disk is ready.") : tr("The disk is full.");
+      show(t);
+      """,
+    total: 4,
+  )
+}
+
+test "an `if` is merged with a `?:`, and may have one inside it" {
+  check_split(
+    `m = "A" + (n > 1 ? "b" : ""); if (n>1) m = m + x + "c"; else m += d ? "e" : "f"; show(m);`,
+    `m = n > 1 ? tr("Ab{0}c", x) : (d ? tr("Ae") : tr("Af")); show(m);`,
+    total: 3,
+  )
+}
+
+test "the condition of an `if` only gets parentheses where it needs them" {
+  (condition, written) = each(
+    ("a || b", "a || b"),
+    ("i++", "i++"),
+    ("(a = b)", "(a = b)"),
+    ("a = b", "(a = b)"),
+    ("a -= 1", "(a -= 1)"),
+    ("a ? b : c", "(a ? b : c)"),
+  )
+  check_split(
+    `m = "A"; if (@) m += "b"; show(m);`.replace("@", condition),
+    `m = @ ? tr("Ab") : tr("A"); show(m);`.replace("@", written),
+    total: 2,
+  )
+}
+
+test "the comments of an `if` are kept" {
+  check_split(
+    "m = 'A'; // 1\nif (c /* 2 */) \{\n m += 'b'; // 3\n} // 4\nshow(m);",
+    "m = c ? tr('Ab') : tr('A') // 1\n /* 2 */ // 3\n; // 4\nshow(m);",
+    total: 2,
+  )
+}
+
+test "a value that no branch adds to stays as it is" {
+  check_split(
+    `m = n; if (c) m += " all"; show(m);`,
+    `m = c ? tr("{0} all", n) : n; show(m);`,
+    total: 1,
+  )
+  expect run(`m = n; if (c) m += " all"; m += 1; show(m);`).texts[0]
+    == `m = c ? tr("{0} all", n) : n; m += 1; show(m);`
+}
+
+test "any other `if` isn't joined" {
+  text = each(
+    `m = "A"; if (m) m += "B"; show(m);`,
+    `m = "A"; if (c) m += "B" + !m; show(m);`,
+    `m = "A"; if (c) m = "B"; show(m);`,
+    `m = "A"; if (c) m += "B"; else x += "!"; show(m);`,
+    `m = "A"; if (c) m += "B"; else m += x; show(m);`,
+    `m = "A"; if (c) m += "!"; show(m);`,
+    `m = "A"; if (c) m += "B"; else if (d) m += "!"; show(m);`,
+    `m = "A"; if (c) { m += "B"; f(); } show(m);`,
+    `m = "A"; if (c) m += "B"; show(m); function f() { log(m); }`,
+    `try { m = "A"; if (f()) m += "B"; } catch (e) { } show(m);`,
+    `m += "A"; if (list.pop()) m += "B"; show(m);`,
+    `m = "A"; f(); if (c) m += "B"; m += x; show(m);`,
+  )
+  expect run(text).texts[0].replace(`tr("B{0}", !m)`, `tr("B") + !m`)
+    == text.replace(`"A"`, `tr("A")`).replace(`"B"`, `tr("B")`)
+}
+
+test "a branch that ends a line ends the message" {
+  outcome =
+    run(`m = "A"; if (c) m += "b"; else m += "c\n"; m += "D\n"; if (d) m += "E\n"; show(m);`)
+  expect outcome.texts[0]
+    == `m = c ? tr("Ab") : tr("Ac\n"); m += tr("D\n"); if (d) m += tr("E\n"); show(m);`
+  expect outcome.report.notes
+    == [`a.js:1:5: note: "Ab" is wrapped, but is only a piece of the text at a.js:1:44`]
+  check_split(
+    `m = "A" + (c ? "b\n" : "\n"); m += "D\n"; show(m);`,
+    `m = c ? tr("Ab\n") : tr("A\n"); m += tr("D\n"); show(m);`,
+    total: 3,
+  )
+}
+
+test "statements that aren't split are joined up to their `if`, and after it" {
+  check_unsplit(
+    `m = "A"; m += x; if (f()) m += "b"; m += "C"; m += y; show(m);`,
+    `m = tr("A{0}", x); if (f()) m += tr("b"); m += tr("C{0}", y); show(m);`,
+    why: "acts",
+  )
+}
+
+test "a label holds what's inserted in either branch of an `if`" {
+  code = each(`if (c) m += " " + v; else m += " none";`, `if (c) m += " none"; else m += " " + v;`)
+  expect held(
+    `v = k || "all"; m = "Save"; @ b.setText(m); t == "Save all";`.replace("@", code)
+  ).size == 3
+}

@@ -10,7 +10,8 @@ pub fn wrap_each(program: Program, in_file: [Sentence], translator: Str) -> List
       inside = rest.partition_point(next => next.span.start < sentence.span.end)
       inner = in_order(wrap_each(program, rest[..inside], translator))
       var copier = Copier { program, file: program.files[sentence.whole.file], translator, inner }
-      edits.push(Edit { span: sentence.span, text: copier.whole(sentence.span, split) })
+      ending = if sentence.span.end > sentence.whole.span.end { ";" } else { "" }  // of an `if`
+      edits.push(Edit { span: sentence.span, text: copier.whole(sentence.span, split) + ending })
       rest = rest[inside..]
     } else {
       edits.append(wrap(program, sentence, translator))
@@ -43,12 +44,17 @@ fn Copier.form(edit self, form: Form, outcomes: [Sentence], is_grouped: Bool) ->
   match form {
     :outcome(index) => @outcome(outcomes[index])
     :test(condition, if_true, if_false) => {
-      tested = @code(condition.span)
+      tested = grouped(@code(condition.span), @is_looser_than_choice(condition))
       first = @form(if_true, outcomes, is_grouped: true)
       second = @form(if_false, outcomes, is_grouped: true)
       grouped("{tested} ? {first} : {second}", is_grouped)
     }
   }
+}
+
+// The condition of an `if` may be. `++`, `--` and `delete` aren't, and have no value of their own.
+fn Copier.is_looser_than_choice(self, id: ExprId) -> Bool {
+  id.kind is :choice(_, _, _) or (id.kind is :assign(_, _, value) and value.span != id.span)
 }
 
 fn grouped(code: Str, is_needed: Bool) -> Text {
@@ -58,6 +64,9 @@ fn grouped(code: Str, is_needed: Bool) -> Text {
 fn Copier.outcome(edit self, outcome: Sentence) -> Text {
   joined = outcome.message()
   style = originals(@program, outcome)
+
+  // In `m = a; if (c) m += "b";`, m may well stay a number or a list.
+  if outcome.parts is [:insert(only)] { return grouped(@code(only.span), only.is_loose) }
   if not outcome.has_words() { return @glued(outcome.pattern(), joined.inserts, style) }
 
   var call = "{@translator}({literal.write(joined.template, style)}"

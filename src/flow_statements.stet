@@ -11,7 +11,7 @@ fn Tracer.statement(edit self, statement: Statement) {
     :evaluate(expr) => @visit(expr)
     :declare(assignments) => for assignment in assignments { @visit(assignment) }
     :block(block) => @block(block)
-    :branch(branches, otherwise) => @branch(branches, otherwise)
+    :branch(branches, otherwise, _) => @branch(branches, otherwise)
     :repeat(repetition) => @repeat(repetition, none)
     :for_each(target, collection, body) => {
       @look_inside(collection, target)

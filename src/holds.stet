@@ -54,6 +54,16 @@ pub fn find(graph: Flow, all: [Sentence]) -> Holds {
 
 type Cause { node: Node, hold: Hold }
 
+fn causes_in(sentence: Sentence, hold: Hold) -> List<Cause> {
+  ends: [ExprId] = if sentence.otherwise is some(other) {
+    [sentence.whole, other]
+  } else {
+    [sentence.whole]
+  }
+
+  ends.map(end => Cause { node: node(end), hold })
+}
+
 fn Holds.add_uses(edit self, graph: Flow, wanted: Danger) {
   proved require @by_node.size == graph.node_count
   claim @includes(old self)
@@ -103,7 +113,7 @@ fn Holds.namesakes(self, all: [Sentence], others: [Sentence]) -> List<Cause> {
   for sentence in all {
     for text in texts(sentence) {
       use = held_texts.get(text) else continue
-      causes.push(Cause { node: node(sentence.whole), hold: Hold { use, tie: :same_text } })
+      causes.append(causes_in(sentence, Hold { use, tie: :same_text }))
     }
   }
 
@@ -138,8 +148,7 @@ pub fn Holds.add_labels(edit self, graph: Flow, messages: [Sentence], compared: 
   var causes = List<Cause>()
   for at, found in patterns.find_fitting(labels.map(label => label.pattern()), compared.keys()) {
     index = found else continue
-    hold = Hold { use: uses[index], tie: :in_label }
-    causes.push(Cause { node: node(labels[at].whole), hold })
+    causes.append(causes_in(labels[at], Hold { use: uses[index], tie: :in_label }))
   }
 
   @spread(graph, causes, along: flow.direct_or_relayed)

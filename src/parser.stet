@@ -42,6 +42,7 @@ pub fn add_file(take program: Program, source: Source) -> Program {
 fn Parser.token(self) -> read Token { @tokens[@at] }
 fn Parser.spelling(self) -> Str { @token().span.of(@text) }
 fn Parser.offset(self) -> Size { @token().span.start }
+fn Parser.end_of_last(self) -> Size { @tokens[@at - 1].span.end }
 
 fn Parser.eat(edit self, spelling: Str) -> Bool {
   if @spelling() != spelling { return false }
@@ -65,7 +66,7 @@ fn Parser.error(self, message: Str) -> scan.ParseError {
 
 // Adds an expression that runs from `start` to the last token that was read.
 fn Parser.add(edit self, start: Size, take kind: ExprKind) -> ExprId {
-  span = Span { start, end: @tokens[@at - 1].span.end }
+  span = Span { start, end: @end_of_last() }
   var height = 1
   while @roots.last() is some(inner) and inner.start >= start {
     height = max(height, inner.height + 1)

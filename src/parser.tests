@@ -113,7 +113,7 @@ test "every kind of statement" {
   expect program.blocks[program.files[0].body].statements is [
     :evaluate(_),
     :declare([_]),
-    :branch([_, _], some(_)),
+    :branch([_, _], some(_), _),
     :repeat(_),
     :repeat(_),
     :block(_),

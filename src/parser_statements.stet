@@ -106,8 +106,8 @@ fn Parser.if_statement(edit self) -> Statement {
   loop {
     condition = @parenthesized()
     branches.push(Branch { condition, body: @body() })
-    if not @eat("else") { return :branch(branches, none) }
-    if not @eat("if") { return :branch(branches, @body()) }
+    if not @eat("else") { return :branch(branches, none, @end_of_last()) }
+    if not @eat("if") { return :branch(branches, @body(), @end_of_last()) }
   }
 }
 

@@ -1,6 +1,6 @@
 // Finds statements in a row that build up one variable, as in `m = "Copied "; m += count;`.
 import ./flow { Flow, node }
-import ./syntax { ExprId, Program, Statement, Variable }
+import ./syntax { BlockId, ExprId, Program, Statement, Variable }
 
 // `operands` are what the assignment gives to its variable, or adds to it. If it adds, `extends` is
 // its read of the earlier text.
@@ -10,6 +10,21 @@ pub data Step {
   value: ExprId,
   operands: List<ExprId>,
   extends: ExprId?,
+  test: Test? = none,
+}
+
+// The `if` statement that a step is the first branch of.
+pub data Test { condition: ExprId, otherwise: Step?, end: Size }
+
+// Returns the step, and its `else` if it has one.
+pub fn Step.branches(self) -> List<Step> {
+  if @test is some(test) and test.otherwise is some(other) { [self, other] } else { [self] }
+}
+
+// Returns all that the step's statement works out, apart from the earlier text.
+pub fn Step.code(self) -> List<ExprId> {
+  operands = @branches().flat_map(branch => branch.operands)
+  if @test is some(test) { [test.condition] + operands } else { operands }
 }
 
 // In a run, nothing sees a step's result but the next step, so they could be one statement.
@@ -19,7 +34,7 @@ pub fn find(program: Program, graph: Flow) -> List<List<Step>> {
     var run = List<Step>()
     for statement in block.statements {
       step = as_step(program, statement)
-      continues = statement is :evaluate(_)
+      continues = statement is not :declare(_)
         and step is some(adding)
         and run.last() is some(last)
         and only_adds_to(program, adding, last.variable)
@@ -38,9 +53,8 @@ pub fn find(program: Program, graph: Flow) -> List<List<Step>> {
 // Another read would see the unfinished text. Another assignment could be moved into the variable's
 // own `let`, where it's an error.
 fn only_adds_to(program: Program, step: Step, variable: Variable) -> Bool {
-  step.variable == variable
-    and step.extends is not none
-    and not step.operands.any(id => program.mentions(id, variable))
+  step.branches().all(branch => branch.variable == variable and branch.extends is not none)
+    and not step.code().any(id => program.mentions(id, variable))
 }
 
 fn finish(edit run: List<Step>, edit runs: List<List<Step>>) {
@@ -52,6 +66,11 @@ fn as_step(program: Program, statement: Statement) -> Step? {
   assignment = match statement {
     :evaluate(expr) => expr
     :declare(assignments) => try assignments.last()
+    :branch([branch], otherwise, end) => {
+      other: Step? = if otherwise is some(block) { try only_step(program, block) } else { none }
+      test = Test { condition: branch.condition, otherwise: other, end }
+      return Step { ..try only_step(program, branch.body), test }
+    }
     else => return none
   }
 
@@ -68,4 +87,8 @@ fn as_step(program: Program, statement: Statement) -> Step? {
     }
     :set => Step { assignment, variable, value, operands: [value], extends: none }
   }
+}
+
+fn only_step(program: Program, block: BlockId) -> Step? {
+  if block.statements is [:evaluate(expr)] { as_step(program, :evaluate(expr)) } else { none }
 }

@@ -15,9 +15,10 @@ part sentences_splits
 // a `split`, each choice is an insert here, and `literals` are those in all of its outcomes.
 pub data Sentence {
   whole: ExprId,
+  otherwise: ExprId? = none,  // has it instead, if the last statement's `else` is taken
   span: Span,
-  parts: List<Part>,
-  literals: List<Literal>,
+  parts: List<Part> = [],
+  literals: List<Literal> = [],
   split: Split? = none,
 }
 
@@ -113,7 +114,10 @@ fn Finder.add_all(edit self, all_runs: [List<Step>]) {
   for index in reverse 0..@program.exprs.size {
     id = ExprId(index)
     if id.kind is :string(_) | :sum(_) and not @absorbed.has(id) and @is_text(id) {
-      @add_sentence(id, id.span, [id], first_absorbed: @absorbed.size)
+      first_absorbed = @absorbed.size
+      var pieces = List<Piece>()
+      @add_pieces(id, edit pieces)
+      @add_sentence(Sentence { whole: id, span: id.span }, pieces, first_absorbed)
     }
   }
 
@@ -147,7 +151,7 @@ fn Finder.start_of_text(self, operands: [ExprId]) -> Size? {
 }
 
 fn Finder.take_apart(edit self, operands: [ExprId], edit pieces: List<Piece>) {
-  start = @start_of_text(operands) else panic("only text is taken apart")
+  start = @start_of_text(operands) else 0  // as for the value before an `if`
   if start > 1 { pieces.push(:leading(operands[..start])) }
   if start == 1 {
     id = @program.without_parentheses(operands[0])
@@ -180,40 +184,64 @@ fn Finder.add_run(edit self, run: [Step]) {
   while start < run.size {
     steps = run[start..start + @joinable_steps(run[start..])]
     start += steps.size
-    if steps.size == 1 { continue }
-
-    first_absorbed = @absorbed.size
-    var operands: List<ExprId> = [steps[0].value]
-    for step in steps[1..] {
-      operands.extend(step.operands)
-      @absorbed.add(@program.without_parentheses(step.value))
-    }
-
-    whole = steps[steps.size - 1].assignment
-    @add_sentence(whole, @program.span_of(operands), operands, first_absorbed)
+    if steps.size > 1 { @add_steps(steps) }
   }
+}
+
+fn Finder.add_steps(edit self, steps: [Step]) {
+  first_absorbed = @absorbed.size
+  first_if = steps.find_where(step => step.test is not none) else steps.size
+  var pieces = List<Piece>()
+  @take_apart([steps[0].value] + steps[1..first_if].flat_map(step => step.operands), edit pieces)
+  for step in steps[first_if..] {
+    if step.test is some(test) {
+      pieces.push(:fork(@fork(test.condition, step.operands, test.otherwise?.operands else [])))
+    } else {
+      for operand in step.operands { @add_pieces(operand, edit pieces) }
+    }
+  }
+
+  for step in steps[1..].flat_map(step => step.branches()) {
+    @absorbed.add(@program.without_parentheses(step.value))
+  }
+
+  last = steps[steps.size - 1]
+  span = Span { start: steps[0].value.span.start, end: last.test?.end else last.value.span.end }
+  otherwise = last.test?.otherwise?.assignment
+  @add_sentence(Sentence { whole: last.assignment, otherwise, span }, pieces, first_absorbed)
 }
 
 // Returns how many of the steps can be joined into the first, counting itself.
 fn Finder.joinable_steps(self, steps: [Step]) -> Size {
   first = steps[0]
+  if first.test is not none or @is_taken(first) { return 1 }
   appends = first.assignment.kind is :assign(:append, _, _)
 
   // After `m += a`, an m that was a list is text, which the later steps can't change.
   extends_object = appends and first.extends is some(earlier) and not @values.is_plain(earlier)
 
-  var count = 1
-  while steps.get(count) is some(next) and not @is_taken(first) and not @is_taken(next) {
+  var count = 1, is_text = @is_text(first.value)
+  while steps.get(count) is some(next) and not @is_taken(next) {
+    if next.test is not none and not @is_choosing(next) { break }
+    if steps[count - 1].branches().any(step => @ends_line(step.value)) { break }
+    if extends_object and next.code().any(id => @program.may_change_objects(id, @shared)) { break }
+
     // Until there's a string, the steps may be adding numbers.
-    is_text = count > 1
-      or @is_text(first.value)
-      or (not appends and @start_of_text([first.value, next.operands[0]]) is not none)
-    if not is_text or @ends_line(steps[count - 1].value) { break }
-    if extends_object and @program.may_change_objects(next.value, @shared) { break }
+    if not is_text and (appends or not @starts_text(next, is_second: count == 1)) { break }
+    is_text = is_text or next.test is none or next.branches().size == 2
     count += 1
   }
 
   count
+}
+
+// Whether the step turns any earlier value to text before it could change it. Only the second step
+// may start with a choice that could, as a second operand may.
+fn Finder.starts_text(self, step: Step, is_second: Bool) -> Bool {
+  step.branches().map(branch => branch.operands[0]).all(id => {
+    (is_second and step.test is none and @is_choice(id))
+      or (@is_text(id) and not @program.may_change_objects(id, @shared))
+  })
 }
 
 fn Finder.is_taken(self, step: Step) -> Bool {
@@ -229,25 +257,18 @@ fn Finder.ends_line(self, id: ExprId) -> Bool {
   }
 }
 
-fn Finder.add_sentence(
-  edit self,
-  whole: ExprId,
-  span: Span,
-  operands: [ExprId],
-  first_absorbed: Size,
-) {
-  var pieces = List<Piece>()
-  @take_apart(operands, edit pieces)
+// `empty` has no parts yet, and is about to get those of the pieces.
+fn Finder.add_sentence(edit self, empty: Sentence, pieces: [Piece], first_absorbed: Size) {
   if not @seeks_splits {
-    @found.push(@sentence(whole, span, pieces))
+    @found.push(@fill(empty, pieces))
   } else if pieces.any(piece => piece is :fork(_)) {
-    @found.push(@split(whole, span, pieces, first_absorbed))
+    @found.push(@split(empty, pieces, first_absorbed))
   }
 }
 
-fn Finder.sentence(self, whole: ExprId, span: Span, pieces: [Piece]) -> Sentence {
+fn Finder.fill(self, empty: Sentence, pieces: [Piece]) -> Sentence {
   last_change = pieces.find_last_where(piece => @may_change_objects(piece))
-  var sentence = Sentence { whole, span, parts: [], literals: [] }
+  var sentence = copy empty
   for index, piece in pieces {
     if piece is :literal(literal) { sentence.literals.push(literal) }
     sentence.parts.push(@part(piece, precedes_change: last_change is some(last) and index < last))

@@ -86,7 +86,11 @@ pub fn absorbed_by(splits: [Sentence]) -> Set<ExprId> {
 
 fn Finder.is_choice(self, id: ExprId) -> Bool { @choices.has(@program.without_parentheses(id)) }
 
-// Each branch is given as the operands that it glues on.
+fn Finder.is_choosing(self, step: Step) -> Bool {
+  @seeks_splits and @are_branches(step.operands, step.test?.otherwise?.operands else [])
+}
+
+// Each branch is given as the operands that it glues on, and a missing `else` has none.
 fn Finder.are_branches(self, if_true: [ExprId], if_false: [ExprId]) -> Bool {
   @is_branch(if_true)
     and @is_branch(if_false)
@@ -95,7 +99,7 @@ fn Finder.are_branches(self, if_true: [ExprId], if_false: [ExprId]) -> Bool {
 
 fn Finder.is_branch(self, operands: [ExprId]) -> Bool {
   is_name = operands.size == 1 and @program.without_parentheses(operands[0]).kind is :name(_)
-  not is_name and operands.any(id => @is_text(id))
+  operands.is_empty() or (not is_name and operands.any(id => @is_text(id)))
 }
 
 fn Finder.has_letters(self, id: ExprId) -> Bool {
@@ -171,16 +175,10 @@ type Expansion {
 fn Expansion.refuse(edit self, refusal: Refusal) { @refusal = @refusal else refusal }
 fn Expansion.count(edit self, code: ExprId, more: Int) { @copies.get_or_insert(code, 0) += more }
 
-fn Finder.split(
-  self,
-  whole: ExprId,
-  span: Span,
-  pieces: [Piece],
-  first_absorbed: Size,
-) -> Sentence {
+fn Finder.split(self, empty: Sentence, pieces: [Piece], first_absorbed: Size) -> Sentence {
   var found = Expansion {}
   form = @expand(Route { ahead: pieces.reversed() }, edit found)
-  outcomes = found.outcomes.map(outcome => @sentence(whole, span, outcome))
+  outcomes = found.outcomes.map(outcome => @fill(empty, outcome))
   repeated = found.copies.keys().filter(id => found.copies[id] > 1)
   if repeated.any(id => @program.has(id, inner => inner.kind is :function(_))) {
     found.refuse(:repeats_function)
@@ -193,7 +191,7 @@ fn Finder.split(
   }
 
   Sentence {
-    ..@sentence(whole, span, pieces),
+    ..@fill(empty, pieces),
     literals: outcomes.flat_map(outcome => outcome.literals),
     split: Split {
       outcomes,

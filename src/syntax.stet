@@ -54,7 +54,7 @@ pub type Statement =
   | evaluate(ExprId)
   | declare(List<ExprId>)  // the assignments of a declaration, or the start of a `for`
   | block(BlockId)
-  | branch(List<Branch>, otherwise: BlockId?)
+  | branch(List<Branch>, otherwise: BlockId?, end: Size)
   | repeat(Loop)
   | for_each(target: ExprId, collection: ExprId, body: BlockId)
   | switch(subject: ExprId, List<Case>)
