@@ -62,6 +62,32 @@ test "programs with every kind of statement keep every rule" {
   expect totals.wrapped > 10_000 and totals.left > 1000
 }
 
+test "programs with many choices keep every rule" {
+  set_time_limit(120s)
+  totals =
+    check_programs(grammars.choosing, [`other("same", "same\n"); S S show(a);`], count: 10_000)
+  expect totals.wrapped > 10_000 and totals.left > 1000
+}
+
+test "whichever way its conditions go, a message shows one sentence, and each can be shown" {
+  set_time_limit(120s)
+  for seed in 0..1500 {
+    var generator = Generator(grammars.one_message, seed)
+    text = generator.expand(`m = "W" + E; S show(m);`, depth: 1 + seed % 3)
+    rewritten = rewrite([text]).texts[0]
+    var used = Set<Text>()
+    for ways in 0..8 {
+      start = "x = 1; y = 2; p = {ways % 2}; q = {ways / 2 % 2}; r = {ways / 4};"
+      after = observe([start, rewritten])
+      expect after.calls == observe([start, text]).calls
+      expect after.templates.size == 1 and after.bare_words_shown == []
+      used.add(after.templates[0])
+    }
+
+    for call in rewritten.split_text(`tr("`)[1..] { expect used.has(call.cut('"').0) }
+  }
+}
+
 test "programs with an object that works out its own text keep every rule" {
   set_time_limit(120s)
   totals = check_programs(grammars.counting, [grammars.counter + "S S show(a);"], count: 5000)

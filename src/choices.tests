@@ -299,3 +299,37 @@ test "a label holds what's inserted in either branch of an `if`" {
     `v = k || "all"; m = "Save"; @ b.setText(m); t == "Save all";`.replace("@", code)
   ).size == 3
 }
+
+test "a branch that's never taken is dropped, unless a second run would miss it" {
+  text = `v = k || "Stop"; show(v); show("A" + (c ? (c ? "b" : "d" + @) : ""));`
+  check_split(
+    text.replace("@", each("v", "f(n)", "(n == 1)")).replace(`"Stop"`, "1"),
+    `v = k || 1; show(v); show(c ? tr("Ab") : tr("A"));`,
+    total: 2,
+  )
+  first = run(text.replace("@", each("(v == z)", `other("Stop")`, "eval(s)")))
+  expect first.report.notes.any(
+    note => note.contains("not split, since a branch that's never taken")
+  )
+  expect run(first.texts[0]).texts == first.texts
+}
+
+test "a second run doesn't split what the first had to leave" {
+  text = each(
+    `show((a || "None") + "-" + (c ? "s" : ""));`,
+    `show("-" + (c ? "s" : "") + (!show("Hi") ? "s" : ""));`,
+    `show("A" + n + (f() ? "-" + (d ? "s" : "") : ""));`,
+    `m = 1; f(); m += "A" + g(); if (c) m += "s"; m += "-"; if (d) m += "s"; show(m);`,
+    `m = x; if (f()) m += "A"; m += "-" + (c ? "s" : ""); m = m + ""; show(m);`,
+    `m = "-"; if (c) m += "s"; if (d) m += "A"; if (e) m += "B"; if (g) m += "C"; show(m);`,
+  )
+  first = run(text + ` k == "s";`)
+  expect first.wrapped > 0 and run(first.texts[0]).texts == first.texts
+}
+
+test "a line that's held stays apart from the one before it, once that's wrapped" {
+  line = each(`"A\n"`, `"A" + (d ? "b\n" : "")`, `"A" + x + (f() ? "b\n" : "")`)
+  first =
+    run(`m = @; m += "Sa" + (c ? "ve" : "y"); log(m); show(m); other("Save");`.replace("@", line))
+  expect first.report.left.size > 1 and run(first.texts[0]).texts == first.texts
+}

@@ -1,10 +1,16 @@
 // Generates programs from patterns, in which V is a variable, W a new word, A an atom, E an
 // expression and S statements. For listed functions that have a body, D is a definition, H a way to
 // handle the parameter x, X a value that may have x in it and L a later look at where it went.
-// G is the global object. A capital that follows a small letter, as in toString, stands for itself.
+// G is the global object, and C a condition. A capital that follows a small letter, as in toString,
+// stands for itself.
 import random
 
-pub data Grammar { atoms: List<Text>, expressions: List<Text>, statements: List<Text> }
+pub data Grammar {
+  atoms: List<Text>,
+  expressions: List<Text>,
+  statements: List<Text>,
+  conditions: List<Text> = [],
+}
 
 // Few kinds of code, so that the ways of building up a sentence often meet.
 pub const gluing = Grammar { atoms, expressions, statements }
@@ -14,6 +20,49 @@ pub const whole_language = Grammar {
   expressions: expressions + more_expressions,
   statements: statements + more_statements,
 }
+
+// For programs that start with one message, and go on adding to it. Every `?:` and `if` is a
+// choice, nothing acts, and the conditions are on p, q and r.
+pub const one_message = Grammar {
+  atoms: [`"W"`, `"W "`, `""`, `": "`, `"W" + x`, `x + ""`, `(x + y + "")`],
+  expressions: ["A", "E + E", `(C ? "W" + E : E)`, `(C ? E : E + "W")`, `(C ? "" : C ? E : "W")`],
+  statements: [
+    "m += E;",
+    "m += x;",
+    `if (C) m += "W" + E;`,
+    `if (C) { m = m + E; } else { m += E + "W"; }`,
+  ],
+  conditions: ["p", "(p)", "q", "r == 1", "r==/* kept */1"],
+}
+
+// For programs that start with `other("same");`, so that many branches are held by their words.
+pub const choosing = Grammar {
+  atoms: atoms + [`"same"`, `"same"`, `"W"`, `""`, `"same\n"`, "(V /* kept */ || 1)"],
+  expressions: expressions + choosing_expressions + choosing_expressions,
+  statements: statements + choosing_statements + choosing_statements,
+  conditions: [
+    "i", "i", "!i", "!i", "j", "k", "V", "i /* kept */ < 1", "next()", "i++", "!show(A)",
+  ],
+}
+
+const choosing_expressions: List<Text> = [
+  `A + (C ? "W" : A)`,
+  `(C ? "same" : "") + A`,
+  `(C ? "" + E : E + "same") + E`,
+  `E + (C ? "W" + A : C ? "" : ": " + A + "same")`,
+  `(C ? "same" : "") + (C ? A : "same") + (C ? "" : "same") + (C ? "" : A)`,
+  `"W" + (C ? (C ? "W" : "" + E) : A) + A`,
+]
+
+const choosing_statements: List<Text> = [
+  "i = !i;",
+  "if (C) a += A;",
+  `a = E; if (C) a += "W"; a += E;`,
+  `a = A; a += A; if (C) a += "same"; a += E; if (C) a += "same"; show(a);`,
+  `a += A; if (C) { a += E; } else { a = a + A + "same"; } a += A;`,
+  `{ let a = A; if (C) a += "" + E; /* kept */ else a += "same"; if (C) a += A; show(a); }`,
+  `if (C) { S } a = A; if (C) a += "W" + A + next(); a += A;`,
+]
 
 // For programs that start with `counter`, whose text changes with a variable.
 pub const counting = Grammar { atoms: atoms + counting_atoms, expressions, statements }
@@ -267,6 +316,7 @@ pub fn Generator.expand(edit self, pattern: Str, depth: Int) -> Text {
       'A' => text.add(@one_of(@grammar.atoms, depth))
       'E' => text.add(@one_of(if depth > 0 { @grammar.expressions } else { @grammar.atoms }, depth))
       'S' => for _ in 0..depth { text.add(@one_of(@grammar.statements, depth) + "\n") }
+      'C' => text.add(@one_of(@grammar.conditions, depth))
       'G' => text.add(@one_of(global_objects, depth))
       'D' => text.add(@one_of(definitions, depth))
       'H' => text.add(@one_of(handlings, depth))

@@ -31,6 +31,7 @@ pub data Observed {
   calls: List<Text> = [],
   examined_a_translation: Bool = false,
   bare_words_shown: List<Text> = [],
+  templates: List<Text> = [],  // that `tr` was called with
 }
 
 type Machine {
@@ -347,7 +348,10 @@ fn Machine.call(edit self, callee: Expr, arguments: [Expr], scope: ScopeId) -> V
 
   values = arguments.map(argument => @evaluate(argument, scope))
   texts = values.map(value => @as_text(value))
-  if name == "tr" { return :text(translate(texts[0].text, texts[1..])) }
+  if name == "tr" {
+    @observed.templates.push(texts[0].text)
+    return :text(translate(texts[0].text, texts[1..]))
+  }
 
   @observed.calls.push("{name}{texts.map(marked => marked.text)}")
   if name is "show" | "setText" { @observed.bare_words_shown.extend(texts[0].bare_words) }

@@ -1,11 +1,13 @@
 // Decides which sentences to wrap, and what to tell a person about.
-import ./flow { Edge, Flow, node }
+import ./flow { Edge, Flow, Use, node }
 import ./functions { Functions }
 import ./holds { Hold, Holds }
-import ./sentences { Constants, Sentence }
+import ./sentences { Constants, Refusal, Sentence }
 import ./syntax { ExprId, Program }
 import ./values { Values }
 import ./variables { Node }
+
+part plan_splits
 
 pub data Plan {
   to_wrap: List<Sentence> = [],
@@ -24,7 +26,7 @@ pub fn make(program: Program, functions: Functions, graph: Flow) -> Plan {
     every literal in sentence.literals { never_reaches_a_use(graph, node(literal.id)) }
   }
 
-  Messages { all, unsplit, held } = messages_and_holds(program, functions, graph)
+  (Messages { all, unsplit }, held) = messages_and_holds(program, functions, graph)
   obstacles = obstacles_to_calling(program, graph, functions.translator, all)
 
   // A fragment that's copied into a message no longer gets to the screen through its variable.
@@ -52,10 +54,10 @@ pub fn make(program: Program, functions: Functions, graph: Flow) -> Plan {
 }
 
 // `unsplit` has the shown messages whose choices are left as inserts.
-type Messages { all: List<Sentence>, unsplit: List<Sentence>, held: Holds }
+type Messages { all: List<Sentence>, unsplit: List<Sentence> }
 
-fn messages_and_holds(program: Program, functions: Functions, graph: Flow) -> Messages {
-  claim result.held.covers_uses(graph)
+fn messages_and_holds(program: Program, functions: Functions, graph: Flow) -> (Messages, Holds) {
+  claim result.1.covers_uses(graph)
 
   known = values.infer(program, functions, graph)
   var constants = sentences.constants(program, known)
@@ -69,78 +71,45 @@ fn messages_and_holds(program: Program, functions: Functions, graph: Flow) -> Me
   }
 
   compared = holds.compared_texts(graph, spelled.plain + spelled.outcomes)
-  shown = graph.shown_without(Set())
+  planner = Planner { program, graph, known, spelled, compared, shown: graph.shown_without(Set()) }
   var held =
     holds.find(graph, spelled.plain.filter(plain => not plain.is_among(spelled.in_choices)))
-  var crowded = Set<ExprId>()
+  var refused = Refusals()
 
   // Holding a label may hold a fragment, which then leaves a placeholder in other messages. And a
   // message that turns out not to be split has its branches held one by one.
   loop {
     constants.retain((_, literal) => is_fragment(literal.text) and held.on(literal.id) is none)
-    choosing = shown_splits(sentences.find_splits(program, graph, known, constants), shown, crowded)
-    splits = choosing.filter(sentence => sentence.refusal() is none)
-    all = sentences.find(program, graph, known, constants, splits)
-      .filter(found => found.has_words())
-    if not spelled.outcomes.is_empty() or not splits.is_empty() {
-      held.add_namesakes(graph, spelled.with_outcomes(splits), others: spelled.outcomes)
-    }
-
-    held.add_labels(graph, all.flat_map(sentence => sentence.to_translate()), compared)
+    found = planner.messages(constants, refused, edit held)
     if constants.any((_, literal) => held.on(literal.id) is not none) { continue }
-
-    free =
-      all.filter(sentence => shown[node(sentence.whole)] and first_hold(held, sentence) is none)
-    more = repeating_a_message(program, free)
-    if more.is_empty() {
-      return Messages { all, unsplit: choosing.filter(found => found.refusal() is not none), held }
-    }
-
-    crowded.extend(more)
+    if not planner.refuse_more(found.all, held, constants, edit refused) { return (found, held) }
   }
 }
 
-// All the text that's certain to be put together, first with no message split, and then as the
-// outcomes of each that has choices, shown or not.
-type Spelled { plain: List<Sentence>, outcomes: List<Sentence>, in_choices: Set<ExprId> }
-
-fn spell_out(program: Program, graph: Flow, known: Values, constants: Constants) -> Spelled {
-  splits = sentences.find_splits(program, graph, known, constants)
-  Spelled {
-    plain: sentences.find(program, graph, known, constants),
-    outcomes: splits.flat_map(sentence => sentence.to_translate()),
-    in_choices: sentences.absorbed_by(splits),
-  }
+type Planner {
+  program: read Program,
+  graph: read Flow,
+  known: read Values,
+  spelled: read Spelled,
+  compared: read Map<Text, Use>,
+  shown: List<Bool>,
 }
 
-// Returns the sentences, with outcomes in place of those that these splits take up.
-fn Spelled.with_outcomes(self, splits: [Sentence]) -> List<Sentence> {
-  taken = sentences.absorbed_by(splits)
-  @plain.filter(sentence => not sentence.is_among(taken))
-    + @outcomes.filter(outcome => outcome.is_among(taken))
-    + splits.flat_map(sentence => sentence.to_translate())
-}
+// Finds the messages, and holds those that their words hold.
+fn Planner.messages(self, constants: Constants, refused: Refusals, edit held: Holds) -> Messages {
+  proved require held.by_node.size == @graph.node_count
+  claim held.includes(old held)
 
-fn shown_splits(found: [Sentence], shown: [Bool], crowded: Set<ExprId>) -> List<Sentence> {
-  var splits = found.filter(sentence => shown[node(sentence.whole)])
-  for edit sentence in splits {
-    if crowded.has(sentence.whole) and edit sentence.split is some(split) {
-      split.refusal = :repeats_message
-    }
+  choosing = @shown_splits(constants, refused)
+  splits = choosing.filter(sentence => sentence.refusal() is none)
+  all = sentences.find(@program, @graph, @known, constants, splits)
+    .filter(found => found.has_words())
+  if not @spelled.outcomes.is_empty() or not splits.is_empty() {
+    held.add_namesakes(@graph, @spelled.with_outcomes(splits), others: @spelled.outcomes)
   }
 
-  splits
-}
-
-// Returns the splits among some messages that would have another of them written out twice.
-fn repeating_a_message(program: Program, messages: [Sentence]) -> List<ExprId> {
-  wholes = Set.of(messages.map(sentence => sentence.whole))
-  repeating = messages.filter(sentence => {
-    sentence.split is some(split)
-      and split.repeated.any(code => program.has(code, inner => wholes.has(inner)))
-  })
-
-  repeating.map(sentence => sentence.whole)
+  held.add_labels(@graph, all.flat_map(sentence => sentence.to_translate()), @compared)
+  Messages { all, unsplit: choosing.filter(sentence => sentence.refusal() is not none) }
 }
 
 // For each sentence, returns why the translation call can't be made where it is.

@@ -253,7 +253,7 @@ fn Finder.ends_line(self, id: ExprId) -> Bool {
   match id.kind {
     :string(text) => text.ends_with("\n")
     :sum(operands) => @ends_line(operands[operands.size - 1])
-    else => @choice_ends_line(id)
+    else => @seeks_splits and @branch_ends_line(id)
   }
 }
 

@@ -116,7 +116,7 @@ test "a value before a choice is turned to text when it was before" {
   expect outcomes(`list + (a ? "A" + f() : "B") + f();`) == "changes_value"
 }
 
-test "a branch that's never taken is only dropped if it has no code that matters" {
+test "a branch that's never taken is left out, unless it has the only letters" {
   expect outcomes(`"" + (a ? (a ? "A" : "B" + x) : "C");`) == "A|C"
-  expect outcomes(`"" + (a ? (a ? "A" : "B" + (x == "C")) : "C");`) == "drops_code"
+  expect outcomes(`"" + (a ? (a ? "" : "B") : "");`) == "drops_code"
 }

@@ -1,12 +1,14 @@
 // Splits a message that has choices in it into a whole sentence for each outcome.
 part of sentences
 
-// `repeated` is the code that would be written out twice, and `absorbed` has the expressions that
-// the outcomes take the place of. With too many outcomes, it has just the first few.
+// `repeated` is the code that would be written out twice. `lost` is that in branches which are
+// never taken, apart from bare names. `absorbed` has the expressions that the outcomes take the
+// place of. If there are too many outcomes, only the first few are here.
 pub data Split {
   outcomes: List<Sentence>,
   form: Form,
   repeated: List<ExprId>,
+  lost: List<ExprId>,
   absorbed: List<ExprId>,
   refusal: Refusal?,
   is_operand: Bool = false,  // as in `a || "b" + (c ? "d" : "e")`
@@ -22,6 +24,7 @@ pub table Refusal  | reason: Str {
   repeats_message  | "code with another message in it would be written out twice"
   changes_value    | "a value would be turned to text at the wrong time"
   drops_code       | "a branch that's never taken would be lost"
+  leftover         | "its words are held, and an earlier run may have wrapped the rest of it"
 }
 
 const max_outcomes = 8
@@ -114,10 +117,23 @@ fn Finder.has_letters(self, id: ExprId) -> Bool {
   }
 }
 
-fn Finder.choice_ends_line(self, id: ExprId) -> Bool {
-  @is_choice(id)
-    and @program.without_parentheses(id).kind is :choice(_, if_true, if_false)
-    and [if_true, if_false].any(branch => @ends_line(@program.without_parentheses(branch)))
+// A line still ends once it's wrapped, or a second run would join it to a next line that's held.
+fn Finder.branch_ends_line(self, operand: ExprId) -> Bool {
+  id = @program.without_parentheses(operand)
+  match id.kind {
+    :choice(_, if_true, if_false) if @is_choice(id) or @has_translation(id) => {
+      [if_true, if_false].any(branch => @ends_line(@program.without_parentheses(branch)))
+    }
+    :call(_, arguments) if @values.is_translation(@program, id) and arguments.size > 0 => {
+      ends_with_insert = arguments[0].kind is :string(text) and text.ends_with("}")
+      @ends_line(arguments[if ends_with_insert { arguments.size - 1 } else { 0 }])
+    }
+    else => false
+  }
+}
+
+fn Finder.has_translation(self, id: ExprId) -> Bool {
+  @program.has(id, inner => @values.is_translation(@program, inner))
 }
 
 // Conditions with the same `spelling` differ only in spaces, comments and outer parentheses.
@@ -184,11 +200,8 @@ fn Finder.split(self, empty: Sentence, pieces: [Piece], first_absorbed: Size) ->
     found.refuse(:repeats_function)
   }
 
-  // Code that's gone can't hold a string, so a second run might wrap more.
-  lost = pieces.flat_map(piece => piece.code()).filter(id => not found.copies.has(id))
-  if lost.any(id => id.kind is not :name(_)) or not outcomes.any(outcome => outcome.has_words()) {
-    found.refuse(:drops_code)
-  }
+  if not outcomes.any(outcome => outcome.has_words()) { found.refuse(:drops_code) }
+  code = pieces.flat_map(piece => piece.code())
 
   Sentence {
     ..@fill(empty, pieces),
@@ -197,6 +210,7 @@ fn Finder.split(self, empty: Sentence, pieces: [Piece], first_absorbed: Size) ->
       outcomes,
       form,
       repeated,
+      lost: code.filter(id => not found.copies.has(id) and id.kind is not :name(_)),
       absorbed: List.filled_by(
         @absorbed.size - first_absorbed,
         index => @absorbed.key_at(first_absorbed + index),

@@ -15,6 +15,11 @@ pub type Values { by_node: List<Value> }
 
 pub fn Values.is_plain(self, id: ExprId) -> Bool { @by_node[node(id)] is not :anything }
 
+// No other call is known to give a plain value.
+pub fn Values.is_translation(self, program: Program, id: ExprId) -> Bool {
+  id.kind is :call(_, _) and @is_plain(id)
+}
+
 // Returns the one string literal that's the expression's value on every path, if there is one.
 pub fn Values.literal(self, id: ExprId) -> ExprId? {
   :literal(literal) = @by_node[node(id)] else return none
