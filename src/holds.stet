@@ -45,7 +45,7 @@ pub fn find(graph: Flow, all: [Sentence]) -> Holds {
   holds.add_uses(graph, :examined)
   holds.add_uses(graph, :out_of_sight)
   holds.add_uses(graph, :handed_over)
-  holds.add_namesakes(graph, all, others: [])
+  holds.add_namesakes(graph, sentences.to_translate(all), others: [])
 
   // This comes last, since a text that's already translated in one place can be in another too.
   holds.add_uses(graph, :translated)
@@ -92,21 +92,19 @@ fn Holds.spread(edit self, graph: Flow, causes: [Cause], along: [EdgeKind]) {
 
 // Text that's given to the toolkit can come back from it, as a clicked button's label does. So a
 // sentence is held if it shares a text with one that a use holds, among these or the `others`.
-pub fn Holds.add_namesakes(edit self, graph: Flow, all: [Sentence], others: [Sentence]) {
+pub fn Holds.add_namesakes(edit self, graph: Flow, all: [read Sentence], others: [read Sentence]) {
   proved require @by_node.size == graph.node_count
   claim @includes(old self)
 
   @spread(graph, @namesakes(all, others), along: flow.direct)
 }
 
-fn Holds.namesakes(self, all: [Sentence], others: [Sentence]) -> List<Cause> {
+fn Holds.namesakes(self, all: [read Sentence], others: [read Sentence]) -> List<Cause> {
   var held_texts = Map<Text, Use>()
-  for group in [all, others] {
-    for sentence in group {
-      hold = @on(sentence.whole) else continue
-      if hold.tie is not :itself or hold.use.kind is :translated { continue }
-      for text in texts(sentence) { _ = held_texts.get_or_insert(text, hold.use) }
-    }
+  for sentence in all + others {
+    hold = @on(sentence.whole) else continue
+    if hold.tie is not :itself or hold.use.kind is :translated { continue }
+    for text in texts(sentence) { _ = held_texts.get_or_insert(text, hold.use) }
   }
 
   var causes = List<Cause>()
@@ -121,7 +119,7 @@ fn Holds.namesakes(self, all: [Sentence], others: [Sentence]) -> List<Cause> {
 }
 
 // Returns each text that's spelled out to be compared or used as a key.
-pub fn compared_texts(graph: Flow, all: [Sentence]) -> Map<Text, Use> {
+pub fn compared_texts(graph: Flow, all: [read Sentence]) -> Map<Text, Use> {
   uses = graph.uses.filter(use => use.kind is :compared | :key | :evaluated)
   nearest = graph.nearest(uses.map(use => node(use.value)), along: flow.direct_or_relayed)
   var found = Map<Text, Use>()
@@ -135,14 +133,19 @@ pub fn compared_texts(graph: Flow, all: [Sentence]) -> Map<Text, Use> {
 
 // A label comes back from the toolkit whole. So a message is held, with all that's inserted in it,
 // if filling it in could give a text that's compared.
-pub fn Holds.add_labels(edit self, graph: Flow, messages: [Sentence], compared: Map<Text, Use>) {
+pub fn Holds.add_labels(
+  edit self,
+  graph: Flow,
+  shown: [Bool],
+  messages: [read Sentence],
+  compared: Map<Text, Use>,
+) {
   proved require @by_node.size == graph.node_count
   claim @includes(old self)
 
   if compared.is_empty() { return }
 
   // One that's held may be shown out of our sight, as in a listed function's `draw(x + " all")`.
-  shown = graph.shown_without(Set())
   labels = messages.filter(label => shown[node(label.whole)] or @on(label.whole) is not none)
   uses = compared.values()
   var causes = List<Cause>()

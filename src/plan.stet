@@ -70,10 +70,9 @@ fn messages_and_holds(program: Program, functions: Functions, graph: Flow) -> (M
     spell_out(program, graph, known, constants)
   }
 
-  compared = holds.compared_texts(graph, spelled.plain + spelled.outcomes)
+  compared = holds.compared_texts(graph, spelled.all())
   planner = Planner { program, graph, known, spelled, compared, shown: graph.shown_without(Set()) }
-  var held =
-    holds.find(graph, spelled.plain.filter(plain => not plain.is_among(spelled.in_choices)))
+  var held = holds.find(graph, spelled.plain)
   var refused = Refusals()
 
   // Holding a label may hold a fragment, which then leaves a placeholder in other messages. And a
@@ -100,16 +99,20 @@ fn Planner.messages(self, constants: Constants, refused: Refusals, edit held: Ho
   proved require held.by_node.size == @graph.node_count
   claim held.includes(old held)
 
-  choosing = @shown_splits(constants, refused)
-  splits = choosing.filter(sentence => sentence.refusal() is none)
-  all = sentences.find(@program, @graph, @known, constants, splits)
-    .filter(found => found.has_words())
-  if not @spelled.outcomes.is_empty() or not splits.is_empty() {
-    held.add_namesakes(@graph, @spelled.with_outcomes(splits), others: @spelled.outcomes)
+  var splits = @shown_splits(constants, refused)
+  unsplit = splits.filter(sentence => sentence.refusal() is not none)
+  splits.retain(sentence => sentence.refusal() is none)
+
+  // What a message with choices comes to may hold others, even if it isn't split itself.
+  if not @spelled.splits.is_empty() or not splits.is_empty() {
+    candidates = @spelled.with_only(splits) + sentences.to_translate(splits)
+    held.add_namesakes(@graph, candidates, others: sentences.to_translate(@spelled.splits))
   }
 
-  held.add_labels(@graph, all.flat_map(sentence => sentence.to_translate()), @compared)
-  Messages { all, unsplit: choosing.filter(sentence => sentence.refusal() is not none) }
+  var all = sentences.find(@program, @graph, @known, constants, splits)
+  all.retain(sentence => sentence.has_words())
+  held.add_labels(@graph, @shown, sentences.to_translate(all), @compared)
+  Messages { all, unsplit }
 }
 
 // For each sentence, returns why the translation call can't be made where it is.

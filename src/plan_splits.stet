@@ -1,25 +1,29 @@
 // Decides which of the messages that could be split are.
 part of plan
 
-// All the text that's certain to be put together, first with no message split, and then as the
-// outcomes of each that has choices, shown or not.
-type Spelled { plain: List<Sentence>, outcomes: List<Sentence>, in_choices: Set<ExprId> }
+// All the text that's certain to be put together, shown or not. `pieces` are the sentences that
+// the messages with choices have if they aren't split.
+type Spelled { plain: List<Sentence>, pieces: List<Sentence>, splits: List<Sentence> }
 
 fn spell_out(program: Program, graph: Flow, known: Values, constants: Constants) -> Spelled {
   splits = sentences.find_splits(program, graph, known, constants)
-  Spelled {
-    plain: sentences.find(program, graph, known, constants),
-    outcomes: splits.flat_map(sentence => sentence.to_translate()),
-    in_choices: sentences.absorbed_by(splits),
-  }
+  taken = sentences.absorbed_by(splits)
+  var plain = sentences.find(program, graph, known, constants)
+  pieces = plain.filter(sentence => sentence.is_among(taken))
+  plain.retain(sentence => not sentence.is_among(taken))
+  Spelled { plain, pieces, splits }
 }
 
-// Returns the sentences, with outcomes in place of those that these splits take up.
-fn Spelled.with_outcomes(self, splits: [Sentence]) -> List<Sentence> {
+fn Spelled.all(self) -> List<read Sentence> {
+  sentences.to_translate(@plain) + sentences.to_translate(@pieces) + sentences.to_translate(@splits)
+}
+
+// Returns the sentences that there are if just these messages are split.
+fn Spelled.with_only(self, splits: [Sentence]) -> List<read Sentence> {
   taken = sentences.absorbed_by(splits)
-  @plain.filter(sentence => not sentence.is_among(taken))
-    + @outcomes.filter(outcome => outcome.is_among(taken))
-    + splits.flat_map(sentence => sentence.to_translate())
+  sentences.to_translate(@plain)
+    + sentences.to_translate(@pieces).filter(piece => not piece.is_among(taken))
+    + sentences.to_translate(@splits).filter(outcome => outcome.is_among(taken))
 }
 
 // The reasons that only show once it's known what's held, by the message's whole.
@@ -47,22 +51,24 @@ fn Planner.refuse_more(
 ) -> Bool {
   proved require held.by_node.size == @graph.node_count
 
-  free = all.filter(sentence => @shown[node(sentence.whole)] and first_hold(held, sentence) is none)
-  splits = free.filter(sentence => sentence.split is not none)
+  var wholes = Set<ExprId>(), splits = List<read Sentence>()
+  for sentence in all {
+    if not @shown[node(sentence.whole)] or first_hold(held, sentence) is not none { continue }
+    wholes.add(sentence.whole)
+    if sentence.split is not none { splits.push(sentence) }
+  }
+
   if splits.is_empty() { return false }
 
   before = refused.size
-  wholes = Set.of(free.map(sentence => sentence.whole))
   for sentence in splits {
     if @repeats(sentence, id => wholes.has(id)) { refused[sentence.whole] = :repeats_message }
   }
 
-  for sentence in @dropping_a_use(splits) { refused[sentence.whole] = :drops_code }
+  for whole in @dropping_a_use(splits) { refused[whole] = :drops_code }
   if refused.size > before { return true }
 
-  for sentence in @leftovers(splits, held, constants, refused) {
-    refused[sentence.whole] = :leftover
-  }
+  for whole in @leftovers(splits, held, constants, refused) { refused[whole] = :leftover }
 
   refused.size > before
 }
@@ -73,30 +79,33 @@ fn Planner.repeats(self, sentence: Sentence, is_wanted: fn(ExprId) -> Bool) -> B
 
 // A branch that's never taken is left out. If it compares a string, say, a second run would find
 // that string free, and wrap it.
-fn Planner.dropping_a_use(self, splits: [Sentence]) -> List<Sentence> {
+fn Planner.dropping_a_use(self, splits: [read Sentence]) -> List<ExprId> {
   dropping = splits.filter(sentence => sentence.split is some(split) and not split.lost.is_empty())
   if dropping.is_empty() { return [] }
 
   has_words = @reached_from(id => id.kind is :string(text) and sentences.has_words(text))
-  dropping.filter(sentence => {
-    sentence.split is some(split) and split.lost.any(code => @program.has(code, id => {
-      has_words[node(id)] or id.kind is :function(_) | :assign(_, _, _) or @program.is_eval(id)
-    }))
-  })
+  dropping
+    .filter(sentence => {
+      sentence.split is some(split) and split.lost.any(code => @program.has(code, id => {
+        has_words[node(id)] or id.kind is :function(_) | :assign(_, _, _) or @program.is_eval(id)
+      }))
+    })
+    .map(sentence => sentence.whole)
 }
 
 // If a message isn't split, the branches that are held by their own words stay as they were, next
 // to new translation calls. A second run mustn't take those for a message that it can split.
 fn Planner.leftovers(
   self,
-  splits: [Sentence],
+  splits: [read Sentence],
   held: Holds,
   constants: Constants,
   refused: Refusals,
-) -> List<Sentence> {
+) -> List<ExprId> {
   proved require held.by_node.size == @graph.node_count
 
   translated = @reached_from(id => @known.is_translation(@program, id))
+  if not translated.has(true) { return [] }
   glued = @graph.edges.filter(edge => edge.kind is :glued and translated[edge.to])
   glued_at = @graph.nearest(glued.map(edge => edge.to), along: flow.direct)
   suspects = splits.filter(sentence => {
@@ -108,16 +117,19 @@ fn Planner.leftovers(
   var if_unsplit = copy held, without = copy refused
   for sentence in suspects { without[sentence.whole] = :leftover }
   _ = @messages(constants, without, edit if_unsplit)
-  suspects.filter(sentence => {
-    sentence.literals.all(
-      piece => if_unsplit.on(piece.id) is not none or not sentences.has_words(piece.text)
-    )
-  })
+  suspects
+    .filter(sentence => {
+      sentence.literals.all(
+        piece => if_unsplit.on(piece.id) is not none or not sentences.has_words(piece.text)
+      )
+    })
+    .map(sentence => sentence.whole)
 }
 
 // For each node, returns whether the value of a wanted expression may get into it.
 fn Planner.reached_from(self, is_wanted: fn(ExprId) -> Bool) -> List<Bool> {
   sources = List.filled_by(@program.exprs.size, index => ExprId(index)).filter(is_wanted).map(node)
+  if sources.is_empty() { return List.filled(@graph.node_count, false) }
   backward = @graph.edges.map(edge => Edge { ..edge, from: edge.to, to: edge.from })
   Flow { ..@graph, edges: backward }.nearest(sources, along: flow.direct_or_relayed)
     .map(source => source is not none)

@@ -37,8 +37,10 @@ fn Writer.notes(self, graph: Flow, decided: Plan) -> List<Text> {
   pieces = graph.edges.filter(edge => edge.kind is :glued and shown[edge.to]).map(edge => edge.from)
   glued_at = graph.nearest(pieces, along: [:copied])
 
-  var subjects = decided.unsplit + decided.to_wrap.flat_map(sentence => sentence.to_translate())
-  sentences.sort(@program, edit subjects)
+  var subjects = List<read Sentence>()
+  for sentence in decided.unsplit { subjects.push(sentence) }
+  subjects.append(sentences.to_translate(decided.to_wrap))
+  subjects.sort_by(sentence => sentence.place(@program))
 
   var notes = List<Text>()
   for sentence in subjects {

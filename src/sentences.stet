@@ -19,7 +19,7 @@ pub data Sentence {
   span: Span,
   parts: List<Part> = [],
   literals: List<Literal> = [],
-  split: Split? = none,
+  split: Box<Split>? = none,
 }
 
 // If the literal is written outside the sentence, `read_at` is the variable that brings it in.
@@ -67,7 +67,7 @@ pub fn find(
   graph: Flow,
   values: Values,
   known: Constants = Map(),
-  splits: [Sentence] = [],
+  take splits: List<Sentence> = [],
 ) -> List<Sentence> {
   taken = absorbed_by(splits)
   var finder = Finder {
@@ -84,10 +84,9 @@ pub fn find(
   take finder.found
 }
 
-pub fn sort(program: Program, edit all: List<Sentence>) {
-  all.sort_by(sentence => {
-    (Int(program.exprs[sentence.whole].file), sentence.span.start, -sentence.span.end)
-  })
+// What they're sorted by.
+pub fn Sentence.place(self, program: Program) -> (Int, Int, Int) {
+  (Int(program.exprs[@whole].file), @span.start, -@span.end)
 }
 
 type Finder {
@@ -121,7 +120,8 @@ fn Finder.add_all(edit self, all_runs: [List<Step>]) {
     }
   }
 
-  sort(@program, edit @found)
+  program = @program
+  @found.sort_by(sentence => sentence.place(program))
 }
 
 // Whether the expression is certainly a string, which can be taken apart into pieces.

@@ -52,7 +52,7 @@ fn splits(text: Str) -> List<Split> {
   program = samples.program([text])
   graph = flow.trace_values(program, samples.lists())
   known = values.infer(program, samples.lists(), graph)
-  find_splits(program, graph, known).filter_map(sentence => sentence.split)
+  find_splits(program, graph, known).filter_map(sentence => sentence.split?.value)
 }
 
 // Returns the outcomes with a | between them, or why the message isn't split.

@@ -32,9 +32,23 @@ const max_outcomes = 8
 pub fn Sentence.refusal(self) -> Refusal? { (try @split).refusal }
 
 // Returns what translators would get: the outcomes that have letters, or just the sentence itself.
-pub fn Sentence.to_translate(self) -> List<Sentence> {
-  split = @split else return [self]
-  split.outcomes.filter(outcome => outcome.has_words())
+pub fn Sentence.to_translate(self) -> List<read Sentence> {
+  var found = List<read Sentence>()
+  if @split is some(split) {
+    for outcome in split.outcomes {
+      if outcome.has_words() { found.push(outcome) }
+    }
+  } else {
+    found.push(self)
+  }
+
+  found
+}
+
+pub fn to_translate(all: [Sentence]) -> List<read Sentence> {
+  var found = List<read Sentence>()
+  for sentence in all { found.append(sentence.to_translate()) }
+  found
 }
 
 // Whether all the literals that are written in the sentence are among these.
@@ -64,7 +78,10 @@ pub fn find_splits(
     }
   }
 
-  finder.add_all(runs.find(program, graph))
+  all_runs = runs.find(program, graph)
+  has_ifs = all_runs.any(run => run.any(step => step.test is not none))
+  if finder.choices.is_empty() and not has_ifs { return [] }
+  finder.add_all(all_runs)
 
   var operands = Set<ExprId>()
   for expr in program.exprs {
@@ -206,7 +223,7 @@ fn Finder.split(self, empty: Sentence, pieces: [Piece], first_absorbed: Size) ->
   Sentence {
     ..@fill(empty, pieces),
     literals: outcomes.flat_map(outcome => outcome.literals),
-    split: Split {
+    split: Box.of(Split {
       outcomes,
       form,
       repeated,
@@ -216,7 +233,7 @@ fn Finder.split(self, empty: Sentence, pieces: [Piece], first_absorbed: Size) ->
         index => @absorbed.key_at(first_absorbed + index),
       ),
       refusal: found.refusal,
-    },
+    }),
   }
 }
 

@@ -1,12 +1,12 @@
 // The whole job, from sources to rewritten sources and a report. It uses no ports.
 import scan
-import ./edits
+import ./edits { Edit }
 import ./flow
 import ./functions { Functions }
 import ./parser
 import ./plan
 import ./report { Report }
-import ./sentences { Sentence }
+import ./sentences
 import ./source { Source }
 import ./syntax { Program }
 
@@ -25,16 +25,15 @@ pub fn wrap_all(sources: [Source], functions: Functions) -> Outcome {
 
   graph = flow.trace_values(program, functions)
   decided = plan.make(program, functions, graph)
-  var by_file = List.filled(sources.size, List<Sentence>())
-  for sentence in decided.to_wrap {
-    by_file[Int(program.exprs[sentence.whole].file)].push(sentence)
+  var changes = List.filled(sources.size, List<Edit>())
+  for in_file in decided.to_wrap.chunks_by(sentence => program.exprs[sentence.whole].file) {
+    file = program.exprs[in_file[0].whole].file
+    changes[Int(file)] = edits.wrap_each(program, in_file, functions.translator)
   }
-
-  changes = by_file.map(in_file => edits.wrap_each(program, in_file, functions.translator))
 
   Outcome {
     texts: List.filled_by(sources.size, index => edits.apply(sources[index].text, changes[index])),
-    wrapped: decided.to_wrap.sum(sentence => sentence.to_translate().size),
+    wrapped: sentences.to_translate(decided.to_wrap).size,
     report: report.write(program, graph, decided, functions.translator),
   }
 }

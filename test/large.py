@@ -113,3 +113,43 @@ check_pattern(
 )
 evals = "function main() {\n" + repeat('var m# = "Held";\nfunction f#() {\n eval(s);\n show(m#, TEXT);\n}\n', 20_000) + "}"
 check("20,000 evals", evals.replace("TEXT", '"Done"'), evals.replace("TEXT", 'tr("Done")'), exit_code=1)
+
+
+def check_choices(name, build):
+    before = '"Delete " + n + " of item #" + (n == 1 ? "" : "s")'
+    after = 'n == 1 ? tr("Delete {0} of item #", n) : tr("Delete {0} of item #s", n)'
+    check(name, build(before), build(after))
+
+
+check_choices(
+    "100,000 lines with 20,000 choices",
+    lambda text: repeat(f"function f#(n) {{\n var m = {text};\n if (k == 's') log('x');\n show(m);\n}}\n", 20_000),
+)
+check(
+    "100,000 lines with 20,000 if statements",
+    repeat('function f#(n) {\n var m = n + " file#";\n if (n != 1) m += "s";\n show(m);\n}\n', 20_000),
+    repeat('function f#(n) {\n var m = n != 1 ? tr("{0} file#s", n) : tr("{0} file#", n);\n show(m);\n}\n', 20_000),
+)
+check_choices(
+    "20,000 choices beside translations, and one that isn't split",
+    lambda text: repeat(f'm# = {text};\nshow(m# + tr("Old"));\n', 20_000)
+    + ('show((c ? tr("A") : tr("B")) + (x || tr("C")));' if "tr(" in text else 'show((c ? "A" : "B") + (x || "C"));'),
+)
+check(
+    "one message of 20,000 alike conditions",
+    'm = "A";\n' + repeat('if (c) m += "b" + v#;\n', 20_000) + "show(m);\n",
+    'm = c ? tr("A' + repeat("b{#}", 20_000) + '"' + repeat(", v#", 20_000) + ') : tr("A");\nshow(m);\n',
+)
+conditions = "m = TEXT;\n" + repeat("if (c#) m += TEXT;\n", 20_000) + "show(m);\n"
+check("one message of 20,000 different conditions", conditions.replace("TEXT", '"A"'), conditions.replace("TEXT", 'tr("A")'))
+choices = repeat("c# ? TEXT : ", 900) + '""'
+check(
+    "the longest chain of choices",
+    f'show("A" + ({choices}));'.replace("TEXT", '"b"'),
+    f'show(tr("A{{0}}", {choices}));'.replace("TEXT", 'tr("b")'),
+)
+check(
+    "the deepest nesting of split messages",
+    "show(" + '"A" + (c ? "b" + (x || ' * 190 + "n" + ') : "")' * 190 + ");",
+    "show(" + 'c ? tr("Ab{0}", x || (' * 189 + 'c ? tr("Ab{0}", x || n) : tr("A")' + ')) : tr("A")' * 189 + ");",
+)
