@@ -176,6 +176,11 @@ test "a held plural doesn't hold the others" {
     == first + `show(c ? tr("{0} dir", n) : tr("{0} dirs", n)); show(tr("s"));`
 }
 
+test "the rows of a choice that isn't shown hold no message that has no choice" {
+  first = `other(n + " file" + (c ? "" : "s")); `
+  expect run(first + `show(n + " files");`).texts[0] == first + `show(tr("{0} files", n));`
+}
+
 test "in a message that isn't split, a branch is held by its own words" {
   check_unsplit(
     `show(n + " file" + (f() ? "" : "s")); k == "s";`,

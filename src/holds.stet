@@ -45,7 +45,8 @@ pub fn find(graph: Flow, all: [Sentence]) -> Holds {
   holds.add_uses(graph, :examined)
   holds.add_uses(graph, :out_of_sight)
   holds.add_uses(graph, :handed_over)
-  holds.add_namesakes(graph, sentences.to_translate(all), others: [])
+  everyone = sentences.to_translate(all)
+  holds.add_namesakes(graph, everyone, sources: everyone)
 
   // This comes last, since a text that's already translated in one place can be in another too.
   holds.add_uses(graph, :translated)
@@ -91,17 +92,17 @@ fn Holds.spread(edit self, graph: Flow, causes: [Cause], along: [EdgeKind]) {
 }
 
 // Text that's given to the toolkit can come back from it, as a clicked button's label does. So a
-// sentence is held if it shares a text with one that a use holds, among these or the `others`.
-pub fn Holds.add_namesakes(edit self, graph: Flow, all: [read Sentence], others: [read Sentence]) {
+// sentence is held if it shares a text with one of the `sources` that a use holds.
+pub fn Holds.add_namesakes(edit self, graph: Flow, all: [read Sentence], sources: [read Sentence]) {
   proved require @by_node.size == graph.node_count
   claim @includes(old self)
 
-  @spread(graph, @namesakes(all, others), along: flow.direct)
+  @spread(graph, @namesakes(all, sources), along: flow.direct)
 }
 
-fn Holds.namesakes(self, all: [read Sentence], others: [read Sentence]) -> List<Cause> {
+fn Holds.namesakes(self, all: [read Sentence], sources: [read Sentence]) -> List<Cause> {
   var held_texts = Map<Text, Use>()
-  for sentence in all + others {
+  for sentence in sources {
     hold = @on(sentence.whole) else continue
     if hold.tie is not :itself or hold.use.kind is :translated { continue }
     for text in texts(sentence) { _ = held_texts.get_or_insert(text, hold.use) }

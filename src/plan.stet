@@ -103,10 +103,17 @@ fn Planner.messages(self, constants: Constants, refused: Refusals, edit held: Ho
   unsplit = splits.filter(sentence => sentence.refusal() is not none)
   splits.retain(sentence => sentence.refusal() is none)
 
-  // What a message with choices comes to may hold others, even if it isn't split itself.
   if not @spelled.splits.is_empty() or not splits.is_empty() {
-    candidates = @spelled.with_only(splits) + sentences.to_translate(splits)
-    held.add_namesakes(@graph, candidates, others: sentences.to_translate(@spelled.splits))
+    taken = sentences.absorbed_by(splits)
+    spelled_outcomes = sentences.to_translate(@spelled.splits)
+    outcomes =
+      spelled_outcomes.filter(outcome => outcome.is_among(taken)) + sentences.to_translate(splits)
+    everyone = @spelled.outside(taken) + outcomes
+    held.add_namesakes(@graph, everyone, sources: everyone)
+
+    // An outcome is also held by the same choice in a text that isn't split, such as a compared
+    // one.
+    held.add_namesakes(@graph, outcomes, sources: spelled_outcomes)
   }
 
   var all = sentences.find(@program, @graph, @known, constants, splits)

@@ -18,12 +18,10 @@ fn Spelled.all(self) -> List<read Sentence> {
   sentences.to_translate(@plain) + sentences.to_translate(@pieces) + sentences.to_translate(@splits)
 }
 
-// Returns the sentences that there are if just these messages are split.
-fn Spelled.with_only(self, splits: [Sentence]) -> List<read Sentence> {
-  taken = sentences.absorbed_by(splits)
+// Returns the sentences that aren't replaced by splits which take up these expressions.
+fn Spelled.outside(self, taken: Set<ExprId>) -> List<read Sentence> {
   sentences.to_translate(@plain)
     + sentences.to_translate(@pieces).filter(piece => not piece.is_among(taken))
-    + sentences.to_translate(@splits).filter(outcome => outcome.is_among(taken))
 }
 
 // The reasons that only show once it's known what's held, by the message's whole.
