@@ -48,6 +48,8 @@ pub const choosing = Grammar {
 const choosing_expressions: List<Text> = [
   `A + (C ? "W" : A)`,
   `(C ? "same" : "") + A`,
+  `list + (C ? ": " + next() : "W" + A) + A`,
+  `A + (i = !i) + (C ? "W" : "")`,
   `(C ? "" + E : E + "same") + E`,
   `E + (C ? "W" + A : C ? "" : ": " + A + "same")`,
   `(C ? "same" : "") + (C ? A : "same") + (C ? "" : "same") + (C ? "" : A)`,
