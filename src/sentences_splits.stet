@@ -209,6 +209,11 @@ fn Expansion.refuse(edit self, refusal: Refusal) { @refusal = @refusal else refu
 fn Expansion.count(edit self, code: ExprId, more: Int) { @copies.get_or_insert(code, 0) += more }
 
 fn Finder.split(self, empty: Sentence, pieces: [Piece], first_absorbed: Size) -> Sentence {
+  // So a message that has no held literal has none in any of its outcomes.
+  claim result.split is some(split) and every outcome in split.outcomes {
+    every literal in outcome.literals { result.literals.has(literal) }
+  }
+
   var found = Expansion {}
   form = @expand(Route { ahead: pieces.reversed() }, edit found)
   outcomes = found.outcomes.map(outcome => @fill(empty, outcome))
