@@ -38,7 +38,8 @@
 - Objects and functions are followed through `throw`, prototypes, `call`, `apply`, `bind` and the
   usual methods of JavaScript's lists, such as `push`, `pop` and `forEach`, which are known by name.
 - A message is held if one of its literals, or a row of them, has exactly the words of a held string.
-  In a split message, a branch's literal only counts as part of the row that it lands in.
+  In a split message, a branch's literal only counts as part of the row that it lands in. An outcome
+  is also held by such a row in a held text that isn't split.
 - A message with letters of its own is held if a literal that's compared, or used as a key, would equal
   it with some text, even none, in each placeholder. The strings that are inserted in it are held with
   it, but not others with their words. A row of literals counts as one, and a literal that `eval` can
@@ -56,8 +57,8 @@
   replace the unfinished text. One that ends with a line break ends the message.
 - If a variable certainly holds a literal that starts or ends with a space, that's copied into the
   message that it's glued to. Its assignment stays, and a note says so.
-- A wrapped piece that's still glued into a longer shown text gets a note, unless it ends a line.
-  Notes don't affect the exit code.
+- A wrapped piece that's still glued into a longer shown text gets a note, unless it ends a line. So
+  does an outcome, if its whole message is such a piece. Notes don't affect the exit code.
 - A choice is a `?:` that's glued into a shown text. Each branch is a literal, glued text or another
   choice, and one has letters. Its message is split into a whole sentence for each outcome.
 - Among statements that are joined, `if (c) m += …;` is a choice too, with or without braces or
@@ -68,10 +69,19 @@
   from 0, and counts as one in the total. An outcome with no letters is left as unwrapped text.
 - Code *acts* if it has a call, `new`, an assignment, `++`, `--` or `delete`. Conditions that are
   spelled alike, apart from spaces and comments, are tested once, unless they or the code that runs
-  between them act.
+  between them act. Parentheses around a whole condition don't count either.
 - A message is not split, and a note says why, if a condition has inserts before it and it or one of
   them acts, if there would be more than eight outcomes, or if code that would be written out twice
   has a function in it, or another message to wrap. Its choices are then inserts like any other.
+- To keep rules 1 and 6, three more kinds aren't split, with the same note:
+  - In `list + (c ? "a" + f() : "b") + g()`, the list is turned to text between the two calls.
+  - A branch that's never taken has the only letters, or code that could hold a string, as in
+    `"A" + (c ? (c ? "b" : "d" + (v == z)) : "")`. Any other such branch is left out.
+  - The message is glued to a translation call, and all its words are held if it isn't split. It may
+    be what an earlier run left, as in `"-" + (c ? "s" : "") + tr("A")` with a compared "s".
+- A split message has each comment once. Those that aren't inside an insert or a condition go at its
+  end.
+- In `m = n; if (c) m += " all";`, the outcome that adds nothing stays `n`, which may not be text.
 - The rules that hold a message apply to each outcome. If one is held, none is wrapped, and each is
   reported.
 - A variable that several functions or files share may hold any value that's ever assigned to it. So

@@ -8,6 +8,12 @@ reports the strings that are also compared or used as keys.
     m += done + " of " + all;       ->      alert(m);
     alert(m);
 
+A message with a choice in it gets a whole sentence for each outcome, up to eight. So does one that's
+built up with `if (n != 1) m += "s";`. If it can't be split, a note says why.
+
+    alert(n + " file" + (n == 1 ? "" : "s"));
+    ->  alert(n == 1 ? tr("{0} file", n) : tr("{0} files", n));
+
 ## Running it
 `stet build` writes the command to tmp/main. Give it all of one program's sources at once, since it
 can't see a comparison in a file that's left out.
@@ -71,6 +77,13 @@ other unlisted call holds the string, so list that one too if it only shows or l
   `b.setText("Start"); b.getText() == z;`. An object that comes back is only matched by its fields'
   names. Once a listed function has set `app.state.last`, `JSON.stringify(app.state) == z` is missed,
   and so is `app.state[k] == z` if only the toolkit sets `state`.
+- A label that's glued from pieces which aren't one message isn't held. With a compared "Save all",
+  the words in `b.setText(verb + " " + what)` are wrapped, and only get a note.
+- Code that's given to `eval` is taken to do no more than compare or assign variables. So the command
+  misses `eval("pane.text == z")` after a listed function has set that field, an `eval` that replaces
+  a function, and `run = eval; run("m == z")`.
+- Outcomes follow your program's conditions, and not another language's plural rules. `n == 1` gives
+  translators two sentences, even if their language needs three.
 - Turning a value to text, and reading a field, are taken to change nothing. If o's `toString` adds
   to n, `"A" + o + n` shows another text once it's wrapped.
 
@@ -78,11 +91,12 @@ other unlisted call holds the string, so list that one too if it only shows or l
 Proved:
 - Filling in a message's template gives exactly the text that gluing its pieces did, whatever is
   inserted. Finding the pieces is only tested.
-- The translation call opens with a literal that stands for exactly that template, by JavaScript's
-  rules for escapes. Reading the old literals, and the commas, comments, `"" +` and parentheses that
-  come after the new one, are only tested.
-- A message's edits begin and end where it does, and what they leave between them is each inserted
-  expression, once and in order.
+- In a message that isn't split, the translation call opens with a literal that stands for exactly
+  that template, by JavaScript's rules for escapes. Reading the old literals, and the commas,
+  comments, `"" +` and parentheses that come after the new one, are only tested.
+- Such a message's edits begin and end where it does, and what they leave between them is each
+  inserted expression, once and in order. A split message's templates and their literals are made by
+  the same proved code, but finding its outcomes and writing them out are only tested.
 - Applying a file's edits replaces each one's span with its text, and changes no other byte. That
   edits don't overlap is checked on every run, before anything is written. The order of two that
   insert at one place, and giving each file its own edits, are only tested.
@@ -94,21 +108,23 @@ Proved:
   in any one source stops the rewriting is only tested.
 
 Only tested:
-- Nearly 100,000 generated programs are run before and after, in an interpreter that shares no code
-  with the command. They have every kind of statement, parameters, fields, second files, listed
-  functions with bodies, `window`, `arguments`, `eval` and labels that come back to be compared. They
-  make the same calls with the same texts, no translation is compared or used as a key, and each word
-  that's shown by way of variables is translated or in the report. They keep their comments, and a
-  second run changes nothing. `delete` and leaving logged words alone only have single examples. No
-  real JavaScript engine has run the output.
+- Some 100,000 generated programs are run before and after, in an interpreter that shares no code with
+  the command. They have every kind of statement, parameters, fields, second files, listed functions
+  with bodies, `window`, `arguments`, `eval`, choices and labels that come back. They make the same
+  calls with the same texts, no translation is compared or used as a key, and each word that's shown
+  by way of variables is translated or in the report. They keep their comments, and a second run
+  changes nothing. `delete` and leaving logged words alone only have single examples. No real
+  JavaScript engine has run the output.
+- 1,500 generated messages with choices are run in all eight ways that their conditions can go. Each
+  time they show the text that they did before, by one translation call, and no sentence is unused.
 - An object or a function is followed through every pair of some 50 ways to hand it on, both to find
   a comparison and to keep the translation call from calling itself.
 - The search for a compared literal that a message could give agrees with one that tries every filling.
 - The parser groups the binary operators, and reads each escape, as that interpreter's own reader does.
 - After a crash, a power cut or a disk error, a source is the old one or the new one.
 - Large sources come out right. Timed by hand, 100,000 lines take about a second or less, also with
-  60,000 different messages and 40,000 compared literals. Some shapes still take time that grows with
-  the square of their size:
+  20,000 choices, or 60,000 different messages and 40,000 compared literals. Some shapes still take
+  time that grows with the square of their size:
   - Each case of one `switch` or `else if` sets its own variable to be read afterward, or code is never
     reached. 3,000 of either take some 4 seconds and 1.5 GB.
   - The messages and the compared literals are all made of the same 15 words. 10,000 of each take a
