@@ -1,9 +1,9 @@
 # Notes
 
 ## Open questions
-- **Which `if` statements are choices?** We take only the forms that the ticket spells out, with one
-  statement in each branch. As with `?:`, each branch must add text, and one must have letters. So
-  `else if`, `if (c) { m += a; m += "b"; }`, `if (c) m += name;` and `if (c) m += "!";` aren't joined.
+- **In what order are the sources loaded?** A phrase that's read before its declaration has run shows
+  "undefined" or throws, so copying it there would break rule 1. We take the sources to be loaded in
+  the order that they're named, each to its end. So name a file of phrases first.
 
 ## Rules that must always hold
 1. With no translation loaded, my program shows exactly the text that it showed before.
@@ -16,6 +16,8 @@
 6. Running the command a second time changes nothing.
 7. No source is ever left half written, and none is written unless I ask.
 8. Whichever way its conditions go, a split message shows one whole sentence.
+9. Each copy of a variable's text gets a note that says where the text came from.
+10. A global's words are never copied where its name means a parameter or a local.
 
 ## Other rules
 - The sources are in a small language with braces and `+` that's spelled like JavaScript.
@@ -57,6 +59,19 @@
   replace the unfinished text. One that ends with a line break ends the message.
 - If a variable certainly holds a literal that starts or ends with a space, that's copied into the
   message that it's glued to. Its assignment stays, and a note says so.
+- A *phrase* is a variable that's declared outside any function with one such literal. It's copied in
+  every function and source, and into each outcome, even one with no letters. `window.P` isn't
+  replaced, since it may not be that variable.
+- To keep rule 1, a variable is no phrase if anything else may assign it: an assignment, a loop, a
+  function of that name, `window.P = v` or `window[k] = v`. It may be declared again with the same
+  text, and the notes then name the first declaration.
+- Also to keep rule 1, a phrase isn't copied where it may be read before it's set, and a note says so:
+  - Code outside any function has to come after the declaration.
+  - A function may run early if it's called before the declaration, or is passed, stored in a field
+    or returned, and any call follows before the declaration. Passing or looking into a list or a
+    record counts for the functions in it.
+  - A declaration in an `if`, a loop, a `switch` or a `try` may be skipped. It's only copied into the
+    rest of its block, apart from the `function f() {…}` statements there.
 - A wrapped piece that's still glued into a longer shown text gets a note, unless it ends a line. So
   does an outcome, if its whole message is such a piece. Notes don't affect the exit code.
 - A choice is a `?:` that's glued into a shown text. Each branch is a literal, glued text or another
@@ -85,8 +100,8 @@
 - The rules that hold a message apply to each outcome. If one is held, none is wrapped, and each is
   reported.
 - A variable that several functions or files share may hold any value that's ever assigned to it. So
-  no text is copied from it, and its statements aren't joined. The same goes for one that's reached
-  through `window`, `arguments` or `eval` anywhere.
+  no text is copied from it, unless it's a phrase, and its statements aren't joined. The same goes for
+  one that's reached through `window`, `arguments` or `eval` anywhere.
 - `window.m` and `window["m"]` may read or assign the global `m`, and `window[k]` any global. So may
   `globalThis`, and `this` outside any function. These go by spelling, even where `window` is a
   parameter. They're fields too, so a string that's assigned that way is held as stored.

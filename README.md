@@ -82,6 +82,8 @@ other unlisted call holds the string, so list that one too if it only shows or l
 - Code that's given to `eval` is taken to do no more than compare or assign variables. So the command
   misses `eval("pane.text == z")` after a listed function has set that field, an `eval` that replaces
   a function, and `run = eval; run("m == z")`.
+- An `if` is only a choice if each branch is one statement that adds text, and one has letters. So
+  `else if`, `if (c) { m += a; m += "b"; }`, `if (c) m += name;` and `if (c) m += "!";` aren't joined.
 - Outcomes follow your program's conditions, and not another language's plural rules. `n == 1` gives
   translators two sentences, even if their language needs three.
 - Turning a value to text, and reading a field, are taken to change nothing. If o's `toString` adds
