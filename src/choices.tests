@@ -338,3 +338,10 @@ test "a line that's held stays apart from the one before it, once that's wrapped
     run(`m = @; m += "Sa" + (c ? "ve" : "y"); log(m); show(m); other("Save");`.replace("@", line))
   expect first.report.left.size > 1 and run(first.texts[0]).texts == first.texts
 }
+
+test "a fragment that's copied into an outcome with no letters gets its note" {
+  outcome = run(`var sep = ": "; show(n + (c ? " files" : sep + x));`)
+  expect outcome.texts[0] == `var sep = ": "; show(c ? tr("{0} files", n) : n + ": " + x);`
+  expect outcome.report.notes
+    == [`a.js:1:22: note: "{0}: {1}" has a copy of the text at a.js:1:11, which may now be unused`]
+}

@@ -39,7 +39,7 @@ fn Writer.notes(self, graph: Flow, decided: Plan) -> List<Text> {
 
   var subjects = List<read Sentence>()
   for sentence in decided.unsplit { subjects.push(sentence) }
-  subjects.append(sentences.to_translate(decided.to_wrap))
+  for sentence in decided.to_wrap { subjects.append(sentence.outcomes()) }
   subjects.sort_by(sentence => sentence.place(@program))
 
   var notes = List<Text>()
@@ -55,7 +55,9 @@ fn Writer.notes(self, graph: Flow, decided: Plan) -> List<Text> {
     }
 
     is_whole_line = sentence.parts.last() is some(:text(text)) and text.ends_with("\n")
-    if glued_at[node(sentence.whole)] is some(piece) and not is_whole_line {
+    if glued_at[node(sentence.whole)] is some(piece)
+        and sentence.has_words()
+        and not is_whole_line {
       remark = "is wrapped, but is only a piece of the text at {@place_of(ExprId(pieces[piece]))}"
       notes.push(@line(sentence, "note", remark))
     }

@@ -31,17 +31,22 @@ const max_outcomes = 8
 
 pub fn Sentence.refusal(self) -> Refusal? { (try @split).refusal }
 
-// Returns what translators would get: the outcomes that have letters, or just the sentence itself.
-pub fn Sentence.to_translate(self) -> List<read Sentence> {
+// A sentence with no split is its own only outcome.
+pub fn Sentence.outcomes(self) -> List<read Sentence> {
   var found = List<read Sentence>()
   if @split is some(split) {
-    for outcome in split.outcomes {
-      if outcome.has_words() { found.push(outcome) }
-    }
+    for outcome in split.outcomes { found.push(outcome) }
   } else {
     found.push(self)
   }
 
+  found
+}
+
+// Returns what translators would get: the outcomes that have letters, or just the sentence itself.
+pub fn Sentence.to_translate(self) -> List<read Sentence> {
+  var found = @outcomes()
+  if @split is not none { found.retain(outcome => outcome.has_words()) }
   found
 }
 
