@@ -80,6 +80,6 @@ fn Parser.add(edit self, start: Size, take kind: ExprKind) -> ExprId {
 }
 
 fn Parser.add_block(edit self, take statements: List<Statement>) -> BlockId {
-  @program.blocks.push(Block { statements })
+  @program.blocks.push(Block { statements, end: @program.exprs.size })
   BlockId(@program.blocks.size - 1)
 }

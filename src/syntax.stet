@@ -48,7 +48,8 @@ pub type Assignment = set | append | compute
 pub data Entry { key: ExprId, value: ExprId }
 pub data Function { name: Text?, scope: ScopeId, parameters: List<ExprId>, body: BlockId }
 
-pub data Block { statements: List<Statement> }
+// `end` is the number of expressions that come before the block's end.
+pub data Block { statements: List<Statement>, end: Size }
 
 pub type Statement =
   | evaluate(ExprId)
@@ -95,6 +96,17 @@ pub fn Program.variable(self, id: ExprId) -> Variable? {
   @resolve(name, id.scope)
 }
 
+// Returns the variable that the expression spells out, as `m` and `window.m` do.
+pub fn Program.spelled_variable(self, id: ExprId) -> Variable? {
+  @variable(id) else @name_after_window(id).map(global)
+}
+
+// Returns the f of `function f() {}`.
+pub fn Program.defined_variable(self, id: ExprId) -> Variable? {
+  :function(function) = id.kind else return none
+  @resolve(try function.name, try function.scope.parent)
+}
+
 // Whether the first word of a name such as `tr` or `ui.tr` is a local variable in a scope.
 pub fn Program.is_local(self, name: Str, scope: ScopeId) -> Bool {
   @resolve(name.cut('.').0, scope).scope != global_scope
@@ -119,6 +131,11 @@ pub fn Program.name_after_window(self, id: ExprId) -> Str? {
     :item(container, key) if @is_window(container) => @field_name(key)
     else => none
   }
+}
+
+// Whether the expression may be any global, as `window[k]` may.
+pub fn Program.is_any_global(self, id: ExprId) -> Bool {
+  id.kind is :item(container, key) and @is_window(container) and @field_name(key) is none
 }
 
 // Whether calling the expression calls `eval`.
@@ -154,9 +171,7 @@ pub fn Program.reassigned_globals(self) -> Set<Text> {
 
 // Whether any global may be, as in `window[k] = v`.
 pub fn Program.reassigns_any_global(self) -> Bool {
-  @reassigned().any(target => {
-    target.kind is :item(container, key) and @is_window(container) and @field_name(key) is none
-  })
+  @reassigned().any(target => @is_any_global(target))
 }
 
 fn Program.reassigned(self) -> List<ExprId> {
