@@ -1,5 +1,5 @@
 // The ways to reach a variable other than by its bare name. Such a variable counts as shared, so no
-// text is copied from it, and the statements that build it up aren't joined.
+// text is copied from it unless it's a phrase, and the statements that build it up aren't joined.
 part of flow
 
 fn Tracer.read_shared(edit self, variable: Variable, value: Node) {

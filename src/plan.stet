@@ -2,6 +2,7 @@
 import ./flow { Edge, Flow, Use, node }
 import ./functions { Functions }
 import ./holds { Hold, Holds }
+import ./phrases
 import ./sentences { Constants, Refusal, Sentence }
 import ./syntax { ExprId, Program }
 import ./values { Values }
@@ -60,11 +61,18 @@ fn messages_and_holds(program: Program, functions: Functions, graph: Flow) -> (M
   claim result.1.covers_uses(graph)
 
   known = values.infer(program, functions, graph)
-  var constants = sentences.constants(program, known)
+  stock = phrases.find(program, graph).certain
+
+  // `known` leaves the phrases out, so one that isn't copied is inserted as any other global is.
+  var constants = if stock.is_empty() {
+    sentences.constants(program, known)
+  } else {
+    sentences.constants(program, values.infer(program, functions, graph, stock))
+  }
 
   // A back door needn't be used, so the text that's put together without it still counts.
   spelled = if graph.by_name is some(by_name) {
-    certain = values.infer(program, functions, by_name)
+    certain = values.infer(program, functions, by_name, stock)
     spell_out(program, by_name, certain, sentences.constants(program, certain))
   } else {
     spell_out(program, graph, known, constants)
@@ -78,7 +86,9 @@ fn messages_and_holds(program: Program, functions: Functions, graph: Flow) -> (M
   // Holding a label may hold a fragment, which then leaves a placeholder in other messages. And a
   // message that turns out not to be split has its branches held one by one.
   loop {
-    constants.retain((_, literal) => is_fragment(literal.text) and held.on(literal.id) is none)
+    constants.retain(
+      (_, literal) => phrases.is_fragment(literal.text) and held.on(literal.id) is none
+    )
     found = planner.messages(constants, refused, edit held)
     if constants.any((_, literal) => held.on(literal.id) is not none) { continue }
     if not planner.refuse_more(found.all, held, constants, edit refused) { return (found, held) }
@@ -143,9 +153,6 @@ fn obstacles_to_calling(
     }
   })
 }
-
-// "Could not open " is a piece of a sentence, while "Untitled" is a value to insert in one.
-fn is_fragment(text: Str) -> Bool { text.starts_with(" ") or text.ends_with(" ") }
 
 fn first_hold(held: Holds, sentence: Sentence) -> Hold? {
   claim (result is none) == every literal in sentence.literals { not held.has(node(literal.id)) }

@@ -174,12 +174,13 @@ pub fn Program.reassigns_any_global(self) -> Bool {
   @reassigned().any(target => @is_any_global(target))
 }
 
-fn Program.reassigned(self) -> List<ExprId> {
+fn Program.reassigned(self) -> List<ExprId> { @targets(value => value.kind is not :function(_)) }
+
+// Returns what's assigned to by a loop, or by an assignment whose value is wanted.
+pub fn Program.targets(self, is_wanted: fn(ExprId) -> Bool) -> List<ExprId> {
   var targets = List<ExprId>()
   for expr in @exprs {
-    if expr.kind is :assign(_, target, value) and value.kind is not :function(_) {
-      targets.push(target)
-    }
+    if expr.kind is :assign(_, target, value) and is_wanted(value) { targets.push(target) }
   }
 
   for block in @blocks {

@@ -26,14 +26,22 @@ pub fn Values.literal(self, id: ExprId) -> ExprId? {
   literal
 }
 
-pub fn infer(program: Program, functions: Functions, graph: Flow) -> Values {
+// `given` has the literals of some reads, in place of all that the graph says they may be.
+pub fn infer(
+  program: Program,
+  functions: Functions,
+  graph: Flow,
+  given: Map<ExprId, ExprId> = Map(),
+) -> Values {
   var by_node = List.filled(graph.node_count, Value.unreached)
   by_node[graph.unknown] = :anything
   for id: ExprId, _ in program.exprs { by_node[node(id)] = made_by(program, functions, id) }
+  for id, literal in given { by_node[node(id)] = :literal(literal) }
 
+  settled = Set.of(given.keys().map(node))
   var copies = List.filled(graph.node_count, List<Node>())
   for edge in graph.edges {
-    if edge.kind is not :copied { continue }
+    if edge.kind is not :copied or settled.has(edge.to) { continue }
     copies[edge.from].push(edge.to)
     by_node[edge.to] = :unreached
   }

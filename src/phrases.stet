@@ -1,0 +1,101 @@
+// Finds the stock phrases that are kept in globals, as in `var CANT = "Could not ";`. A variable
+// that functions share may hold any value that it's ever given, but a phrase is only given one.
+import ./flow { Flow }
+import ./loading { Loading }
+import ./syntax { BlockId, ExprId, Program, Variable, global_scope }
+
+// Each maps a read of a phrase to its literal. One that's `early` may come before the phrase is
+// set.
+pub data Reads { certain: Map<ExprId, ExprId> = Map(), early: Map<ExprId, ExprId> = Map() }
+
+// "Could not open " is a piece of a sentence, while "Untitled" is a value to insert in one.
+pub fn is_fragment(text: Str) -> Bool { text.starts_with(" ") or text.ends_with(" ") }
+
+pub fn find(program: Program, graph: Flow) -> Reads {
+  declared = declarations(program, graph.shared)
+  phrases = never_changed(program, declared)
+  if phrases.is_empty() { return Reads {} }
+
+  order = Loading(program, graph)
+  certain_blocks = Set.of(program.files.flat_map(file => always_run(program, file.body)))
+  var reads = Reads {}
+  for id: ExprId, _ in program.exprs {
+    variable = program.variable(id) else continue
+    phrase = phrases.get(variable) else continue
+    if declared.has(id) { continue }
+
+    is_set = if certain_blocks.has(phrase.block) {
+      not order.may_run_before(program, id, phrase.literal)
+    } else {
+      Int(id) < program.blocks[phrase.block].end
+        and order.is_only_reached_past(program, id, phrase.literal)
+    }
+
+    if is_set { reads.certain[id] = phrase.literal } else { reads.early[id] = phrase.literal }
+  }
+
+  reads
+}
+
+// Returns a block, and those inside it that no condition, loop or `try` can skip.
+fn always_run(program: Program, block: BlockId) -> List<BlockId> {
+  var found: List<BlockId> = [block]
+  for statement in block.statements {
+    if statement is :block(inner) { found.append(always_run(program, inner)) }
+  }
+
+  found
+}
+
+type Declaration { variable: Variable, literal: ExprId, block: BlockId }
+
+// Returns those that could make a phrase, by their targets. `values` already knows where a variable
+// that isn't shared has its literal.
+fn declarations(program: Program, shared: Set<Variable>) -> Map<ExprId, Declaration> {
+  var found = Map<ExprId, Declaration>()
+  for block: BlockId, _ in program.blocks {
+    for statement in block.statements {
+      :declare(assignments) = statement else continue
+      for assignment in assignments {
+        :assign(:set, target, value) = assignment.kind else continue
+        literal = program.without_parentheses(value)
+        if literal.scope.function == global_scope
+            and literal.kind is :string(text)
+            and is_fragment(text)
+            and program.variable(target) is some(variable)
+            and variable.scope.names.has(variable.name)
+            and shared.has(variable) {
+          found[target] = Declaration { variable, literal, block }
+        }
+      }
+    }
+  }
+
+  found
+}
+
+// Returns the first declaration of each variable that's never given any other text.
+fn never_changed(
+  program: Program,
+  declared: Map<ExprId, Declaration>,
+) -> Map<Variable, Declaration> {
+  var first = Map<Variable, Declaration>(), changed = Set<Variable>()
+  for next in declared.values().sorted_by(declaration => Int(declaration.literal)) {
+    literal = first.get_or_insert(next.variable, next).literal
+    if literal.kind != next.literal.kind { changed.add(next.variable) }
+  }
+
+  if first.is_empty() { return first }
+  targets = program.targets(_ => true).filter(target => not declared.has(target))
+  changed.extend(targets.filter_map(target => program.spelled_variable(target)))
+  if targets.any(target => program.is_any_global(target)) {
+    changed.extend(first.keys().filter(variable => variable.scope == global_scope))
+  }
+
+  for id: ExprId, _ in program.exprs {
+    if program.defined_variable(id) is some(variable) { changed.add(variable) }
+  }
+
+  first.retain((variable, _) => not changed.has(variable))
+  first
+}
