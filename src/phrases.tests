@@ -229,7 +229,7 @@ test "a phrase isn't copied where it may not be set yet" {
     [`try { g(); var P = "A "; } catch (e) {} f = function () { @ };`],
     [`switch (n) { case 1: let P = "A "; function f() { @ } default: f(); }`],
   )
-  _ = check_not_copied(texts)
+  expect check_not_copied(texts).report.notes.count(note => note.contains("not copied")) == 1
 }
 
 test "a phrase that one function reads too early is still copied into the others" {
@@ -237,4 +237,12 @@ test "a phrase that one function reads too early is still copied into the others
     run([`f(); var P = "A "; function f() { show(P + "b"); } function g() { show(P + "c"); }`])
   expect outcome.texts[0]
     == `f(); var P = tr("A "); function f() { show(tr("{0}b", P)); } function g() { show(tr("A c")); }`
+}
+
+test "a note says where a phrase is read too early, unless it wouldn't be copied anyway" {
+  expect run([`show("A" + SEP + n);`, `var SEP = ": ";`]).report.notes
+    == ["0.js:1:12: note: the phrase at 1.js:1:11 is not copied, since it may not be set yet"]
+  text =
+    each(`log("A" + SEP);`, `show(SEP);`, `show(tr("A{0}", SEP));`, `show("A" + SEP); SEP == z;`)
+  expect run([text, `var SEP = ": ";`]).report.notes == []
 }

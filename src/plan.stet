@@ -14,6 +14,7 @@ pub data Plan {
   to_wrap: List<Sentence> = [],
   left: List<(Sentence, Obstacle)> = [],
   unsplit: List<Sentence>,
+  too_early: Map<ExprId, ExprId>,  // the reads of phrases that would be copied if they came later
 }
 
 pub type Obstacle =
@@ -27,7 +28,8 @@ pub fn make(program: Program, functions: Functions, graph: Flow) -> Plan {
     every literal in sentence.literals { never_reaches_a_use(graph, node(literal.id)) }
   }
 
-  (Messages { all, unsplit }, held) = messages_and_holds(program, functions, graph)
+  stock = phrases.find(program, graph)
+  (Messages { all, unsplit }, held) = messages_and_holds(program, functions, graph, stock.certain)
   obstacles = obstacles_to_calling(program, graph, functions.translator, all)
 
   // A fragment that's copied into a message no longer gets to the screen through its variable.
@@ -39,7 +41,8 @@ pub fn make(program: Program, functions: Functions, graph: Flow) -> Plan {
 
   shown = graph.shown_without(dropped_reads)
 
-  var plan = Plan { unsplit }
+  var plan = Plan { unsplit, too_early: stock.early }
+  plan.too_early.retain((_, literal) => held.on(literal) is none)
   for index, sentence in all {
     if not shown[node(sentence.whole)] { continue }
     if first_hold(held, sentence) is some(hold) {
@@ -57,11 +60,15 @@ pub fn make(program: Program, functions: Functions, graph: Flow) -> Plan {
 // `unsplit` has the shown messages whose choices are left as inserts.
 type Messages { all: List<Sentence>, unsplit: List<Sentence> }
 
-fn messages_and_holds(program: Program, functions: Functions, graph: Flow) -> (Messages, Holds) {
+fn messages_and_holds(
+  program: Program,
+  functions: Functions,
+  graph: Flow,
+  stock: Map<ExprId, ExprId>,
+) -> (Messages, Holds) {
   claim result.1.covers_uses(graph)
 
   known = values.infer(program, functions, graph)
-  stock = phrases.find(program, graph).certain
 
   // `known` leaves the phrases out, so one that isn't copied is inserted as any other global is.
   var constants = if stock.is_empty() {

@@ -63,7 +63,20 @@ fn Writer.notes(self, graph: Flow, decided: Plan) -> List<Text> {
     }
   }
 
-  notes
+  notes + @uncopied(graph, shown, decided)
+}
+
+// Says why a phrase that's glued into a shown text is still there.
+fn Writer.uncopied(self, graph: Flow, shown: [Bool], decided: Plan) -> List<Text> {
+  graph.edges.filter_map(edge => {
+    if edge.kind is not :glued or not shown[edge.to] { return none }
+    if @program.exprs[edge.to].kind is :call(_, _) { return none }  // It's already wrapped.
+    read_at = ExprId(edge.from)
+    origin = @place_of(try decided.too_early.get(read_at))
+    some(
+      "{@place_of(read_at)}: note: the phrase at {origin} is not copied, since it may not be set yet"
+    )
+  })
 }
 
 fn Writer.line(self, sentence: Sentence, label: Str, remark: Str) -> Text {
