@@ -28,7 +28,7 @@ fn broken_rule(texts: [Text], outcome: Outcome) -> Str? {
   none
 }
 
-type Totals { wrapped: Int = 0, left: Int = 0 }
+type Totals { wrapped: Int = 0, left: Int = 0, copies: Int = 0 }
 
 // Each program has a file for each of the patterns.
 fn check_programs(grammar: Grammar, patterns: [Text], count: Int) -> Totals {
@@ -43,6 +43,7 @@ fn check_programs(grammar: Grammar, patterns: [Text], count: Int) -> Totals {
 
     totals.wrapped += outcome.wrapped
     totals.left += outcome.report.left.size
+    totals.copies += outcome.report.notes.count(note => note.contains("has a copy"))
   }
 
   totals
@@ -85,6 +86,34 @@ test "whichever way its conditions go, a message shows one sentence, and each ca
     }
 
     for call in rewritten.split_text(`tr("`)[1..] { expect used.has(call.cut('"').0) }
+  }
+}
+
+test "programs with phrases in globals keep every rule" {
+  set_time_limit(120s)
+  functions = `function g() { show(p + A + q + s); } function h(a) { S }`
+  files: List<Text> = each(
+    [`S var p = "W "; S let q = " W"; S g(); h(1); o.run(); ` + functions],
+    [`other("same"); S ` + functions, `var p = "W "; var q = " - ";`, "S g(); h(1); f();"],
+  )
+  totals = check_programs(grammars.phrasing, files, count: 3000)
+  expect totals.copies > 3000 and totals.left > 1000
+}
+
+test "each copy of a phrase has a note that says where it came from" {
+  grammar = Grammar {
+    ..grammars.one_message,
+    atoms: grammars.one_message.atoms + [`p + ""`, `q + x`],
+  }
+
+  for seed in 0..500 {
+    var generator = Generator(grammar, seed)
+    text = generator.expand(`function f() { var m = x + q + E; S show(m); }`, depth: 1 + seed % 3)
+    outcome = rewrite(["var p = \"phrase \";\nvar q = \" # \";", text])
+    for (words, place) in [("phrase", "a.js:1:9"), ("#", "a.js:2:9")] {
+      expect outcome.texts[1].count(words)
+        == outcome.report.notes.count(note => note.contains("copy of the text at {place},"))
+    }
   }
 }
 

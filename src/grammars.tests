@@ -66,6 +66,43 @@ const choosing_statements: List<Text> = [
   `if (C) { S } a = A; if (C) a += "W" + A + next(); a += A;`,
 ]
 
+// For programs that declare p and q as phrases. They may declare s too, or change any of them.
+pub const phrasing = Grammar {
+  atoms: atoms + ["p", "p", "p", "p", "q", "q", "(q)", "s", "s"],
+  expressions: expressions + choosing_expressions,
+  statements: statements
+    + choosing_statements
+    + phrasing_statements
+    + phrasing_statements
+    + phrase_changes,
+  conditions: choosing.conditions,
+}
+
+const phrasing_statements: List<Text> = [
+  `show(p + A + "W");`,
+  "show(E + q + s);",
+  `var s = ": ";`,
+  `if (C) { var s = " W"; S }`,
+  `try { S var s = "W "; S } catch (e) { }`,
+  "g();",
+  "h(A);",
+  "G.g();",
+  "later(g);",
+  "o.run = g;",
+  `o = {run: function () { S }};`,
+  "o.run();",
+  `(function (p) { S var q = A; })(A);`,
+  `{ let p = A; f = function () { S }; S }`,
+]
+
+const phrase_changes: List<Text> = [
+  "p = A;",
+  "G.p += A;",
+  `G["" + "p"] = function () { };`,
+  `for (p of [1]) { S }`,
+  `try { crash(); } catch (p) { S }`,
+]
+
 // For programs that start with `counter`, whose text changes with a variable.
 pub const counting = Grammar { atoms: atoms + counting_atoms, expressions, statements }
 
