@@ -153,3 +153,25 @@ check(
     "show(" + '"A" + (c ? "b" + (x || ' * 190 + "n" + ') : "")' * 190 + ");",
     "show(" + 'c ? tr("Ab{0}", x || (' * 189 + 'c ? tr("Ab{0}", x || n) : tr("A")' + ')) : tr("A")' * 189 + ");",
 )
+
+
+def check_phrases(name, build):
+    check(name, build('P# + "open " + n'), build('tr("Step # could not open {0}", n)'))
+
+
+phrases = repeat('var P# = "Step # could not ";\n', 20_000)
+check_phrases(
+    "100,000 lines with 20,000 phrases",
+    lambda text: phrases + repeat(f"function f#(n) {{\n if (k == 's') log(P# + n);\n show({text});\n}}\n", 20_000),
+)
+check_phrases(
+    "20,000 phrases, each before a call that uses it",
+    lambda text: repeat(f'var P# = "Step # could not ";\nf#();\nfunction f#(n) {{\n show({text});\n}}\n', 20_000),
+)
+check(
+    "one phrase in 30,000 functions",
+    'var P = "No ";\n' + repeat('function f#(n) {\n show(P + "item # in " + n);\n}\n', 30_000),
+    'var P = "No ";\n' + repeat('function f#(n) {\n show(tr("No item # in {0}", n));\n}\n', 30_000),
+)
+early = "f0();\nvar P = TEXT;\n" + chain("function f#() { f@(); }\n") + "function f20000() { show(P + n); }\n"
+check("a chain of calls before a phrase is set", early.replace("TEXT", '"No "'), early.replace("TEXT", 'tr("No ")'))
