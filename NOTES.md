@@ -3,7 +3,10 @@
 ## Open questions
 - **In what order are the sources loaded?** A phrase that's read before its declaration has run shows
   "undefined" or throws, so copying it there would break rule 1. We take the sources to be loaded in
-  the order that they're named, each to its end. So name a file of phrases first.
+  the order that they're named. So name a file of phrases first.
+- **May a call fail while a source loads, and the program go on?** We take it that it can't, or no
+  phrase after a call could be copied. If `init` fails in `init(); var P = "No ";` and the next source
+  still runs, its messages now show "No " where they showed "undefined".
 
 ## Rules that must always hold
 1. With no translation loaded, my program shows exactly the text that it showed before.
@@ -70,7 +73,8 @@
   - A function may run early if it's called before the declaration, or is passed, stored in a field
     or returned, and any call follows before the declaration. Passing or looking into a list or a
     record counts for the functions in it.
-  - A declaration in an `if`, a loop, a `switch` or a `try` may be skipped. It's only copied into the
+  - A declaration may be skipped if it's in an `if`, a loop, a `switch` or a `try`, or if it follows a
+    `throw` that's outside any function, in any source but the last. It's then only copied into the
     rest of its block, apart from the `function f() {…}` statements there.
 - A wrapped piece that's still glued into a longer shown text gets a note, unless it ends a line. So
   does an outcome, if its whole message is such a piece. Notes don't affect the exit code.

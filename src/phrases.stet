@@ -1,8 +1,8 @@
 // Finds the stock phrases that are kept in globals, as in `var CANT = "Could not ";`. A variable
 // that functions share may hold any value that it's ever given, but a phrase is only given one.
 import ./flow { Flow }
-import ./loading { Loading }
-import ./syntax { BlockId, ExprId, Program, Variable, global_scope }
+import ./loading { Loading, Time }
+import ./syntax { BlockId, ExprId, FileId, Program, Variable, global_scope }
 
 // Each maps a read of a phrase to its literal. One that's `early` may come before the phrase is
 // set.
@@ -18,13 +18,15 @@ pub fn find(program: Program, graph: Flow) -> Reads {
 
   order = Loading(program, graph)
   certain_blocks = Set.of(program.files.flat_map(file => always_run(program, file.body)))
+  stops = first_stops(program)
   var reads = Reads {}
   for id: ExprId, _ in program.exprs {
     variable = program.variable(id) else continue
     phrase = phrases.get(variable) else continue
     if declared.has(id) { continue }
 
-    is_set = if certain_blocks.has(phrase.block) {
+    follows_stop = stops.get(phrase.literal.file) is some(stop) and stop < Int(phrase.literal)
+    is_set = if certain_blocks.has(phrase.block) and not follows_stop {
       not order.may_run_before(program, id, phrase.literal)
     } else {
       Int(id) < program.blocks[phrase.block].end
@@ -45,6 +47,23 @@ fn always_run(program: Program, block: BlockId) -> List<BlockId> {
   }
 
   found
+}
+
+// Returns where each source first has a `throw` outside any function, if another source is then
+// loaded without the rest of this one.
+fn first_stops(program: Program) -> Map<FileId, Time> {
+  var stops = Map<FileId, Time>()
+  for block in program.blocks {
+    for statement in block.statements {
+      :throw(some(thrown)) = statement else continue
+      if thrown.scope.function == global_scope and Int(thrown.file) + 1 < program.files.size {
+        edit stop = stops.get_or_insert(thrown.file, Int(thrown))
+        stop = min(stop, Int(thrown))
+      }
+    }
+  }
+
+  stops
 }
 
 type Declaration { variable: Variable, literal: ExprId, block: BlockId }

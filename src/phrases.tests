@@ -170,6 +170,7 @@ test "a phrase is copied wherever it's certain to be set" {
     `var n = g(), P = "A "; f(); function f() { show(@); }`,
     `var f = function () { show(@); }; start(); var P = "A "; f();`,
     `var Q = "A "; function f() { var P = Q; show(@); }`,
+    `if (c) throw e; var P = "A "; function f() { show(@); }`,
     `var P = ("A "); function f() { show(@); }`,
     `var P = "A "; function f() { show(@); } var P = "A ";`,
     `var P = "A "; function f() { show(@); } function g(P) { P = 1; }`,
@@ -226,6 +227,7 @@ test "a phrase isn't copied where it may not be set yet" {
     [`function f() { @ } f();`, `var P = "A ";`],
     [`if (c) { var P = "A "; } function f() { @ }`],
     [`if (c) var P = "A ";`, `@`],
+    [`if (c) throw e; var P = "A "; function f() { @ }`, `f();`],
     [`try { g(); var P = "A "; } catch (e) {} f = function () { @ };`],
     [`switch (n) { case 1: let P = "A "; function f() { @ } default: f(); }`],
   )
@@ -245,4 +247,9 @@ test "a note says where a phrase is read too early, unless it wouldn't be copied
   text =
     each(`log("A" + SEP);`, `show(SEP);`, `show(tr("A{0}", SEP));`, `show("A" + SEP); SEP == z;`)
   expect run([text, `var SEP = ": ";`]).report.notes == []
+}
+
+test "a call before a declaration is taken to return, though the next source runs if it doesn't" {
+  outcome = run([`h(); var P = "A "; function h() { if (c) h(); }`, `show(P + "b");`])
+  expect outcome.texts[1] == `show(tr("A b"));`
 }
