@@ -253,3 +253,24 @@ test "a call before a declaration is taken to return, though the next source run
   outcome = run([`h(); var P = "A "; function h() { if (c) h(); }`, `show(P + "b");`])
   expect outcome.texts[1] == `show(tr("A b"));`
 }
+
+test "a message isn't taken for an earlier run's because its phrase is beside a translation elsewhere" {
+  text = `other("s"); var SEP = " - "; function f() { show(SEP + tr("A") + "b"); show(@); }`
+  expect run([text.replace("@", `n + SEP + (c ? "s" : "")`)]).texts[0]
+    == text
+      .replace("@", `c ? tr("{0} - s", n) : n + " - "`)
+      .replace(`SEP + tr("A") + "b"`, `tr(" - {0}b", tr("A"))`)
+}
+
+test "a second run doesn't split a message whose words were only held once its phrase was" {
+  text = """
+    other("same"); var P = "A ";
+    function f() \{
+      let m = P;
+      if (c) m += "" + x + (d ? "b" + next() : ": " + P + "same"); else m += "same";
+      if (i++) m += " last";
+      show(m);
+    }
+    """
+  expect run([text]).texts[0] == text.replace(`" last"`, `tr(" last")`)
+}

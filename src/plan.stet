@@ -90,14 +90,9 @@ fn messages_and_holds(
   var held = holds.find(graph, spelled.plain)
   var refused = Refusals()
 
-  // Holding a label may hold a fragment, which then leaves a placeholder in other messages. And a
-  // message that turns out not to be split has its branches held one by one.
+  // A message that turns out not to be split has its branches held one by one.
   loop {
-    constants.retain(
-      (_, literal) => phrases.is_fragment(literal.text) and held.on(literal.id) is none
-    )
-    found = planner.messages(constants, refused, edit held)
-    if constants.any((_, literal) => held.on(literal.id) is not none) { continue }
+    found = planner.settle(edit constants, refused, edit held)
     if not planner.refuse_more(found.all, held, constants, edit refused) { return (found, held) }
   }
 }
@@ -109,6 +104,26 @@ type Planner {
   spelled: read Spelled,
   compared: read Map<Text, Use>,
   shown: List<Bool>,
+}
+
+// Holding a label may hold a fragment, which then leaves a placeholder in other messages. So this
+// finds the messages again, until `constants` has only fragments that aren't held.
+fn Planner.settle(
+  self,
+  edit constants: Constants,
+  refused: Refusals,
+  edit held: Holds,
+) -> Messages {
+  proved require held.by_node.size == @graph.node_count
+  claim held.includes(old held)
+
+  loop {
+    constants.retain(
+      (_, literal) => phrases.is_fragment(literal.text) and held.on(literal.id) is none
+    )
+    found = @messages(constants, refused, edit held)
+    if constants.all((_, literal) => held.on(literal.id) is none) { return found }
+  }
 }
 
 // Finds the messages, and holds those that their words hold.

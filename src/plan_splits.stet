@@ -107,14 +107,14 @@ fn Planner.leftovers(
   glued = @graph.edges.filter(edge => edge.kind is :glued and translated[edge.to])
   glued_at = @graph.nearest(glued.map(edge => edge.to), along: flow.direct)
   suspects = splits.filter(sentence => {
-    sentence.literals.any(piece => glued_at[node(piece.id)] is not none)
+    sentence.literals.any(piece => glued_at[node(piece.read_at else piece.id)] is not none)
       or @repeats(sentence, id => @known.is_translation(@program, id))
   })
 
   if suspects.is_empty() { return [] }
-  var if_unsplit = copy held, without = copy refused
+  var if_unsplit = copy held, without = copy refused, still_copied = copy constants
   for sentence in suspects { without[sentence.whole] = :leftover }
-  _ = @messages(constants, without, edit if_unsplit)
+  _ = @settle(edit still_copied, without, edit if_unsplit)
   suspects
     .filter(sentence => {
       sentence.literals.all(
