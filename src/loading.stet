@@ -28,6 +28,8 @@ pub fn Loading.new(program: Program, values: Flow) -> Loading {
   }
 
   outer_uses.sort()
+
+  // allow(slow-guard): it's one pass over the uses in a run.
   first_uses = with_values(program, values, edges).first_goal(outer_uses)
   calls = call_times(program)
   var first_runs = Map<ScopeId, Time>()

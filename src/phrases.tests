@@ -274,3 +274,14 @@ test "a second run doesn't split a message whose words were only held once its p
     """
   expect run([text]).texts[0] == text.replace(`" last"`, `tr(" last")`)
 }
+
+test "a message that isn't split once its phrase is held doesn't hold its other branches" {
+  text = """
+    other("same"); var P = "A ";
+    function g() \{
+      show(P + (c ? "b" : f() ? "" : ": " + x + "same"));
+      show(f() + (c ? "d" : ": " + P + "same"));
+    }
+    """
+  expect run([text]).texts[0] == text.replace(`"b"`, `tr("b")`).replace(`"d"`, `tr("d")`)
+}

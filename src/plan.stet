@@ -121,19 +121,37 @@ fn Planner.settle(
     constants.retain(
       (_, literal) => phrases.is_fragment(literal.text) and held.on(literal.id) is none
     )
-    found = @messages(constants, refused, edit held)
-    if constants.all((_, literal) => held.on(literal.id) is none) { return found }
+
+    // The pieces of a message that isn't split come first, as they will in a second run. If one
+    // holds a fragment, another message may no longer be split, and its outcomes must then hold
+    // nothing.
+    var splits = @shown_splits(constants, refused)
+    unsplit = splits.filter(sentence => sentence.refusal() is not none)
+    splits.retain(sentence => sentence.refusal() is none)
+    if not unsplit.is_empty() and not splits.is_empty() and not constants.is_empty() {
+      pieces = @spelled.outside(sentences.absorbed_by(splits))
+      held.add_namesakes(@graph, pieces, sources: pieces)
+      if holds_any(held, constants) { continue }
+    }
+
+    all = @messages(constants, splits, edit held)
+    if not holds_any(held, constants) { return Messages { all, unsplit } }
   }
 }
 
+fn holds_any(held: Holds, constants: Constants) -> Bool {
+  constants.any((_, literal) => held.on(literal.id) is not none)
+}
+
 // Finds the messages, and holds those that their words hold.
-fn Planner.messages(self, constants: Constants, refused: Refusals, edit held: Holds) -> Messages {
+fn Planner.messages(
+  self,
+  constants: Constants,
+  take splits: List<Sentence>,
+  edit held: Holds,
+) -> List<Sentence> {
   proved require held.by_node.size == @graph.node_count
   claim held.includes(old held)
-
-  var splits = @shown_splits(constants, refused)
-  unsplit = splits.filter(sentence => sentence.refusal() is not none)
-  splits.retain(sentence => sentence.refusal() is none)
 
   if not @spelled.splits.is_empty() or not splits.is_empty() {
     taken = sentences.absorbed_by(splits)
@@ -151,7 +169,7 @@ fn Planner.messages(self, constants: Constants, refused: Refusals, edit held: Ho
   var all = sentences.find(@program, @graph, @known, constants, splits)
   all.retain(sentence => sentence.has_words())
   held.add_labels(@graph, @shown, sentences.to_translate(all), @compared)
-  Messages { all, unsplit }
+  all
 }
 
 // For each sentence, returns why the translation call can't be made where it is.
