@@ -71,8 +71,8 @@
 - Also to keep rule 1, a phrase isn't copied where it may be read before it's set, and a note says so:
   - Code outside any function has to come after the declaration.
   - A function may run early if it's called before the declaration, or is passed, stored in a field
-    or returned, and any call follows before the declaration. Passing or looking into a list or a
-    record counts for the functions in it.
+    or returned, and any call or loop follows before the declaration. Passing or looking into a list
+    or a record counts for the functions in it.
   - A declaration may be skipped if it's in an `if`, a loop, a `switch` or a `try`, or if it follows a
     `throw` that's outside any function, in any source but the last. It's then only copied into the
     rest of its block, apart from the `function f() {…}` statements there.

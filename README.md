@@ -14,9 +14,17 @@ built up with `if (n != 1) m += "s";`. If it can't be split, a note says why.
     alert(n + " file" + (n == 1 ? "" : "s"));
     ->  alert(n == 1 ? tr("{0} file", n) : tr("{0} files", n));
 
+A global that's declared with one literal, which starts or ends with a space, is a phrase. It's copied
+into each message that it's glued to, and a note says where it came from. It isn't copied if it's
+held, if anything else may assign it, or where it may not be set yet.
+
+    var CANT = "Could not ";
+    function open(name) { alert(CANT + "open " + name); }
+    ->  function open(name) { alert(tr("Could not open {0}", name)); }
+
 ## Running it
 `stet build` writes the command to tmp/main. Give it all of one program's sources at once, since it
-can't see a comparison in a file that's left out.
+can't see a comparison in a file that's left out. Name them in the order that they're loaded.
 
     tmp/main --functions example/functions.txt example/backup.js
 
@@ -82,6 +90,10 @@ other unlisted call holds the string, so list that one too if it only shows or l
 - Code that's given to `eval` is taken to do no more than compare or assign variables. So the command
   misses `eval("pane.text == z")` after a listed function has set that field, an `eval` that replaces
   a function, and `run = eval; run("m == z")`.
+- To tell whether a phrase is set, the command assumes that no call fails while the sources load, and
+  that the toolkit neither assigns the phrase nor calls a function by its name before they're loaded.
+  It also misses an assignment or a call by another name for `window`, as in `self.CANT = x`, and a
+  `toString` in a record that runs before the declaration.
 - An `if` is only a choice if each branch is one statement that adds text, and one has letters. So
   `else if`, `if (c) { m += a; m += "b"; }`, `if (c) m += name;` and `if (c) m += "!";` aren't joined.
 - Outcomes follow your program's conditions, and not another language's plural rules. `n == 1` gives
@@ -112,21 +124,25 @@ Proved:
 Only tested:
 - Some 100,000 generated programs are run before and after, in an interpreter that shares no code with
   the command. They have every kind of statement, parameters, fields, second files, listed functions
-  with bodies, `window`, `arguments`, `eval`, choices and labels that come back. They make the same
-  calls with the same texts, no translation is compared or used as a key, and each word that's shown
-  by way of variables is translated or in the report. They keep their comments, and a second run
+  with bodies, `window`, `arguments`, `eval`, choices, phrases and labels that come back. They make
+  the same calls with the same texts, no translation is compared or used as a key, and each word that's
+  shown by way of variables is translated or in the report. They keep their comments, and a second run
   changes nothing. `delete` and leaving logged words alone only have single examples. No real
   JavaScript engine has run the output.
 - 1,500 generated messages with choices are run in all eight ways that their conditions can go. Each
   time they show the text that they did before, by one translation call, and no sentence is unused.
-- An object or a function is followed through every pair of some 50 ways to hand it on, both to find
-  a comparison and to keep the translation call from calling itself.
+- Which globals are phrases, where they're set, and that none is copied where its name means a
+  parameter or a local, rest on the generated programs and on examples. In 500 generated messages,
+  each copy has its note.
+- An object or a function is followed through every pair of some 50 ways to hand it on, to find a
+  comparison, to keep the translation call from calling itself, and to find a call that's made before
+  a phrase is set.
 - The search for a compared literal that a message could give agrees with one that tries every filling.
 - The parser groups the binary operators, and reads each escape, as that interpreter's own reader does.
 - After a crash, a power cut or a disk error, a source is the old one or the new one.
 - Large sources come out right. Timed by hand, 100,000 lines take about a second or less, also with
-  20,000 choices, or 60,000 different messages and 40,000 compared literals. Some shapes still take
-  time that grows with the square of their size:
+  20,000 choices, 20,000 phrases, or 60,000 different messages and 40,000 compared literals. Some
+  shapes still take time that grows with the square of their size:
   - Each case of one `switch` or `else if` sets its own variable to be read afterward, or code is never
     reached. 3,000 of either take some 4 seconds and 1.5 GB.
   - The messages and the compared literals are all made of the same 15 words. 10,000 of each take a
