@@ -102,22 +102,25 @@ other unlisted call holds the string, so list that one too if it only shows or l
   to n, `"A" + o + n` shows another text once it's wrapped.
 
 ## What's proved, and what's tested
+That your rewritten program behaves as it did is tested, not proved. The proofs start once the command
+has read your sources. Finding each message is only tested: its pieces, what its literals say, its
+outcomes, and where it begins and ends. A mistake there could change the text, or delete nearby code.
+
 Proved:
-- Filling in a message's template gives exactly the text that gluing its pieces did, whatever is
-  inserted. Finding the pieces is only tested.
-- In a message that isn't split, the translation call opens with a literal that stands for exactly
-  that template, by JavaScript's rules for escapes. Reading the old literals, and the commas,
-  comments, `"" +` and parentheses that come after the new one, are only tested.
-- Such a message's edits begin and end where it does, and what they leave between them is each
-  inserted expression, once and in order. A split message's templates and their literals are made by
-  the same proved code, but finding its outcomes and writing them out are only tested.
-- Applying a file's edits replaces each one's span with its text, and changes no other byte. That
-  edits don't overlap is checked on every run, before anything is written. The order of two that
-  insert at one place, and giving each file its own edits, are only tested.
-- In the graph of where values go, no wrapped literal gets to a comparison or a key by any path of
-  copying, gluing, lists, fields and calls. Building that graph, with its paths through `window`,
-  `arguments` and `eval`, is only tested. So are holding other strings with the same text, holding a
-  message that could give a compared text, and wrapping the strings that are free.
+- A message's template, such as `"{0} of {1}"`, gives exactly the text that gluing its pieces did,
+  whatever is inserted. That takes a translation call which fills it in as described above.
+- The template is written as a literal that JavaScript reads as exactly that text.
+- In a message that isn't split, the translation call starts with that literal. Each inserted expression
+  is kept, once and in order, and only the rest of the message is replaced. What's written between the
+  inserts (commas, comments, `"" +` and parentheses) is only tested. So is putting a split message
+  together from its conditions, literals and inserts.
+- Making a file's edits changes just the bytes that they replace. That edits don't overlap is checked on
+  every run, before anything is written. Giving each file its own edits, ordering two that insert at one
+  place, and printing the diff are only tested.
+- No string is wrapped if the command's map of where values go leads from it to a comparison or a key,
+  however long the way. Drawing that map from your sources is only tested, and it misses the cases under
+  Limits. Also only tested are holding other strings with the same text, holding a message that could
+  give a compared text, and that the remaining strings do get wrapped.
 - No file is changed without `--write`, or before the rewriting has been worked out. That a mistake
   in any one source stops the rewriting is only tested.
 
