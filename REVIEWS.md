@@ -71,3 +71,78 @@ four items all exit with 0, and nothing warns of the harm.
 - **Each copy's note repeats the whole message.** One message with 3,000 copies gives a 195 MB report.
 - **A split can leave a bare `in` at the start of a `for`.** `for (var m = "a " + ("k" in o ? "b" : "c"); …`
   becomes `for (var m = "k" in o ? …`, which the command reads, but JavaScript's grammar doesn't allow.
+
+## 2027-01-08, a second review, of fc0c9e7
+
+The code is the same as above, so those two bugs still stand. I used the same lists, and looked elsewhere:
+failed writes, file modes and links, dotted translation calls, listed functions with bodies, and some 70
+hand-made sources. For 3,000 generated files with mixed line ends, `patch -p0` gave what `--write` did.
+Of 150,000 generated programs with `new`, `delete`, `typeof`, `const`, records and functions inside
+messages, none panicked, lost a comment or changed in a second run. Of 30 large shapes, with up to 100,000
+lines or 5,000 files, two that use `window[k]` took 3 to 4 s, and the rest under 2 s. Again, no JavaScript
+engine was used.
+
+### Bugs
+
+**1. After a failed `--write`, running it again leaves a phrase uncopied, and the notes of other copies
+are lost.** Here is words.js:
+
+    var WAIT = "Please wait ", CANT = "Could not ";
+    function e(n) { alert(CANT + "open " + n); }
+
+And a.js, which goes on with 500 lines of `// pad`:
+
+    function f(n) { bar.setText(WAIT); alert(WAIT + "for " + n); }
+
+The first run saves words.js, fails on a.js as it would on a full disk, and exits with 3:
+
+    (trap '' XFSZ; ulimit -f 1; tmp/main -f f.txt --write words.js a.js 2>&1) | cat
+    tmp/main -f f.txt --write words.js a.js
+
+- Right: a.js ends up with `tr("Please wait for {0}", n)`, and both copies get their notes, as in a run
+  that isn't stopped. NOTES.md says that running it again finishes the rest, and rule 9 and the ticket
+  say that each copy gets a note.
+- Seen: a.js gets `tr("{0}for {1}", WAIT, n)`, the kind of message that the ticket complains of. All that
+  the second run prints is "1 wrapped, 0 left for a person", with exit 0. Neither run has a note for the
+  copy of `CANT`, which is now unused. The text that's shown is the same.
+
+**2. An allowed escape is refused.** This is minor, since nothing is written.
+
+    if (c >= "\uD800" && c <= "\uDBFF") alert("Bad name");
+
+- Right: "Bad name" is wrapped. NOTES.md allows `\uHHHH`, and this is a usual test for half of a pair.
+- Seen: "a.js:1:11: unknown escape", with exit 2.
+
+**3. The report gives line 1 for everything in a source whose lines end with CR alone.** Minor.
+
+    printf 'x();\ralert("Hi");\rz == "Hi";\r' > cr.js
+
+- Right: cr.js:2:7 and cr.js:3:6, since the command takes CR for a line's end when it reads the source.
+- Seen: cr.js:1:12 and cr.js:1:24.
+
+**4. A line break inside parentheses doesn't end the message.** Minor, and like the first review's bug 2.
+
+    var m = ("One " + n + "\n"); m += "Two"; alert(m);
+
+- Right: `tr("One {0}\n", n)` and `tr("Two")`, as NOTES.md says, and as without the parentheses.
+- Seen: `tr("One {0}\nTwo", n)`.
+
+### Gaps for the owner to decide
+I saw each of these. All exit with 0, and only the last gets a note that warns of the harm.
+
+- **Code in a string is only noticed for `eval`.** `var m = "Quick"; alert(m);` is wrapped in spite of
+  `setTimeout("if (m == z) go()", 9)`, which old code often has, or a comparison in `new Function("…")`.
+- **A label that comes back is wrapped though the sources spell out its test.** So it is for "Save all"
+  with `b.getText() == SAVE + " all"` and a global `SAVE = "Save"`, for "Page 1" with `== "Page " + n`,
+  for `"Page " + n` with `.indexOf("Page")`, and for a button's "Open" that's run by `window[label]()`.
+  A listed `prompt`'s default answer is wrapped too, where the answer is then a key.
+- **A listed name is trusted where it's a parameter.** `function f(log) { var m = "Name"; alert(m); log(m); }`
+  gets `tr("Name")`, even with `f(getSetting)`.
+- **A global can hide a dotted translation call.** With `translate: lang.get`, `var lang = "en"; alert("Hello");`
+  gets `lang.get("Hello")`, which would throw. A local `lang` is reported.
+- **A `return` with no `;` takes in the next line,** which it doesn't in JavaScript. With `var m = "Kept ";`,
+  `if (c) return`, `m = "Deleted ";` and `alert(m + n);` on four lines, the message becomes "Kept {0}".
+- **More shown words are neither wrapped nor reported:** `l.push("Disk is full"); alert(l.join("\n"));`,
+  `o.t = "Hello"; alert(o.t);`, and a record's keys in `for (k in sizes) alert(k);`.
+- **A phrase isn't copied into a message that's built in a global,** as in a function's
+  `msg = CANT; msg += "open " + n;`. Translators get "Could not " and "open {0}".
