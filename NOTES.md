@@ -1,12 +1,7 @@
 # Notes
 
 ## Open questions
-- **In what order are the sources loaded?** A phrase that's read before its declaration has run shows
-  "undefined" or throws, so copying it there would break rule 1. We take the sources to be loaded in
-  the order that they're named. So name a file of phrases first.
-- **May a call fail while a source loads, and the program go on?** We take it that it can't, or no
-  phrase after a call could be copied. If `init` fails in `init(); var P = "No ";` and the next source
-  still runs, its messages now show "No " where they showed "undefined".
+None.
 
 ## Rules that must always hold
 1. With no translation loaded, my program shows exactly the text that it showed before.
@@ -68,6 +63,9 @@
 - To keep rule 1, a variable is no phrase if anything else may assign it: an assignment, a loop, a
   function of that name, `window.P = v` or `window[k] = v`. It may be declared again with the same
   text, and the notes then name the first declaration.
+- The sources are taken to be loaded in the order that they're named, and no call to fail meanwhile. If
+  `init` does fail in `init(); var P = "No ";` and the next source still runs, its messages show "No "
+  where they showed "undefined".
 - Also to keep rule 1, a phrase isn't copied where it may be read before it's set, and a note says so:
   - Code outside any function has to come after the declaration.
   - A function may run early if it's called before the declaration, or is passed, stored in a field
