@@ -172,6 +172,23 @@ test "a declaration with no value doesn't start a message" {
   expect rewritten(`let m; m += "A"; m += n; show(m);`) == `let m; m += tr("A{0}", n); show(m);`
 }
 
+test "the names that are declared after a message's variable stay declared" {
+  expect rewritten(`function count(n) { var m = "Found ", i; m += n + " files"; i = 9; show(m); }`)
+    == `function count(n) { var m = tr("Found {0} files", n), i; i = 9; show(m); }`
+  expect rewritten(`var m = "Saved", j, k; if (all) m += " everything"; show(m);`)
+    == `var m = all ? tr("Saved everything") : tr("Saved"), j, k; show(m);`
+}
+
+test "those names keep their comments, and come after a message that's inside the last insert" {
+  names = each(", i", " /* 1 */, /* 2 */ i /* 3 */", ", // 1\n  i, j // 2\n")
+  (steps, joined) = each(
+    (`m += x || "b" + y`, `tr("A{0}", x || tr("b{0}", y))`),
+    (`/* 4 */ m += x`, `tr("A{0}", /* 4 */ x)`),
+    (`/* 4 */ m += c ? "b" : ""`, `c ? tr("Ab") : tr("A") /* 4 */`),
+  )
+  expect rewritten("var m = \"A\"{names}; {steps}; show(m);") == "var m = {joined}{names}; show(m);"
+}
+
 test "an object is turned to text before a variable that its toString reads is changed" {
   object = `o = {toString: function () { return n; }};`
   expect rewritten(object + `show("From " + o + " to " + ++n);`)
