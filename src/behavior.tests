@@ -1,6 +1,7 @@
 // Runs generated programs before and after they're rewritten, to test the rules in NOTES.md.
 import ./grammars { Generator, Grammar }
 import ./interpreter { observe }
+import ./reader
 import ./samples
 import ./source { Source }
 import ./wrapper { Outcome }
@@ -22,6 +23,11 @@ fn broken_rule(texts: [Text], outcome: Outcome) -> Str? {
 
   if rewritten.map(text => text.count("kept")) != texts.map(text => text.count("kept")) {
     return "its comments changed"
+  }
+
+  if rewritten.map(text => reader.declared_names(text))
+      != texts.map(text => reader.declared_names(text)) {
+    return "its declarations changed"
   }
 
   if rewrite(rewritten).texts != rewritten { return "a second run changed it" }
@@ -68,6 +74,13 @@ test "programs with many choices keep every rule" {
   totals =
     check_programs(grammars.choosing, [`other("same", "same\n"); S S show(a);`], count: 10_000)
   expect totals.wrapped > 10_000 and totals.left > 1000
+}
+
+test "programs that declare names in and around their messages keep every rule" {
+  set_time_limit(120s)
+  function = `(function () { var a, N; S S show(a); })(); show(b + c);`
+  totals = check_programs(grammars.declaring, [each("S S show(a);", function)], count: 3000)
+  expect totals.wrapped > 3000 and totals.left > 100
 }
 
 test "whichever way its conditions go, a message shows one sentence, and each can be shown" {

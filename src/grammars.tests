@@ -1,8 +1,8 @@
 // Generates programs from patterns, in which V is a variable, W a new word, A an atom, E an
 // expression and S statements. For listed functions that have a body, D is a definition, H a way to
 // handle the parameter x, X a value that may have x in it and L a later look at where it went.
-// G is the global object, and C a condition. A capital that follows a small letter, as in toString,
-// stands for itself.
+// G is the global object, C a condition and N the names in a declaration. A capital that follows a
+// small letter, as in toString, stands for itself.
 import random
 
 pub data Grammar {
@@ -65,6 +65,26 @@ const choosing_statements: List<Text> = [
   `{ let a = A; if (C) a += "" + E; /* kept */ else a += "same"; if (C) a += A; show(a); }`,
   `if (C) { S } a = A; if (C) a += "W" + A + next(); a += A;`,
 ]
+
+pub const declaring = Grammar {
+  ..choosing,
+  statements: choosing.statements + declaring_statements + declaring_statements,
+}
+
+const declaring_statements: List<Text> = [
+  "var N;",
+  "var a = E, N; a += E;",
+  "var a = A, N; a += A; a += E; show(a);",
+  "var N, a = A, N; a += E || E;",
+  `var a = A, N; if (C) a += "W"; S`,
+  `var a = "W", N; if (C) { a += E; } else { a += "W"; } a += A;`,
+  "a = A; var N; a += A;",
+  `a = A; if (C) { var N; a += "W"; }`,
+  "a = A; function g(b) \{ } a += A;",
+  "for (var a = A, N; next(); a += A) a += A;",
+]
+
+const declarators: List<Text> = ["V", "V", "V, V", "V = A", "/* kept */ V", "V // kept\n"]
 
 // For programs that declare p and q as phrases. They may declare s too, or change any of them.
 pub const phrasing = Grammar {
@@ -356,6 +376,7 @@ pub fn Generator.expand(edit self, pattern: Str, depth: Int) -> Text {
       'E' => text.add(@one_of(if depth > 0 { @grammar.expressions } else { @grammar.atoms }, depth))
       'S' => for _ in 0..depth { text.add(@one_of(@grammar.statements, depth) + "\n") }
       'C' => text.add(@one_of(@grammar.conditions, depth))
+      'N' => text.add(@one_of(declarators, depth))
       'G' => text.add(@one_of(global_objects, depth))
       'D' => text.add(@one_of(definitions, depth))
       'H' => text.add(@one_of(handlings, depth))

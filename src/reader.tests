@@ -54,6 +54,13 @@ pub fn read_source(text: Str) -> List<Statement> {
   reader.statements_until([""])
 }
 
+// Returns the name of each variable, function and parameter that's declared, in order.
+pub fn declared_names(text: Str) -> List<Text> {
+  var reader = Reader { tokens: split(text) + [""] }
+  _ = reader.statements_until([""])
+  take reader.declared
+}
+
 fn split(text: Str) -> List<Text> {
   var tokens = List<Text>(), rest = text.trim_start()
   while not rest.is_empty() {
@@ -125,7 +132,7 @@ pub fn unquote(spelling: Str) -> Text {
 }
 
 // `vars` are the names that belong to the function that's being read.
-type Reader { tokens: List<Text>, at: Size = 0, vars: List<Text> = [] }
+type Reader { tokens: List<Text>, at: Size = 0, vars: List<Text> = [], declared: List<Text> = [] }
 
 fn Reader.next(edit self) -> Text {
   @at += 1
@@ -160,8 +167,8 @@ fn Reader.statement(edit self) -> Statement {
   keyword = @next()
   match keyword {
     "function" => :define(@var_name(), @function())
-    "let" => :let(@next(), @initial_value())
-    "var" => :run(:assign("", :name(@var_name()), @initial_value()))
+    "let" => :let(@declared_name(), @initial_value())
+    "var" => :block(@var_assignments())
     "if" =>
       :branch(@condition(), @statement(), if @eat("else") { @statement() } else { :block([]) })
     "while" => :repeat(false, @condition(), :number(0), @statement())
@@ -183,9 +190,24 @@ fn Reader.statement(edit self) -> Statement {
   }
 }
 
+fn Reader.declared_name(edit self) -> Text {
+  @declared.push(@tokens[@at])
+  @next()
+}
+
 fn Reader.var_name(edit self) -> Text {
   @vars.push(@tokens[@at])
-  @next()
+  @declared_name()
+}
+
+fn Reader.var_assignments(edit self) -> List<Statement> {
+  var found = List<Statement>()
+  loop {
+    name = @var_name()
+    if @eat("=") { found.push(:run(:assign("", :name(name), @expression()))) }
+    if @eat(";") { return found }
+    @need(",")
+  }
 }
 
 fn Reader.initial_value(edit self) -> Expr {
@@ -234,7 +256,7 @@ fn Reader.parameters(edit self) -> List<Text> {
   var names = List<Text>()
   while not @eat(")") {
     if not names.is_empty() { @need(",") }
-    names.push(@next())
+    names.push(@declared_name())
   }
 
   names
@@ -346,4 +368,9 @@ test "a var belongs to the function that it's in" {
   expect read_expression(`function (a) { { var b = 1; let c = 1; } function d() { var e = 1; } }`)
       is :function(function)
     and function.vars == ["b", "d"]
+}
+
+test "each kind of declaration is listed" {
+  expect declared_names(`var a, b = 1, c; function d(e) { let f = g; } try { } catch (h) { }`)
+    == ["a", "b", "c", "d", "e", "f", "h"]
 }
