@@ -10,7 +10,7 @@ None.
    a branch that isn't taken. A condition that acts runs exactly when it did before.
 4. Words that reach the screen through variables are wrapped, or I'm told why not. Words that are
    only logged are left alone.
-5. Nothing outside a message changes, and no comment is lost.
+5. Nothing outside a message changes, and no declaration or comment is lost.
 6. Running the command a second time changes nothing.
 7. No source is ever left half written, and none is written unless I ask.
 8. Whichever way its conditions go, a split message shows one whole sentence.
@@ -54,7 +54,8 @@ None.
 - A value that may be a list or an object is passed as `"" + value` if a later insert could change
   its text, as a call could, or an assignment to a field or to a variable that functions share.
 - Statements in a row that add to one variable become one message, if nothing else can see or
-  replace the unfinished text. One that ends with a line break ends the message.
+  replace the unfinished text. One that ends with a line break ends the message. Names that are declared
+  after the variable, as in `var m = "A", i;`, follow the whole message, with the comments among them.
 - If a variable certainly holds a literal that starts or ends with a space, that's copied into the
   message that it's glued to. Its assignment stays, and a note says so.
 - A *phrase* is a variable that's declared outside any function with one such literal. It's copied in

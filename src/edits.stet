@@ -39,13 +39,17 @@ pub fn wrap(program: Program, sentence: Sentence, translator: Str) -> List<Edit>
     )
 
     span = Span { start, end: insert.span.start }
-    edits.push(Edit { span, text: "{pending},{spacing(file, span)}{insert.passing.prefix}" })
+    edits.push(Edit {
+      span,
+      text: "{pending},{spacing(file, span, sentence.tail)}{insert.passing.prefix}",
+    })
+
     start = insert.span.end
     pending = insert.passing.suffix
   }
 
   span = Span { start, end: sentence.span.end }
-  edits.push(Edit { span, text: "{pending}{comments(file, span)})" })
+  edits.push(Edit { span, text: "{pending}{comments(file, span, sentence.tail)})" })
   edits
 }
 
@@ -54,17 +58,19 @@ fn originals(program: Program, sentence: Sentence) -> Text {
 }
 
 // Returns what goes between a comma and the next insert, in place of the code in `replaced`.
-fn spacing(file: File, replaced: Span) -> Text {
-  kept = comments(file, replaced)
+fn spacing(file: File, replaced: Span, tail: Span?) -> Text {
+  kept = comments(file, replaced, tail)
   if kept == kept.trim_end() { "{kept} " } else { kept }
 }
 
-// Returns the comments in `replaced`, with a line break after each that needs one.
-fn comments(file: File, replaced: Span) -> Text {
+// Returns the comments in `replaced`, with a line break after each that needs one. Those in a
+// sentence's tail stay with it.
+fn comments(file: File, replaced: Span, tail: Span?) -> Text {
   var kept = ""
   first = file.comments.partition_point(comment => comment.start < replaced.start)
   for comment in file.comments[first..] {
     if comment.start >= replaced.end { break }
+    if tail is some(names) and names.start <= comment.start < names.end { continue }
     spelling = comment.of(file.source.text)
     kept.add(if kept == kept.trim_end() { " {spelling}" } else { spelling })
     if spelling.starts_with("//") {

@@ -3,22 +3,29 @@ part of edits
 
 // The sentences are those of one file, each before any that's inside it.
 pub fn wrap_each(program: Program, in_file: [Sentence], translator: Str) -> List<Edit> {
-  var edits = List<Edit>(), rest = in_file
+  var edits = List<Edit>(), tails = List<Edit>(), rest = in_file
   while rest.first() is some(sentence) {
     rest = rest[1..]
+    file = program.files[sentence.whole.file]
+    tail = sentence.tail.map(names => names.of(file.source.text)) else ""
     if sentence.split is some(split) {
       inside = rest.partition_point(next => next.span.start < sentence.span.end)
       inner = in_order(wrap_each(program, rest[..inside], translator))
-      var copier = Copier { program, file: program.files[sentence.whole.file], translator, inner }
+      var copier = Copier { program, file, translator, inner }
       ending = if sentence.span.end > sentence.whole.span.end { ";" } else { "" }  // of an `if`
-      edits.push(Edit { span: sentence.span, text: copier.whole(sentence.span, split) + ending })
+      edits.push(Edit { span: sentence.span, text: copier.whole(sentence, split) + tail + ending })
       rest = rest[inside..]
     } else {
       edits.append(wrap(program, sentence, translator))
+      end = sentence.span.end
+      if tail != "" {
+        tails.push(Edit { span: Span { start: end, end }, text: tail })
+      }
     }
   }
 
-  edits
+  // The tails come last, since a call in a sentence's last insert may be closed at the same place.
+  edits + tails
 }
 
 type Copier {
@@ -30,14 +37,15 @@ type Copier {
 }
 
 // Comments that aren't in any code that's copied go at the end.
-fn Copier.whole(edit self, span: Span, split: Split) -> Text {
+fn Copier.whole(edit self, sentence: Sentence, split: Split) -> Text {
+  span = sentence.span
   var text = @form(split.form, split.outcomes, is_grouped: split.is_operand), start = span.start
   for code in @copied.keys().sorted_by(code => code.start) {
-    text.add(comments(@file, Span { start, end: code.start }))
+    text.add(comments(@file, Span { start, end: code.start }, sentence.tail))
     start = code.end
   }
 
-  text + comments(@file, Span { start, end: span.end })
+  text + comments(@file, Span { start, end: span.end }, sentence.tail)
 }
 
 fn Copier.form(edit self, form: Form, outcomes: [Sentence], is_grouped: Bool) -> Text {

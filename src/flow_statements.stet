@@ -9,7 +9,7 @@ fn Tracer.statement(edit self, statement: Statement) {
     :evaluate(expr) if expr.kind is :call(callee, arguments) =>
       @call(expr, callee, arguments, is_statement: true)
     :evaluate(expr) => @visit(expr)
-    :declare(assignments) => for assignment in assignments { @visit(assignment) }
+    :declare(assignments, _) => for assignment in assignments { @visit(assignment) }
     :block(block) => @block(block)
     :branch(branches, otherwise, _) => @branch(branches, otherwise)
     :repeat(repetition) => @repeat(repetition, none)

@@ -112,7 +112,7 @@ test "every kind of statement" {
 
   expect program.blocks[program.files[0].body].statements is [
     :evaluate(_),
-    :declare([_]),
+    :declare([_], some(_)),
     :branch([_, _], some(_), _),
     :repeat(_),
     :repeat(_),

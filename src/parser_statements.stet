@@ -56,7 +56,7 @@ fn Parser.before_semicolon(edit self) -> Statement {
     return :repeat(Loop { condition: @parenthesized(), body, runs_body_first: true })
   }
 
-  if @is_at_declaration() { return :declare(@declarations()) }
+  if @is_at_declaration() { return @declaration() }
   if @optional_expression() is some(expr) { :evaluate(expr) } else { :block(@add_block([])) }
 }
 
@@ -73,9 +73,9 @@ fn Parser.parenthesized(edit self) -> ExprId {
 
 fn Parser.is_at_declaration(self) -> Bool { @spelling() is "var" | "let" | "const" }
 
-// Returns an assignment for each variable that gets a value. A `let` always starts afresh, while a
+// It has an assignment for each variable that gets a value. A `let` always starts afresh, while a
 // `var` with no value keeps the one that it had.
-fn Parser.declarations(edit self) -> List<ExprId> {
+fn Parser.declaration(edit self) -> Statement {
   is_var = @word() == "var"
   var assignments = List<ExprId>()
   loop {
@@ -89,8 +89,13 @@ fn Parser.declarations(edit self) -> List<ExprId> {
       assignments.push(@add(start, :assign(:set, target, nothing)))
     }
 
-    if not @eat(",") { return assignments }
+    if not @eat(",") { break }
   }
+
+  last = assignments.last() else return :declare([], none)
+  end = @program.exprs[last].span.end
+  tail: Span? = if end < @end_of_last() { Span { start: end, end: @offset() } } else { none }
+  :declare(assignments, tail)
 }
 
 // A `var` belongs to its whole function, and any other name to its block.
@@ -140,7 +145,7 @@ fn Parser.counting_loop(edit self) -> Statement {
   if @is_at_declaration() {
     statements.push(@statement())
   } else {
-    statements.push(:declare(@expressions_until(";")))
+    statements.push(:declare(@expressions_until(";"), none))
   }
 
   condition = @optional_expression()

@@ -74,7 +74,7 @@ fn declarations(program: Program, shared: Set<Variable>) -> Map<ExprId, Declarat
   var found = Map<ExprId, Declaration>()
   for block: BlockId, _ in program.blocks {
     for statement in block.statements {
-      :declare(assignments) = statement else continue
+      :declare(assignments, _) = statement else continue
       for assignment in assignments {
         :assign(:set, target, value) = assignment.kind else continue
         literal = program.without_parentheses(value)

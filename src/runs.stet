@@ -1,5 +1,6 @@
 // Finds statements in a row that build up one variable, as in `m = "Copied "; m += count;`.
 import ./flow { Flow, node }
+import ./source { Span }
 import ./syntax { BlockId, ExprId, Program, Statement, Variable }
 
 // `operands` are what the assignment gives to its variable, or adds to it. If it adds, `extends` is
@@ -11,6 +12,7 @@ pub data Step {
   operands: List<ExprId>,
   extends: ExprId?,
   test: Test? = none,
+  tail: Span? = none,  // the names that its statement goes on to declare
 }
 
 // The `if` statement that a step is the first branch of.
@@ -34,7 +36,7 @@ pub fn find(program: Program, graph: Flow) -> List<List<Step>> {
     var run = List<Step>()
     for statement in block.statements {
       step = as_step(program, statement)
-      continues = statement is not :declare(_)
+      continues = statement is not :declare(_, _)
         and step is some(adding)
         and run.last() is some(last)
         and only_adds_to(program, adding, last.variable)
@@ -65,7 +67,9 @@ fn finish(edit run: List<Step>, edit runs: List<List<Step>>) {
 fn as_step(program: Program, statement: Statement) -> Step? {
   assignment = match statement {
     :evaluate(expr) => expr
-    :declare(assignments) => try assignments.last()
+    :declare(assignments, tail) => {
+      return Step { ..try as_step(program, :evaluate(try assignments.last())), tail }
+    }
     :branch([branch], otherwise, end) => {
       other: Step? = if otherwise is some(block) { try only_step(program, block) } else { none }
       test = Test { condition: branch.condition, otherwise: other, end }

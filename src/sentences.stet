@@ -17,6 +17,7 @@ pub data Sentence {
   whole: ExprId,
   otherwise: ExprId? = none,  // has it instead, if the last statement's `else` is taken
   span: Span,
+  tail: Span? = none,  // is in the span but no part of it, as in `var m = "A", i; m += b`
   parts: List<Part> = [],
   literals: List<Literal> = [],
   split: Box<Split>? = none,
@@ -208,7 +209,8 @@ fn Finder.add_steps(edit self, steps: [Step]) {
   last = steps[steps.size - 1]
   span = Span { start: steps[0].value.span.start, end: last.test?.end else last.value.span.end }
   otherwise = last.test?.otherwise?.assignment
-  @add_sentence(Sentence { whole: last.assignment, otherwise, span }, pieces, first_absorbed)
+  empty = Sentence { whole: last.assignment, otherwise, span, tail: steps[0].tail }
+  @add_sentence(empty, pieces, first_absorbed)
 }
 
 // Returns how many of the steps can be joined into the first, counting itself.

@@ -53,7 +53,9 @@ pub data Block { statements: List<Statement>, end: Size }
 
 pub type Statement =
   | evaluate(ExprId)
-  | declare(List<ExprId>)  // the assignments of a declaration, or the start of a `for`
+  // The assignments of a declaration, or the start of a `for`. `tail` is the `, b` of
+  // `var a = 1, b`.
+  | declare(List<ExprId>, tail: Span?)
   | block(BlockId)
   | branch(List<Branch>, otherwise: BlockId?, end: Size)
   | repeat(Loop)
