@@ -64,6 +64,13 @@ test "if any input is bad, nothing is written" with scenarios {
   })
 }
 
+test "a `return` whose value is on the next line is refused" with scenarios {
+  with_tool(() => {
+    write_file("b.js", "var m = 'Kept ';\nif (c) return\nm = 'Deleted ';\nshow(m + n);\n")
+    expect run_command("-f lists b.js") == refusal("b.js:3:1: expected `;`")
+  })
+}
+
 test "whatever fails, a source is the old one or the new one" with scenarios {
   with_tool(() => check_all_or_nothing("-wf lists a.js"))
 }
