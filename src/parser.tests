@@ -138,6 +138,42 @@ test "syntax that isn't understood is refused, and not skipped" {
   ) fails scan.ParseError { .. }
 }
 
+// Each space is between two tokens.
+const spaced_out = `function f ( a , b ) { var c = a + b , d ; let e = [ c , { x : - 1 } ] ; `
+  + `if ( a ) return ; else if ( b ) return c = "A" ; else return ( e . x ) [ 0 ] ( 1 ) ; `
+  + `while ( a ) { break ; } do continue ; while ( ! a ) ; for ( c of e ) return - c ; `
+  + `switch ( a ) { case 1 : return f ( ) ; default : return a ? b : function ( ) { } ; } `
+  + `try { return [ a ] ; } catch ( g ) { return { x : g } ; } finally { return 1 ; } }`
+
+test "a gap between two tokens is refused just where JavaScript would then read other code" {
+  gap = each(
+    "\n",
+    "\r",
+    "\r\n",
+    "\t\x0c",
+    " /* a */ ",
+    " // a\n",
+    " /* \n */ ",
+    "/*\r*/",
+    " /* a */\n/* b */ ",
+    " /* \u{2028} */ ",
+    " /* \u{2029} */ ",
+  )
+  for at, byte in spaced_out.bytes {
+    if byte != ' ' { continue }
+    text = spaced_out[..at] + gap + spaced_out[at + 1..]
+    var refusal: Text? = none
+    _ = parse(text) catch error { refusal = error.message }
+    expected: Text? = if reader.split(text) == reader.split(spaced_out) {
+      none
+    } else {
+      "expected `;`"
+    }
+
+    expect (text, refusal) == (text, expected)
+  }
+}
+
 // Numbers the variables named x in the order that they appear, and gives each x its number.
 fn meanings_of_x(text: Str) -> List<Int> {
   program = parse(text)

@@ -61,15 +61,31 @@ pub fn declared_names(text: Str) -> List<Text> {
   take reader.declared
 }
 
-fn split(text: Str) -> List<Text> {
-  var tokens = List<Text>(), rest = text.trim_start()
+pub fn split(text: Str) -> List<Text> {
+  var tokens = List<Text>(), rest = text.trim_start(), end_of_last = 0
   while not rest.is_empty() {
     size = token_size(rest)
-    if not rest.starts_with("//") and not rest.starts_with("/*") { tokens.push(rest[..size]) }
+    if not rest.starts_with("//") and not rest.starts_with("/*") {
+      start = text.size - rest.size
+      if tokens.last() is some(last) and implies_semicolon(last, text[end_of_last..start], rest) {
+        tokens.push(";")
+      }
+
+      tokens.push(rest[..size])
+      end_of_last = start + size
+    }
+
     rest = rest[size..].trim_start()
   }
 
   tokens
+}
+
+// JavaScript allows no line break after these words, even in a comment, and so puts a `;` there.
+fn implies_semicolon(word: Str, gap: Str, rest: Str) -> Bool {
+  word is "return" | "break" | "continue"
+    and gap.chars.any(char => Int(char) is 0xa | 0xd | 0x2028 | 0x2029)
+    and not rest.starts_with(";")
 }
 
 fn token_size(rest: Str) -> Int {
