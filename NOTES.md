@@ -119,6 +119,7 @@ None.
   one such `eval`. `window.eval`, `eval.call` and `eval.apply` count too. Text that's given
   straight to a display function is still wrapped, unless that function puts it in such a variable,
   or a held string has the same words.
+- A `return` with a line break before its value, even in a comment, is refused as a missing `;`.
 - A source is refused if it has an escape other than `\n \r \t \b \f \\ \" \' \/ \xHH \uHHHH`, nests
   more than several hundred deep, or chains some 4,000 calls or operators other than `+`.
 - `--write` saves one file at a time, and stops at one that was edited since it was read. Running it

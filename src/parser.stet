@@ -44,6 +44,11 @@ fn Parser.spelling(self) -> Str { @token().span.of(@text) }
 fn Parser.offset(self) -> Size { @token().span.start }
 fn Parser.end_of_last(self) -> Size { @tokens[@at - 1].span.end }
 
+// Whether there's a line break before the token, even one that's inside a comment.
+fn Parser.starts_line(self) -> Bool {
+  @text[@end_of_last()..@offset()].chars.any(char => char is '\n' | '\r' | '\u{2028}' | '\u{2029}')
+}
+
 fn Parser.eat(edit self, spelling: Str) -> Bool {
   if @spelling() != spelling { return false }
   @at += 1

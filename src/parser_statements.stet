@@ -48,7 +48,12 @@ fn Parser.statement(edit self) -> Statement {
 fn Parser.before_semicolon(edit self) -> Statement {
   if @eat("break") { return :exit_loop }
   if @eat("continue") { return :next_round }
-  if @eat("return") { return :leave(@optional_expression()) }
+
+  // JavaScript ends a `return` at a line break, so what's on the next line isn't its value.
+  if @eat("return") {
+    return :leave(if @starts_line() { none } else { @optional_expression() })
+  }
+
   if @eat("throw") { return :throw(@optional_expression()) }
   if @eat("do") {
     body = @body()
