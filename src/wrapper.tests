@@ -227,6 +227,20 @@ test "a note points out a fragment that was copied" {
     == [`a.js:1:28: note: "Saved {0}" has a copy of the text at a.js:1:13, which may now be unused`]
 }
 
+test "a fragment that's also shown alone isn't called unused, or a piece of its own copy" {
+  text = each(
+    `var w = "Please wait "; function f() { bar.setText(w); show(w + "for " + name); }`,
+    `var w = "Please wait ";                bar.setText(w); show(w + "for " + name);`,
+  )
+  expect run(text).report.notes
+    == [`a.js:1:61: note: "Please wait for {0}" has a copy of the text at a.js:1:9`]
+}
+
+test "a phrase that's deleted is reported as that" {
+  expect run(`var CANT = "Could not "; delete window.CANT; show(CANT + "open " + n);`).report.left
+    == [`a.js:1:12: not wrapped: "Could not " is deleted at a.js:1:33`]
+}
+
 test "a whole line, or a message that's only glued for the log, gets no note" {
   text = each(`m = "Done"; show(m); log("shown: " + m);`, `m = ""; if (c) m += "Done\n"; show(m);`)
   expect run(text).wrapped == 1 and run(text).report.notes == []
