@@ -25,7 +25,7 @@ None.
   only seems to be shown, such as e's in `alert(e && "Failed")`, or one that's replaced in a `try`
   that has a `finally`.
 - A string is also held if it goes where a comparison could hide: if it's returned, thrown, stored
-  in a field, indexed, has a method called on it, or is passed as an unlisted argument. So is one
+  in a field, indexed, deleted, has a method called on it, or is passed as an unlisted argument. So is one
   that's glued into a held string.
 - The same goes for a listed function's argument inside its body, except that it may be stored in a
   named field, or passed in a statement of its own to a global function that's never reassigned.
@@ -57,7 +57,8 @@ None.
   replace the unfinished text. One that ends with a line break ends the message. Names that are declared
   after the variable, as in `var m = "A", i;`, follow the whole message, with the comments among them.
 - If a variable certainly holds a literal that starts or ends with a space, that's copied into the
-  message that it's glued to. Its assignment stays, and a note says so.
+  message that it's glued to. Its assignment stays, and a note says so. The note adds that the literal
+  may now be unused, unless it's wrapped or reported itself.
 - A *phrase* is a variable that's declared outside any function with one such literal. It's copied in
   every function and source, and into each outcome, even one with no letters. `window.P` isn't
   replaced, since it may not be that variable.
@@ -76,7 +77,8 @@ None.
     `throw` that's outside any function, in any source but the last. It's then only copied into the
     rest of its block, apart from the `function f() {…}` statements there.
 - A wrapped piece that's still glued into a longer shown text gets a note, unless it ends a line. So
-  does an outcome, if its whole message is such a piece. Notes don't affect the exit code.
+  does an outcome, if its whole message is such a piece. A message that gets a copy of the piece doesn't
+  count. Notes don't affect the exit code.
 - A choice is a `?:` that's glued into a shown text. Each branch is a literal, glued text or another
   choice, and one has letters. Its message is split into a whole sentence for each outcome.
 - Among statements that are joined, `if (c) m += …;` is a choice too, with or without braces or

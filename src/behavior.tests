@@ -124,8 +124,9 @@ test "each copy of a phrase has a note that says where it came from" {
     text = generator.expand(`function f() { var m = x + q + E; S show(m); }`, depth: 1 + seed % 3)
     outcome = rewrite(["var p = \"phrase \";\nvar q = \" # \";", text])
     for (words, place) in [("phrase", "a.js:1:9"), ("#", "a.js:2:9")] {
-      expect outcome.texts[1].count(words)
-        == outcome.report.notes.count(note => note.contains("copy of the text at {place},"))
+      expect outcome.texts[1].count(words) == outcome.report.notes.count(note => {
+        note.trim_suffix(", which may now be unused").ends_with("copy of the text at {place}")
+      })
     }
   }
 }

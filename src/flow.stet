@@ -30,6 +30,7 @@ pub table UseKind | description: Str {
   evaluated       | "within reach of the `eval`"
   inspected       | "indexed or inspected"
   computed        | "used in arithmetic"
+  deleted         | "deleted"
   returned        | "returned or thrown"
   stored          | "stored in a field or an item"
   passed          | "passed as an unlisted argument"
@@ -112,10 +113,15 @@ proof fn found_along(
   if path.first() is some(first) { found_along(flow, nearest, path[1..], along, first.to, to) }
 }
 
+// Returns the graph in which nothing gets to the `dropped` nodes.
+pub fn Flow.without(self, dropped: Set<Node>) -> Flow {
+  Flow { ..self, edges: @edges.filter(edge => not dropped.has(edge.to)) }
+}
+
 // For each node, returns whether it may reach the screen once the `dropped` nodes are gone.
 pub fn Flow.shown_without(self, dropped: Set<Node>) -> List<Bool> {
-  rest = Flow { ..self, edges: @edges.filter(edge => not dropped.has(edge.to)) }
-  rest.nearest(@displayed, along: [:copied, :glued, :contained, :derived])
+  @without(dropped)
+    .nearest(@displayed, along: [:copied, :glued, :contained, :derived])
     .map(goal => goal is not none)
 }
 

@@ -91,6 +91,7 @@ fn Tracer.assign(edit self, id: ExprId, assignment: Assignment, target: ExprId, 
   match assignment {
     :append => for operand in [target, value] { @visit_into(operand, id, :glued) }
     :compute => for operand in [target, value] { @visit_as(operand, :computed) }
+    :delete => @visit_as(target, :deleted)
     :set => {
       if target.kind is :item(container, key) { @visit_item(target, container, key) }
       @visit_into(value, id, :copied)

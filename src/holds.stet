@@ -22,11 +22,11 @@ pub fn Holds.on(self, id: ExprId) -> Hold? { @by_node[node(id)] }
 type Danger = evaluated | examined | out_of_sight | handed_over | translated
 
 table danger(kind: UseKind, is_handover: Bool) -> Danger {
-  :evaluated         | _                                        => :evaluated
-  :compared or :key or :inspected or :computed or :returned | _ => :examined
-  :stored or :passed | false                                    => :out_of_sight
-  :stored or :passed | true                                     => :handed_over
-  :translated        | _                                        => :translated
+  :evaluated         | _     => :evaluated
+  :compared or :key or :inspected or :computed or :deleted or :returned | _ => :examined
+  :stored or :passed | false => :out_of_sight
+  :stored or :passed | true  => :handed_over
+  :translated        | _     => :translated
 }
 
 fn danger_of(use: Use) -> Danger { danger(use.kind, use.is_handover) }

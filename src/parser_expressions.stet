@@ -90,17 +90,18 @@ fn Parser.unary(edit self) -> ExprId {
   @at += 1
   operand = @unary()
   match operator {
-    "++" | "--" | "delete" => @add_step(start, operand)
+    "++" | "--" => @add_step(start, :compute, operand)
+    "delete" => @add_step(start, :delete, operand)
     "!" | "typeof" => @add(start, :operation(:probe, [operand]))
     else => @add(start, :operation(:arithmetic, [operand]))
   }
 }
 
-// `++`, `--` and `delete` are read like `-=`, since they too change their operand.
-fn Parser.add_step(edit self, start: Size, target: ExprId) -> ExprId {
+// `++`, `--` and `delete` are read as assignments, since they too change their operand.
+fn Parser.add_step(edit self, start: Size, how: Assignment, target: ExprId) -> ExprId {
   @make_target(target)
   amount = @add(start, :scalar)
-  @add(start, :assign(:compute, target, amount))
+  @add(start, :assign(how, target, amount))
 }
 
 fn Parser.postfix(edit self) -> ExprId {
@@ -113,7 +114,7 @@ fn Parser.postfix(edit self) -> ExprId {
       arguments = @expressions_until(")")
       left = @add(start, :call(left, arguments))
     } else if @eat("++") or @eat("--") {
-      return @add_step(start, left)
+      return @add_step(start, :compute, left)
     } else {
       return left
     }

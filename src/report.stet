@@ -35,7 +35,14 @@ fn Writer.explain(self, sentence: Sentence, obstacle: Obstacle) -> Text {
 fn Writer.notes(self, graph: Flow, decided: Plan) -> List<Text> {
   shown = graph.shown_without(Set())
   pieces = graph.edges.filter(edge => edge.kind is :glued and shown[edge.to]).map(edge => edge.from)
-  glued_at = graph.nearest(pieces, along: [:copied])
+
+  // A message that gets a copy of a fragment no longer reads its variable.
+  replaced = Set.of(decided.to_wrap.flat_map(sentence => sentence.replaced_reads()).map(node))
+  glued_at = graph.without(replaced).nearest(pieces, along: [:copied])
+  still_shown = Set.of(
+    decided.to_wrap.map(sentence => sentence.whole)
+      + decided.left.map(((sentence, _)) => sentence.whole)
+  )
 
   var subjects = List<read Sentence>()
   for sentence in decided.unsplit { subjects.push(sentence) }
@@ -50,7 +57,8 @@ fn Writer.notes(self, graph: Flow, decided: Plan) -> List<Text> {
     }
 
     for copied in sentence.literals.filter(original => original.read_at is not none) {
-      remark = "has a copy of the text at {@place_of(copied.id)}, which may now be unused"
+      clause = if still_shown.has(copied.id) { "" } else { ", which may now be unused" }
+      remark = "has a copy of the text at {@place_of(copied.id)}{clause}"
       notes.push(@line(sentence, "note", remark))
     }
 

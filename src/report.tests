@@ -66,3 +66,8 @@ test "a held string's reason says what the code does to it" {
     }
   }
 }
+
+test "a fragment is no piece of its copy's message for being in a branch that's never taken" {
+  expect run(`var w = "Wait "; show(w + (c ? (c ? "a" : w + "b") : "d"));`).report.notes
+    .all(note => note.contains("has a copy"))
+}

@@ -81,7 +81,7 @@ fn as_step(program: Program, statement: Statement) -> Step? {
   :assign(how, target, value) = assignment.kind else return none
   variable = try program.variable(target)
   match how {
-    :compute => none
+    :compute | :delete => none
     // `let m;` has no value for a sentence to take the place of.
     :set if value.span == assignment.span => none
     :append => Step { assignment, variable, value, operands: [value], extends: target }

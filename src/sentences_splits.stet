@@ -3,13 +3,15 @@ part of sentences
 
 // `repeated` is the code that would be written out twice. `lost` is that in branches which are
 // never taken, apart from bare names. `absorbed` has the expressions that the outcomes take the
-// place of. If there are too many outcomes, only the first few are here.
+// place of, and `unread` the names among them that no outcome reads. If there are too many
+// outcomes, only the first few are here.
 pub data Split {
   outcomes: List<Sentence>,
   form: Form,
   repeated: List<ExprId>,
   lost: List<ExprId>,
   absorbed: List<ExprId>,
+  unread: List<ExprId>,
   refusal: Refusal?,
   is_operand: Bool = false,  // as in `a || "b" + (c ? "d" : "e")`
 }
@@ -30,6 +32,15 @@ pub table Refusal  | reason: Str {
 const max_outcomes = 8
 
 pub fn Sentence.refusal(self) -> Refusal? { (try @split).refusal }
+
+// Returns the reads of variables that are gone once the sentence is wrapped.
+pub fn Sentence.replaced_reads(self) -> List<ExprId> {
+  if @split is some(split) {
+    split.unread
+  } else {
+    @literals.filter_map(literal => literal.read_at)
+  }
+}
 
 // A sentence with no split is its own only outcome.
 pub fn Sentence.outcomes(self) -> List<read Sentence> {
@@ -229,6 +240,10 @@ fn Finder.split(self, empty: Sentence, pieces: [Piece], first_absorbed: Size) ->
 
   if not outcomes.any(outcome => outcome.has_words()) { found.refuse(:drops_code) }
   code = pieces.flat_map(piece => piece.code())
+  absorbed = List.filled_by(
+    @absorbed.size - first_absorbed,
+    index => @absorbed.key_at(first_absorbed + index),
+  )
 
   Sentence {
     ..@fill(empty, pieces),
@@ -238,10 +253,8 @@ fn Finder.split(self, empty: Sentence, pieces: [Piece], first_absorbed: Size) ->
       form,
       repeated,
       lost: code.filter(id => not found.copies.has(id) and id.kind is not :name(_)),
-      absorbed: List.filled_by(
-        @absorbed.size - first_absorbed,
-        index => @absorbed.key_at(first_absorbed + index),
-      ),
+      absorbed,
+      unread: absorbed.filter(id => id.kind is :name(_) and not found.copies.has(id)),
       refusal: found.refusal,
     }),
   }

@@ -44,7 +44,7 @@ pub type Operator =
   | probe  // ! and typeof, whose answers don't depend on a string's words
   | arithmetic
 
-pub type Assignment = set | append | compute
+pub type Assignment = set | append | compute | delete
 pub data Entry { key: ExprId, value: ExprId }
 pub data Function { name: Text?, scope: ScopeId, parameters: List<ExprId>, body: BlockId }
 
