@@ -122,6 +122,21 @@ test "a phrase is held by `eval`, or with a label that's compared" {
   expect run([text]).texts == [text] and run([text]).report.left.size == 1
 }
 
+test "a phrase that's named in code isn't copied, and another is" {
+  (call, name) = each(
+    (`setInterval("CANT = other()", 9);`, "setInterval"),
+    (`var swap = new Function("CANT = other()");`, "Function"),
+  )
+  text = cant + `var NO = "There is no "; ` + call + ` function open(name) { @ }`
+  outcome = run([text.replace("@", `show(CANT + "open " + name); show(NO + "file " + name);`)])
+  expect outcome.texts[0] == text.replace(
+    "@",
+    `show(tr("{0}open {1}", CANT, name)); show(tr("There is no file {0}", name));`,
+  )
+  expect outcome.report.left is [line]
+    and line.contains("\"Could not \" is within reach of the `{name}`")
+}
+
 test "a text that's put together from a phrase and compared holds its namesake" {
   text = cant + `b.setText("Could not open"); function f() { b.getText() == CANT + "open"; }`
   expect run([text]).texts == [text] and run([text]).report.left.size == 1

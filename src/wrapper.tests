@@ -327,6 +327,14 @@ test "a variable that `eval` can reach is held, and text that's shown directly i
     == ["a.js:1:24: not wrapped: \"Stop\" is within reach of the `eval` at a.js:1:59"]
 }
 
+test "a global that's named in a timer's code is held, and another isn't" {
+  text = `var m = "Quick", time = "Done"; show(m); show(time); `
+    + `setTimeout("if (m == z) go(" + id + ", timer)", 9);`
+  expect run(text).texts[0] == text.replace(`"Done"`, `tr("Done")`)
+  expect run(text).report.left
+    == ["a.js:1:9: not wrapped: \"Quick\" is within reach of the `setTimeout` at a.js:1:54"]
+}
+
 test "a glued label that's compared whole is held, with the strings in it" {
   text = """
     var verb = k ? "Save" : "Close";
