@@ -171,6 +171,13 @@ test "programs that call `eval` keep every rule" {
   expect totals.wrapped > 3000 and totals.left > 1000
 }
 
+test "programs that give code to a timer or to `Function` keep every rule" {
+  set_time_limit(120s)
+  files: List<Text> = [`var p = "W "; S S show(a);`, `function g() { show(p + b + "W"); } g();`]
+  totals = check_programs(grammars.timing, files, count: 4000)
+  expect totals.wrapped > 4000 and totals.left > 1000 and totals.copies > 1000
+}
+
 // Each makes the whole label one message, with letters of its own.
 const labels: List<Text> = [
   `pane.setText(A + " W");`,

@@ -145,6 +145,22 @@ const eval_statements: List<Text> = [
   `{ let a = A; let c = A; S show(a + c); }`,
 ]
 
+// For programs that give code to a timer or to `Function`, in which p may be a phrase.
+pub const timing = Grammar {
+  atoms: atoms + ["p", "p"],
+  expressions,
+  statements: statements + eval_statements[2..] + timer_statements,
+}
+
+const timer_statements: List<Text> = [
+  `setTimeout("V == 1;", 9);`,
+  `G.setTimeout("other(" + 1 + ");\nkeys[V];", 9);`,
+  `setInterval("V = 2;", 9);`,
+  `G["setInterval"](("other(1);" + (next() ? "p = 2;" : "V += 1;")), 9);`,
+  `Function("x", "p += x; window.V < 1;");`,
+  `a += A + !G.Function("V = list;");`,
+]
+
 // The gluing programs, with other ways to spell a variable.
 fn with_other_names(names: [Str]) -> Grammar {
   uses = ["@ = E;", "@ = A;", "@ += A;", "@ == 1;", "keys[@];", "show(@);", "a += (@ = A);"]

@@ -312,3 +312,42 @@ test "`eval` holds no variable that's out of scope" {
   )
   expect reason(code) == "free"
 }
+
+test "a literal is code if it's given to a timer or to `Function`, alone or glued" {
+  call =
+    each(`setTimeout(@, 9)`, `setInterval(@)`, `Function(@)`, `Function("a", @)`, `Function(@, "")`)
+  before = each("", "new ", "window.", "new window.", "globalThis.", "this.")
+  code = each(
+    `"m"`,
+    `'if (o.m==z)\ngo()'`,
+    `"go();\n\x6d++"`,
+    `"go(" + n + ", m" + n`,
+    `(n + ("m" + "2"))`,
+    `"go(" + (c ? "1" : n || "m") + ")"`,
+  )
+  expect reason_after(before + call.replace("@", code) + ";") == "evaluated"
+}
+
+test "code names a global in a row of literals too, and even where it's shadowed" {
+  expect reason(`var mode = "Save"; setTimeout("mo" + "de == z");`) == "evaluated"
+  expect reason_after(`function f(m) { (setTimeout)("m == z"); }`) == "evaluated"
+}
+
+test "code holds no local, and no global that it doesn't name as a whole word" {
+  expect reason(`function f() { var m = "Save"; setTimeout("m == z"); }`) == "free"
+  expect reason_after(`setTimeout("am == m2 + m_ + $m + ém + M");`) == "free"
+}
+
+test "no other literal is code" {
+  code = each(
+    `setTimeout(f, 9, "m");`,
+    `setTimeout(f("m"));`,
+    `setTimeout(function () { log("m"); });`,
+    `setTimeout(k == "m" ? f : g);`,
+    `var code = "m == z"; setTimeout(code);`,
+    `clock.setTimeout("m");`,
+    `later("m == z");`,
+    `setTimeout();`,
+  )
+  expect reason_after(code) == "free"
+}

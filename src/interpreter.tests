@@ -361,6 +361,9 @@ fn Machine.call(edit self, callee: Expr, arguments: [Expr], scope: ScopeId) -> V
     "crash" => fail Jump.thrown(:number(0))
     "eval" if callee is :name(_) => @run_all(reader.read_source(texts[0].text), scope)
     "eval" if this is :window => @run_all(reader.read_source(texts[0].text), global)
+    // A timer may fire at any time, and a new function be called, so their code is run at once.
+    "setTimeout" | "setInterval" => @run_all(reader.read_source(texts[0].text), global)
+    "Function" => @run_all(reader.read_source(texts[texts.size - 1].text), global)
     "setText" => @label = values[0]
     "getText" => return @label
     "bind" => return this
@@ -442,6 +445,8 @@ test "it notices a translation that's examined, by any route" {
     "m.length;",
     "pane.setText(m); pane.getText() == 1;",
     `(function (n) { eval("n == 1;"); })(m);`,
+    `(function (m) { setTimeout("m == 1;", 9); })(1);`,
+    `Function("n", "keys[m];");`,
     "function f(a, b) \{ a = m; arguments[1] = arguments[0]; b == 1; } f(1, 1);",
     "window.n = this.m; n == 1;",
     "[m] < 1;",
