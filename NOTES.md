@@ -106,7 +106,7 @@ None.
   reported.
 - A variable that several functions or files share may hold any value that's ever assigned to it. So
   no text is copied from it, unless it's a phrase, and its statements aren't joined. The same goes for
-  one that's reached through `window`, `arguments` or `eval` anywhere.
+  one that's reached through `window`, `arguments`, `eval` or code in a string anywhere.
 - `window.m` and `window["m"]` may read or assign the global `m`, and `window[k]` any global. So may
   `globalThis`, and `this` outside any function. These go by spelling, even where `window` is a
   parameter. They're fields too, so a string that's assigned that way is held as stored.
@@ -121,6 +121,10 @@ None.
   one such `eval`. `window.eval`, `eval.call` and `eval.apply` count too. Text that's given
   straight to a display function is still wrapped, unless that function puts it in such a variable,
   or a held string has the same words.
+- A literal is code if, alone or glued, it's the first argument of `setTimeout` or `setInterval`, or any
+  argument of `Function`. That goes by spelling, with or without `new` or `window.`, and a branch of
+  `?:`, `||` or `&&` there counts. Each global that it names as a whole word, or that a row of such
+  literals does, may be compared or assigned there, as by `eval`. The report names that call.
 - A `return` with a line break before its value, even in a comment, is refused as a missing `;`.
 - A source is refused if it has an escape other than `\n \r \t \b \f \\ \" \' \/ \xHH \uHHHH`, nests
   more than several hundred deep, or chains some 4,000 calls or operators other than `+`.

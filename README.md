@@ -69,7 +69,8 @@ argument, list it under `display`.
 A variable needn't be reached by its name. `window.m` and `window[k]` may read or assign a global, as
 may `globalThis`, and `this` outside any function. `arguments` may read or assign its function's
 parameters. A call of `eval` may compare or assign all that's in scope, so one `eval` anywhere holds
-the strings in every global. NOTES.md has the exact rules.
+the strings in every global. A literal that's given as code to `setTimeout`, `setInterval` or
+`Function` does the same for just the globals that it names. NOTES.md has the exact rules.
 
 If a listed function is defined in the sources, its argument is followed on through calls, fields
 and `arguments`, to see whether it's compared. The function may hand it to the toolkit by setting a
@@ -90,6 +91,9 @@ other unlisted call holds the string, so list that one too if it only shows or l
 - Code that's given to `eval` is taken to do no more than compare or assign variables. So the command
   misses `eval("pane.text == z")` after a listed function has set that field, an `eval` that replaces
   a function, and `run = eval; run("m == z")`.
+- Code for `setTimeout`, `setInterval` or `Function` is only read if its literal is written in that
+  call. Code that arrives in a variable, as in `s = "m == z"; setTimeout(s, 9)`, or that goes to another
+  function, is missed.
 - To tell whether a phrase is set, the command assumes that no call fails while the sources load, and
   that the toolkit neither assigns the phrase nor calls a function by its name before they're loaded.
   It also misses an assignment or a call by another name for `window`, as in `self.CANT = x`, and a

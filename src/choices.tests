@@ -312,7 +312,7 @@ test "a branch that's never taken is dropped, unless a second run would miss it"
     `v = k || 1; show(v); show(c ? tr("Ab") : tr("A"));`,
     total: 2,
   )
-  first = run(text.replace("@", each("(v == z)", `other("Stop")`, "eval(s)")))
+  first = run(text.replace("@", each("(v == z)", `other("Stop")`, "eval(s)", `setTimeout("$")`)))
   expect first.report.notes.any(
     note => note.contains("not split, since a branch that's never taken")
   )

@@ -1,4 +1,5 @@
 // The graph of where a program's values go. Each expression is the node with its own number.
+import ./code_strings
 import ./functions { Functions, Listing }
 import ./reach
 import ./slots { Slots }
@@ -27,7 +28,7 @@ pub data Edge { from: Node, to: Node, kind: EdgeKind }
 pub table UseKind | description: Str {
   compared        | "compared"
   key             | "used as a key"
-  evaluated       | "within reach of the `eval`"
+  evaluated       | "within reach of the"
   inspected       | "indexed or inspected"
   computed        | "used in arithmetic"
   deleted         | "deleted"

@@ -146,6 +146,18 @@ fn Tracer.call_eval(edit self, callee: ExprId) {
   @link_all(values, [node(callee)], :relayed)
 }
 
+// Code in a string may do the same to each global that it names.
+fn Tracer.run_code(edit self, callee: ExprId, names: Set<Text>) {
+  if names.is_empty() { return }
+
+  @mark(callee, :evaluated)
+  for name in names {
+    value = @new_node()
+    @read_shared(syntax.global(name), value)
+    @flow.edges.push(Edge { from: value, to: node(callee), kind: :relayed })
+  }
+}
+
 // One `eval` is enough to hold a variable, so each is only returned once. A global that's shadowed
 // can still be reached through `window`.
 fn Tracer.newly_reached(edit self, scope: ScopeId, from: ScopeId) -> List<Text> {

@@ -117,6 +117,7 @@ fn Tracer.call(edit self, id: ExprId, callee: ExprId, arguments: [ExprId], is_st
   @visit_into(callee, id, :derived)
   @mark(callee, :passed)
   if @program.is_eval(callee) { @call_eval(callee) }
+  @run_code(callee, code_strings.words(@program, id))
   name = @program.dotted_name(callee)
   listing = @functions.of_callee(@program, callee)
   is_handover = is_statement and listing is none and @is_global_function(callee)

@@ -362,8 +362,10 @@ fn Machine.call(edit self, callee: Expr, arguments: [Expr], scope: ScopeId) -> V
     "eval" if callee is :name(_) => @run_all(reader.read_source(texts[0].text), scope)
     "eval" if this is :window => @run_all(reader.read_source(texts[0].text), global)
     // A timer may fire at any time, and a new function be called, so their code is run at once.
-    "setTimeout" | "setInterval" => @run_all(reader.read_source(texts[0].text), global)
-    "Function" => @run_all(reader.read_source(texts[texts.size - 1].text), global)
+    "setTimeout" | "setInterval" | "Function" if callee is :name(_) or this is :window => {
+      code = texts[if name == "Function" { texts.size - 1 } else { 0 }]
+      @run_all(reader.read_source(code.text), global)
+    }
     "setText" => @label = values[0]
     "getText" => return @label
     "bind" => return this

@@ -33,6 +33,17 @@ pub fn tokens(text: Str) -> List<Token> {
 
 pub fn is_word_char(char: Char) -> Bool { char is '0'..='9' | '_' | '$' or unicode.is_letter(char) }
 
+// Returns the whole words in any text, even one that isn't valid code.
+pub fn words(text: Str) -> List<Text> {
+  var input = scan.new(text), found = List<Text>()
+  loop {
+    _ = input.eat_chars_while(char => not is_word_char(char))
+    word = input.eat_chars_while(is_word_char)
+    if word.is_empty() { return found }
+    found.push(word)
+  }
+}
+
 fn read_token(edit input: scan.Scanner) -> TokenKind {
   first = input.peek() else return :end
   if first is '"' | '\'' { return :string(literal.read(edit input)) }

@@ -1,4 +1,5 @@
 // Decides which sentences to wrap, and what to tell a person about.
+import ./code_strings
 import ./flow { Edge, Flow, Use, node }
 import ./functions { Functions }
 import ./holds { Hold, Holds }

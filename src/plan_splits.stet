@@ -85,7 +85,10 @@ fn Planner.dropping_a_use(self, splits: [read Sentence]) -> List<ExprId> {
   dropping
     .filter(sentence => {
       sentence.split is some(split) and split.lost.any(code => @program.has(code, id => {
-        has_words[node(id)] or id.kind is :function(_) | :assign(_, _, _) or @program.is_eval(id)
+        has_words[node(id)]
+          or id.kind is :function(_) | :assign(_, _, _)
+          or @program.is_eval(id)
+          or not code_strings.words(@program, id).is_empty()
       }))
     })
     .map(sentence => sentence.whole)

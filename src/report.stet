@@ -1,6 +1,7 @@
 // Words what a person has to handle, or may want to look at.
 import scan
-import ./flow { Flow, node }
+import ./code_strings
+import ./flow { Flow, Use, node }
 import ./literal
 import ./plan { Obstacle, Plan }
 import ./sentences { Sentence }
@@ -24,12 +25,17 @@ type Writer { program: read Program, lines: [scan.LineIndex], translator: Str }
 
 fn Writer.explain(self, sentence: Sentence, obstacle: Obstacle) -> Text {
   reason = match obstacle {
-    :held(hold) => "{hold.tie.subject} {hold.use.kind.description} at {@place_of(hold.use.value)}"
+    :held(hold) => "{hold.tie.subject} {@describe(hold.use)} at {@place_of(hold.use.value)}"
     :translator_hidden => "is where `{@translator}` means something else"
     :run_by_translator => "is in code that `{@translator}` may run"
   }
 
   @line(sentence, "not wrapped", reason)
+}
+
+fn Writer.describe(self, use: Use) -> Text {
+  if use.kind is not :evaluated { return use.kind.description }
+  "{use.kind.description} `{code_strings.runner(@program, use.value) else "eval"}`"
 }
 
 fn Writer.notes(self, graph: Flow, decided: Plan) -> List<Text> {
