@@ -99,6 +99,28 @@ test "a phrase that's shown alone is wrapped too, and a whole word remains a pla
   expect outcome.wrapped == 3 and outcome.report.left == []
 }
 
+test "text that may run before `tr` is loaded is left, and its phrase is still copied" {
+  words = """
+    var WAIT = "Please wait ", TITLE = "Disk tidy";
+    function hello() \{ show("Hello"); }
+    hello();
+    function busy(n) \{ show(WAIT + "for " + n); }
+    """
+  main = `function tr(s) { return s; } bar.setText(WAIT); show(TITLE); show("Ready"); busy(3);`
+  outcome = run([words, main])
+  expect outcome.texts == [
+    words.replace(`WAIT + "for " + n`, `tr("Please wait for {0}", n)`),
+    main.replace(`"Ready"`, `tr("Ready")`),
+  ]
+  expect outcome.report.left == [
+    "0.js:1:12: not wrapped: \"Please wait \" may run before `tr` is loaded",
+    "0.js:1:36: not wrapped: \"Disk tidy\" may run before `tr` is loaded",
+    "0.js:2:25: not wrapped: \"Hello\" may run before `tr` is loaded",
+  ]
+  expect outcome.report.notes
+    == [`0.js:4:25: note: "Please wait for {0}" has a copy of the text at 0.js:1:12`]
+}
+
 test "a held phrase isn't copied, and is reported" {
   (use, reason) = each(
     ("kind == TAG", "is compared"),
