@@ -16,6 +16,7 @@ fn broken_rule(texts: [Text], outcome: Outcome) -> Str? {
   after = observe(rewritten)
   if after.calls != before.calls { return "its texts or its calls changed" }
   if after.examined_a_translation { return "a translation is compared or used as a key" }
+  if after.translated_too_early { return "it calls `tr` before that's defined" }
   report = outcome.report.left.join("\n")
   if after.bare_words_shown.any(word => not report.contains(word)) {
     return "shown words were neither wrapped nor reported"
@@ -111,6 +112,23 @@ test "programs with phrases in globals keep every rule" {
   )
   totals = check_programs(grammars.phrasing, files, count: 3000)
   expect totals.copies > 3000 and totals.left > 1000
+}
+
+test "programs that define the translation call part way through keep every rule" {
+  set_time_limit(120s)
+  definition = each(
+    `function tr(t) { return t; }`,
+    `var tr = function (t) { return t; };`,
+    `(function () { window.tr = function (t) { return t; }; })();`,
+  )
+  files: List<Text> = [
+    `var p = "W "; S function g() { show(p + A + "W"); } function h(a) { S } S`,
+    "S {definition} S g(); h(1);",
+    "S o.run(); f();",
+  ]
+
+  totals = check_programs(grammars.starting, files, count: 1200)
+  expect totals.wrapped > 1200 and totals.left > 1200 and totals.copies > 500
 }
 
 test "each copy of a phrase has a note that says where it came from" {

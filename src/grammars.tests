@@ -123,6 +123,13 @@ const phrase_changes: List<Text> = [
   `try { crash(); } catch (p) { S }`,
 ]
 
+// The same, with calls that are written in strings.
+pub const starting = Grammar {
+  ..phrasing,
+  statements: phrasing.statements
+    + [`eval("g();");`, `setTimeout("h(1);", 9);`, `Function("o.run(); f();");`],
+}
+
 // For programs that start with `counter`, whose text changes with a variable.
 pub const counting = Grammar { atoms: atoms + counting_atoms, expressions, statements }
 

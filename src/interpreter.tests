@@ -30,6 +30,7 @@ type Jump = exit_loop | next_round | returned(Value) | thrown(Value) | out_of_fu
 pub data Observed {
   calls: List<Text> = [],
   examined_a_translation: Bool = false,
+  translated_too_early: Bool = false,  // before the sources' own `tr` was defined
   bare_words_shown: List<Text> = [],
   templates: List<Text> = [],  // that `tr` was called with
 }
@@ -39,6 +40,7 @@ type Machine {
   objects: List<Object> = [],
   list_size: Int = 0,
   label: Value = :number(0),  // what `setText` was last given
+  lacked_tr: Bool = false,    // at a call that the command added
   rounds: Int = 0,
   entries: Int = 0,
   observed: Observed = Observed {},
@@ -68,7 +70,8 @@ pub fn observe(files: [Text]) -> Observed {
     }
   }
 
-  machine.observed
+  defines_tr = machine.evaluate(:name("tr"), global) is :function(_, _)
+  Observed { ..machine.observed, translated_too_early: defines_tr and machine.lacked_tr }
 }
 
 fn Machine.new_scope(edit self, parent: ScopeId) -> ScopeId {
@@ -350,6 +353,10 @@ fn Machine.call(edit self, callee: Expr, arguments: [Expr], scope: ScopeId) -> V
   texts = values.map(value => @as_text(value))
   if name == "tr" {
     @observed.templates.push(texts[0].text)
+    if function is not :function(_, _) and not texts[0].text.starts_with("old") {
+      @lacked_tr = true
+    }
+
     return :text(translate(texts[0].text, texts[1..]))
   }
 
@@ -437,6 +444,12 @@ test "it notices each kind of harm" {
   expect observe([`show(tr("{{{0}{1}", list, next()));`]).calls == ["next[]", `show["{[1]1"]`]
   expect observe([`show(tr("w000{0}", "w001"));`]).bare_words_shown == ["w001"]
   expect observe([`show(tr("w000{0}", ": ")); log("w001");`]).bare_words_shown == []
+}
+
+test "it notices a translation before the sources have defined the call" {
+  expect observe([`tr("a");`, `function tr() { }`]).translated_too_early
+  expect observe([`tr("a"); var tr = function () { };`]).translated_too_early
+  expect not observe([`tr("a"); function tr() { }`]).translated_too_early
 }
 
 test "it notices a translation that's examined, by any route" {
