@@ -16,6 +16,7 @@ None.
 8. Whichever way its conditions go, a split message shows one whole sentence.
 9. Each copy of a variable's text gets a note that says where the text came from.
 10. A global's words are never copied where its name means a parameter or a local.
+11. No call that's added runs before the source that defines it is loaded.
 
 ## Other rules
 - The sources are in a small language with braces and `+` that's spelled like JavaScript.
@@ -50,6 +51,14 @@ None.
   function of that name counts as unlisted.
 - Nothing is wrapped in a function that the translation call may run, such as a logging function
   that it tells of a missing text, since the two would call each other without end. That's reported.
+- If the sources define the translation call, text that may run before that is left, and reported. That's
+  code outside any function in an earlier source, and functions there that may run that early, judged as
+  for phrases. A phrase that's left this way is still copied. To keep rules 1 and 11:
+  - An assignment, as in `var tr = function …`, only counts from where it is in its source. One inside a
+    function counts from where the outermost function is made.
+  - Of several definitions, the first that's a statement of its own outside any block counts, or else the
+    last. For `ui.tr`, they're the assignments to that, or if there are none, to `ui`.
+  - Code in a string may call the global functions that it names, and `eval` may call any function.
 - Operands before the first string may be numbers, so `a + b + " files"` has one placeholder.
 - A value that may be a list or an object is passed as `"" + value` if a later insert could change
   its text, as a call could, or an assignment to a field or to a variable that functions share.

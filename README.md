@@ -53,8 +53,13 @@ function, as in `window.alert`.
 
 You supply the translation call. With no translation loaded, it has to read its first argument once
 from left to right, replacing `{0}`, `{1}`, … with the others, as `"" + value` gives them, and `{{`
-and `}}` with single braces. It has to be ready before the first message. If the sources already
-have a global function of that name, it's taken to be the translation call.
+and `}}` with single braces.
+
+**Load the translation call, and its data, first.** Wrapped text can run while your sources load, long
+before it's shown, as in `var TITLE = tr("Disk tidy");`. If the sources already have a global function
+of that name, it's taken to be the translation call. Text that may run before its source is loaded is
+then left for you, and the report says "may run before `tr` is loaded". The command doesn't check when
+the data is loaded.
 
 ## The sources
 They're UTF-8, in a small language that's spelled like JavaScript. It has calls, functions, `var`,
@@ -97,7 +102,8 @@ other unlisted call holds the string, so list that one too if it only shows or l
 - To tell whether a phrase is set, the command assumes that no call fails while the sources load, and
   that the toolkit neither assigns the phrase nor calls a function by its name before they're loaded.
   It also misses an assignment or a call by another name for `window`, as in `self.CANT = x`, and a
-  `toString` in a record that runs before the declaration.
+  `toString` in a record that runs before the declaration. The same goes for what may run before the
+  translation call is loaded. If a function of yours assigns that call, it's taken to do so in time.
 - An `if` is only a choice if each branch is one statement that adds text, and one has letters. So
   `else if`, `if (c) { m += a; m += "b"; }`, `if (c) m += name;` and `if (c) m += "!";` aren't joined.
 - Outcomes follow your program's conditions, and not another language's plural rules. `n == 1` gives

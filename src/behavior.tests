@@ -127,7 +127,7 @@ test "programs that define the translation call part way through keep every rule
     "S o.run(); f();",
   ]
 
-  totals = check_programs(grammars.starting, files, count: 1200)
+  totals = check_programs(grammars.starting, files, count: 2000)
   expect totals.wrapped > 1200 and totals.left > 1200 and totals.copies > 500
 }
 

@@ -123,12 +123,24 @@ const phrase_changes: List<Text> = [
   `try { crash(); } catch (p) { S }`,
 ]
 
-// The same, with calls that are written in strings.
+// For when those programs' functions are called, even from strings. No text is added to itself,
+// since a function that called itself in each of three files could then fill the memory.
 pub const starting = Grammar {
   ..phrasing,
-  statements: phrasing.statements
-    + [`eval("g();");`, `setTimeout("h(1);", 9);`, `Function("o.run(); f();");`],
+  expressions: ["A", "A + A", `A + (C ? "W" : "")`],
+  statements: phrasing_statements + starting_statements,
 }
+
+const starting_statements: List<Text> = [
+  "V = A;",
+  "show(E);",
+  `a = "W"; a += p; show(a);`,
+  "f();",
+  `while (next()) { S }`,
+  `eval("g();");`,
+  `setTimeout("h(1);", 9);`,
+  `Function("o.run(); f();");`,
+]
 
 // For programs that start with `counter`, whose text changes with a variable.
 pub const counting = Grammar { atoms: atoms + counting_atoms, expressions, statements }

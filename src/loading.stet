@@ -1,5 +1,6 @@
 // Works out how early each piece of code may run, as the sources are loaded one after another.
 import graph { Graph }
+import ./code_strings
 import ./flow { Flow, node }
 import ./syntax { ExprId, Program, ScopeId, Statement, Variable, global_scope }
 import ./variables { Node }
@@ -12,7 +13,9 @@ pub type Loading { definitions: Map<ScopeId, ExprId>, first_runs: Map<ScopeId, T
 
 // A function can't run until it's been used, and then only during a call. The calls that `Flow`
 // follows wouldn't do here, since they leave out a handler that's stored for the toolkit to call.
-pub fn Loading.new(program: Program, values: Flow) -> Loading {
+// If `strings_may_call`, code in a string uses the functions that it names, and `eval` uses them
+// all.
+pub fn Loading.new(program: Program, values: Flow, strings_may_call: Bool = false) -> Loading {
   var definitions = Map<ScopeId, ExprId>()
   for id: ExprId, expr in program.exprs {
     if expr.kind is :function(function) { definitions[function.scope] = id }
@@ -30,7 +33,7 @@ pub fn Loading.new(program: Program, values: Flow) -> Loading {
   outer_uses.sort()
 
   // allow(slow-guard): it's one pass over the uses in a run.
-  first_uses = with_values(program, values, edges).first_goal(outer_uses)
+  first_uses = with_values(program, values, edges, strings_may_call).first_goal(outer_uses)
   calls = call_times(program)
   var first_runs = Map<ScopeId, Time>()
   for scope, function in definitions {
@@ -57,7 +60,7 @@ pub fn Loading.is_only_reached_past(self, program: Program, id: ExprId, earlier:
 }
 
 // A named function that's used as a value isn't, and has a scope of its own for its name.
-fn is_hoisted(program: Program, id: ExprId) -> Bool {
+pub fn is_hoisted(program: Program, id: ExprId) -> Bool {
   program.exprs[id].kind is :function(function)
     and function.name is not none
     and function.scope.parent == id.scope
@@ -77,18 +80,32 @@ fn uses(program: Program, values: Flow) -> List<ExprId> {
 }
 
 // Adds an edge from each value to those that it may be or be inside.
-fn with_values(program: Program, values: Flow, take others: List<(Int, Int)>) -> Graph {
+fn with_values(
+  program: Program,
+  values: Flow,
+  take others: List<(Int, Int)>,
+  strings_may_call: Bool,
+) -> Graph {
   var edges = others
+  runners = Set.of(
+    values.uses
+      .filter(use => strings_may_call and use.kind is :evaluated)
+      .map(use => node(use.value))
+  )
   for edge in values.edges {
-    if edge.kind is :copied | :contained { edges.push((edge.from, edge.to)) }
+    if edge.kind is :copied | :contained or runners.has(edge.to) {
+      edges.push((edge.from, edge.to))
+    }
   }
 
   // No assignment gives a function to its own name, so each such name gets a new node.
   any_global = values.node_count
+  any_function = any_global + 1
   var names = Map<Variable, Node>()
   for id: ExprId, _ in program.exprs {
+    if id.kind is :function(_) { edges.push((node(id), any_function)) }
     variable = program.defined_variable(id) else continue
-    edges.push((node(id), names.get_or_insert(variable, any_global + 1 + names.size)))
+    edges.push((node(id), names.get_or_insert(variable, any_function + 1 + names.size)))
     if variable.scope == global_scope { edges.push((node(id), any_global)) }
   }
 
@@ -97,9 +114,17 @@ fn with_values(program: Program, values: Flow, take others: List<(Int, Int)>) ->
     if program.spelled_variable(id) is some(variable) and names.get(variable) is some(name) {
       edges.push((name, node(id)))
     }
+
+    if id.kind is :call(callee, _) and runners.has(node(callee)) {
+      if program.is_eval(callee) { edges.push((any_function, node(callee))) }
+      for word in code_strings.words(program, id) {
+        if names.get(syntax.global(word)) is some(name) { edges.push((name, node(callee))) }
+      }
+    }
   }
 
-  Graph.from_edges(any_global + 1 + names.size, edges) else panic("each edge is between two nodes")
+  Graph.from_edges(any_function + 1 + names.size, edges)
+    else panic("each edge is between two nodes")
 }
 
 // Returns the times at which a call may be made, in order.

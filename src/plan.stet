@@ -5,6 +5,7 @@ import ./functions { Functions }
 import ./holds { Hold, Holds }
 import ./phrases
 import ./sentences { Constants, Refusal, Sentence }
+import ./startup
 import ./syntax { ExprId, Program }
 import ./values { Values }
 import ./variables { Node }
@@ -22,6 +23,7 @@ pub type Obstacle =
   | held(Hold)
   | translator_hidden  // its name means something else there
   | run_by_translator  // it would call itself without end
+  | before_translator  // it may not be defined yet
 
 pub fn make(program: Program, functions: Functions, graph: Flow) -> Plan {
   // No wrapped string can get to a comparison, a key or any other use, however long the way.
@@ -183,12 +185,15 @@ fn obstacles_to_calling(
   // Old code may well have a `tr` that's a table's row.
   is_reassigned = program.reassigned_globals().has(translator)
   in_translation = graph.nearest([graph.translation], along: [:relayed])
+  early = startup.before_translator(program, graph, translator, all.map(sentence => sentence.whole))
   all.map(sentence => {
     scope = program.exprs[sentence.whole].scope
     if is_reassigned or program.is_local(translator, scope) {
       some(Obstacle.translator_hidden)
     } else if in_translation[graph.run_of(scope.function)] is not none {
       some(Obstacle.run_by_translator)
+    } else if early.has(sentence.whole) {
+      some(Obstacle.before_translator)
     } else {
       none
     }

@@ -28,6 +28,7 @@ fn Writer.explain(self, sentence: Sentence, obstacle: Obstacle) -> Text {
     :held(hold) => "{hold.tie.subject} {@describe(hold.use)} at {@place_of(hold.use.value)}"
     :translator_hidden => "is where `{@translator}` means something else"
     :run_by_translator => "is in code that `{@translator}` may run"
+    :before_translator => "may run before `{@translator}` is loaded"
   }
 
   @line(sentence, "not wrapped", reason)
