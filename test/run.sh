@@ -30,3 +30,17 @@ test -L link.js
 for name in link.js first.js second.js; do
   echo 'show(tr("Hi"));' | cmp - "$name"
 done
+
+# A write that runs out of room, and is then run again, gives what one run would have.
+cat > words.js <<'END'
+var WAIT = "Please wait ", CANT = "Could not ";
+function e(n) { show(CANT + "open " + n); }
+END
+echo 'function f(n) { show(WAIT); show(WAIT + "for " + n); }' > a.js
+seq -f '// pad %g' 500 >> a.js
+report=$(trap '' XFSZ; ulimit -f 1; "$PROGRAM" -f lists --write words.js a.js 2>&1 || echo "exit $?")
+echo "$report" | grep -q '^exit 3$'
+report="$report $("$PROGRAM" -f lists --write words.js a.js 2>&1)"
+grep -qF 'tr("Please wait for {0}", n)' a.js
+echo "$report" | grep -qF '"Could not open {0}" has a copy'
+echo "$report" | grep -qF '"Please wait for {0}" has a copy'
