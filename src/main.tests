@@ -1,7 +1,8 @@
 // These tests run the real main on a simulated machine.
 import system { FakeDisk }
 import server/scenarios {
-  CommandResult, check_all_or_nothing, check_concurrent, read_file, run_command, write_file,
+  CommandResult, check_all_or_nothing, check_concurrent, main_host, read_file, run_command,
+  write_file,
 }
 import ./samples
 
@@ -73,6 +74,80 @@ test "a `return` whose value is on the next line is refused" with scenarios {
 
 test "whatever fails, a source is the old one or the new one" with scenarios {
   with_tool(() => check_all_or_nothing("-wf lists a.js"))
+}
+
+// Two of these each show the other's phrase, so no order of saving them one at a time would do.
+const entangled: List<(Text, Text)> = [
+  ("a.js", `var A = "Wait "; function a(n) { show(B); show(B + "open " + n); }`),
+  ("b.js", `log("There's nothing to wrap here.");`),
+  ("c.js", `var B = "No "; function c(n) { show(A); show(A + "for " + n); }` + " ".repeat(50)),
+  ("d.js", `show(A + B + "more");`),
+]
+
+const write_entangled = "-wf lists a.js b.js c.js d.js"
+
+// What some runs left in the sources, and the notes that they printed.
+type Written { texts: List<Text?>, notes: Set<Text> }
+
+fn write_sources() {
+  for (name, text) in entangled { write_file(name, text) }
+}
+
+fn written(runs: [CommandResult]) -> Written {
+  lines = runs.flat_map(result => result.stderr.lines().map(line => copy line))
+  Written {
+    texts: entangled.map(((name, _)) => read_file(name)),
+    notes: Set.of(lines.filter(line => line.contains("has a copy"))),
+  }
+}
+
+test "however little room there is, writing again gives what one run would have" with scenarios {
+  is_size_limit = each(false, true)
+  with_tool(() => {
+    write_sources()
+    unbroken = written([run_command(write_entangled)])
+    expect unbroken.notes.size == 4
+
+    var failures = 0
+    for room in 0..300 by 10 {
+      write_sources()
+      main_host().edit_disk(disk => {
+        if is_size_limit { disk.max_file_size = room } else { disk.free_bytes = room }
+      })
+
+      first = run_command(write_entangled)
+      main_host().edit_disk(disk => {
+        disk.max_file_size = 1_000_000
+        disk.free_bytes = 1_000_000
+      })
+
+      expect written([first, run_command(write_entangled)]) == unbroken
+      if first.exit_code == 3 { failures += 1 }
+    }
+
+    expect 10 < failures < 30
+  })
+}
+
+test "whichever change to the disk fails, each copy that was saved has had its note"
+    with scenarios {
+  with_tool(() => {
+    var passing = 0
+    loop {
+      write_sources()
+      main_host().edit_disk(disk => { disk.failing_changes = [passing] })
+      result = run_command(write_entangled)
+      if main_host().edit_disk(disk => replace(edit disk.failing_changes, [])).size == 1 { break }
+      for (name, text) in entangled {
+        expect read_file(name) == text or result.stderr.lines()
+          .any(line => { line.starts_with(name) and line.contains("has a copy") })
+      }
+
+      passing += 1
+    }
+
+    expect passing > 6
+  })
 }
 
 test "a preview beside a write sees the old source or the new one" with scenarios {
