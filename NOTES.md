@@ -17,6 +17,7 @@ None.
 9. Each copy of a variable's text gets a note that says where the text came from.
 10. A global's words are never copied where its name means a parameter or a local.
 11. No call that's added runs before the source that defines it is loaded.
+12. A write that fails for lack of space, and is run again, gives what one run would have.
 
 ## Other rules
 - The sources are in a small language with braces and `+` that's spelled like JavaScript.
@@ -137,7 +138,7 @@ None.
 - A `return` with a line break before its value, even in a comment, is refused as a missing `;`.
 - A source is refused if it has an escape other than `\n \r \t \b \f \\ \" \' \/ \xHH \uHHHH`, nests
   more than several hundred deep, or chains some 4,000 calls or operators other than `+`.
-- `--write` saves one file at a time, and stops at one that was edited since it was read. Running it
-  again finishes the rest.
-- `--write` follows a symbolic link, and replaces even a read-only file. A hard link that isn't named
-  keeps the old text.
+- `--write` changes no source if one that it would change was edited since it was read. It prints its
+  notes before the first source is replaced.
+- `--write` follows a symbolic link, and fails at a file that the user may not write. A hard link that
+  isn't named keeps the old text.

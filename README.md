@@ -39,6 +39,15 @@ error:
 It exits with 0 if nothing is left for a person, 1 if something is, 2 for bad input (and then writes
 nothing), and 3 if a write failed.
 
+`--write` first writes all the new texts beside their sources, and only then replaces any. So on a full
+disk it changes nothing, and you can run it again once there's room.
+
+**A crash between two saves can't be made good by running it again,** and nor can a disk error there.
+Each source is then the old one or the new one, and your program still shows the same text. But if a
+phrase is already wrapped, the next run won't copy it, so restore the sources first. With more than some
+4,000 files to change, or half as many as the system lets it open, the command only checks the room on
+the first one's disk, and then saves them one at a time. A disk that fills up meanwhile is like a crash.
+
 ## The lists of functions
     # Names are separated by commas.
     display: alert, ui.showError, *.setText, messageBox(2, 3)

@@ -5,6 +5,7 @@ import io
 import scan
 import system
 import ./functions { Functions }
+import ./saving { Change }
 import ./source { Source }
 import ./wrapper { Outcome }
 
@@ -36,7 +37,7 @@ fn main() -> u8 {
   }
 
   left = outcome.report.left
-  for line in outcome.report.notes + left { io.print_error(line) }
+  for line in left { io.print_error(line) }
   verb = if options.write { "wrapped" } else { "to wrap" }
   io.print_error("{outcome.wrapped} {verb}, {left.size} left for a person")
   if left.is_empty() { 0 } else { 1 }
@@ -48,25 +49,35 @@ fn report_error(exit_code: u8, message: Str) -> u8 {
 
 fn run(options: Options) -> Outcome {
   // Only --write changes a file.
-  claim never uses files except [files.read, save]
-  claim if not options.write { save never called }
+  claim never uses files except [files.read, saving.save_all]
+  claim if not options.write { saving.save_all never called }
 
   // Nothing is written until every source has been understood.
-  claim before save(_, _, _) { wrapper.wrap_all returned _ }
+  claim before saving.save_all(_, _) { wrapper.wrap_all returned _ }
 
   lists = read_lists(options.functions)
   files = group_by_file(options.sources) catch e { fail Failure.bad_input("{e}") }
   sources = files.map(names => Source { name: names[0].text(), text: read_text(names[0]) })
   outcome = wrapper.wrap_all(sources, lists) catch e { fail syntax_error(e.name, e.error) }
   {
-    for index, source in sources {
-      text = outcome.texts[index]
-      if options.write {
+    if options.write {
+      var changes = List<Change>()
+      for index, source in sources {
         // Replacing a file parts it from its hard links.
-        for name in files[index] { save(name.path(), source.text, text) }
-      } else {
-        print_diff(source, text)
+        for name in files[index] {
+          changes.push(Change {
+            path: name.path(),
+            before: source.text,
+            after: outcome.texts[index],
+          })
+        }
       }
+
+      // The notes come first, since no later run can tell that a saved message has a copy.
+      saving.save_all(changes, () => print_notes(outcome))
+    } else {
+      for index, source in sources { print_diff(source, outcome.texts[index]) }
+      print_notes(outcome)
     }
   } catch e {
     fail Failure.write_failed("{e}")
@@ -99,20 +110,8 @@ fn group_by_file(names: [cli.File]) -> List<List<cli.File>> {
   files.values()
 }
 
-// Replaces the file all at once, unless somebody has edited it since it was read.
-fn save(path: Path, before: Str, after: Str) {
-  claim never uses files except [io.update, io.sync, io.sync_parent]
-
-  // An earlier run may have been stopped just before its change was safe on the disk.
-  if after == before {
-    io.sync(path)
-    return io.sync_parent(path)
-  }
-
-  io.update(path, found => {
-    if found != before.bytes and found != after.bytes { fail io.error(path, :changed) }
-    copy after.bytes
-  })
+fn print_notes(outcome: Outcome) {
+  for note in outcome.report.notes { io.print_error(note) }
 }
 
 fn print_diff(source: Source, after: Str) {

@@ -1,5 +1,4 @@
 // These tests run the real main on a simulated machine.
-import system { FakeDisk }
 import server/scenarios {
   CommandResult, check_all_or_nothing, check_concurrent, main_host, read_file, run_command,
   write_file,
@@ -154,12 +153,9 @@ test "a preview beside a write sees the old source or the new one" with scenario
   with_tool(() => check_concurrent("-wf lists a.js", "-f lists a.js"))
 }
 
-test "an edit made since the source was read isn't overwritten"
-    with Fs, Disk, FileInfo, FileControl = FakeDisk.new() {
-  io.save("a.js", "edited")
-  expect save("a.js", "before", "after") fails io.Error { reason: :changed, .. }
-  expect io.read_text("a.js") == "edited"
-
-  // Another run may have made the very same change.
-  save("a.js", "before", "edited")
+test "two writes of the same sources give what one does" with scenarios {
+  with_tool(() => {
+    write_file("b.js", greeting)
+    check_concurrent("-wf lists a.js b.js", "-wf lists b.js a.js")
+  })
 }

@@ -175,3 +175,21 @@ check(
 )
 early = "f0();\nvar P = TEXT;\n" + chain("function f#() { f@(); }\n") + "function f20000() { show(P + n); }\n"
 check("a chain of calls before a phrase is set", early.replace("TEXT", '"No "'), early.replace("TEXT", 'tr("No ")'))
+check_pattern(
+    "20,000 timers",
+    lambda text: repeat(f'var g# = 1;\nfunction f#(n) {{\n setTimeout("f#(g# + " + n + ")", 9);\n show({text});\n}}\n', 20_000),
+)
+check(
+    "20,000 joined messages that declare more names",
+    repeat('function f#(n) {\n var m = "Item #", i;\n m += n;\n show(m);\n}\n', 20_000),
+    repeat('function f#(n) {\n var m = tr("Item #{0}", n), i;\n show(m);\n}\n', 20_000),
+)
+starting = repeat('function f#() { show("Early"); }\nf#();\nfunction g#() { show(TEXT); }\n', 20_000) + "var tr = function () {};\n"
+check("20,000 calls before tr is defined", starting.replace("TEXT", '"Late"'), starting.replace("TEXT", 'tr("Late")'), exit_code=1)
+
+# These are more than --write keeps open at once.
+many = [Path(f"{n}.js") for n in range(4200)]
+for source in many:
+    source.write_text('show("Hi");')
+subprocess.run([os.environ["PROGRAM"], "--functions", "lists", "--write", *many], check=True, timeout=300)
+assert all(source.read_text() == 'show(tr("Hi"));' for source in many)

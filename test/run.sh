@@ -44,3 +44,14 @@ report="$report $("$PROGRAM" -f lists --write words.js a.js 2>&1)"
 grep -qF 'tr("Please wait for {0}", n)' a.js
 echo "$report" | grep -qF '"Could not open {0}" has a copy'
 echo "$report" | grep -qF '"Please wait for {0}" has a copy'
+
+# The same goes for more sources than can be kept open.
+mkdir many
+for n in $(seq 100); do echo 'show("Hi");' > "many/$n.js"; done
+seq -f '// pad %g' 500 >> many/50.js
+(trap '' XFSZ; ulimit -n 40; ulimit -f 1; "$PROGRAM" -f lists --write many/*.js 2>&1 || echo "exit $?") |
+  grep '^exit 3$'
+test "$(cat many/*.js | grep -cF 'show("Hi");')" = 100
+(ulimit -n 40; "$PROGRAM" -f lists --write many/*.js)
+test "$(cat many/*.js | grep -cF 'show(tr("Hi"));')" = 100
+test "$(ls -A many | wc -l)" = 100
