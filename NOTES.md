@@ -60,6 +60,8 @@ None.
   - Of several definitions, the first that's a statement of its own outside any block counts, or else the
     last. For `ui.tr`, they're the assignments to that, or if there are none, to `ui`.
   - Code in a string may call the global functions that it names, and `eval` may call any function.
+- To keep rule 6, statements that already have a translation call aren't joined just for the words of an
+  `m += P;`, if P is left because that call can't be made where it's set. An earlier run may have left them.
 - Operands before the first string may be numbers, so `a + b + " files"` has one placeholder.
 - A value that may be a list or an object is passed as `"" + value` if a later insert could change
   its text, as a call could, or an assignment to a field or to a variable that functions share.

@@ -322,3 +322,22 @@ test "a message that isn't split once its phrase is held doesn't hold its other 
     """
   expect run([text]).texts[0] == text.replace(`"b"`, `tr("b")`).replace(`"d"`, `tr("d")`)
 }
+
+test "a second run doesn't join a phrase that was left to what the first has wrapped" {
+  words = `other("same"); var P = "A ";`
+  (steps, before, after) = each(
+    (`m = @; m += P;`, `"Line\n"`, `tr("Line\n")`),
+    (`m = (P); m += @;`, `m; m += "b"`, `tr("A b")`),
+    (`m = P; if (c) m += "" + f() + (d ? @ : ""); else m += "same";`, `"b"`, `tr("b")`),
+  )
+  text = `function tr(t) { return t; } ` + steps + " show(m);"
+  expect run([words, text.replace("@", before)]).texts == [words, text.replace("@", after)]
+}
+
+test "a phrase that was left is still copied where statements are joined" {
+  text = `function tr(t) { return t; } m = @; show(m);`
+  expect run([`var P = "A ";`, text.replace("@", `P; m += n`)]).texts[1]
+    == text.replace("@", `tr("A {0}", n)`)
+  expect run([`var P = "A ";`, text.replace("@", `P; m += "b" + tr("c")`)]).texts[1]
+    == text.replace("@", `tr("A b{0}", tr("c"))`)
+}

@@ -4,7 +4,8 @@ import ./flow { Edge, Flow, Use, node }
 import ./functions { Functions }
 import ./holds { Hold, Holds }
 import ./phrases
-import ./sentences { Constants, Refusal, Sentence }
+import ./runs
+import ./sentences { Constants, Literal, Refusal, Sentence }
 import ./startup
 import ./syntax { ExprId, Program }
 import ./values { Values }
@@ -33,7 +34,8 @@ pub fn make(program: Program, functions: Functions, graph: Flow) -> Plan {
 
   stock = phrases.find(program, graph)
   (Messages { all, unsplit }, held) = messages_and_holds(program, functions, graph, stock.certain)
-  obstacles = obstacles_to_calling(program, graph, functions.translator, all)
+  obstacles =
+    obstacles_to_calling(program, graph, functions.translator, all.map(sentence => sentence.whole))
 
   // A fragment that's copied into a message no longer gets to the screen through its variable.
   var dropped_reads = Set<Node>()
@@ -89,7 +91,17 @@ fn messages_and_holds(
   }
 
   compared = holds.compared_texts(graph, spelled.all())
-  planner = Planner { program, graph, known, spelled, compared, shown: graph.shown_without(Set()) }
+  stuck = stuck_reads(program, graph, functions.translator, known, constants)
+  planner = Planner {
+    program,
+    graph,
+    known,
+    spelled,
+    compared,
+    stuck,
+    shown: graph.shown_without(Set()),
+  }
+
   var held = holds.find(graph, spelled.plain)
   var refused = Refusals()
 
@@ -106,6 +118,7 @@ type Planner {
   known: read Values,
   spelled: read Spelled,
   compared: read Map<Text, Use>,
+  stuck: Set<ExprId>,
   shown: List<Bool>,
 }
 
@@ -172,27 +185,64 @@ fn Planner.messages(
   var all = sentences.find(@program, @graph, @known, constants, splits)
   all.retain(sentence => sentence.has_words())
   held.add_labels(@graph, @shown, sentences.to_translate(all), @compared)
+  if not @stuck.is_empty() {
+    all.retain(sentence => sentence.literals.any(literal => @has_new_words(literal)))
+  }
+
   all
 }
 
-// For each sentence, returns why the translation call can't be made where it is.
+fn Planner.has_new_words(self, literal: Literal) -> Bool {
+  sentences.has_words(literal.text) and not (literal.read_at is some(id) and @stuck.has(id))
+}
+
+// A fragment that can't be wrapped stays a fragment. So an earlier run may have left `m += P;`
+// beside a line that it wrapped, and P is then no reason to join the two. Returns such reads.
+fn stuck_reads(
+  program: Program,
+  graph: Flow,
+  translator: Str,
+  known: Values,
+  constants: Constants,
+) -> Set<ExprId> {
+  if constants.is_empty() { return Set() }
+  var reads = List<ExprId>()
+  for run in runs.find(program, graph) {
+    code = run.flat_map(step => step.code())
+    if code.any(id => program.has(id, inner => known.is_translation(program, inner))) {
+      added = run.map(step => program.without_parentheses(step.value))
+      reads.extend(added.filter(id => constants.has(id)))
+    }
+  }
+
+  if reads.is_empty() { return Set() }
+  obstacles = obstacles_to_calling(program, graph, translator, reads.map(id => constants[id].id))
+  var stuck = Set<ExprId>()
+  for index, id in reads {
+    if obstacles[index] is not none { stuck.add(id) }
+  }
+
+  stuck
+}
+
+// For each expression, returns why the translation call can't be made where it is.
 fn obstacles_to_calling(
   program: Program,
   graph: Flow,
   translator: Str,
-  all: [Sentence],
+  ids: [ExprId],
 ) -> List<Obstacle?> {
   // Old code may well have a `tr` that's a table's row.
   is_reassigned = program.reassigned_globals().has(translator)
   in_translation = graph.nearest([graph.translation], along: [:relayed])
-  early = startup.before_translator(program, graph, translator, all.map(sentence => sentence.whole))
-  all.map(sentence => {
-    scope = program.exprs[sentence.whole].scope
+  early = startup.before_translator(program, graph, translator, ids)
+  ids.map(id => {
+    scope = program.exprs[id].scope
     if is_reassigned or program.is_local(translator, scope) {
       some(Obstacle.translator_hidden)
     } else if in_translation[graph.run_of(scope.function)] is not none {
       some(Obstacle.run_by_translator)
-    } else if early.has(sentence.whole) {
+    } else if early.has(id) {
       some(Obstacle.before_translator)
     } else {
       none

@@ -121,7 +121,7 @@ fn Planner.leftovers(
   suspects
     .filter(sentence => {
       sentence.literals.all(
-        piece => if_unsplit.on(piece.id) is not none or not sentences.has_words(piece.text)
+        piece => if_unsplit.on(piece.id) is not none or not @has_new_words(piece)
       )
     })
     .map(sentence => sentence.whole)
