@@ -123,7 +123,8 @@ other unlisted call holds the string, so list that one too if it only shows or l
 ## What's proved, and what's tested
 That your rewritten program behaves as it did is tested, not proved. The proofs start once the command
 has read your sources. Finding each message is only tested: its pieces, what its literals say, its
-outcomes, and where it begins and ends. A mistake there could change the text, or delete nearby code.
+outcomes, where it begins and ends, and writing out again the names that are declared among its
+statements. A mistake there could change the text, or delete nearby code.
 
 Proved:
 - A message's template, such as `"{0} of {1}"`, gives exactly the text that gluing its pieces did,
@@ -146,22 +147,26 @@ Proved:
 Only tested:
 - Some 100,000 generated programs are run before and after, in an interpreter that shares no code with
   the command. They have every kind of statement, parameters, fields, second files, listed functions
-  with bodies, `window`, `arguments`, `eval`, choices, phrases and labels that come back. They make
-  the same calls with the same texts, no translation is compared or used as a key, and each word that's
-  shown by way of variables is translated or in the report. They keep their comments, and a second run
-  changes nothing. `delete` and leaving logged words alone only have single examples. No real
-  JavaScript engine has run the output.
+  with bodies, `window`, `arguments`, `eval`, code for timers and `Function`, choices, phrases, labels
+  that come back and a `tr` of their own. They make the same calls with the same texts, no translation
+  is compared or used as a key, none comes before `tr` is defined, and each word that's shown by way of
+  variables is translated or in the report. They keep their comments and declarations, and a second run
+  changes nothing. `delete` and leaving logged words alone only have examples. No real JavaScript engine
+  has run the output.
 - 1,500 generated messages with choices are run in all eight ways that their conditions can go. Each
   time they show the text that they did before, by one translation call, and no sentence is unused.
 - Which globals are phrases, where they're set, and that none is copied where its name means a
   parameter or a local, rest on the generated programs and on examples. In 500 generated messages,
-  each copy has its note.
+  each copy has its note. For every pair of 11 ways to show a fragment, the notes call it unused, or only
+  a piece, just if running the rewritten program shows that it is.
 - An object or a function is followed through every pair of some 50 ways to hand it on, to find a
   comparison, to keep the translation call from calling itself, and to find a call that's made before
   a phrase is set.
 - The search for a compared literal that a message could give agrees with one that tries every filling.
 - The parser groups the binary operators, and reads each escape, as that interpreter's own reader does.
-- After a crash, a power cut or a disk error, a source is the old one or the new one.
+  Of the line breaks in one sample of every statement, it refuses just those that end a `return`.
+- After a crash, a power cut or a disk error, a source is the old one or the new one. However little
+  room there is, running `--write` again gives the sources and the notes of one unbroken run.
 - Large sources come out right. Timed by hand, 100,000 lines take about a second or less, also with
   20,000 choices, 20,000 phrases, or 60,000 different messages and 40,000 compared literals. Some
   shapes still take time that grows with the square of their size:
