@@ -2,13 +2,8 @@
 import ./grammars { Generator, Grammar }
 import ./interpreter { observe }
 import ./reader
-import ./samples
-import ./source { Source }
+import ./samples { run_all }
 import ./wrapper { Outcome }
-
-fn rewrite(texts: [Text]) -> Outcome {
-  wrapper.wrap_all(texts.map(text => Source { name: "a.js", text }), samples.lists())
-}
 
 fn broken_rule(texts: [Text], outcome: Outcome) -> Str? {
   rewritten = outcome.texts
@@ -31,7 +26,7 @@ fn broken_rule(texts: [Text], outcome: Outcome) -> Str? {
     return "its declarations changed"
   }
 
-  if rewrite(rewritten).texts != rewritten { return "a second run changed it" }
+  if run_all(rewritten).texts != rewritten { return "a second run changed it" }
   none
 }
 
@@ -43,7 +38,7 @@ fn check_programs(grammar: Grammar, patterns: [Text], count: Int) -> Totals {
   for seed in 0..count {
     var generator = Generator(grammar, seed)
     texts = patterns.map(pattern => generator.expand(pattern, depth: 1 + seed % 3))
-    outcome = rewrite(texts)
+    outcome = run_all(texts)
     if broken_rule(texts, outcome) is some(rule) {
       panic("{rule}:\n{texts.join("\n----\n")}\nbecame\n{outcome.texts.join("\n----\n")}")
     }
@@ -89,7 +84,7 @@ test "whichever way its conditions go, a message shows one sentence, and each ca
   for seed in 0..1500 {
     var generator = Generator(grammars.one_message, seed)
     text = generator.expand(`m = "W" + E; S show(m);`, depth: 1 + seed % 3)
-    rewritten = rewrite([text]).texts[0]
+    rewritten = run_all([text]).texts[0]
     var used = Set<Text>()
     for ways in 0..8 {
       start = "x = 1; y = 2; p = {ways % 2}; q = {ways / 2 % 2}; r = {ways / 4};"
@@ -140,7 +135,7 @@ test "each copy of a phrase has a note that says where it came from" {
   for seed in 0..500 {
     var generator = Generator(grammar, seed)
     text = generator.expand(`function f() { var m = x + q + E; S show(m); }`, depth: 1 + seed % 3)
-    outcome = rewrite(["var p = \"phrase \";\nvar q = \" # \";", text])
+    outcome = run_all(["var p = \"phrase \";\nvar q = \" # \";", text])
     for (words, place) in [("phrase", "a.js:1:9"), ("#", "a.js:2:9")] {
       expect outcome.texts[1].count(words) == outcome.report.notes.count(note => {
         note.trim_suffix(", which may now be unused").ends_with("copy of the text at {place}")
@@ -215,7 +210,7 @@ test "programs that compare a label with the text that it really gets keep every
     start = generator.expand("S " + labels[seed % labels.size], depth: 1 + seed / labels.size % 2)
     call = observe([start]).calls.first_where(made => made.starts_with("setText")) else continue
     text = start + use.replace("@", call.trim_prefix("setText[").trim_suffix("]"))
-    outcome = rewrite([text])
+    outcome = run_all([text])
     if broken_rule([text], outcome) is some(rule) { panic("{rule}:\n{text}") }
     wrapped += outcome.wrapped
   }

@@ -1,34 +1,19 @@
 // Messages with choices in them, from source to rewritten source and report.
-import ./samples
-import ./source { Source }
-import ./wrapper { Outcome }
-
-fn run(text: Str) -> Outcome {
-  wrapper.wrap_all([Source { name: "a.js", text }], samples.lists())
-}
+import ./samples { reported, run, run_twice }
 
 // Checks that there's no note and nothing to report, and that a second run changes nothing.
 fn check_split(before: Str, after: Str, total: Int) {
-  outcome = run(before)
+  outcome = run_twice([before])
   expect outcome.texts[0] == after
   expect outcome.wrapped == total
   expect outcome.report.left == [] and outcome.report.notes == []
-  expect run(after).texts[0] == after
 }
 
 fn check_unsplit(before: Str, after: Str, why: Str) {
-  outcome = run(before)
+  outcome = run_twice([before])
   expect outcome.texts[0] == after
   notes = outcome.report.notes.filter(note => note.contains("not split"))
   expect notes.size == 1 and notes[0].contains(why)
-  expect run(after).texts[0] == after
-}
-
-// Checks that nothing is rewritten, and returns the report.
-fn held(text: Str) -> List<Text> {
-  outcome = run(text)
-  expect outcome.texts[0] == text
-  outcome.report.left
 }
 
 test "a plural becomes two whole sentences" {
@@ -137,7 +122,7 @@ test "a fragment is copied into each outcome" {
 }
 
 test "if one outcome is held, none is wrapped" {
-  expect held(
+  expect reported(
     `b.setText((ok ? "Save" : "Close") + " " + name); if (b.getText() == "Save all") go();`
   )
     == [
@@ -156,8 +141,8 @@ test "each rule that holds a message holds an outcome" {
     `t == (d ? "2 fil" : "3 fil") + "es";`,
     `tr = row();`,
   )
-  expect held(`m = n + " file" + (c ? "" : "s"); show(m); ` + use).size == 2
-  expect held(`v = "Save"; show(v + (c ? " all" : "")); other("Save all");`).size == 2
+  expect reported(`m = n + " file" + (c ? "" : "s"); show(m); ` + use).size == 2
+  expect reported(`v = "Save"; show(v + (c ? " all" : "")); other("Save all");`).size == 2
 }
 
 test "a branch's literal only counts as part of its row" {
@@ -167,7 +152,7 @@ test "a branch's literal only counts as part of its row" {
     `show(n == 1 ? tr("{0} file", n) : tr("{0} files", n)); ` + use,
     total: 2,
   )
-  expect held(`show(n + (c ? "" : "s") + m); other("s");`).size == 1
+  expect reported(`show(n + (c ? "" : "s") + m); other("s");`).size == 1
 }
 
 test "a held plural doesn't hold the others" {
@@ -300,7 +285,7 @@ test "statements that aren't split are joined up to their `if`, and after it" {
 
 test "a label holds what's inserted in either branch of an `if`" {
   code = each(`if (c) m += " " + v; else m += " none";`, `if (c) m += " none"; else m += " " + v;`)
-  expect held(
+  expect reported(
     `v = k || "all"; m = "Save"; @ b.setText(m); t == "Save all";`.replace("@", code)
   ).size == 3
 }
@@ -312,11 +297,11 @@ test "a branch that's never taken is dropped, unless a second run would miss it"
     `v = k || 1; show(v); show(c ? tr("Ab") : tr("A"));`,
     total: 2,
   )
-  first = run(text.replace("@", each("(v == z)", `other("Stop")`, "eval(s)", `setTimeout("$")`)))
+  use = each("(v == z)", `other("Stop")`, "eval(s)", `setTimeout("$")`)
+  first = run_twice([text.replace("@", use)])
   expect first.report.notes.any(
     note => note.contains("not split, since a branch that's never taken")
   )
-  expect run(first.texts[0]).texts == first.texts
 }
 
 test "a second run doesn't split what the first had to leave" {
@@ -328,15 +313,13 @@ test "a second run doesn't split what the first had to leave" {
     `m = x; if (f()) m += "A"; m += "-" + (c ? "s" : ""); m = m + ""; show(m);`,
     `m = "-"; if (c) m += "s"; if (d) m += "A"; if (e) m += "B"; if (g) m += "C"; show(m);`,
   )
-  first = run(text + ` k == "s";`)
-  expect first.wrapped > 0 and run(first.texts[0]).texts == first.texts
+  expect run_twice([text + ` k == "s";`]).wrapped > 0
 }
 
 test "a line that's held stays apart from the one before it, once that's wrapped" {
   line = each(`"A\n"`, `"A" + (d ? "b\n" : "")`, `"A" + x + (f() ? "b\n" : "")`)
-  first =
-    run(`m = @; m += "Sa" + (c ? "ve" : "y"); log(m); show(m); other("Save");`.replace("@", line))
-  expect first.report.left.size > 1 and run(first.texts[0]).texts == first.texts
+  text = `m = @; m += "Sa" + (c ? "ve" : "y"); log(m); show(m); other("Save");`
+  expect run_twice([text.replace("@", line)]).report.left.size > 1
 }
 
 test "a fragment that's copied into an outcome with no letters gets its note" {

@@ -3,7 +3,7 @@ import ./samples
 import ./values
 
 // Says why the first sentence of the first source is held.
-fn reason_among(sources: [Str]) -> Text {
+fn reason_among(sources: [Text]) -> Text {
   program = samples.program(sources)
   graph = flow.trace_values(program, samples.lists())
   all = sentences.find(program, graph, values.infer(program, samples.lists(), graph))

@@ -2,7 +2,7 @@ import ./routes
 import ./samples
 
 // Whether the name `early` may be read before the name `mark` is.
-fn is_early(texts: [Str]) -> Bool {
+fn is_early(texts: [Text]) -> Bool {
   program = samples.program(texts)
   ids = ["early", "mark"].map(name => {
     ExprId(program.exprs.find_where(expr => expr.kind == :name(name)) else panic("no {name}"))

@@ -1,19 +1,6 @@
 // Phrases in globals, from sources to rewritten sources and report.
-import ./samples
-import ./source { Source }
+import ./samples { run_twice }
 import ./wrapper { Outcome }
-
-// The sources are named 0.js, 1.js and so on. It checks that a second run changes nothing.
-fn run(texts: [Text]) -> Outcome {
-  outcome = run_once(texts)
-  expect run_once(outcome.texts).texts == outcome.texts
-  outcome
-}
-
-fn run_once(texts: [Text]) -> Outcome {
-  sources = List.filled_by(texts.size, index => Source { name: "{index}.js", text: texts[index] })
-  wrapper.wrap_all(sources, samples.lists())
-}
 
 // Returns the place that each copy's note gives.
 fn origins(outcome: Outcome) -> List<Text> {
@@ -24,7 +11,7 @@ fn origins(outcome: Outcome) -> List<Text> {
 
 // Checks that the one change is of `before` to `after`, and that nothing is left for a person.
 fn check(text: Str, before: Str, after: Str, copies: Size) {
-  outcome = run([text.replace("@", before)])
+  outcome = run_twice([text.replace("@", before)])
   expect outcome.texts[0] == text.replace("@", after)
   expect origins(outcome).size == copies and outcome.report.left == []
 }
@@ -42,14 +29,14 @@ test "a phrase is copied into each message, but not into the log" {
       show(CANT + "save " + name);
     }
     """
-  outcome = run([text])
+  outcome = run_twice([text])
   expect outcome.texts[0]
     == text
       .replace(`show(CANT + "open " + name)`, `show(tr("Could not open {0}", name))`)
       .replace(`show(CANT + "save " + name)`, `show(tr("Could not save {0}", name))`)
   expect outcome.report.notes == [
-    `0.js:4:8: note: "Could not open {0}" has a copy of the text at 0.js:1:12, which may now be unused`,
-    `0.js:7:8: note: "Could not save {0}" has a copy of the text at 0.js:1:12, which may now be unused`,
+    `a.js:4:8: note: "Could not open {0}" has a copy of the text at a.js:1:12, which may now be unused`,
+    `a.js:7:8: note: "Could not save {0}" has a copy of the text at a.js:1:12, which may now be unused`,
   ]
 }
 
@@ -66,10 +53,10 @@ test "a phrase is copied into a function in another source, whichever is named f
   words = `var OPENING = "Opening ";`
   before = `function busy(name) { bar.setText(OPENING + name); }`
   after = `function busy(name) { bar.setText(tr("Opening {0}", name)); }`
-  expect run([words, before]).texts == [words, after]
-  expect origins(run([words, before])) == ["0.js:1:15"]
-  expect run([before, words]).texts == [after, words]
-  expect origins(run([before, words])) == ["1.js:1:15"]
+  expect run_twice([words, before]).texts == [words, after]
+  expect origins(run_twice([words, before])) == ["a.js:1:15"]
+  expect run_twice([before, words]).texts == [after, words]
+  expect origins(run_twice([before, words])) == ["b.js:1:15"]
 }
 
 test "a phrase is copied into each outcome" {
@@ -88,7 +75,7 @@ test "a phrase is copied into each outcome" {
 }
 
 test "a phrase that's shown alone is wrapped too, and a whole word remains a placeholder" {
-  outcome = run([
+  outcome = run_twice([
     `var WAIT = "Please wait "; var APP = "DiskTidy";`,
     `function start() { bar.setText(WAIT); show(WAIT + "for " + APP); }`,
   ])
@@ -107,18 +94,18 @@ test "text that may run before `tr` is loaded is left, and its phrase is still c
     function busy(n) \{ show(WAIT + "for " + n); }
     """
   main = `function tr(s) { return s; } bar.setText(WAIT); show(TITLE); show("Ready"); busy(3);`
-  outcome = run([words, main])
+  outcome = run_twice([words, main])
   expect outcome.texts == [
     words.replace(`WAIT + "for " + n`, `tr("Please wait for {0}", n)`),
     main.replace(`"Ready"`, `tr("Ready")`),
   ]
   expect outcome.report.left == [
-    "0.js:1:12: not wrapped: \"Please wait \" may run before `tr` is loaded",
-    "0.js:1:36: not wrapped: \"Disk tidy\" may run before `tr` is loaded",
-    "0.js:2:25: not wrapped: \"Hello\" may run before `tr` is loaded",
+    "a.js:1:12: not wrapped: \"Please wait \" may run before `tr` is loaded",
+    "a.js:1:36: not wrapped: \"Disk tidy\" may run before `tr` is loaded",
+    "a.js:2:25: not wrapped: \"Hello\" may run before `tr` is loaded",
   ]
   expect outcome.report.notes
-    == [`0.js:4:25: note: "Please wait for {0}" has a copy of the text at 0.js:1:12`]
+    == [`a.js:4:25: note: "Please wait for {0}" has a copy of the text at a.js:1:12`]
 }
 
 test "a held phrase isn't copied, and is reported" {
@@ -132,7 +119,7 @@ test "a held phrase isn't copied, and is reported" {
       "USE",
       use,
     )
-  outcome = run([text.replace("@", `TAG + CANT + "open " + name`)])
+  outcome = run_twice([text.replace("@", `TAG + CANT + "open " + name`)])
   expect outcome.texts[0] == text.replace("@", `tr("{0}Could not open {1}", TAG, name)`)
   expect outcome.report.left is [line] and line.contains(`"Error: " ` + reason)
 }
@@ -141,7 +128,7 @@ test "a phrase is held by `eval`, or with a label that's compared" {
   text = cant
     + `function f() { b.setText(CANT + x); } `
     + each(`eval(s);`, `b.getText() == "Could not open";`)
-  expect run([text]).texts == [text] and run([text]).report.left.size == 1
+  expect run_twice([text]).texts == [text] and run_twice([text]).report.left.size == 1
 }
 
 test "a phrase that's named in code isn't copied, and another is" {
@@ -150,7 +137,8 @@ test "a phrase that's named in code isn't copied, and another is" {
     (`var swap = new Function("CANT = other()");`, "Function"),
   )
   text = cant + `var NO = "There is no "; ` + call + ` function open(name) { @ }`
-  outcome = run([text.replace("@", `show(CANT + "open " + name); show(NO + "file " + name);`)])
+  outcome =
+    run_twice([text.replace("@", `show(CANT + "open " + name); show(NO + "file " + name);`)])
   expect outcome.texts[0] == text.replace(
     "@",
     `show(tr("{0}open {1}", CANT, name)); show(tr("There is no file {0}", name));`,
@@ -161,7 +149,7 @@ test "a phrase that's named in code isn't copied, and another is" {
 
 test "a text that's put together from a phrase and compared holds its namesake" {
   text = cant + `b.setText("Could not open"); function f() { b.getText() == CANT + "open"; }`
-  expect run([text]).texts == [text] and run([text]).report.left.size == 1
+  expect run_twice([text]).texts == [text] and run_twice([text]).report.left.size == 1
 }
 
 test "a phrase isn't copied where its name means a parameter or a local" {
@@ -220,7 +208,7 @@ test "a phrase is copied wherever it's certain to be set" {
 
 // Checks that P is left as an insert, and that its literal is wrapped.
 fn check_not_copied(texts: [Text]) -> Outcome {
-  outcome = run(texts.map(text => text.replace("@", `show(P + "b");`)))
+  outcome = run_twice(texts.map(text => text.replace("@", `show(P + "b");`)))
   expect outcome.texts == texts.map(
     text => text
       .replace("@", `show(tr("{0}b", P));`)
@@ -272,28 +260,29 @@ test "a phrase isn't copied where it may not be set yet" {
 }
 
 test "a phrase that one function reads too early is still copied into the others" {
-  outcome =
-    run([`f(); var P = "A "; function f() { show(P + "b"); } function g() { show(P + "c"); }`])
+  outcome = run_twice([
+    `f(); var P = "A "; function f() { show(P + "b"); } function g() { show(P + "c"); }`,
+  ])
   expect outcome.texts[0]
     == `f(); var P = tr("A "); function f() { show(tr("{0}b", P)); } function g() { show(tr("A c")); }`
 }
 
 test "a note says where a phrase is read too early, unless it wouldn't be copied anyway" {
-  expect run([`show("A" + SEP + n);`, `var SEP = ": ";`]).report.notes
-    == ["0.js:1:12: note: the phrase at 1.js:1:11 is not copied, since it may not be set yet"]
+  expect run_twice([`show("A" + SEP + n);`, `var SEP = ": ";`]).report.notes
+    == ["a.js:1:12: note: the phrase at b.js:1:11 is not copied, since it may not be set yet"]
   text =
     each(`log("A" + SEP);`, `show(SEP);`, `show(tr("A{0}", SEP));`, `show("A" + SEP); SEP == z;`)
-  expect run([text, `var SEP = ": ";`]).report.notes == []
+  expect run_twice([text, `var SEP = ": ";`]).report.notes == []
 }
 
 test "a call before a declaration is taken to return, though the next source runs if it doesn't" {
-  outcome = run([`h(); var P = "A "; function h() { if (c) h(); }`, `show(P + "b");`])
+  outcome = run_twice([`h(); var P = "A "; function h() { if (c) h(); }`, `show(P + "b");`])
   expect outcome.texts[1] == `show(tr("A b"));`
 }
 
 test "a message isn't taken for an earlier run's because its phrase is beside a translation elsewhere" {
   text = `other("s"); var SEP = " - "; function f() { show(SEP + tr("A") + "b"); show(@); }`
-  expect run([text.replace("@", `n + SEP + (c ? "s" : "")`)]).texts[0]
+  expect run_twice([text.replace("@", `n + SEP + (c ? "s" : "")`)]).texts[0]
     == text
       .replace("@", `c ? tr("{0} - s", n) : n + " - "`)
       .replace(`SEP + tr("A") + "b"`, `tr(" - {0}b", tr("A"))`)
@@ -309,7 +298,7 @@ test "a second run doesn't split a message whose words were only held once its p
       show(m);
     }
     """
-  expect run([text]).texts[0] == text.replace(`" last"`, `tr(" last")`)
+  expect run_twice([text]).texts[0] == text.replace(`" last"`, `tr(" last")`)
 }
 
 test "a message that isn't split once its phrase is held doesn't hold its other branches" {
@@ -320,7 +309,7 @@ test "a message that isn't split once its phrase is held doesn't hold its other 
       show(f() + (c ? "d" : ": " + P + "same"));
     }
     """
-  expect run([text]).texts[0] == text.replace(`"b"`, `tr("b")`).replace(`"d"`, `tr("d")`)
+  expect run_twice([text]).texts[0] == text.replace(`"b"`, `tr("b")`).replace(`"d"`, `tr("d")`)
 }
 
 test "a second run doesn't join a phrase that was left to what the first has wrapped" {
@@ -331,13 +320,13 @@ test "a second run doesn't join a phrase that was left to what the first has wra
     (`m = P; if (c) m += "" + f() + (d ? @ : ""); else m += "same";`, `"b"`, `tr("b")`),
   )
   text = `function tr(t) { return t; } ` + steps + " show(m);"
-  expect run([words, text.replace("@", before)]).texts == [words, text.replace("@", after)]
+  expect run_twice([words, text.replace("@", before)]).texts == [words, text.replace("@", after)]
 }
 
 test "a phrase that was left is still copied where statements are joined" {
   text = `function tr(t) { return t; } m = @; show(m);`
-  expect run([`var P = "A ";`, text.replace("@", `P; m += n`)]).texts[1]
+  expect run_twice([`var P = "A ";`, text.replace("@", `P; m += n`)]).texts[1]
     == text.replace("@", `tr("A {0}", n)`)
-  expect run([`var P = "A ";`, text.replace("@", `P; m += "b" + tr("c")`)]).texts[1]
+  expect run_twice([`var P = "A ";`, text.replace("@", `P; m += "b" + tr("c")`)]).texts[1]
     == text.replace("@", `tr("A b{0}", tr("c"))`)
 }

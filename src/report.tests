@@ -1,12 +1,6 @@
 // Checks what the report says against what the rewritten program does.
 import ./interpreter { observe }
-import ./samples
-import ./source { Source }
-import ./wrapper { Outcome }
-
-fn run(text: Str) -> Outcome {
-  wrapper.wrap_all([Source { name: "a.js", text }], samples.lists())
-}
+import ./samples { run }
 
 // Each shows w, alone or in a longer text, which may or may not get a copy of it.
 const showings: List<Text> = [

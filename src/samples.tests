@@ -3,16 +3,49 @@ import ./functions { Functions }
 import ./parser
 import ./source { Source }
 import ./syntax { Program }
+import ./wrapper { Outcome }
 
 pub const lists_text = "display: show, *.setText, label(2)\nlogging: log\nkeys: setting"
 
 pub fn lists() -> Functions { functions.parse(lists_text) }
 
-pub fn program(texts: [Str]) -> Program {
-  var parsed = Program {}
-  for index, text in texts {
-    parsed = parser.add_file(parsed, Source { name: "{index}.js", text })
-  }
+// They're named a.js, b.js and so on.
+fn sources(texts: [Text]) -> List<Source> {
+  List.filled_by(texts.size, index => Source {
+    name: "{Char(u8(Int('a') + index))}.js",
+    text: texts[index],
+  })
+}
 
+pub fn program(texts: [Text]) -> Program {
+  var parsed = Program {}
+  for source in sources(texts) { parsed = parser.add_file(parsed, source) }
   parsed
+}
+
+pub fn run_all(texts: [Text], listed: Str = lists_text) -> Outcome {
+  wrapper.wrap_all(sources(texts), functions.parse(listed))
+}
+
+pub fn run(text: Str) -> Outcome { run_all([text]) }
+
+// Returns what the first run gives, and checks that a second changes nothing.
+pub fn run_twice(texts: [Text]) -> Outcome {
+  outcome = run_all(texts)
+  expect run_all(outcome.texts).texts == outcome.texts
+  outcome
+}
+
+// Returns the new text, and checks that there's nothing to report.
+pub fn rewritten(text: Str) -> Text {
+  outcome = run(text)
+  expect outcome.report.left == []
+  outcome.texts[0]
+}
+
+// Returns what's left for a person, and checks that nothing is rewritten.
+pub fn reported(text: Str) -> List<Text> {
+  outcome = run(text)
+  expect outcome.texts[0] == text
+  outcome.report.left
 }

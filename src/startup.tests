@@ -3,7 +3,7 @@ import ./routes
 import ./samples
 
 // Whether the name `early` may be read before the translation call is defined.
-fn is_early(texts: [Str], translator: Str = "tr") -> Bool {
+fn is_early(texts: [Text], translator: Str = "tr") -> Bool {
   program = samples.program(texts)
   graph = flow.trace_values(program, functions.parse("display: show\ntranslate: {translator}"))
   at = program.exprs.find_where(expr => expr.kind == :name("early")) else panic("no early")

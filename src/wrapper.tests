@@ -1,21 +1,5 @@
 import ./routes
-import ./samples
-
-fn run(text: Str) -> Outcome { wrap_all([Source { name: "a.js", text }], samples.lists()) }
-
-// Returns the new text, and checks that there's nothing to report.
-fn rewritten(text: Str) -> Text {
-  outcome = run(text)
-  expect outcome.report.left == []
-  outcome.texts[0]
-}
-
-// Returns the report, and checks that nothing is rewritten.
-fn reported(text: Str) -> Text {
-  outcome = run(text)
-  expect outcome.texts[0] == text
-  outcome.report.left.join("\n")
-}
+import ./samples { reported, rewritten, run, run_all }
 
 test "text that reaches the screen is wrapped where it's written" {
   expect rewritten(`var m = "Hello, " + name; log(m); show(m); m = "done"; log(m);`)
@@ -29,11 +13,12 @@ test "text with no words, or that's already wrapped, is left alone" {
 
 test "a held string is reported with the use that holds it" {
   expect reported("var m = 'Café';\nshow(m);\nif (a == m) f();")
-    == `a.js:1:9: not wrapped: "Café" is compared at a.js:3:10`
-  expect reported(`show("Open " + a); b["Open "]();`)
-    == `a.js:1:6: not wrapped: "Open {0}" shares its text with a string that's used as a key at a.js:1:22`
+    == [`a.js:1:9: not wrapped: "Café" is compared at a.js:3:10`]
+  expect reported(`show("Open " + a); b["Open "]();`) == [
+    `a.js:1:6: not wrapped: "Open {0}" shares its text with a string that's used as a key at a.js:1:22`,
+  ]
   expect reported(`show(format("%d files", n));`)
-    == `a.js:1:13: not wrapped: "%d files" is passed as an unlisted argument at a.js:1:13`
+    == [`a.js:1:13: not wrapped: "%d files" is passed as an unlisted argument at a.js:1:13`]
 }
 
 test "a held string can still be inserted in a message" {
@@ -49,12 +34,13 @@ test "nothing is wrapped where the translation call's name is taken" {
     `window.tr = row(); show("Hi");`,
     `for (tr of rows) show("Hi");`,
   )
-  expect reported(text).ends_with("not wrapped: \"Hi\" is where `tr` means something else")
+  expect reported(text) is [line]
+    and line.ends_with("not wrapped: \"Hi\" is where `tr` means something else")
 }
 
 test "a local function with the translation call's name is like any other" {
   expect reported(`m = "Stop"; show(m); function f(tr) { tr(1, m); }`)
-    == `a.js:1:5: not wrapped: "Stop" is passed as an unlisted argument at a.js:1:45`
+    == [`a.js:1:5: not wrapped: "Stop" is passed as an unlisted argument at a.js:1:45`]
   expect rewritten(`{ let tr = rows; a = tr(); } show("A" + a + a.pop());`)
     == `{ let tr = rows; a = tr(); } show(tr("A{0}{1}", "" + a, a.pop()));`
 }
@@ -70,14 +56,13 @@ test "the sources may define the translation call" {
 
 test "the translation call isn't made to call itself" {
   expect reported(`function tr(t) { log(t); return t; } function log(x) { show("Log: " + x); }`)
-    == "a.js:1:61: not wrapped: \"Log: \{0}\" is in code that `tr` may run"
+    == ["a.js:1:61: not wrapped: \"Log: \{0}\" is in code that `tr` may run"]
 }
 
 // Checks that the code's own messages are left, and that those of another function aren't.
 fn check_translator(name: Str, code: Str) {
   text = code + ` function greet() { show("Hi"); } greet();`
-  lists = functions.parse("display: show\ntranslate: {name}")
-  outcome = wrap_all([Source { name: "a.js", text }], lists)
+  outcome = run_all([text], "display: show\ntranslate: {name}")
   expect outcome.texts[0] == text.replace(`"Hi"`, "{name}(\"Hi\")")
   expect outcome.report.left.size == 1
 }
@@ -114,7 +99,7 @@ test "a function that the translation call runs is found by any route" {
 test "a function that the translation call runs is found through any global" {
   for route in routes.through_any_global(routes.for_functions) {
     ends = `first = function () { show("Missing"); }; function tr(t) { last(); } `
-    expect reported(ends + route).contains("Missing")
+    expect reported(ends + route).any(line => line.contains("Missing"))
   }
 }
 
@@ -214,7 +199,7 @@ test "a fragment that's compared isn't copied into a message" {
 }
 
 test "a text that's compared is held when it's put together from variables" {
-  expect reported(`var verb = "Save"; show(verb + " all"); a == "Save all";`).lines().size == 2
+  expect reported(`var verb = "Save"; show(verb + " all"); a == "Save all";`).size == 2
 }
 
 test "a note points out a piece that couldn't be joined into its sentence" {
@@ -275,11 +260,11 @@ test "a listed function may be called through `window`" {
 }
 
 test "`window.` before a listed name changes nothing, in any of the lists" {
-  lists = functions.parse("""
+  lists = """
     display: show, ui.label(2), *.write, window.confirm
     logging: log, file.write
     keys: setting
-    """)
+    """
   text = each(
     `@show("Hi"); @ui.label("id", "Name"); @window.confirm("Sure?");`,
     `m = "Hi"; show(m); @log(m); @file.write("done");`,
@@ -288,8 +273,8 @@ test "`window.` before a listed name changes nothing, in any of the lists" {
     `show("A" + @tr("B") + f());`,
   )
   prefix = each("window.", "globalThis.", "this.", "(window).", `this["globalThis"].`)
-  plain = wrap_all([Source { name: "a.js", text: text.replace("@", "") }], lists)
-  outcome = wrap_all([Source { name: "a.js", text: text.replace("@", prefix) }], lists)
+  plain = run_all([text.replace("@", "")], lists)
+  outcome = run_all([text.replace("@", prefix)], lists)
   expect outcome.texts[0].replace(prefix, "") == plain.texts[0].replace(prefix, "")
   expect outcome.report.left.size == plain.report.left.size
 }
@@ -361,7 +346,7 @@ test "a label is held however the literal gets to be compared or used as a key" 
     `actions = {"0 files": f};`,
     `function f() { var none = "0 files"; eval(s); }`,
   )
-  expect reported(`show(n + " files"); ` + use).contains("may make up a text")
+  expect reported(`show(n + " files"); ` + use).any(line => line.contains("may make up a text"))
 }
 
 test "a literal holds no label unless it's compared, and the label is shown and has letters" {
@@ -384,5 +369,5 @@ test "a text that's put together is still held once its variables have a back do
   label = each(`a = "Save"; a += " all"; show(a);`, `a = "Save"; b = "all"; show(a + " " + b);`)
   around =
     each(`@ log(window.a);`, `@ window[k] = 1;`, `function f(a) { var b; @ log(arguments); }`)
-  expect reported(around.replace("@", label) + `t == "Save all";`).lines().size == 2
+  expect reported(around.replace("@", label) + `t == "Save all";`).size == 2
 }
