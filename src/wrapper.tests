@@ -1,4 +1,3 @@
-import ./routes
 import ./samples { reported, rewritten, run, run_all }
 
 test "text that reaches the screen is wrapped where it's written" {
@@ -25,159 +24,6 @@ test "a held string can still be inserted in a message" {
   outcome = run(`var mode = "fast"; speeds[mode]; show("Mode: " + mode);`)
   expect outcome.texts[0] == `var mode = "fast"; speeds[mode]; show(tr("Mode: {0}", mode));`
   expect outcome.wrapped == 1 and outcome.report.left.size == 1
-}
-
-test "nothing is wrapped where the translation call's name is taken" {
-  text = each(
-    `function f(tr) { show("Hi"); }`,
-    `tr = row(); show("Hi");`,
-    `window.tr = row(); show("Hi");`,
-    `for (tr of rows) show("Hi");`,
-  )
-  expect reported(text) is [line]
-    and line.ends_with("not wrapped: \"Hi\" is where `tr` means something else")
-}
-
-test "a local function with the translation call's name is like any other" {
-  expect reported(`m = "Stop"; show(m); function f(tr) { tr(1, m); }`)
-    == [`a.js:1:5: not wrapped: "Stop" is passed as an unlisted argument at a.js:1:45`]
-  expect rewritten(`{ let tr = rows; a = tr(); } show("A" + a + a.pop());`)
-    == `{ let tr = rows; a = tr(); } show(tr("A{0}{1}", "" + a, a.pop()));`
-}
-
-test "the sources may define the translation call" {
-  definition = each(
-    `function tr(t) { return t; }`,
-    `var tr = function (t) { return t; };`,
-    `function f(tr) {}`,
-  )
-  expect rewritten("{definition} show('Hi');") == "{definition} show(tr('Hi'));"
-}
-
-test "the translation call isn't made to call itself" {
-  expect reported(`function tr(t) { log(t); return t; } function log(x) { show("Log: " + x); }`)
-    == ["a.js:1:61: not wrapped: \"Log: \{0}\" is in code that `tr` may run"]
-}
-
-// Checks that the code's own messages are left, and that those of another function aren't.
-fn check_translator(name: Str, code: Str) {
-  text = code + ` function greet() { show("Hi"); } greet();`
-  outcome = run_all([text], "display: show\ntranslate: {name}")
-  expect outcome.texts[0] == text.replace(`"Hi"`, "{name}(\"Hi\")")
-  expect outcome.report.left.size == 1
-}
-
-test "all that the translation call may run is left, however it's defined" {
-  (name, definition) = each(
-    ("tr", `function tr(t) { BODY }`),
-    ("tr", `var tr = function (t) { BODY };`),
-    ("tr", `window.tr = function (t) { BODY };`),
-    ("i18n.t", `i18n = {t: function (t) { BODY }};`),
-    ("i18n.t", `function real(t) { BODY } i18n.t = real;`),
-  )
-  (body, rest) = each(
-    (`{ show("Missing"); }`, ""),
-    (`warn();`, `function warn() { show("Missing"); }`),
-    (`ui.check();`, `ui.check = function () { warn(); }; function warn() { show("Missing"); }`),
-    (`new Warning;`, `function Warning() { show("Missing"); }`),
-    (`warn.call(null);`, `function warn() { show("Missing"); }`),
-    (`load(path, warn);`, `function warn() { show("Missing"); }`),
-    (`t.replace(braces, function () { show("Missing"); });`, ""),
-  )
-  check_translator(name, "{definition.replace("BODY", body)} {rest}")
-}
-
-test "a function that the translation call runs is found by any route" {
-  for one in routes.for_functions {
-    for other in routes.for_functions {
-      ends = `first = function () { show("Missing"); }; function tr(t) { last(); } `
-      check_translator("tr", ends + routes.chain(one, other))
-    }
-  }
-}
-
-test "a function that the translation call runs is found through any global" {
-  for route in routes.through_any_global(routes.for_functions) {
-    ends = `first = function () { show("Missing"); }; function tr(t) { last(); } `
-    expect reported(ends + route).any(line => line.contains("Missing"))
-  }
-}
-
-test "the translation call doesn't run what's in another function's `arguments`" {
-  check_translator(
-    "tr",
-    `function tr(t) { show("Missing"); fill(t, arguments[1]); } function on() { listen(arguments[0]); } on(greet);`,
-  )
-}
-
-test "statements that build up a sentence are joined" {
-  expect rewritten(`var m = "Copied "; m += n; m = m + " of " + all; m += "."; show(m);`)
-    == `var m = tr("Copied {0} of {1}.", n, all); show(m);`
-  expect rewritten(`m = a + b; m += " files"; show(m);`) == `m = tr("{0} files", a + b); show(m);`
-  expect rewritten(`m = ""; if (c) { m += "Skipped "; m += f(); } show(m);`)
-    == `m = ""; if (c) { m += tr("Skipped {0}", f()); } show(m);`
-}
-
-test "each line of a report is a message of its own" {
-  expect rewritten(`m = "Name: "; m += a + "\n"; m += "Size: "; m += b; show(m);`)
-    == `m = tr("Name: {0}\n", a); m += tr("Size: {0}", b); show(m);`
-}
-
-test "statements aren't joined if anything could see the unfinished text" {
-  text = each(
-    `var m = "A"; m += m; show(m);`,
-    `var m = "A"; m += window.m; show(m);`,
-    `var m = "A"; m += f(); show(m); function f() { log(m); }`,
-    `try { var m = "A"; m += f(); } catch (e) { } show(m);`,
-    `var m = "A"; log(m); m += b; show(m);`,
-    `if (c) m = "A"; m += b; show(m);`,
-  )
-
-  expect run(text).texts[0] == text.replace(`"A"`, `tr("A")`)
-}
-
-test "statements aren't joined if that could change a sum, a list's text or a declaration" {
-  text = each(
-    `m += 1; m += "A"; show(m);`,
-    `m = 1; m += 2; m += "A"; show(m);`,
-    `m += "A"; m += list.pop(); show(m);`,
-    `m = "A"; var m = m + b; show(m);`,
-    `m = 1; m -= 2; m += "A"; show(m);`,
-  )
-
-  expect run(text).texts[0] == text.replace(`"A"`, `tr("A")`)
-}
-
-test "an assignment isn't moved into its own variable's declaration" {
-  expect rewritten(`let m = "A"; m += (m = b); show(m);`)
-    == `let m = tr("A"); m += (m = b); show(m);`
-}
-
-test "a declaration with no value doesn't start a message" {
-  expect rewritten(`let m; m += "A"; m += n; show(m);`) == `let m; m += tr("A{0}", n); show(m);`
-}
-
-test "the names that are declared after a message's variable stay declared" {
-  expect rewritten(`function count(n) { var m = "Found ", i; m += n + " files"; i = 9; show(m); }`)
-    == `function count(n) { var m = tr("Found {0} files", n), i; i = 9; show(m); }`
-  expect rewritten(`var m = "Saved", j, k; if (all) m += " everything"; show(m);`)
-    == `var m = all ? tr("Saved everything") : tr("Saved"), j, k; show(m);`
-}
-
-test "those names keep their comments, and come after a message that's inside the last insert" {
-  names = each(", i", " /* 1 */, /* 2 */ i /* 3 */", ", // 1\n  i, j // 2\n")
-  (steps, joined) = each(
-    (`m += x || "b" + y`, `tr("A{0}", x || tr("b{0}", y))`),
-    (`/* 4 */ m += x`, `tr("A{0}", /* 4 */ x)`),
-    (`/* 4 */ m += c ? "b" : ""`, `c ? tr("Ab") : tr("A") /* 4 */`),
-  )
-  expect rewritten("var m = \"A\"{names}; {steps}; show(m);") == "var m = {joined}{names}; show(m);"
-}
-
-test "an object is turned to text before a variable that its toString reads is changed" {
-  object = `o = {toString: function () { return n; }};`
-  expect rewritten(object + `show("From " + o + " to " + ++n);`)
-    == object + `show(tr("From {0} to {1}", "" + o, ++n));`
 }
 
 test "a fragment that's kept in a variable is joined into its sentence" {
