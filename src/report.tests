@@ -1,4 +1,4 @@
-// Checks what the report says against what the rewritten program does.
+// Checks what the report says against what the program does.
 import ./interpreter { observe }
 import ./samples { run }
 
@@ -61,7 +61,7 @@ test "a held string's reason says what the code does to it" {
   }
 }
 
-test "a fragment is no piece of its copy's message for being in a branch that's never taken" {
-  expect run(`var w = "Wait "; show(w + (c ? (c ? "a" : w + "b") : "d"));`).report.notes
-    .all(note => note.contains("has a copy"))
+test "a phrase that's deleted is reported as that" {
+  expect run(`var CANT = "Could not "; delete window.CANT; show(CANT + "open " + n);`).report.left
+    == [`a.js:1:12: not wrapped: "Could not " is deleted at a.js:1:33`]
 }
