@@ -6,7 +6,7 @@ import ./values
 fn wrapped(text: Str) -> Text {
   program = samples.program([text])
   graph = flow.trace_values(program, samples.lists())
-  all = sentences.find(program, graph, values.infer(program, samples.lists(), graph))
+  all = sentences.find(program, graph, values.infer(program, graph))
   apply(text, all.flat_map(sentence => wrap(program, sentence, "tr")))
 }
 
@@ -36,7 +36,7 @@ test "comments are kept, with the line breaks that end them" {
 fn split_up(text: Str) -> Text {
   program = samples.program([text])
   graph = flow.trace_values(program, samples.lists())
-  known = values.infer(program, samples.lists(), graph)
+  known = values.infer(program, graph)
   splits = sentences.find_splits(program, graph, known)
   apply(text, wrap_each(program, sentences.find(program, graph, known, splits: splits), "tr"))
 }

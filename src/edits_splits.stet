@@ -12,7 +12,7 @@ pub fn wrap_each(program: Program, in_file: [Sentence], translator: Str) -> List
       inside = rest.partition_point(next => next.span.start < sentence.span.end)
       inner = in_order(wrap_each(program, rest[..inside], translator))
       var copier = Copier { program, file, translator, inner }
-      ending = if sentence.span.end > sentence.whole.span.end { ";" } else { "" }  // of an `if`
+      ending = if sentence.ends_with_if { ";" } else { "" }
       edits.push(Edit { span: sentence.span, text: copier.whole(sentence, split) + tail + ending })
       rest = rest[inside..]
     } else {
@@ -62,7 +62,7 @@ fn Copier.form(edit self, form: Form, outcomes: [Sentence], is_grouped: Bool) ->
 
 // The condition of an `if` may be. `++`, `--` and `delete` aren't, and have no value of their own.
 fn Copier.is_looser_than_choice(self, id: ExprId) -> Bool {
-  id.kind is :choice(_, _, _) or (id.kind is :assign(_, _, value) and value.span != id.span)
+  id.kind is :choice(_, _, _) or (id.kind is :assign(_, _, value) and value.kind is not :no_value)
 }
 
 fn grouped(code: Str, is_needed: Bool) -> Text {

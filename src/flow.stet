@@ -52,11 +52,14 @@ pub data Flow {
   edges: List<Edge> = [],
   uses: List<Use> = [],
   displayed: List<Node> = [],
+  translations: Set<ExprId> = Set(),  // the translation calls that are already in the sources
   // If there are back doors to variables, this has just the copies that are made without them.
   by_name: Frozen<Flow>? = none,
 }
 
 pub fn node(id: ExprId) -> Node { Int(id) }
+
+pub fn Flow.is_translation(self, id: ExprId) -> Bool { @translations.has(id) }
 
 // Returns the node that stands for a run of a function. It's relayed to the runs of its callers.
 pub fn Flow.run_of(self, function: ScopeId) -> Node { @first_run + Int(function) }

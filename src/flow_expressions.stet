@@ -2,7 +2,7 @@ part of flow
 
 fn Tracer.visit(edit self, id: ExprId) {
   match id.kind {
-    :string(_) | :scalar => {}
+    :string(_) | :scalar | :no_value => {}
     :name(name) => {
       @variables.read(@program.resolve(name, id.scope), node(id))
       @get_implicit(name, id)
@@ -145,7 +145,11 @@ fn Tracer.call(edit self, id: ExprId, callee: ExprId, arguments: [ExprId], is_st
   }
 
   // The translation call has to look at its inserts, and is trusted only to fill them in.
-  if listing?.role is not some(:translate) { @enter(id, callee, name, arguments) }
+  if listing?.role is some(:translate) {
+    @flow.translations.add(id)
+  } else {
+    @enter(id, callee, name, arguments)
+  }
 }
 
 // A method may look its argument up in its object, as `seen.has(x)` does, and a variable may hold

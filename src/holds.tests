@@ -6,7 +6,7 @@ import ./values
 fn reason_among(sources: [Text]) -> Text {
   program = samples.program(sources)
   graph = flow.trace_values(program, samples.lists())
-  all = sentences.find(program, graph, values.infer(program, samples.lists(), graph))
+  all = sentences.find(program, graph, values.infer(program, graph))
   hold = find(graph, all).on(all[0].literals[0].id) else return "free"
   if hold.tie is :same_text { "text {hold.use.kind.name}" } else { hold.use.kind.name }
 }

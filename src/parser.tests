@@ -10,6 +10,7 @@ fn outline(program: Program, id: ExprId) -> Text {
   match id.kind {
     :string(text) => "'{text}'"
     :scalar => "#"
+    :no_value => "_"
     :name(name) => name
     :group(inner) => "({outline(program, inner)})"
     :sum(operands) => "sum({outlines(program, operands)})"
@@ -74,7 +75,7 @@ test "any three operators are grouped as the tests' own reader groups them" {
 
 test "calls, fields, lists and records" {
   expect shape(`new ui.Box([a, 1,], {b: c, "d e": null})[n++].f()`)
-    == "ui.Box([a #] record('b' c 'd e' #))[compute(n #)].f()"
+    == "ui.Box([a #] record('b' c 'd e' #))[compute(n _)].f()"
 }
 
 test "`new` is a call, even with no arguments" { expect shape("new ui.Box") == "ui.Box()" }
@@ -84,6 +85,12 @@ test "`new` ends with its first arguments" {
 }
 
 test "a field that's assigned to is a key" { expect shape("a.b.c = d") == "set(a.b['c'] d)" }
+
+test "an assignment with no right side says so" {
+  expect shape("let m") == "set(m _)" and shape("let m = 1") == "set(m #)"
+  expect shape("--n") == "compute(n _)" and shape("n -= 1") == "compute(n #)"
+  expect shape("delete n") == "delete(n _)"
+}
 
 test "a mistake has its line and column" {
   expect parse("f(a;") fails scan.ParseError { message: "expected `)`", line: 1, column: 4, .. }

@@ -100,8 +100,12 @@ fn Parser.unary(edit self) -> ExprId {
 // `++`, `--` and `delete` are read as assignments, since they too change their operand.
 fn Parser.add_step(edit self, start: Size, how: Assignment, target: ExprId) -> ExprId {
   @make_target(target)
-  amount = @add(start, :scalar)
-  @add(start, :assign(how, target, amount))
+  @add_without_value(start, how, target)
+}
+
+fn Parser.add_without_value(edit self, start: Size, how: Assignment, target: ExprId) -> ExprId {
+  nothing = @add(start, :no_value)
+  @add(start, :assign(how, target, nothing))
 }
 
 fn Parser.postfix(edit self) -> ExprId {

@@ -90,8 +90,7 @@ fn Parser.declaration(edit self) -> Statement {
       value = @expression()
       assignments.push(@add(start, :assign(:set, target, value)))
     } else if not is_var {
-      nothing = @add(start, :scalar)
-      assignments.push(@add(start, :assign(:set, target, nothing)))
+      assignments.push(@add_without_value(start, :set, target))
     }
 
     if not @eat(",") { break }

@@ -73,25 +73,25 @@ fn messages_and_holds(
 ) -> (Messages, Holds) {
   claim result.1.covers_uses(graph)
 
-  known = values.infer(program, functions, graph)
+  known = values.infer(program, graph)
 
   // `known` leaves the phrases out, so one that isn't copied is inserted as any other global is.
   var constants = if stock.is_empty() {
     sentences.constants(program, known)
   } else {
-    sentences.constants(program, values.infer(program, functions, graph, stock))
+    sentences.constants(program, values.infer(program, graph, stock))
   }
 
   // A back door needn't be used, so the text that's put together without it still counts.
   spelled = if graph.by_name is some(by_name) {
-    certain = values.infer(program, functions, by_name, stock)
+    certain = values.infer(program, by_name, stock)
     spell_out(program, by_name, certain, sentences.constants(program, certain))
   } else {
     spell_out(program, graph, known, constants)
   }
 
   compared = holds.compared_texts(graph, spelled.all())
-  stuck = stuck_reads(program, graph, functions.translator, known, constants)
+  stuck = stuck_reads(program, graph, functions.translator, constants)
   planner = Planner {
     program,
     graph,
@@ -202,14 +202,13 @@ fn stuck_reads(
   program: Program,
   graph: Flow,
   translator: Str,
-  known: Values,
   constants: Constants,
 ) -> Set<ExprId> {
   if constants.is_empty() { return Set() }
   var reads = List<ExprId>()
   for run in runs.find(program, graph) {
     code = run.flat_map(step => step.code())
-    if code.any(id => program.has(id, inner => known.is_translation(program, inner))) {
+    if code.any(id => program.has(id, inner => graph.is_translation(inner))) {
       added = run.map(step => program.without_parentheses(step.value))
       reads.extend(added.filter(id => constants.has(id)))
     }

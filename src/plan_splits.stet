@@ -105,13 +105,13 @@ fn Planner.leftovers(
 ) -> List<ExprId> {
   proved require held.by_node.size == @graph.node_count
 
-  translated = @reached_from(id => @known.is_translation(@program, id))
+  translated = @reached_from(id => @graph.is_translation(id))
   if not translated.has(true) { return [] }
   glued = @graph.edges.filter(edge => edge.kind is :glued and translated[edge.to])
   glued_at = @graph.nearest(glued.map(edge => edge.to), along: flow.direct)
   suspects = splits.filter(sentence => {
     sentence.literals.any(piece => glued_at[node(piece.read_at else piece.id)] is not none)
-      or @repeats(sentence, id => @known.is_translation(@program, id))
+      or @repeats(sentence, id => @graph.is_translation(id))
   })
 
   if suspects.is_empty() { return [] }

@@ -83,7 +83,7 @@ fn as_step(program: Program, statement: Statement) -> Step? {
   match how {
     :compute | :delete => none
     // `let m;` has no value for a sentence to take the place of.
-    :set if value.span == assignment.span => none
+    :set if value.kind is :no_value => none
     :append => Step { assignment, variable, value, operands: [value], extends: target }
     // `m = m + a + b` adds two operands.
     :set if value.kind is :sum(operands) and program.variable(operands[0]) == variable => {

@@ -6,7 +6,7 @@ import ./message { Insert, Message, Part, Passing }
 import ./patterns { Pattern }
 import ./runs { Step }
 import ./source { Span }
-import ./syntax { ExprId, Program, Variable }
+import ./syntax { ExprId, Program }
 import ./values { Values }
 
 part sentences_splits
@@ -17,7 +17,8 @@ pub data Sentence {
   whole: ExprId,
   otherwise: ExprId? = none,  // has it instead, if the last statement's `else` is taken
   span: Span,
-  tail: Span? = none,  // is in the span but no part of it, as in `var m = "A", i; m += b`
+  tail: Span? = none,          // is in the span but no part of it, as in `var m = "A", i; m += b`
+  ends_with_if: Bool = false,  // the span then takes in that statement's `;` or `}`
   parts: List<Part> = [],
   literals: List<Literal> = [],
   split: Box<Split>? = none,
@@ -75,7 +76,7 @@ pub fn find(
     program,
     values,
     constants: known,
-    shared: graph.shared,
+    graph,
     taken,
     found: splits,
     absorbed: taken,
@@ -94,7 +95,7 @@ type Finder {
   program: read Program,
   values: read Values,
   constants: read Constants,
-  shared: read Set<Variable>,
+  graph: read Flow,
   taken: Set<ExprId> = Set(),  // by the splits that it was given
   seeks_splits: Bool = false,  // and no other sentences
   choices: Set<ExprId> = Set(),
@@ -143,7 +144,9 @@ fn Finder.is_text(self, id: ExprId) -> Bool {
 fn Finder.start_of_text(self, operands: [ExprId]) -> Size? {
   for index, operand in operands {
     if not @is_text(operand) { continue }
-    if index == 0 or @is_choice(operand) or not @program.may_change_objects(operand, @shared) {
+    if index == 0
+        or @is_choice(operand)
+        or not @program.may_change_objects(operand, @graph.shared) {
       return index
     }
   }
@@ -209,7 +212,14 @@ fn Finder.add_steps(edit self, steps: [Step]) {
   last = steps[steps.size - 1]
   span = Span { start: steps[0].value.span.start, end: last.test?.end else last.value.span.end }
   otherwise = last.test?.otherwise?.assignment
-  empty = Sentence { whole: last.assignment, otherwise, span, tail: steps[0].tail }
+  empty = Sentence {
+    whole: last.assignment,
+    otherwise,
+    span,
+    tail: steps[0].tail,
+    ends_with_if: last.test is not none,
+  }
+
   @add_sentence(empty, pieces, first_absorbed)
 }
 
@@ -226,7 +236,9 @@ fn Finder.joinable_steps(self, steps: [Step]) -> Size {
   while steps.get(count) is some(next) and not @is_taken(next) {
     if next.test is not none and not @is_choosing(next) { break }
     if steps[count - 1].branches().any(step => @ends_line(step.value)) { break }
-    if extends_object and next.code().any(id => @program.may_change_objects(id, @shared)) { break }
+    if extends_object and next.code().any(id => @program.may_change_objects(id, @graph.shared)) {
+      break
+    }
 
     // Until there's a string, the steps may be adding numbers.
     if not is_text and (appends or not @starts_text(next, is_second: count == 1)) { break }
@@ -242,7 +254,7 @@ fn Finder.joinable_steps(self, steps: [Step]) -> Size {
 fn Finder.starts_text(self, step: Step, is_second: Bool) -> Bool {
   step.branches().map(branch => branch.operands[0]).all(id => {
     (is_second and step.test is none and @is_choice(id))
-      or (@is_text(id) and not @program.may_change_objects(id, @shared))
+      or (@is_text(id) and not @program.may_change_objects(id, @graph.shared))
   })
 }
 
@@ -282,8 +294,8 @@ fn Finder.fill(self, empty: Sentence, pieces: [Piece]) -> Sentence {
 fn Finder.may_change_objects(self, piece: Piece) -> Bool {
   match piece {
     :literal(_) | :fork(_) => false
-    :value(id) | :late(id, _) => @program.may_change_objects(id, @shared)
-    :leading(operands) => operands.any(id => @program.may_change_objects(id, @shared))
+    :value(id) | :late(id, _) => @program.may_change_objects(id, @graph.shared)
+    :leading(operands) => operands.any(id => @program.may_change_objects(id, @graph.shared))
   }
 }
 

@@ -14,7 +14,7 @@ fn outline(sentence: Sentence, text: Str) -> Text {
 fn found(text: Str) -> Text {
   program = samples.program([text])
   graph = flow.trace_values(program, samples.lists())
-  known = values.infer(program, samples.lists(), graph)
+  known = values.infer(program, graph)
   find(program, graph, known).map(sentence => outline(sentence, text)).join("|")
 }
 
@@ -51,7 +51,7 @@ test "words are letters of any script" {
 fn splits(text: Str) -> List<Split> {
   program = samples.program([text])
   graph = flow.trace_values(program, samples.lists())
-  known = values.infer(program, samples.lists(), graph)
+  known = values.infer(program, graph)
   find_splits(program, graph, known).filter_map(sentence => sentence.split?.value)
 }
 

@@ -80,13 +80,7 @@ pub fn find_splits(
   values: Values,
   known: Constants = Map(),
 ) -> List<Sentence> {
-  var finder = Finder {
-    program,
-    values,
-    constants: known,
-    shared: graph.shared,
-    seeks_splits: true,
-  }
+  var finder = Finder { program, values, constants: known, graph, seeks_splits: true }
 
   for id: ExprId, expr in program.exprs {
     if expr.kind is :choice(_, if_true, if_false) and finder.are_branches([if_true], [if_false]) {
@@ -157,7 +151,7 @@ fn Finder.branch_ends_line(self, operand: ExprId) -> Bool {
     :choice(_, if_true, if_false) if @is_choice(id) or @has_translation(id) => {
       [if_true, if_false].any(branch => @ends_line(@program.without_parentheses(branch)))
     }
-    :call(_, arguments) if @values.is_translation(@program, id) and arguments.size > 0 => {
+    :call(_, arguments) if @graph.is_translation(id) and arguments.size > 0 => {
       ends_with_insert = arguments[0].kind is :string(text) and text.ends_with("}")
       @ends_line(arguments[if ends_with_insert { arguments.size - 1 } else { 0 }])
     }
@@ -166,7 +160,7 @@ fn Finder.branch_ends_line(self, operand: ExprId) -> Bool {
 }
 
 fn Finder.has_translation(self, id: ExprId) -> Bool {
-  @program.has(id, inner => @values.is_translation(@program, inner))
+  @program.has(id, inner => @graph.is_translation(inner))
 }
 
 // Conditions with the same `spelling` differ only in spaces, comments and outer parentheses.

@@ -23,7 +23,8 @@ pub data Expr { kind: ExprKind, file: FileId, scope: ScopeId, span: Span }
 
 pub type ExprKind =
   | string(Text)
-  | scalar  // a number, true, false or null
+  | scalar    // a number, true, false or null
+  | no_value  // the right side of an assignment that has none: `let m;`, `++`, `--` or `delete`
   | name(Text)
   | group(ExprId)      // in parentheses
   | sum(List<ExprId>)  // a whole chain of +

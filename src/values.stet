@@ -1,6 +1,5 @@
 // What's known about each expression's value before the program runs.
 import ./flow { Flow, node }
-import ./functions { Functions }
 import ./syntax { ExprId, Program }
 import ./variables { Node }
 
@@ -15,11 +14,6 @@ pub type Values { by_node: List<Value> }
 
 pub fn Values.is_plain(self, id: ExprId) -> Bool { @by_node[node(id)] is not :anything }
 
-// No other call is known to give a plain value.
-pub fn Values.is_translation(self, program: Program, id: ExprId) -> Bool {
-  id.kind is :call(_, _) and @is_plain(id)
-}
-
 // Returns the one string literal that's the expression's value on every path, if there is one.
 pub fn Values.literal(self, id: ExprId) -> ExprId? {
   :literal(literal) = @by_node[node(id)] else return none
@@ -27,15 +21,10 @@ pub fn Values.literal(self, id: ExprId) -> ExprId? {
 }
 
 // `given` has the literals of some reads, in place of all that the graph says they may be.
-pub fn infer(
-  program: Program,
-  functions: Functions,
-  graph: Flow,
-  given: Map<ExprId, ExprId> = Map(),
-) -> Values {
+pub fn infer(program: Program, graph: Flow, given: Map<ExprId, ExprId> = Map()) -> Values {
   var by_node = List.filled(graph.node_count, Value.unreached)
   by_node[graph.unknown] = :anything
-  for id: ExprId, _ in program.exprs { by_node[node(id)] = made_by(program, functions, id) }
+  for id: ExprId, _ in program.exprs { by_node[node(id)] = made_by(program, graph, id) }
   for id, literal in given { by_node[node(id)] = :literal(literal) }
 
   settled = Set.of(given.keys().map(node))
@@ -59,11 +48,11 @@ pub fn infer(
 }
 
 // The value of an expression that doesn't just pass another's on.
-fn made_by(program: Program, functions: Functions, id: ExprId) -> Value {
+fn made_by(program: Program, graph: Flow, id: ExprId) -> Value {
   match id.kind {
     :string(_) => :literal(id)
-    :scalar | :sum(_) | :operation(_, _) | :assign(_, _, _) => :plain
-    :call(callee, _) if functions.of_callee(program, callee)?.role is some(:translate) => :plain
+    :scalar | :no_value | :sum(_) | :operation(_, _) | :assign(_, _, _) => :plain
+    :call(_, _) if graph.is_translation(id) => :plain
     else => :anything
   }
 }

@@ -4,7 +4,7 @@ import ./samples
 fn shown_value(text: Str) -> Text {
   program = samples.program([text])
   graph = flow.trace_values(program, samples.lists())
-  values = infer(program, samples.lists(), graph)
+  values = infer(program, graph)
   shown = ExprId(graph.displayed[0])
   if values.literal(shown) is some(literal) { return program.exprs[literal].span.of(text) }
   if values.is_plain(shown) { "plain" } else { "anything" }
