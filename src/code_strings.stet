@@ -1,16 +1,18 @@
 // Finds the names in literals that are run as code, as in `setTimeout("go(m)", 9)`.
 import ./lexer
 import ./syntax { ExprId, Program }
+import ./globals
+
+// Whether calling the expression calls `eval`.
+pub fn is_eval(program: Program, callee: ExprId) -> Bool {
+  id = program.without_parentheses(callee)
+  if program.member(id) is some((function, "call" | "apply")) { return is_eval(program, function) }
+  globals.spelled_name(program, id) == "eval"
+}
 
 // Returns the function's name, if it's a timer or `Function`. As for `eval`, this goes by spelling.
 pub fn runner(program: Program, callee: ExprId) -> Str? {
-  id = program.without_parentheses(callee)
-  name: Str = if program.exprs[id].kind is :name(word) {
-    word
-  } else {
-    try program.name_after_window(id)
-  }
-
+  name = try globals.spelled_name(program, program.without_parentheses(callee))
   if name is "setTimeout" | "setInterval" | "Function" { name } else { none }
 }
 

@@ -8,6 +8,7 @@ import ./syntax {
   ScopeId, Statement, Variable,
 }
 import ./variables { Links, Node, StretchId, Tracker }
+import ./globals
 
 part flow_back_doors, flow_builtins, flow_expressions, flow_slots, flow_statements
 
@@ -132,8 +133,7 @@ pub fn Flow.shown_without(self, dropped: Set<Node>) -> List<Bool> {
 type Tracer {
   program: read Program,
   functions: read Functions,
-  reassigned_globals: Set<Text>,
-  reassigns_any_global: Bool,
+  reassigned: globals.Reassigned,
   flow: Flow,
   variables: Tracker = Tracker.new(),
   slots: Slots = Slots {},
@@ -159,8 +159,7 @@ pub fn trace_values(program: Program, functions: Functions) -> Flow {
   var tracer = Tracer {
     program,
     functions,
-    reassigned_globals: program.reassigned_globals(),
-    reassigns_any_global: program.reassigns_any_global(),
+    reassigned: globals.reassigned(program),
     flow: Flow {
       node_count: first_run + program.scopes.size,
       unknown,

@@ -63,7 +63,7 @@ fn Tracer.new_global(edit self) -> Node {
 fn Tracer.reach_any_global(edit self) {
   if @picked.is_empty() and @assigned.is_empty() { return }
 
-  for name in @program.globals() {
+  for name in globals.all_names(@program) {
     value = @new_global()
     _ = @read_global(name, value)
     _ = @write_global(name, value)
@@ -164,7 +164,7 @@ fn Tracer.newly_reached(edit self, scope: ScopeId, from: ScopeId) -> List<Text> 
   program = @program
   is_global = scope == syntax.global_scope
   edit names = @unreached.get_or_insert_by(scope, () => if is_global {
-    program.globals()
+    globals.all_names(program)
   } else {
     program.scopes[scope].names
   })

@@ -116,9 +116,9 @@ fn Tracer.store(edit self, container: ExprId, key: ExprId, value: ExprId) {
 fn Tracer.call(edit self, id: ExprId, callee: ExprId, arguments: [ExprId], is_statement: Bool) {
   @visit_into(callee, id, :derived)
   @mark(callee, :passed)
-  if @program.is_eval(callee) { @call_eval(callee) }
+  if code_strings.is_eval(@program, callee) { @call_eval(callee) }
   @run_code(callee, code_strings.words(@program, id))
-  name = @program.dotted_name(callee)
+  name = globals.dotted_name(@program, callee)
   listing = @functions.of_callee(@program, callee)
   is_handover = is_statement and listing is none and @is_global_function(callee)
   for index, argument in arguments {
@@ -157,8 +157,8 @@ fn Tracer.call(edit self, id: ExprId, callee: ExprId, arguments: [ExprId], is_st
 fn Tracer.is_global_function(self, callee: ExprId) -> Bool {
   @program.variable(callee) is some(variable)
     and variable.scope == syntax.global_scope
-    and not @reassigned_globals.has(variable.name)
-    and not @reassigns_any_global
+    and not @reassigned.by_name.has(variable.name)
+    and not @reassigned.may_be_any
 }
 
 fn Tracer.visit_function(edit self, id: ExprId, function: Function) {

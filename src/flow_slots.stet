@@ -5,7 +5,7 @@ part of flow
 // `byId("a").text`. With no name, the key is only known at run time, and may be any field's.
 fn Tracer.put_member(edit self, container: ExprId, name: Str?, value: ExprId) {
   @inherit(container, name, value)
-  is_window = @program.is_window(container)
+  is_window = globals.is_window(@program, container)
   member = if is_window { @write_global(name, node(value)) } else { node(value) }
   if name is none { @write_arguments(container, node(value)) }
   @slots.put(node(container), :contents, member)
@@ -20,7 +20,7 @@ fn Tracer.put_member(edit self, container: ExprId, name: Str?, value: ExprId) {
 
 fn Tracer.get_member(edit self, container: ExprId, name: Str?, value: ExprId) {
   @inherit(container, name, value)
-  is_window = @program.is_window(container)
+  is_window = globals.is_window(@program, container)
   member = if is_window { @read_global(name, node(value)) } else { node(value) }
   known = name else return @slots.get(node(container), :contents, member)
   @slots.get(none, :field(known), member)

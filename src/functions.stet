@@ -2,6 +2,7 @@
 import scan
 import ./lexer
 import ./syntax { ExprId, Program }
+import ./globals
 
 pub type Role = display | logging | keys | translate
 
@@ -28,9 +29,9 @@ fn Functions.find(self, spellings: [Str]) -> Listing? {
 
 // A local function that has the translation call's name is unlisted.
 pub fn Functions.of_callee(self, program: Program, callee: ExprId) -> Listing? {
-  name = program.dotted_name(callee)
+  name = globals.dotted_name(program, callee)
   if name == @translator and program.is_local(name, callee.scope) { return none }
-  @find(program.spellings(name, callee.scope))
+  @find(globals.spellings(program, name, callee.scope))
 }
 
 // Reads lists such as `display: alert, *.setText, setLabel(2)`.

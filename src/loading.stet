@@ -4,6 +4,7 @@ import ./code_strings
 import ./flow { Flow, node }
 import ./syntax { ExprId, Program, ScopeId, Statement, Variable, global_scope }
 import ./variables { Node }
+import ./globals
 
 // The number of the expression, outside any function, that loading has got to.
 pub type Time = Size
@@ -110,13 +111,14 @@ fn with_values(
   }
 
   for id: ExprId, _ in program.exprs {
-    if program.is_any_global(id) { edges.push((any_global, node(id))) }
-    if program.spelled_variable(id) is some(variable) and names.get(variable) is some(name) {
+    if globals.may_be_any(program, id) { edges.push((any_global, node(id))) }
+    if globals.spelled_variable(program, id) is some(variable)
+        and names.get(variable) is some(name) {
       edges.push((name, node(id)))
     }
 
     if id.kind is :call(callee, _) and runners.has(node(callee)) {
-      if program.is_eval(callee) { edges.push((any_function, node(callee))) }
+      if code_strings.is_eval(program, callee) { edges.push((any_function, node(callee))) }
       for word in code_strings.words(program, id) {
         if names.get(syntax.global(word)) is some(name) { edges.push((name, node(callee))) }
       }

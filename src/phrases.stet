@@ -3,6 +3,7 @@
 import ./flow { Flow }
 import ./loading { Loading, Time }
 import ./syntax { BlockId, ExprId, FileId, Program, Variable, global_scope }
+import ./globals
 
 // Each maps a read of a phrase to its literal. One that's `early` may come before the phrase is
 // set.
@@ -106,8 +107,8 @@ fn never_changed(
 
   if first.is_empty() { return first }
   targets = program.targets(_ => true).filter(target => not declared.has(target))
-  changed.extend(targets.filter_map(target => program.spelled_variable(target)))
-  if targets.any(target => program.is_any_global(target)) {
+  changed.extend(targets.filter_map(target => globals.spelled_variable(program, target)))
+  if targets.any(target => globals.may_be_any(program, target)) {
     changed.extend(first.keys().filter(variable => variable.scope == global_scope))
   }
 

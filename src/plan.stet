@@ -10,6 +10,7 @@ import ./startup
 import ./syntax { ExprId, Program }
 import ./values { Values }
 import ./variables { Node }
+import ./globals
 
 part plan_splits
 
@@ -232,7 +233,7 @@ fn obstacles_to_calling(
   ids: [ExprId],
 ) -> List<Obstacle?> {
   // Old code may well have a `tr` that's a table's row.
-  is_reassigned = program.reassigned_globals().has(translator)
+  is_reassigned = globals.reassigned(program).by_name.has(translator)
   in_translation = graph.nearest([graph.translation], along: [:relayed])
   early = startup.before_translator(program, graph, translator, ids)
   ids.map(id => {

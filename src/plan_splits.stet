@@ -87,7 +87,7 @@ fn Planner.dropping_a_use(self, splits: [read Sentence]) -> List<ExprId> {
       sentence.split is some(split) and split.lost.any(code => @program.has(code, id => {
         has_words[node(id)]
           or id.kind is :function(_) | :assign(_, _, _)
-          or @program.is_eval(id)
+          or code_strings.is_eval(@program, id)
           or not code_strings.words(@program, id).is_empty()
       }))
     })
@@ -129,7 +129,7 @@ fn Planner.leftovers(
 
 // For each node, returns whether the value of a wanted expression may get into it.
 fn Planner.reached_from(self, is_wanted: fn(ExprId) -> Bool) -> List<Bool> {
-  sources = List.filled_by(@program.exprs.size, index => ExprId(index)).filter(is_wanted).map(node)
+  sources = @program.ids().filter(is_wanted).map(node)
   if sources.is_empty() { return List.filled(@graph.node_count, false) }
   backward = @graph.edges.map(edge => Edge { ..edge, from: edge.to, to: edge.from })
   Flow { ..@graph, edges: backward }.nearest(sources, along: flow.direct_or_relayed)

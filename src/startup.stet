@@ -2,6 +2,7 @@
 import ./flow { Flow }
 import ./loading { Loading, Time }
 import ./syntax { ExprId, FileId, Program, ScopeId, global_scope }
+import ./globals
 
 // Returns those of the expressions that may.
 pub fn before_translator(
@@ -22,10 +23,8 @@ pub fn before_translator(
 // Returns none if the sources don't define the name. If nothing defines `ui.tr`, it comes with
 // `ui`.
 fn ready_time(program: Program, name: Str) -> Time? {
-  wanted = without_window(program, name, global_scope)
-  found = List
-    .filled_by(program.exprs.size, index => ExprId(index))
-    .filter(id => defines(program, id, wanted))
+  wanted = globals.shortest_spelling(program, name, global_scope)
+  found = program.ids().filter(id => defines(program, id, wanted))
   last = found.last() else {
     (object, some(_)) = wanted.cut_last('.') else return none
     return ready_time(program, object)
@@ -49,13 +48,9 @@ fn ready_time(program: Program, name: Str) -> Time? {
 fn defines(program: Program, id: ExprId, wanted: Str) -> Bool {
   if program.defined_variable(id) is some(variable) { return variable == syntax.global(wanted) }
   :assign(:set, target, _) = id.kind else return false
-  name = program.dotted_name(target)
+  name = globals.dotted_name(program, target)
   if name == wanted { return not program.is_local(name, id.scope) }
-  without_window(program, name, id.scope) == wanted
-}
-
-fn without_window(program: Program, name: Str, scope: ScopeId) -> Text {
-  program.spellings(name, scope).last() else panic("a name is one of its own spellings")
+  globals.shortest_spelling(program, name, id.scope) == wanted
 }
 
 // A definition inside a function is taken to be made as soon as the outermost function is.

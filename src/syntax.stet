@@ -86,6 +86,8 @@ pub data Variable { scope: ScopeId, name: Text }
 
 pub fn global(name: Str) -> Variable { Variable { scope: global_scope, name } }
 
+pub fn Program.ids(self) -> List<ExprId> { List.filled_by(@exprs.size, index => ExprId(index)) }
+
 // Returns what a name means in a scope. A name that's never declared is global.
 pub fn Program.resolve(self, name: Str, from: ScopeId) -> Variable {
   var scope = from
@@ -99,11 +101,6 @@ pub fn Program.variable(self, id: ExprId) -> Variable? {
   @resolve(name, id.scope)
 }
 
-// Returns the variable that the expression spells out, as `m` and `window.m` do.
-pub fn Program.spelled_variable(self, id: ExprId) -> Variable? {
-  @variable(id) else @name_after_window(id).map(global)
-}
-
 // Returns the f of `function f() {}`.
 pub fn Program.defined_variable(self, id: ExprId) -> Variable? {
   :function(function) = id.kind else return none
@@ -114,70 +111,6 @@ pub fn Program.defined_variable(self, id: ExprId) -> Variable? {
 pub fn Program.is_local(self, name: Str, scope: ScopeId) -> Bool {
   @resolve(name.cut('.').0, scope).scope != global_scope
 }
-
-// Whether the expression is the global object. This goes by spelling, since old code often passes
-// `window` to a function as a parameter of that name.
-pub fn Program.is_window(self, id: ExprId) -> Bool {
-  match id.kind {
-    :name(name) => means_window(name) or (name == "this" and id.scope.function == global_scope)
-    :group(inner) => @is_window(inner)
-    else => @name_after_window(id) is some(name) and means_window(name)
-  }
-}
-
-fn means_window(name: Str) -> Bool { name is "window" | "globalThis" }
-
-// Returns the m of `window.m` or `window["m"]`.
-pub fn Program.name_after_window(self, id: ExprId) -> Str? {
-  match @exprs[id].kind {
-    :field(container, name) if @is_window(container) => name
-    :item(container, key) if @is_window(container) => @field_name(key)
-    else => none
-  }
-}
-
-// Whether the expression may be any global, as `window[k]` may.
-pub fn Program.is_any_global(self, id: ExprId) -> Bool {
-  id.kind is :item(container, key) and @is_window(container) and @field_name(key) is none
-}
-
-// Whether calling the expression calls `eval`.
-pub fn Program.is_eval(self, callee: ExprId) -> Bool {
-  match callee.kind {
-    :name(name) => name == "eval"
-    :group(inner) | :field(inner, "call" | "apply") => @is_eval(inner)
-    :item(inner, key) if key.kind is :string("call" | "apply") => @is_eval(inner)
-    else => @name_after_window(callee) == "eval"
-  }
-}
-
-// Returns the name of the global variable that the expression spells out, if it does.
-fn Program.global_name(self, id: ExprId) -> Str? {
-  :name(name) = @exprs[id].kind else return @name_after_window(id)
-  if @is_local(name, id.scope) { none } else { name }
-}
-
-// Returns the name of each global variable that the sources declare or use.
-pub fn Program.globals(self) -> Set<Text> {
-  var names = copy @scopes[global_scope].names
-  for id: ExprId, _ in @exprs {
-    if @global_name(id) is some(name) { names.add(name) }
-  }
-
-  names
-}
-
-// Returns the global variables that are ever given anything but a function's definition, by name.
-pub fn Program.reassigned_globals(self) -> Set<Text> {
-  Set.of(@reassigned().filter_map(target => @global_name(target).map(name => copy name)))
-}
-
-// Whether any global may be, as in `window[k] = v`.
-pub fn Program.reassigns_any_global(self) -> Bool {
-  @reassigned().any(target => @is_any_global(target))
-}
-
-fn Program.reassigned(self) -> List<ExprId> { @targets(value => value.kind is not :function(_)) }
 
 // Returns what's assigned to by a loop, or by an assignment whose value is wanted.
 pub fn Program.targets(self, is_wanted: fn(ExprId) -> Bool) -> List<ExprId> {
@@ -195,29 +128,13 @@ pub fn Program.targets(self, is_wanted: fn(ExprId) -> Bool) -> List<ExprId> {
   targets
 }
 
-// Returns a name such as ui.pane.setText, with a ? for any part that's only known at run time.
-pub fn Program.dotted_name(self, id: ExprId) -> Text {
-  match id.kind {
-    :name(name) | :string(name) => name
-    :field(container, name) => "{@dotted_name(container)}.{name}"
-    :item(container, key) if key.kind is :string(name) => "{@dotted_name(container)}.{name}"
-    :group(inner) if @is_window(inner) => @dotted_name(inner)
-    else => "?"
+// Returns the o and the m of `o.m` or `o["m"]`.
+pub fn Program.member(self, id: ExprId) -> (ExprId, Str)? {
+  match @exprs[id].kind {
+    :field(container, name) => (container, name)
+    :item(container, key) => (container, try @field_name(key))
+    else => none
   }
-}
-
-// Returns a dotted name, and what's left of it after each `window.` at its start.
-pub fn Program.spellings(self, name: Str, scope: ScopeId) -> List<Str> {
-  var found: List<Str> = [name]
-  if scope.function == global_scope and name.strip_prefix("this.") is some(rest) {
-    found.push(rest)
-  }
-
-  while found[found.size - 1].cut('.') is (word, some(rest)) and means_window(word) {
-    found.push(rest)
-  }
-
-  found
 }
 
 // Returns none if the key is only known at run time, or may be a list's index.
