@@ -1,28 +1,49 @@
-// Finds the names in literals that are run as code, as in `setTimeout("go(m)", 9)`.
+// Finds the calls that run a string as code, as in `eval(s)` or `setTimeout("go(m)", 9)`.
 import ./lexer
 import ./syntax { ExprId, Program }
 import ./globals
 
-// Whether calling the expression calls `eval`.
-pub fn is_eval(program: Program, callee: ExprId) -> Bool {
+pub table Runner | spelling: Str {
+  eval           | "eval"
+  set_timeout    | "setTimeout"
+  set_interval   | "setInterval"
+  function       | "Function"
+}
+
+// What the code may compare, assign or call.
+pub type Reach = all_in_scope | globals(Set<Text>)
+
+pub data Code { runner: Runner, reach: Reach }
+
+// Returns none unless the expression is a call that runs code which can reach something.
+pub fn run_by(program: Program, call: ExprId) -> Code? {
+  :call(callee, arguments) = call.kind else return none
+  runner = try runner_of(program, callee)
+  names = match runner {
+    :eval => return Code { runner, reach: :all_in_scope }
+    :set_timeout | :set_interval => words(program, arguments.first_items(1))
+    :function => words(program, arguments)
+  }
+
+  if names.is_empty() { none } else { Code { runner, reach: :globals(names) } }
+}
+
+// This goes by spelling. Only `eval` counts through `call` and `apply`.
+pub fn runner_of(program: Program, callee: ExprId) -> Runner? {
   id = program.without_parentheses(callee)
-  if program.member(id) is some((function, "call" | "apply")) { return is_eval(program, function) }
-  globals.spelled_name(program, id) == "eval"
+  if program.member(id) is some((function, "call" | "apply")) {
+    return if runner_of(program, function) is some(:eval) { :eval } else { none }
+  }
+
+  name = try globals.spelled_name(program, id)
+  Runner.all.first_where(runner => runner.spelling == name)
 }
 
-// Returns the function's name, if it's a timer or `Function`. As for `eval`, this goes by spelling.
-pub fn runner(program: Program, callee: ExprId) -> Str? {
-  name = try globals.spelled_name(program, program.without_parentheses(callee))
-  if name is "setTimeout" | "setInterval" | "Function" { name } else { none }
-}
-
-// Returns each whole word in the code that the expression runs, which has none unless it's a call.
-pub fn words(program: Program, call: ExprId) -> Set<Text> {
-  :call(callee, arguments) = call.kind else return Set()
-  name = runner(program, callee) else return Set()
+// Returns each whole word in the literals of some arguments.
+fn words(program: Program, arguments: [ExprId]) -> Set<Text> {
   var found = Set<Text>()
-  for code in if name == "Function" { arguments[..] } else { arguments.first_items(1) } {
-    texts = literals(program, code)
+  for argument in arguments {
+    texts = literals(program, argument)
 
     // A word may also run on from one literal into the next.
     for text in texts + [texts.join("")] { found.extend(lexer.words(text)) }

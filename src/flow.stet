@@ -26,18 +26,17 @@ pub const direct_or_relayed: List<EdgeKind> = [:copied, :glued, :contained, :rel
 pub data Edge { from: Node, to: Node, kind: EdgeKind }
 
 // The uses that may depend on a string's exact text.
-pub table UseKind | description: Str {
-  compared        | "compared"
-  key             | "used as a key"
-  evaluated       | "within reach of the"
-  inspected       | "indexed or inspected"
-  computed        | "used in arithmetic"
-  deleted         | "deleted"
-  returned        | "returned or thrown"
-  stored          | "stored in a field or an item"
-  passed          | "passed as an unlisted argument"
-  translated      | "looked up for translation"
-}
+pub type UseKind =
+  | compared
+  | key
+  | evaluated(code_strings.Runner)
+  | inspected
+  | computed
+  | deleted
+  | returned
+  | stored
+  | passed
+  | translated
 
 // A handover is how a listed function's body would get its argument to the screen or the log. It
 // sets a named field, or calls a global function and ignores the result.

@@ -128,9 +128,16 @@ fn Tracer.write_arguments(edit self, container: ExprId, value: Node) {
   @flow.edges.push(Edge { from: value, to: assigned, kind: :copied })
 }
 
-// `eval` may compare or assign any variable that's in scope.
-fn Tracer.call_eval(edit self, callee: ExprId) {
-  @mark(callee, :evaluated)
+// Code in a string may compare or assign each variable that it can reach.
+fn Tracer.run_code(edit self, callee: ExprId, code: code_strings.Code) {
+  @mark(callee, :evaluated(code.runner))
+  match code.reach {
+    :all_in_scope => @reach_all_in_scope(callee)
+    :globals(names) => @reach_globals(callee, names)
+  }
+}
+
+fn Tracer.reach_all_in_scope(edit self, callee: ExprId) {
   var values = List<Node>(), next: ScopeId? = callee.scope
   if @function is some(function) { values.push(@arguments_of(function).item) }
   while next is some(scope) {
@@ -146,11 +153,7 @@ fn Tracer.call_eval(edit self, callee: ExprId) {
   @link_all(values, [node(callee)], :relayed)
 }
 
-// Code in a string may do the same to each global that it names.
-fn Tracer.run_code(edit self, callee: ExprId, names: Set<Text>) {
-  if names.is_empty() { return }
-
-  @mark(callee, :evaluated)
+fn Tracer.reach_globals(edit self, callee: ExprId, names: Set<Text>) {
   for name in names {
     value = @new_node()
     @read_shared(syntax.global(name), value)

@@ -116,8 +116,7 @@ fn Tracer.store(edit self, container: ExprId, key: ExprId, value: ExprId) {
 fn Tracer.call(edit self, id: ExprId, callee: ExprId, arguments: [ExprId], is_statement: Bool) {
   @visit_into(callee, id, :derived)
   @mark(callee, :passed)
-  if code_strings.is_eval(@program, callee) { @call_eval(callee) }
-  @run_code(callee, code_strings.words(@program, id))
+  if code_strings.run_by(@program, id) is some(code) { @run_code(callee, code) }
   name = globals.dotted_name(@program, callee)
   listing = @functions.of_callee(@program, callee)
   is_handover = is_statement and listing is none and @is_global_function(callee)

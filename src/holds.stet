@@ -22,7 +22,7 @@ pub fn Holds.on(self, id: ExprId) -> Hold? { @by_node[node(id)] }
 type Danger = evaluated | examined | out_of_sight | handed_over | translated
 
 table danger(kind: UseKind, is_handover: Bool) -> Danger {
-  :evaluated         | _     => :evaluated
+  :evaluated(_)      | _     => :evaluated
   :compared or :key or :inspected or :computed or :deleted or :returned | _ => :examined
   :stored or :passed | false => :out_of_sight
   :stored or :passed | true  => :handed_over
@@ -121,7 +121,7 @@ fn Holds.namesakes(self, all: [read Sentence], sources: [read Sentence]) -> List
 
 // Returns each text that's spelled out to be compared or used as a key.
 pub fn compared_texts(graph: Flow, all: [read Sentence]) -> Map<Text, Use> {
-  uses = graph.uses.filter(use => use.kind is :compared | :key | :evaluated)
+  uses = graph.uses.filter(use => use.kind is :compared | :key | :evaluated(_))
   nearest = graph.nearest(uses.map(use => node(use.value)), along: flow.direct_or_relayed)
   var found = Map<Text, Use>()
   for sentence in all {

@@ -8,7 +8,8 @@ fn reason_among(sources: [Text]) -> Text {
   graph = flow.trace_values(program, samples.lists())
   all = sentences.find(program, graph, values.infer(program, graph))
   hold = find(graph, all).on(all[0].literals[0].id) else return "free"
-  if hold.tie is :same_text { "text {hold.use.kind.name}" } else { hold.use.kind.name }
+  kind = if hold.use.kind is :evaluated(_) { "evaluated" } else { "{hold.use.kind}" }
+  if hold.tie is :same_text { "text {kind}" } else { kind }
 }
 
 fn reason(text: Str) -> Text { reason_among([text]) }

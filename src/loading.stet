@@ -90,7 +90,7 @@ fn with_values(
   var edges = others
   runners = Set.of(
     values.uses
-      .filter(use => strings_may_call and use.kind is :evaluated)
+      .filter(use => strings_may_call and use.kind is :evaluated(_))
       .map(use => node(use.value))
   )
   for edge in values.edges {
@@ -117,10 +117,14 @@ fn with_values(
       edges.push((name, node(id)))
     }
 
-    if id.kind is :call(callee, _) and runners.has(node(callee)) {
-      if code_strings.is_eval(program, callee) { edges.push((any_function, node(callee))) }
-      for word in code_strings.words(program, id) {
-        if names.get(syntax.global(word)) is some(name) { edges.push((name, node(callee))) }
+    if strings_may_call
+        and id.kind is :call(callee, _)
+        and code_strings.run_by(program, id) is some(code) {
+      match code.reach {
+        :all_in_scope => edges.push((any_function, node(callee)))
+        :globals(words) => for word in words {
+          if names.get(syntax.global(word)) is some(name) { edges.push((name, node(callee))) }
+        }
       }
     }
   }

@@ -87,8 +87,8 @@ fn Planner.dropping_a_use(self, splits: [read Sentence]) -> List<ExprId> {
       sentence.split is some(split) and split.lost.any(code => @program.has(code, id => {
         has_words[node(id)]
           or id.kind is :function(_) | :assign(_, _, _)
-          or code_strings.is_eval(@program, id)
-          or not code_strings.words(@program, id).is_empty()
+          or code_strings.runner_of(@program, id) is some(:eval)
+          or code_strings.run_by(@program, id) is not none
       }))
     })
     .map(sentence => sentence.whole)

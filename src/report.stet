@@ -1,7 +1,6 @@
 // Words what a person has to handle, or may want to look at.
 import scan
-import ./code_strings
-import ./flow { Flow, Use, node }
+import ./flow { Flow, UseKind, node }
 import ./literal
 import ./plan { Obstacle, Plan }
 import ./sentences { Sentence }
@@ -25,7 +24,7 @@ type Writer { program: read Program, lines: [scan.LineIndex], translator: Str }
 
 fn Writer.explain(self, sentence: Sentence, obstacle: Obstacle) -> Text {
   reason = match obstacle {
-    :held(hold) => "{hold.tie.subject} {@describe(hold.use)} at {@place_of(hold.use.value)}"
+    :held(hold) => "{hold.tie.subject} {describe(hold.use.kind)} at {@place_of(hold.use.value)}"
     :translator_hidden => "is where `{@translator}` means something else"
     :run_by_translator => "is in code that `{@translator}` may run"
     :before_translator => "may run before `{@translator}` is loaded"
@@ -34,9 +33,19 @@ fn Writer.explain(self, sentence: Sentence, obstacle: Obstacle) -> Text {
   @line(sentence, "not wrapped", reason)
 }
 
-fn Writer.describe(self, use: Use) -> Text {
-  if use.kind is not :evaluated { return use.kind.description }
-  "{use.kind.description} `{code_strings.runner(@program, use.value) else "eval"}`"
+fn describe(kind: UseKind) -> Text {
+  match kind {
+    :compared => "compared"
+    :key => "used as a key"
+    :evaluated(runner) => "within reach of the `{runner.spelling}`"
+    :inspected => "indexed or inspected"
+    :computed => "used in arithmetic"
+    :deleted => "deleted"
+    :returned => "returned or thrown"
+    :stored => "stored in a field or an item"
+    :passed => "passed as an unlisted argument"
+    :translated => "looked up for translation"
+  }
 }
 
 fn Writer.notes(self, graph: Flow, decided: Plan) -> List<Text> {

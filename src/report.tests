@@ -65,3 +65,15 @@ test "a phrase that's deleted is reported as that" {
   expect run(`var CANT = "Could not "; delete window.CANT; show(CANT + "open " + n);`).report.left
     == [`a.js:1:12: not wrapped: "Could not " is deleted at a.js:1:33`]
 }
+
+test "code in a string is reported by the name of the function that runs it" {
+  (callee, name) = each(
+    ("eval", "eval"),
+    ("(window.eval).call", "eval"),
+    (`this["setTimeout"]`, "setTimeout"),
+    ("(setInterval)", "setInterval"),
+    ("new Function", "Function"),
+  )
+  expect run(`var m = "Stop"; show(m); @("m");`.replace("@", callee)).report.left is [line]
+    and line.contains("is within reach of the `{name}` at")
+}
