@@ -1,13 +1,10 @@
-import ./flow
 import ./samples
-import ./values
 
 // Wraps every sentence, wherever it goes.
 fn wrapped(text: Str) -> Text {
-  program = samples.program([text])
-  graph = flow.trace_values(program, samples.lists())
-  all = sentences.find(program, graph, values.infer(program, graph))
-  apply(text, all.flat_map(sentence => wrap(program, sentence, "tr")))
+  sample = samples.traced([text])
+  all = sentences.find(sample.analysis())
+  apply(text, all.flat_map(sentence => wrap(sample.program, sentence, "tr")))
 }
 
 test "a sentence becomes one call, and the code around it is untouched" {
@@ -34,11 +31,9 @@ test "comments are kept, with the line breaks that end them" {
 
 // The same, but splits each message that has choices.
 fn split_up(text: Str) -> Text {
-  program = samples.program([text])
-  graph = flow.trace_values(program, samples.lists())
-  known = values.infer(program, graph)
-  splits = sentences.find_splits(program, graph, known)
-  apply(text, wrap_each(program, sentences.find(program, graph, known, splits: splits), "tr"))
+  sample = samples.traced([text])
+  splits = sentences.find_splits(sample.analysis())
+  apply(text, wrap_each(sample.program, sentences.find(sample.analysis(), splits: splits), "tr"))
 }
 
 test "each outcome is a call of its own, and inner choices get parentheses" {

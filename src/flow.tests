@@ -2,9 +2,8 @@ import ./samples
 
 // Returns the literals that reach a display function, run together.
 fn shown(text: Str) -> Text {
-  program = samples.program([text])
-  flow = trace_values(program, samples.lists())
-  nearest = flow.nearest(flow.displayed, along: [:copied, :glued, :contained])
+  samples.Traced { program, graph } = samples.traced([text])
+  nearest = graph.nearest(graph.displayed, along: [:copied, :glued, :contained])
   var found = ""
   for id: ExprId, expr in program.exprs {
     if expr.kind is :string(literal) and nearest[node(id)] is not none { found.add(literal) }
@@ -62,9 +61,7 @@ fn numbered(pattern: Str, count: Size) -> Text {
   List.filled_by(count, number => pattern.replace("#", "{number}")).join("\n")
 }
 
-fn edge_count(text: Str) -> Size {
-  trace_values(samples.program([text]), samples.lists()).edges.size
-}
+fn edge_count(text: Str) -> Size { samples.traced([text]).graph.edges.size }
 
 test "a script that sets up many buttons has a few edges for each" {
   expect edge_count(numbered(`button#.onClick = function () { show("Hi"); };`, 500)) < 500 * 20

@@ -1,13 +1,11 @@
 import ./routes
 import ./samples
-import ./values
 
 // Says why the first sentence of the first source is held.
 fn reason_among(sources: [Text]) -> Text {
-  program = samples.program(sources)
-  graph = flow.trace_values(program, samples.lists())
-  all = sentences.find(program, graph, values.infer(program, graph))
-  hold = find(graph, all).on(all[0].literals[0].id) else return "free"
+  sample = samples.traced(sources)
+  all = sentences.find(sample.analysis())
+  hold = find(sample.graph, all).on(all[0].literals[0].id) else return "free"
   kind = if hold.use.kind is :evaluated(_) { "evaluated" } else { "{hold.use.kind}" }
   if hold.tie is :same_text { "text {kind}" } else { kind }
 }

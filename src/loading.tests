@@ -3,13 +3,12 @@ import ./samples
 
 // Whether the name `early` may be read before the name `mark` is.
 fn is_early(texts: [Text]) -> Bool {
-  program = samples.program(texts)
+  samples.Traced { program, graph: values } = samples.traced(texts)
   ids = ["early", "mark"].map(name => {
     ExprId(program.exprs.find_where(expr => expr.kind == :name(name)) else panic("no {name}"))
   })
 
-  Loading(program, flow.trace_values(program, samples.lists()))
-    .may_run_before(program, ids[0], ids[1])
+  Loading(program, values).may_run_before(program, ids[0], ids[1])
 }
 
 test "code outside any function runs in the order of the sources" {

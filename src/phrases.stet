@@ -1,16 +1,13 @@
 // Finds the stock phrases that are kept in globals, as in `var CANT = "Could not ";`. A variable
 // that functions share may hold any value that it's ever given, but a phrase is only given one.
+import ./copying { Copies }
 import ./flow { Flow }
 import ./loading { Loading, Time }
 import ./syntax { BlockId, ExprId, FileId, Program, Variable, global_scope }
 import ./globals
 
-// Each maps a read of a phrase to its literal. One that's `early` may come before the phrase is
-// set.
-pub data Reads { certain: Map<ExprId, ExprId> = Map(), early: Map<ExprId, ExprId> = Map() }
-
-// "Could not open " is a piece of a sentence, while "Untitled" is a value to insert in one.
-pub fn is_fragment(text: Str) -> Bool { text.starts_with(" ") or text.ends_with(" ") }
+// A read that's `too_early` would be a copy, but may come before its phrase is set.
+pub data Reads { copies: Copies = Map(), too_early: Copies = Map() }
 
 pub fn find(program: Program, graph: Flow) -> Reads {
   declared = declarations(program, graph.shared)
@@ -34,7 +31,7 @@ pub fn find(program: Program, graph: Flow) -> Reads {
         and order.is_only_reached_past(program, id, phrase.literal)
     }
 
-    if is_set { reads.certain[id] = phrase.literal } else { reads.early[id] = phrase.literal }
+    if is_set { reads.copies[id] = phrase.literal } else { reads.too_early[id] = phrase.literal }
   }
 
   reads
@@ -81,7 +78,7 @@ fn declarations(program: Program, shared: Set<Variable>) -> Map<ExprId, Declarat
         literal = program.without_parentheses(value)
         if literal.scope.function == global_scope
             and literal.kind is :string(text)
-            and is_fragment(text)
+            and copying.is_fragment(text)
             and program.variable(target) is some(variable)
             and variable.scope.names.has(variable.name)
             and shared.has(variable) {

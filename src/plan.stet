@@ -1,14 +1,14 @@
 // Decides which sentences to wrap, and what to tell a person about.
+import ./analysis { Analysis }
 import ./code_strings
+import ./copying { Copies }
 import ./flow { Edge, Flow, Use, node }
 import ./functions { Functions }
 import ./holds { Hold, Holds }
 import ./phrases
-import ./runs
-import ./sentences { Constants, Literal, Refusal, Sentence }
+import ./sentences { Literal, Refusal, Sentence }
 import ./startup
 import ./syntax { ExprId, Program }
-import ./values { Values }
 import ./variables { Node }
 import ./globals
 
@@ -18,7 +18,7 @@ pub data Plan {
   to_wrap: List<Sentence> = [],
   left: List<(Sentence, Obstacle)> = [],
   unsplit: List<Sentence>,
-  too_early: Map<ExprId, ExprId>,  // the reads of phrases that would be copied if they came later
+  too_early: Copies,  // the reads of phrases that would be copied if they came later
 }
 
 pub type Obstacle =
@@ -33,8 +33,9 @@ pub fn make(program: Program, functions: Functions, graph: Flow) -> Plan {
     every literal in sentence.literals { never_reaches_a_use(graph, node(literal.id)) }
   }
 
-  stock = phrases.find(program, graph)
-  (Messages { all, unsplit }, held) = messages_and_holds(program, functions, graph, stock.certain)
+  phrase_reads = phrases.find(program, graph)
+  (Messages { all, unsplit }, held) =
+    messages_and_holds(program, functions, graph, phrase_reads.copies)
   obstacles =
     obstacles_to_calling(program, graph, functions.translator, all.map(sentence => sentence.whole))
 
@@ -47,7 +48,7 @@ pub fn make(program: Program, functions: Functions, graph: Flow) -> Plan {
 
   shown = graph.shown_without(dropped_reads)
 
-  var plan = Plan { unsplit, too_early: stock.early }
+  var plan = Plan { unsplit, too_early: phrase_reads.too_early }
   plan.too_early.retain((_, literal) => held.on(literal) is none)
   for index, sentence in all {
     if not shown[node(sentence.whole)] { continue }
@@ -70,53 +71,38 @@ fn messages_and_holds(
   program: Program,
   functions: Functions,
   graph: Flow,
-  stock: Map<ExprId, ExprId>,
+  phrase_copies: Copies,
 ) -> (Messages, Holds) {
   claim result.1.covers_uses(graph)
 
-  known = values.infer(program, graph)
-
-  // `known` leaves the phrases out, so one that isn't copied is inserted as any other global is.
-  var constants = if stock.is_empty() {
-    sentences.constants(program, known)
-  } else {
-    sentences.constants(program, values.infer(program, graph, stock))
-  }
+  analysis = Analysis(program, graph)
+  var copies = copying.find(analysis, phrase_copies)
 
   // A back door needn't be used, so the text that's put together without it still counts.
   spelled = if graph.by_name is some(by_name) {
-    certain = values.infer(program, by_name, stock)
-    spell_out(program, by_name, certain, sentences.constants(program, certain))
+    without_back_doors = Analysis(program, by_name, phrase_copies)
+    spell_out(without_back_doors, without_back_doors.values.copies(program))
   } else {
-    spell_out(program, graph, known, constants)
+    spell_out(analysis, copies)
   }
 
   compared = holds.compared_texts(graph, spelled.all())
-  stuck = stuck_reads(program, graph, functions.translator, constants)
-  planner = Planner {
-    program,
-    graph,
-    known,
-    spelled,
-    compared,
-    stuck,
-    shown: graph.shown_without(Set()),
-  }
+  stuck = stuck_reads(analysis, functions.translator, copies)
+  planner = Planner { graph, analysis, spelled, compared, stuck, shown: graph.shown_without(Set()) }
 
   var held = holds.find(graph, spelled.plain)
   var refused = Refusals()
 
   // A message that turns out not to be split has its branches held one by one.
   loop {
-    found = planner.settle(edit constants, refused, edit held)
-    if not planner.refuse_more(found.all, held, constants, edit refused) { return (found, held) }
+    found = planner.settle(edit copies, refused, edit held)
+    if not planner.refuse_more(found.all, held, copies, edit refused) { return (found, held) }
   }
 }
 
 type Planner {
-  program: read Program,
   graph: read Flow,
-  known: read Values,
+  analysis: read Analysis,
   spelled: read Spelled,
   compared: read Map<Text, Use>,
   stuck: Set<ExprId>,
@@ -124,46 +110,42 @@ type Planner {
 }
 
 // Holding a label may hold a fragment, which then leaves a placeholder in other messages. So this
-// finds the messages again, until `constants` has only fragments that aren't held.
-fn Planner.settle(
-  self,
-  edit constants: Constants,
-  refused: Refusals,
-  edit held: Holds,
-) -> Messages {
+// finds the messages again, until `copies` has only fragments that aren't held.
+fn Planner.settle(self, edit copies: Copies, refused: Refusals, edit held: Holds) -> Messages {
   proved require held.by_node.size == @graph.node_count
   claim held.includes(old held)
 
   loop {
-    constants.retain(
-      (_, literal) => phrases.is_fragment(literal.text) and held.on(literal.id) is none
+    copies.retain(
+      (_, literal) => copying.is_fragment(@analysis.program.text_of(literal))
+        and held.on(literal) is none
     )
 
     // The pieces of a message that isn't split come first, as they will in a second run. If one
     // holds a fragment, another message may no longer be split, and its outcomes must then hold
     // nothing.
-    var splits = @shown_splits(constants, refused)
+    var splits = @shown_splits(copies, refused)
     unsplit = splits.filter(sentence => sentence.refusal() is not none)
     splits.retain(sentence => sentence.refusal() is none)
-    if not unsplit.is_empty() and not splits.is_empty() and not constants.is_empty() {
+    if not unsplit.is_empty() and not splits.is_empty() and not copies.is_empty() {
       pieces = @spelled.outside(sentences.absorbed_by(splits))
       held.add_namesakes(@graph, pieces, sources: pieces)
-      if holds_any(held, constants) { continue }
+      if holds_any(held, copies) { continue }
     }
 
-    all = @messages(constants, splits, edit held)
-    if not holds_any(held, constants) { return Messages { all, unsplit } }
+    all = @messages(copies, splits, edit held)
+    if not holds_any(held, copies) { return Messages { all, unsplit } }
   }
 }
 
-fn holds_any(held: Holds, constants: Constants) -> Bool {
-  constants.any((_, literal) => held.on(literal.id) is not none)
+fn holds_any(held: Holds, copies: Copies) -> Bool {
+  copies.any((_, literal) => held.on(literal) is not none)
 }
 
 // Finds the messages, and holds those that their words hold.
 fn Planner.messages(
   self,
-  constants: Constants,
+  copies: Copies,
   take splits: List<Sentence>,
   edit held: Holds,
 ) -> List<Sentence> {
@@ -183,7 +165,7 @@ fn Planner.messages(
     held.add_namesakes(@graph, outcomes, sources: spelled_outcomes)
   }
 
-  var all = sentences.find(@program, @graph, @known, constants, splits)
+  var all = sentences.find(@analysis, copies, splits)
   all.retain(sentence => sentence.has_words())
   held.add_labels(@graph, @shown, sentences.to_translate(all), @compared)
   if not @stuck.is_empty() {
@@ -199,24 +181,21 @@ fn Planner.has_new_words(self, literal: Literal) -> Bool {
 
 // A fragment that can't be wrapped stays a fragment. So an earlier run may have left `m += P;`
 // beside a line that it wrapped, and P is then no reason to join the two. Returns such reads.
-fn stuck_reads(
-  program: Program,
-  graph: Flow,
-  translator: Str,
-  constants: Constants,
-) -> Set<ExprId> {
-  if constants.is_empty() { return Set() }
+fn stuck_reads(analysis: Analysis, translator: Str, copies: Copies) -> Set<ExprId> {
+  if copies.is_empty() { return Set() }
+  program = analysis.program
+  graph = analysis.graph
   var reads = List<ExprId>()
-  for run in runs.find(program, graph) {
+  for run in analysis.runs {
     code = run.flat_map(step => step.code())
     if code.any(id => program.has(id, inner => graph.is_translation(inner))) {
       added = run.map(step => program.without_parentheses(step.value))
-      reads.extend(added.filter(id => constants.has(id)))
+      reads.extend(added.filter(id => copies.has(id)))
     }
   }
 
   if reads.is_empty() { return Set() }
-  obstacles = obstacles_to_calling(program, graph, translator, reads.map(id => constants[id].id))
+  obstacles = obstacles_to_calling(program, graph, translator, reads.map(id => copies[id]))
   var stuck = Set<ExprId>()
   for index, id in reads {
     if obstacles[index] is not none { stuck.add(id) }

@@ -5,10 +5,10 @@ part of plan
 // the messages with choices have if they aren't split.
 type Spelled { plain: List<Sentence>, pieces: List<Sentence>, splits: List<Sentence> }
 
-fn spell_out(program: Program, graph: Flow, known: Values, constants: Constants) -> Spelled {
-  splits = sentences.find_splits(program, graph, known, constants)
+fn spell_out(analysis: Analysis, copies: Copies) -> Spelled {
+  splits = sentences.find_splits(analysis, copies)
   taken = sentences.absorbed_by(splits)
-  var plain = sentences.find(program, graph, known, constants)
+  var plain = sentences.find(analysis, copies)
   pieces = plain.filter(sentence => sentence.is_among(taken))
   plain.retain(sentence => not sentence.is_among(taken))
   Spelled { plain, pieces, splits }
@@ -27,8 +27,8 @@ fn Spelled.outside(self, taken: Set<ExprId>) -> List<read Sentence> {
 // The reasons that only show once it's known what's held, by the message's whole.
 type Refusals = Map<ExprId, Refusal>
 
-fn Planner.shown_splits(self, constants: Constants, refused: Refusals) -> List<Sentence> {
-  var splits = sentences.find_splits(@program, @graph, @known, constants)
+fn Planner.shown_splits(self, copies: Copies, refused: Refusals) -> List<Sentence> {
+  var splits = sentences.find_splits(@analysis, copies)
   splits.retain(sentence => @shown[node(sentence.whole)])
   for edit sentence in splits {
     if refused.get(sentence.whole) is some(refusal) and edit sentence.split is some(split) {
@@ -44,7 +44,7 @@ fn Planner.refuse_more(
   self,
   all: [Sentence],
   held: Holds,
-  constants: Constants,
+  copies: Copies,
   edit refused: Refusals,
 ) -> Bool {
   proved require held.by_node.size == @graph.node_count
@@ -66,13 +66,14 @@ fn Planner.refuse_more(
   for whole in @dropping_a_use(splits) { refused[whole] = :drops_code }
   if refused.size > before { return true }
 
-  for whole in @leftovers(splits, held, constants, refused) { refused[whole] = :leftover }
+  for whole in @leftovers(splits, held, copies, refused) { refused[whole] = :leftover }
 
   refused.size > before
 }
 
 fn Planner.repeats(self, sentence: Sentence, is_wanted: fn(ExprId) -> Bool) -> Bool {
-  sentence.split is some(split) and split.repeated.any(code => @program.has(code, is_wanted))
+  sentence.split is some(split)
+    and split.repeated.any(code => @analysis.program.has(code, is_wanted))
 }
 
 // A branch that's never taken is left out. If it compares a string, say, a second run would find
@@ -84,11 +85,11 @@ fn Planner.dropping_a_use(self, splits: [read Sentence]) -> List<ExprId> {
   has_words = @reached_from(id => id.kind is :string(text) and sentences.has_words(text))
   dropping
     .filter(sentence => {
-      sentence.split is some(split) and split.lost.any(code => @program.has(code, id => {
+      sentence.split is some(split) and split.lost.any(code => @analysis.program.has(code, id => {
         has_words[node(id)]
           or id.kind is :function(_) | :assign(_, _, _)
-          or code_strings.runner_of(@program, id) is some(:eval)
-          or code_strings.run_by(@program, id) is not none
+          or code_strings.runner_of(@analysis.program, id) is some(:eval)
+          or code_strings.run_by(@analysis.program, id) is not none
       }))
     })
     .map(sentence => sentence.whole)
@@ -100,7 +101,7 @@ fn Planner.leftovers(
   self,
   splits: [read Sentence],
   held: Holds,
-  constants: Constants,
+  copies: Copies,
   refused: Refusals,
 ) -> List<ExprId> {
   proved require held.by_node.size == @graph.node_count
@@ -115,7 +116,7 @@ fn Planner.leftovers(
   })
 
   if suspects.is_empty() { return [] }
-  var if_unsplit = copy held, without = copy refused, still_copied = copy constants
+  var if_unsplit = copy held, without = copy refused, still_copied = copy copies
   for sentence in suspects { without[sentence.whole] = :leftover }
   _ = @settle(edit still_copied, without, edit if_unsplit)
   suspects
@@ -129,7 +130,7 @@ fn Planner.leftovers(
 
 // For each node, returns whether the value of a wanted expression may get into it.
 fn Planner.reached_from(self, is_wanted: fn(ExprId) -> Bool) -> List<Bool> {
-  sources = @program.ids().filter(is_wanted).map(node)
+  sources = @analysis.program.ids().filter(is_wanted).map(node)
   if sources.is_empty() { return List.filled(@graph.node_count, false) }
   backward = @graph.edges.map(edge => Edge { ..edge, from: edge.to, to: edge.from })
   Flow { ..@graph, edges: backward }.nearest(sources, along: flow.direct_or_relayed)

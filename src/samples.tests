@@ -1,4 +1,6 @@
 // What the tests of several modules start from.
+import ./analysis { Analysis }
+import ./flow { Flow }
 import ./functions { Functions }
 import ./parser
 import ./source { Source }
@@ -22,6 +24,17 @@ pub fn program(texts: [Text]) -> Program {
   for source in sources(texts) { parsed = parser.add_file(parsed, source) }
   parsed
 }
+
+// It owns what an `Analysis` borrows.
+pub data Traced { program: Program, graph: Flow }
+
+pub fn traced(texts: [Text], listed: Str = lists_text) -> Traced {
+  parsed = program(texts)
+  graph = flow.trace_values(parsed, functions.parse(listed))
+  Traced { program: parsed, graph }
+}
+
+pub fn Traced.analysis(self) -> Analysis { Analysis(@program, @graph) }
 
 pub fn run_all(texts: [Text], listed: Str = lists_text) -> Outcome {
   wrapper.wrap_all(sources(texts), functions.parse(listed))

@@ -1,13 +1,13 @@
 // Finds the pieces of text that are glued together, and could be one message.
 import unicode
-import ./flow { Flow }
+import ./analysis { Analysis }
+import ./copying { Copies }
 import ./lexer
 import ./message { Insert, Message, Part, Passing }
 import ./patterns { Pattern }
 import ./runs { Step }
 import ./source { Span }
 import ./syntax { ExprId, Program }
-import ./values { Values }
 
 part sentences_splits
 
@@ -26,20 +26,6 @@ pub data Sentence {
 
 // If the literal is written outside the sentence, `read_at` is the variable that brings it in.
 pub data Literal { id: ExprId, text: Text, read_at: ExprId? = none, in_branch: Bool = false }
-
-// The reads of variables that are to count as the literals that they hold.
-pub type Constants = Map<ExprId, Literal>
-
-pub fn constants(program: Program, values: Values) -> Constants {
-  var found = Constants()
-  for read_at: ExprId, expr in program.exprs {
-    if expr.kind is :name(_) and values.literal(read_at) is some(id) and id.kind is :string(text) {
-      found[read_at] = Literal { id, text, read_at }
-    }
-  }
-
-  found
-}
 
 // Text with no letters, such as ": ", has nothing to translate.
 pub fn has_words(text: Str) -> Bool { text.chars.any(unicode.is_letter) }
@@ -65,24 +51,13 @@ pub fn Sentence.pattern(self) -> Pattern {
 // that start at one place, the outer comes first. `splits` are among them, and any other choice is
 // just an insert.
 pub fn find(
-  program: Program,
-  graph: Flow,
-  values: Values,
-  known: Constants = Map(),
+  analysis: Analysis,
+  copies: Copies = Map(),
   take splits: List<Sentence> = [],
 ) -> List<Sentence> {
   taken = absorbed_by(splits)
-  var finder = Finder {
-    program,
-    values,
-    constants: known,
-    graph,
-    taken,
-    found: splits,
-    absorbed: taken,
-  }
-
-  finder.add_all(runs.find(program, graph))
+  var finder = Finder { analysis, copies, taken, found: splits, absorbed: taken }
+  finder.add_all(analysis.runs)
   take finder.found
 }
 
@@ -92,10 +67,8 @@ pub fn Sentence.place(self, program: Program) -> (Int, Int, Int) {
 }
 
 type Finder {
-  program: read Program,
-  values: read Values,
-  constants: read Constants,
-  graph: read Flow,
+  analysis: read Analysis,
+  copies: read Copies,
   taken: Set<ExprId> = Set(),  // by the splits that it was given
   seeks_splits: Bool = false,  // and no other sentences
   choices: Set<ExprId> = Set(),
@@ -112,7 +85,7 @@ type Piece =
 
 fn Finder.add_all(edit self, all_runs: [List<Step>]) {
   for run in all_runs { @add_run(run) }
-  for index in reverse 0..@program.exprs.size {
+  for index in reverse 0..@analysis.program.exprs.size {
     id = ExprId(index)
     if id.kind is :string(_) | :sum(_) and not @absorbed.has(id) and @is_text(id) {
       first_absorbed = @absorbed.size
@@ -122,7 +95,7 @@ fn Finder.add_all(edit self, all_runs: [List<Step>]) {
     }
   }
 
-  program = @program
+  program = @analysis.program
   @found.sort_by(sentence => sentence.place(program))
 }
 
@@ -130,7 +103,7 @@ fn Finder.add_all(edit self, all_runs: [List<Step>]) {
 fn Finder.is_text(self, id: ExprId) -> Bool {
   match id.kind {
     :string(_) => true
-    :name(_) => @constants.has(id)
+    :name(_) => @copies.has(id)
     :group(inner) => @is_text(inner)
     :sum(operands) => not @taken.has(id) and @start_of_text(operands) is not none
     :choice(_, _, _) => @is_choice(id)
@@ -144,9 +117,7 @@ fn Finder.is_text(self, id: ExprId) -> Bool {
 fn Finder.start_of_text(self, operands: [ExprId]) -> Size? {
   for index, operand in operands {
     if not @is_text(operand) { continue }
-    if index == 0
-        or @is_choice(operand)
-        or not @program.may_change_objects(operand, @graph.shared) {
+    if index == 0 or @is_choice(operand) or not @analysis.may_change_objects(operand) {
       return index
     }
   }
@@ -158,8 +129,8 @@ fn Finder.take_apart(edit self, operands: [ExprId], edit pieces: List<Piece>) {
   start = @start_of_text(operands) else 0  // as for the value before an `if`
   if start > 1 { pieces.push(:leading(operands[..start])) }
   if start == 1 {
-    id = @program.without_parentheses(operands[0])
-    is_late = @is_choice(operands[1]) and not @values.is_plain(id)
+    id = @analysis.program.without_parentheses(operands[0])
+    is_late = @is_choice(operands[1]) and not @analysis.values.is_plain(id)
     pieces.push(if is_late { :late(id, operands[1].span.end) } else { :value(id) })
     @absorbed.add(id)
   }
@@ -168,10 +139,16 @@ fn Finder.take_apart(edit self, operands: [ExprId], edit pieces: List<Piece>) {
 }
 
 fn Finder.add_pieces(edit self, operand: ExprId, edit pieces: List<Piece>) {
-  id = @program.without_parentheses(operand)
+  id = @analysis.program.without_parentheses(operand)
   match id.kind {
     :string(text) => pieces.push(:literal(Literal { id, text }))
-    :name(_) if @constants.get(id) is some(constant) => pieces.push(:literal(constant))
+    :name(_) if @copies.get(id) is some(literal) => {
+      pieces.push(:literal(Literal {
+        id: literal,
+        text: @analysis.program.text_of(literal),
+        read_at: id,
+      }))
+    }
     :sum(inner) if @is_text(id) => @take_apart(inner, edit pieces)
     :choice(condition, if_true, if_false) if @is_choice(id) => {
       pieces.push(:fork(@fork(condition, [if_true], [if_false])))
@@ -206,7 +183,7 @@ fn Finder.add_steps(edit self, steps: [Step]) {
   }
 
   for step in steps[1..].flat_map(step => step.branches()) {
-    @absorbed.add(@program.without_parentheses(step.value))
+    @absorbed.add(@analysis.program.without_parentheses(step.value))
   }
 
   last = steps[steps.size - 1]
@@ -230,15 +207,14 @@ fn Finder.joinable_steps(self, steps: [Step]) -> Size {
   appends = first.assignment.kind is :assign(:append, _, _)
 
   // After `m += a`, an m that was a list is text, which the later steps can't change.
-  extends_object = appends and first.extends is some(earlier) and not @values.is_plain(earlier)
+  extends_object =
+    appends and first.extends is some(earlier) and not @analysis.values.is_plain(earlier)
 
   var count = 1, is_text = @is_text(first.value)
   while steps.get(count) is some(next) and not @is_taken(next) {
     if next.test is not none and not @is_choosing(next) { break }
     if steps[count - 1].branches().any(step => @ends_line(step.value)) { break }
-    if extends_object and next.code().any(id => @program.may_change_objects(id, @graph.shared)) {
-      break
-    }
+    if extends_object and next.code().any(id => @analysis.may_change_objects(id)) { break }
 
     // Until there's a string, the steps may be adding numbers.
     if not is_text and (appends or not @starts_text(next, is_second: count == 1)) { break }
@@ -254,12 +230,12 @@ fn Finder.joinable_steps(self, steps: [Step]) -> Size {
 fn Finder.starts_text(self, step: Step, is_second: Bool) -> Bool {
   step.branches().map(branch => branch.operands[0]).all(id => {
     (is_second and step.test is none and @is_choice(id))
-      or (@is_text(id) and not @program.may_change_objects(id, @graph.shared))
+      or (@is_text(id) and not @analysis.may_change_objects(id))
   })
 }
 
 fn Finder.is_taken(self, step: Step) -> Bool {
-  @taken.has(@program.without_parentheses(step.value))
+  @taken.has(@analysis.program.without_parentheses(step.value))
 }
 
 // A report that's built a line at a time is best translated a line at a time.
@@ -294,8 +270,8 @@ fn Finder.fill(self, empty: Sentence, pieces: [Piece]) -> Sentence {
 fn Finder.may_change_objects(self, piece: Piece) -> Bool {
   match piece {
     :literal(_) | :fork(_) => false
-    :value(id) | :late(id, _) => @program.may_change_objects(id, @graph.shared)
-    :leading(operands) => operands.any(id => @program.may_change_objects(id, @graph.shared))
+    :value(id) | :late(id, _) => @analysis.may_change_objects(id)
+    :leading(operands) => operands.any(id => @analysis.may_change_objects(id))
   }
 }
 
@@ -304,13 +280,14 @@ fn Finder.may_change_objects(self, piece: Piece) -> Bool {
 fn Finder.part(self, piece: Piece, precedes_change: Bool) -> Part {
   match piece {
     :literal(literal) => :text(literal.text)
-    :leading(operands) => :insert(Insert { span: @program.span_of(operands), is_loose: true })
+    :leading(operands) =>
+      :insert(Insert { span: @analysis.program.span_of(operands), is_loose: true })
     :fork(fork) => :insert(Insert { span: fork.condition.span })
     :late(id, _) => :insert(Insert { span: id.span, is_loose: @is_loose(id), is_late: true })
     :value(id) => {
       is_loose = @is_loose(id)
       as_text: Passing = if is_loose { :as_grouped_text } else { :as_text }
-      passing: Passing = if precedes_change and not @values.is_plain(id) {
+      passing: Passing = if precedes_change and not @analysis.values.is_plain(id) {
         as_text
       } else {
         :as_it_is

@@ -1,4 +1,3 @@
-import ./flow
 import ./samples
 
 fn outline(sentence: Sentence, text: Str) -> Text {
@@ -12,10 +11,7 @@ fn outline(sentence: Sentence, text: Str) -> Text {
 
 // Returns the sentences with a | between them, and each insert in angle brackets.
 fn found(text: Str) -> Text {
-  program = samples.program([text])
-  graph = flow.trace_values(program, samples.lists())
-  known = values.infer(program, graph)
-  find(program, graph, known).map(sentence => outline(sentence, text)).join("|")
+  find(samples.traced([text]).analysis()).map(sentence => outline(sentence, text)).join("|")
 }
 
 test "a sum is one sentence, even through parentheses" {
@@ -49,10 +45,7 @@ test "words are letters of any script" {
 }
 
 fn splits(text: Str) -> List<Split> {
-  program = samples.program([text])
-  graph = flow.trace_values(program, samples.lists())
-  known = values.infer(program, graph)
-  find_splits(program, graph, known).filter_map(sentence => sentence.split?.value)
+  find_splits(samples.traced([text]).analysis()).filter_map(sentence => sentence.split?.value)
 }
 
 // Returns the outcomes with a | between them, or why the message isn't split.

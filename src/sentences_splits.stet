@@ -74,28 +74,24 @@ pub fn Sentence.is_among(self, ids: Set<ExprId>) -> Bool {
 }
 
 // Returns a sentence with a split for each message that has choices, whether or not it's shown.
-pub fn find_splits(
-  program: Program,
-  graph: Flow,
-  values: Values,
-  known: Constants = Map(),
-) -> List<Sentence> {
-  var finder = Finder { program, values, constants: known, graph, seeks_splits: true }
-
+pub fn find_splits(analysis: Analysis, copies: Copies = Map()) -> List<Sentence> {
+  program = analysis.program
+  var finder = Finder { analysis, copies, seeks_splits: true }
   for id: ExprId, expr in program.exprs {
     if expr.kind is :choice(_, if_true, if_false) and finder.are_branches([if_true], [if_false]) {
       finder.choices.add(id)
     }
   }
 
-  all_runs = runs.find(program, graph)
-  has_ifs = all_runs.any(run => run.any(step => step.test is not none))
+  has_ifs = analysis.runs.any(run => run.any(step => step.test is not none))
   if finder.choices.is_empty() and not has_ifs { return [] }
-  finder.add_all(all_runs)
+  finder.add_all(analysis.runs)
 
   var operands = Set<ExprId>()
   for expr in program.exprs {
-    if expr.kind is :operation(_, ids) { operands.extend(ids.filter(id => id.kind is :sum(_))) }
+    if expr.kind is :operation(_, ids) {
+      operands.extend(ids.filter(id => program.exprs[id].kind is :sum(_)))
+    }
   }
 
   for edit sentence in finder.found {
@@ -114,7 +110,9 @@ pub fn absorbed_by(splits: [Sentence]) -> Set<ExprId> {
   ids
 }
 
-fn Finder.is_choice(self, id: ExprId) -> Bool { @choices.has(@program.without_parentheses(id)) }
+fn Finder.is_choice(self, id: ExprId) -> Bool {
+  @choices.has(@analysis.program.without_parentheses(id))
+}
 
 fn Finder.is_choosing(self, step: Step) -> Bool {
   @seeks_splits and @are_branches(step.operands, step.test?.otherwise?.operands else [])
@@ -128,14 +126,15 @@ fn Finder.are_branches(self, if_true: [ExprId], if_false: [ExprId]) -> Bool {
 }
 
 fn Finder.is_branch(self, operands: [ExprId]) -> Bool {
-  is_name = operands.size == 1 and @program.without_parentheses(operands[0]).kind is :name(_)
+  is_name =
+    operands.size == 1 and @analysis.program.without_parentheses(operands[0]).kind is :name(_)
   operands.is_empty() or (not is_name and operands.any(id => @is_text(id)))
 }
 
 fn Finder.has_letters(self, id: ExprId) -> Bool {
   match id.kind {
     :string(text) => has_words(text)
-    :name(_) => @constants.get(id) is some(constant) and has_words(constant.text)
+    :name(_) => @copies.get(id) is some(literal) and has_words(@analysis.program.text_of(literal))
     :group(inner) => @has_letters(inner)
     :sum(operands) if @start_of_text(operands) is some(start) => {
       operands[start..].any(operand => @has_letters(operand))
@@ -146,12 +145,12 @@ fn Finder.has_letters(self, id: ExprId) -> Bool {
 
 // A line still ends once it's wrapped, or a second run would join it to a next line that's held.
 fn Finder.branch_ends_line(self, operand: ExprId) -> Bool {
-  id = @program.without_parentheses(operand)
+  id = @analysis.program.without_parentheses(operand)
   match id.kind {
     :choice(_, if_true, if_false) if @is_choice(id) or @has_translation(id) => {
-      [if_true, if_false].any(branch => @ends_line(@program.without_parentheses(branch)))
+      [if_true, if_false].any(branch => @ends_line(@analysis.program.without_parentheses(branch)))
     }
-    :call(_, arguments) if @graph.is_translation(id) and arguments.size > 0 => {
+    :call(_, arguments) if @analysis.graph.is_translation(id) and arguments.size > 0 => {
       ends_with_insert = arguments[0].kind is :string(text) and text.ends_with("}")
       @ends_line(arguments[if ends_with_insert { arguments.size - 1 } else { 0 }])
     }
@@ -160,14 +159,14 @@ fn Finder.branch_ends_line(self, operand: ExprId) -> Bool {
 }
 
 fn Finder.has_translation(self, id: ExprId) -> Bool {
-  @program.has(id, inner => @graph.is_translation(inner))
+  @analysis.program.has(id, inner => @analysis.graph.is_translation(inner))
 }
 
 // Conditions with the same `spelling` differ only in spaces, comments and outer parentheses.
 type Fork { condition: ExprId, spelling: Text, if_true: List<Piece>, if_false: List<Piece> }
 
 fn Finder.fork(edit self, condition: ExprId, if_true: [ExprId], if_false: [ExprId]) -> Fork {
-  code = @program.without_parentheses(condition).span.of(condition.file.source.text)
+  code = @analysis.program.without_parentheses(condition).span.of(condition.file.source.text)
   tokens = lexer.tokens(code) catch _ { panic("the parser has read this code") }
   spelling =
     tokens.filter(token => token.kind is not :comment).map(token => token.span.of(code)).join(" ")
@@ -228,7 +227,7 @@ fn Finder.split(self, empty: Sentence, pieces: [Piece], first_absorbed: Size) ->
   form = @expand(Route { ahead: pieces.reversed() }, edit found)
   outcomes = found.outcomes.map(outcome => @fill(empty, outcome))
   repeated = found.copies.keys().filter(id => found.copies[id] > 1)
-  if repeated.any(id => @program.has(id, inner => inner.kind is :function(_))) {
+  if repeated.any(id => @analysis.program.has(id, inner => inner.kind is :function(_))) {
     found.refuse(:repeats_function)
   }
 
@@ -260,13 +259,13 @@ fn Finder.expand(self, take start: Route, edit found: Expansion) -> Form {
   while route.ahead.pop() is some(piece) {
     if piece is not :fork(_) {
       route.has_inserts = route.has_inserts or piece is not :literal(_)
-      route.inserts_act = route.inserts_act or piece.code().any(id => @program.acts(id))
+      route.inserts_act = route.inserts_act or piece.code().any(id => @analysis.program.acts(id))
       route.behind.push(piece)
       continue
     }
 
     :fork(fork) = piece else continue
-    acts = @program.acts(fork.condition)
+    acts = @analysis.program.acts(fork.condition)
     if route.has_inserts and (acts or route.inserts_act) { found.refuse(:order_matters) }
     if acts or route.inserts_act { route.answers.clear() }
     if route.answers.get(fork.spelling) is some(answer) {

@@ -1,11 +1,10 @@
-import ./functions
 import ./routes
 import ./samples
 
 // Whether the name `early` may be read before the translation call is defined.
 fn is_early(texts: [Text], translator: Str = "tr") -> Bool {
-  program = samples.program(texts)
-  graph = flow.trace_values(program, functions.parse("display: show\ntranslate: {translator}"))
+  lists = "display: show\ntranslate: {translator}"
+  samples.Traced { program, graph } = samples.traced(texts, lists)
   at = program.exprs.find_where(expr => expr.kind == :name("early")) else panic("no early")
   not before_translator(program, graph, translator, [ExprId(at)]).is_empty()
 }

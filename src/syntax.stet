@@ -143,6 +143,11 @@ pub fn Program.field_name(self, key: ExprId) -> Str? {
   if name.get(0) is some('0'..='9') { none } else { name }
 }
 
+pub fn Program.text_of(self, literal: ExprId) -> Str {
+  :string(text) = @exprs[literal].kind else panic("only a string literal has a text")
+  text
+}
+
 pub fn Program.without_parentheses(self, id: ExprId) -> ExprId {
   if id.kind is :group(inner) { @without_parentheses(inner) } else { id }
 }

@@ -1,4 +1,5 @@
 // What's known about each expression's value before the program runs.
+import ./copying { Copies }
 import ./flow { Flow, node }
 import ./syntax { ExprId, Program }
 import ./variables { Node }
@@ -20,24 +21,33 @@ pub fn Values.literal(self, id: ExprId) -> ExprId? {
   literal
 }
 
-// `given` has the literals of some reads, in place of all that the graph says they may be.
-pub fn infer(program: Program, graph: Flow, given: Map<ExprId, ExprId> = Map()) -> Values {
+pub fn Values.copies(self, program: Program) -> Copies {
+  var found = Copies()
+  for id: ExprId, expr in program.exprs {
+    if expr.kind is :name(_) and @literal(id) is some(literal) { found[id] = literal }
+  }
+
+  found
+}
+
+// A read in `phrase_copies` has its literal, in place of all that the graph says it may be.
+pub fn infer(program: Program, graph: Flow, phrase_copies: Copies = Map()) -> Values {
   var by_node = List.filled(graph.node_count, Value.unreached)
   by_node[graph.unknown] = :anything
   for id: ExprId, _ in program.exprs { by_node[node(id)] = made_by(program, graph, id) }
-  for id, literal in given { by_node[node(id)] = :literal(literal) }
+  for id, literal in phrase_copies { by_node[node(id)] = :literal(literal) }
 
-  settled = Set.of(given.keys().map(node))
-  var copies = List.filled(graph.node_count, List<Node>())
+  settled = Set.of(phrase_copies.keys().map(node))
+  var targets = List.filled(graph.node_count, List<Node>())
   for edge in graph.edges {
     if edge.kind is not :copied or settled.has(edge.to) { continue }
-    copies[edge.from].push(edge.to)
+    targets[edge.from].push(edge.to)
     by_node[edge.to] = :unreached
   }
 
   var changed = List.filled_by(graph.node_count, index => index)
   while changed.pop() is some(from) {
-    for to in copies[from] {
+    for to in targets[from] {
       widened = either(by_node[from], by_node[to])
       if widened != by_node[to] { changed.push(to) }
       by_node[to] = widened

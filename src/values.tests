@@ -2,11 +2,10 @@ import ./samples
 
 // Describes what the program's one call of `show` is given.
 fn shown_value(text: Str) -> Text {
-  program = samples.program([text])
-  graph = flow.trace_values(program, samples.lists())
-  values = infer(program, graph)
-  shown = ExprId(graph.displayed[0])
-  if values.literal(shown) is some(literal) { return program.exprs[literal].span.of(text) }
+  sample = samples.traced([text])
+  values = sample.analysis().values
+  shown = ExprId(sample.graph.displayed[0])
+  if values.literal(shown) is some(literal) { return sample.program.exprs[literal].span.of(text) }
   if values.is_plain(shown) { "plain" } else { "anything" }
 }
 
