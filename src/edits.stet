@@ -18,8 +18,8 @@ pub fn wrap(program: Program, sentence: Sentence, translator: Str) -> List<Edit>
   }
 
   // Nothing outside the sentence is touched.
-  claim result[0].span.start == sentence.span.start
-    and result[result.size - 1].span.end == sentence.span.end
+  claim result[0].span.start == sentence.site.span.start
+    and result[result.size - 1].span.end == sentence.site.span.end
 
   // The call opens with a literal whose value is exactly the template.
   claim any spelling: Text {
@@ -27,10 +27,10 @@ pub fn wrap(program: Program, sentence: Sentence, translator: Str) -> List<Edit>
       and result[0].text.starts_with("{translator}({spelling}")
   }
 
-  file = program.files[sentence.whole.file]
+  file = program.files[sentence.site.whole.file]
   message = sentence.message()
 
-  var edits = List<Edit>(), start = sentence.span.start
+  var edits = List<Edit>(), start = sentence.site.span.start
   spelling = literal.write(message.template, originals(program, sentence))
   var pending = "{translator}({spelling}"
   for index, insert in message.inserts {
@@ -41,15 +41,15 @@ pub fn wrap(program: Program, sentence: Sentence, translator: Str) -> List<Edit>
     span = Span { start, end: insert.span.start }
     edits.push(Edit {
       span,
-      text: "{pending},{spacing(file, span, sentence.tail)}{insert.passing.prefix}",
+      text: "{pending},{spacing(file, span, sentence.site.tail)}{insert.passing.prefix}",
     })
 
     start = insert.span.end
     pending = insert.passing.suffix
   }
 
-  span = Span { start, end: sentence.span.end }
-  edits.push(Edit { span, text: "{pending}{comments(file, span, sentence.tail)})" })
+  span = Span { start, end: sentence.site.span.end }
+  edits.push(Edit { span, text: "{pending}{comments(file, span, sentence.site.tail)})" })
   edits
 }
 

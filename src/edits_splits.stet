@@ -6,18 +6,22 @@ pub fn wrap_each(program: Program, in_file: [Sentence], translator: Str) -> List
   var edits = List<Edit>(), tails = List<Edit>(), rest = in_file
   while rest.first() is some(sentence) {
     rest = rest[1..]
-    file = program.files[sentence.whole.file]
-    tail = sentence.tail.map(names => names.of(file.source.text)) else ""
+    file = program.files[sentence.site.whole.file]
+    tail = sentence.site.tail.map(names => names.of(file.source.text)) else ""
     if sentence.split is some(split) {
-      inside = rest.partition_point(next => next.span.start < sentence.span.end)
+      inside = rest.partition_point(next => next.site.span.start < sentence.site.span.end)
       inner = in_order(wrap_each(program, rest[..inside], translator))
       var copier = Copier { program, file, translator, inner }
-      ending = if sentence.ends_with_if { ";" } else { "" }
-      edits.push(Edit { span: sentence.span, text: copier.whole(sentence, split) + tail + ending })
+      ending = if sentence.site.ends_with_if { ";" } else { "" }
+      edits.push(Edit {
+        span: sentence.site.span,
+        text: copier.whole(sentence, split) + tail + ending,
+      })
+
       rest = rest[inside..]
     } else {
       edits.append(wrap(program, sentence, translator))
-      end = sentence.span.end
+      end = sentence.site.span.end
       if tail != "" {
         tails.push(Edit { span: Span { start: end, end }, text: tail })
       }
@@ -38,14 +42,14 @@ type Copier {
 
 // Comments that aren't in any code that's copied go at the end.
 fn Copier.whole(edit self, sentence: Sentence, split: Split) -> Text {
-  span = sentence.span
+  span = sentence.site.span
   var text = @form(split.form, split.outcomes, is_grouped: split.is_operand), start = span.start
   for code in @copied.keys().sorted_by(code => code.start) {
-    text.add(comments(@file, Span { start, end: code.start }, sentence.tail))
+    text.add(comments(@file, Span { start, end: code.start }, sentence.site.tail))
     start = code.end
   }
 
-  text + comments(@file, Span { start, end: span.end }, sentence.tail)
+  text + comments(@file, Span { start, end: span.end }, sentence.site.tail)
 }
 
 fn Copier.form(edit self, form: Form, outcomes: [Sentence], is_grouped: Bool) -> Text {

@@ -4,6 +4,7 @@ import ./patterns
 import ./sentences { Sentence }
 import ./syntax { ExprId }
 import ./variables { Node }
+import ./pieces
 
 // How a held string is tied to the use.
 pub table Tie | subject: Str {
@@ -56,10 +57,10 @@ pub fn find(graph: Flow, all: [Sentence]) -> Holds {
 type Cause { node: Node, hold: Hold }
 
 fn causes_in(sentence: Sentence, hold: Hold) -> List<Cause> {
-  ends: [ExprId] = if sentence.otherwise is some(other) {
-    [sentence.whole, other]
+  ends: [ExprId] = if sentence.site.otherwise is some(other) {
+    [sentence.site.whole, other]
   } else {
-    [sentence.whole]
+    [sentence.site.whole]
   }
 
   ends.map(end => Cause { node: node(end), hold })
@@ -103,7 +104,7 @@ pub fn Holds.add_namesakes(edit self, graph: Flow, all: [read Sentence], sources
 fn Holds.namesakes(self, all: [read Sentence], sources: [read Sentence]) -> List<Cause> {
   var held_texts = Map<Text, Use>()
   for sentence in sources {
-    hold = @on(sentence.whole) else continue
+    hold = @on(sentence.site.whole) else continue
     if hold.tie is not :itself or hold.use.kind is :translated { continue }
     for text in texts(sentence) { _ = held_texts.get_or_insert(text, hold.use) }
   }
@@ -125,7 +126,7 @@ pub fn compared_texts(graph: Flow, all: [read Sentence]) -> Map<Text, Use> {
   nearest = graph.nearest(uses.map(use => node(use.value)), along: flow.direct_or_relayed)
   var found = Map<Text, Use>()
   for sentence in all {
-    index = nearest[node(sentence.whole)] else continue
+    index = nearest[node(sentence.site.whole)] else continue
     for text in texts(sentence) { _ = found.get_or_insert(text, uses[index]) }
   }
 
@@ -147,7 +148,8 @@ pub fn Holds.add_labels(
   if compared.is_empty() { return }
 
   // One that's held may be shown out of our sight, as in a listed function's `draw(x + " all")`.
-  labels = messages.filter(label => shown[node(label.whole)] or @on(label.whole) is not none)
+  labels =
+    messages.filter(label => shown[node(label.site.whole)] or @on(label.site.whole) is not none)
   uses = compared.values()
   var causes = List<Cause>()
   for at, found in patterns.find_fitting(labels.map(label => label.pattern()), compared.keys()) {
@@ -171,7 +173,7 @@ fn texts(sentence: Sentence) -> List<Text> {
     }
   }
 
-  found.filter(text => sentences.has_words(text))
+  found.filter(text => pieces.has_words(text))
 }
 
 pub spec fn Holds.has(self, at: Int) -> Bool {

@@ -6,7 +6,8 @@ import ./flow { Edge, Flow, Use, node }
 import ./functions { Functions }
 import ./holds { Hold, Holds }
 import ./phrases
-import ./sentences { Literal, Refusal, Sentence }
+import ./pieces { Literal }
+import ./sentences { Refusal, Sentence }
 import ./startup
 import ./syntax { ExprId, Program }
 import ./variables { Node }
@@ -36,8 +37,12 @@ pub fn make(program: Program, functions: Functions, graph: Flow) -> Plan {
   phrase_reads = phrases.find(program, graph)
   (Messages { all, unsplit }, held) =
     messages_and_holds(program, functions, graph, phrase_reads.copies)
-  obstacles =
-    obstacles_to_calling(program, graph, functions.translator, all.map(sentence => sentence.whole))
+  obstacles = obstacles_to_calling(
+    program,
+    graph,
+    functions.translator,
+    all.map(sentence => sentence.site.whole),
+  )
 
   // A fragment that's copied into a message no longer gets to the screen through its variable.
   var dropped_reads = Set<Node>()
@@ -51,7 +56,7 @@ pub fn make(program: Program, functions: Functions, graph: Flow) -> Plan {
   var plan = Plan { unsplit, too_early: phrase_reads.too_early }
   plan.too_early.retain((_, literal) => held.on(literal) is none)
   for index, sentence in all {
-    if not shown[node(sentence.whole)] { continue }
+    if not shown[node(sentence.site.whole)] { continue }
     if first_hold(held, sentence) is some(hold) {
       plan.left.push((sentence, :held(hold)))
     } else if obstacles[index] is some(obstacle) {
@@ -80,7 +85,7 @@ fn messages_and_holds(
 
   // A back door needn't be used, so the text that's put together without it still counts.
   spelled = if graph.by_name is some(by_name) {
-    without_back_doors = Analysis(program, by_name, phrase_copies)
+    without_back_doors = Analysis(program, by_name, copy phrase_copies)
     spell_out(without_back_doors, without_back_doors.values.copies(program))
   } else {
     spell_out(analysis, copies)
@@ -176,7 +181,7 @@ fn Planner.messages(
 }
 
 fn Planner.has_new_words(self, literal: Literal) -> Bool {
-  sentences.has_words(literal.text) and not (literal.read_at is some(id) and @stuck.has(id))
+  pieces.has_words(literal.text) and not (literal.read_at is some(id) and @stuck.has(id))
 }
 
 // A fragment that can't be wrapped stays a fragment. So an earlier run may have left `m += P;`

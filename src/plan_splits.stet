@@ -29,9 +29,9 @@ type Refusals = Map<ExprId, Refusal>
 
 fn Planner.shown_splits(self, copies: Copies, refused: Refusals) -> List<Sentence> {
   var splits = sentences.find_splits(@analysis, copies)
-  splits.retain(sentence => @shown[node(sentence.whole)])
+  splits.retain(sentence => @shown[node(sentence.site.whole)])
   for edit sentence in splits {
-    if refused.get(sentence.whole) is some(refusal) and edit sentence.split is some(split) {
+    if refused.get(sentence.site.whole) is some(refusal) and edit sentence.split is some(split) {
       split.refusal = refusal
     }
   }
@@ -51,8 +51,8 @@ fn Planner.refuse_more(
 
   var wholes = Set<ExprId>(), splits = List<read Sentence>()
   for sentence in all {
-    if not @shown[node(sentence.whole)] or first_hold(held, sentence) is not none { continue }
-    wholes.add(sentence.whole)
+    if not @shown[node(sentence.site.whole)] or first_hold(held, sentence) is not none { continue }
+    wholes.add(sentence.site.whole)
     if sentence.split is not none { splits.push(sentence) }
   }
 
@@ -60,7 +60,7 @@ fn Planner.refuse_more(
 
   before = refused.size
   for sentence in splits {
-    if @repeats(sentence, id => wholes.has(id)) { refused[sentence.whole] = :repeats_message }
+    if @repeats(sentence, id => wholes.has(id)) { refused[sentence.site.whole] = :repeats_message }
   }
 
   for whole in @dropping_a_use(splits) { refused[whole] = :drops_code }
@@ -82,7 +82,7 @@ fn Planner.dropping_a_use(self, splits: [read Sentence]) -> List<ExprId> {
   dropping = splits.filter(sentence => sentence.split is some(split) and not split.lost.is_empty())
   if dropping.is_empty() { return [] }
 
-  has_words = @reached_from(id => id.kind is :string(text) and sentences.has_words(text))
+  has_words = @reached_from(id => id.kind is :string(text) and pieces.has_words(text))
   dropping
     .filter(sentence => {
       sentence.split is some(split) and split.lost.any(code => @analysis.program.has(code, id => {
@@ -92,7 +92,7 @@ fn Planner.dropping_a_use(self, splits: [read Sentence]) -> List<ExprId> {
           or code_strings.run_by(@analysis.program, id) is not none
       }))
     })
-    .map(sentence => sentence.whole)
+    .map(sentence => sentence.site.whole)
 }
 
 // If a message isn't split, the branches that are held by their own words stay as they were, next
@@ -117,7 +117,7 @@ fn Planner.leftovers(
 
   if suspects.is_empty() { return [] }
   var if_unsplit = copy held, without = copy refused, still_copied = copy copies
-  for sentence in suspects { without[sentence.whole] = :leftover }
+  for sentence in suspects { without[sentence.site.whole] = :leftover }
   _ = @settle(edit still_copied, without, edit if_unsplit)
   suspects
     .filter(sentence => {
@@ -125,7 +125,7 @@ fn Planner.leftovers(
         piece => if_unsplit.on(piece.id) is not none or not @has_new_words(piece)
       )
     })
-    .map(sentence => sentence.whole)
+    .map(sentence => sentence.site.whole)
 }
 
 // For each node, returns whether the value of a wanted expression may get into it.

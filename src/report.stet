@@ -56,14 +56,14 @@ fn Writer.notes(self, graph: Flow, decided: Plan) -> List<Text> {
   replaced = Set.of(decided.to_wrap.flat_map(sentence => sentence.replaced_reads()).map(node))
   glued_at = graph.without(replaced).nearest(pieces, along: [:copied])
   still_shown = Set.of(
-    decided.to_wrap.map(sentence => sentence.whole)
-      + decided.left.map(((sentence, _)) => sentence.whole)
+    decided.to_wrap.map(sentence => sentence.site.whole)
+      + decided.left.map(((sentence, _)) => sentence.site.whole)
   )
 
   var subjects = List<read Sentence>()
   for sentence in decided.unsplit { subjects.push(sentence) }
   for sentence in decided.to_wrap { subjects.append(sentence.outcomes()) }
-  subjects.sort_by(sentence => sentence.place(@program))
+  subjects.sort_by(sentence => sentence.site.order(@program))
 
   var notes = List<Text>()
   for sentence in subjects {
@@ -79,7 +79,7 @@ fn Writer.notes(self, graph: Flow, decided: Plan) -> List<Text> {
     }
 
     is_whole_line = sentence.parts.last() is some(:text(text)) and text.ends_with("\n")
-    if glued_at[node(sentence.whole)] is some(piece)
+    if glued_at[node(sentence.site.whole)] is some(piece)
         and sentence.has_words()
         and not is_whole_line {
       remark = "is wrapped, but is only a piece of the text at {@place_of(ExprId(pieces[piece]))}"
@@ -106,7 +106,7 @@ fn Writer.uncopied(self, graph: Flow, shown: [Bool], decided: Plan) -> List<Text
 fn Writer.line(self, sentence: Sentence, label: Str, remark: Str) -> Text {
   template = sentence.message().template
   quoted = literal.write(template, originals: "\"{template}\"")
-  "{@place(sentence.whole.file, sentence.span.start)}: {label}: {quoted} {remark}"
+  "{@place(sentence.site.whole.file, sentence.site.span.start)}: {label}: {quoted} {remark}"
 }
 
 fn Writer.place_of(self, id: ExprId) -> Text { @place(id.file, id.span.start) }

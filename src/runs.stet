@@ -52,6 +52,29 @@ pub fn find(program: Program, graph: Flow) -> List<List<Step>> {
   runs
 }
 
+// Cuts the runs around each step that can't be joined, and after each that ends a line. A report
+// that's built a line at a time is best translated a line at a time.
+pub fn lines(
+  all: [List<Step>],
+  may_join: fn(Step) -> Bool,
+  ends_line: fn(ExprId) -> Bool,
+) -> List<[Step]> {
+  var found = List<[Step]>()
+  for run in all {
+    for steps in run.split_where(step => not may_join(step)) {
+      var start = 0
+      for index, step in steps {
+        if index + 1 == steps.size or step.branches().any(branch => ends_line(branch.value)) {
+          found.push(steps[start..index + 1])
+          start = index + 1
+        }
+      }
+    }
+  }
+
+  found
+}
+
 // Another read would see the unfinished text. Another assignment could be moved into the variable's
 // own `let`, where it's an error.
 fn only_adds_to(program: Program, step: Step, variable: Variable) -> Bool {

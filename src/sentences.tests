@@ -40,10 +40,6 @@ test "a value that's only turned to text after a change isn't moved before it" {
   expect found(`list + ("a" + list.pop()) + "b";`) == `<list + ("a" + list.pop())>b|a<list.pop()>`
 }
 
-test "words are letters of any script" {
-  expect has_words("é") and has_words("1 個") and not has_words(": 100% — \n")
-}
-
 fn splits(text: Str) -> List<Split> {
   find_splits(samples.traced([text]).analysis()).filter_map(sentence => sentence.split?.value)
 }

@@ -13,7 +13,7 @@ pub data Split {
   absorbed: List<ExprId>,
   unread: List<ExprId>,
   refusal: Refusal?,
-  is_operand: Bool = false,  // as in `a || "b" + (c ? "d" : "e")`
+  is_operand: Bool,  // as in `a || "b" + (c ? "d" : "e")`
 }
 
 // How the conditions pick one of the outcomes.
@@ -76,29 +76,35 @@ pub fn Sentence.is_among(self, ids: Set<ExprId>) -> Bool {
 // Returns a sentence with a split for each message that has choices, whether or not it's shown.
 pub fn find_splits(analysis: Analysis, copies: Copies = Map()) -> List<Sentence> {
   program = analysis.program
-  var finder = Finder { analysis, copies, seeks_splits: true }
-  for id: ExprId, expr in program.exprs {
-    if expr.kind is :choice(_, if_true, if_false) and finder.are_branches([if_true], [if_false]) {
-      finder.choices.add(id)
-    }
-  }
-
+  cutter = Cutter.with_choices(analysis, copies)
   has_ifs = analysis.runs.any(run => run.any(step => step.test is not none))
-  if finder.choices.is_empty() and not has_ifs { return [] }
-  finder.add_all(analysis.runs)
+  if not cutter.has_choices() and not has_ifs { return [] }
 
-  var operands = Set<ExprId>()
-  for expr in program.exprs {
-    if expr.kind is :operation(_, ids) {
-      operands.extend(ids.filter(id => program.exprs[id].kind is :sum(_)))
+  lines = runs.lines(
+    analysis.runs,
+    may_join: step => step.test is none or cutter.is_choosing(step),
+    ends_line: value => may_end_line(cutter, value),
+  )
+
+  operands = sums_in_operations(program)
+  var found = List<Sentence>()
+  cutter.for_each_text(lines, glued => {
+    if glued.pieces.any(piece => piece is :fork(_)) {
+      found.push(split_up(analysis, glued, is_operand: operands.has(glued.site.whole)))
     }
+  })
+
+  found.sort_by(sentence => sentence.site.order(program))
+  found
+}
+
+fn sums_in_operations(program: Program) -> Set<ExprId> {
+  var found = Set<ExprId>()
+  for expr in program.exprs {
+    if expr.kind is :operation(_, ids) { found.extend(ids.filter(id => id.kind is :sum(_))) }
   }
 
-  for edit sentence in finder.found {
-    if edit sentence.split is some(split) { split.is_operand = operands.has(sentence.whole) }
-  }
-
-  take finder.found
+  found
 }
 
 pub fn absorbed_by(splits: [Sentence]) -> Set<ExprId> {
@@ -110,87 +116,25 @@ pub fn absorbed_by(splits: [Sentence]) -> Set<ExprId> {
   ids
 }
 
-fn Finder.is_choice(self, id: ExprId) -> Bool {
-  @choices.has(@analysis.program.without_parentheses(id))
-}
-
-fn Finder.is_choosing(self, step: Step) -> Bool {
-  @seeks_splits and @are_branches(step.operands, step.test?.otherwise?.operands else [])
-}
-
-// Each branch is given as the operands that it glues on, and a missing `else` has none.
-fn Finder.are_branches(self, if_true: [ExprId], if_false: [ExprId]) -> Bool {
-  @is_branch(if_true)
-    and @is_branch(if_false)
-    and (if_true.any(id => @has_letters(id)) or if_false.any(id => @has_letters(id)))
-}
-
-fn Finder.is_branch(self, operands: [ExprId]) -> Bool {
-  is_name =
-    operands.size == 1 and @analysis.program.without_parentheses(operands[0]).kind is :name(_)
-  operands.is_empty() or (not is_name and operands.any(id => @is_text(id)))
-}
-
-fn Finder.has_letters(self, id: ExprId) -> Bool {
-  match id.kind {
-    :string(text) => has_words(text)
-    :name(_) => @copies.get(id) is some(literal) and has_words(@analysis.program.text_of(literal))
-    :group(inner) => @has_letters(inner)
-    :sum(operands) if @start_of_text(operands) is some(start) => {
-      operands[start..].any(operand => @has_letters(operand))
-    }
-    else => @is_choice(id)
-  }
-}
-
 // A line still ends once it's wrapped, or a second run would join it to a next line that's held.
-fn Finder.branch_ends_line(self, operand: ExprId) -> Bool {
-  id = @analysis.program.without_parentheses(operand)
-  match id.kind {
-    :choice(_, if_true, if_false) if @is_choice(id) or @has_translation(id) => {
-      [if_true, if_false].any(branch => @ends_line(@analysis.program.without_parentheses(branch)))
+fn may_end_line(cutter: Cutter, value: ExprId) -> Bool {
+  program = cutter.analysis.program
+  graph = cutter.analysis.graph
+  if pieces.ends_line(program, value) { return true }
+  id = program.without_parentheses(program.last_operand(value))
+  endings: List<ExprId> = match program.exprs[id].kind {
+    :choice(_, if_true, if_false)
+        if cutter.is_choice(id) or program.has(id, inner => graph.is_translation(inner)) => {
+      [if_true, if_false].map(branch => program.without_parentheses(branch))
     }
-    :call(_, arguments) if @analysis.graph.is_translation(id) and arguments.size > 0 => {
-      ends_with_insert = arguments[0].kind is :string(text) and text.ends_with("}")
-      @ends_line(arguments[if ends_with_insert { arguments.size - 1 } else { 0 }])
+    :call(_, arguments) if graph.is_translation(id) and arguments.size > 0 => {
+      ends_with_insert = program.exprs[arguments[0]].kind is :string(text) and text.ends_with("}")
+      [arguments[if ends_with_insert { arguments.size - 1 } else { 0 }]]
     }
-    else => false
-  }
-}
-
-fn Finder.has_translation(self, id: ExprId) -> Bool {
-  @analysis.program.has(id, inner => @analysis.graph.is_translation(inner))
-}
-
-// Conditions with the same `spelling` differ only in spaces, comments and outer parentheses.
-type Fork { condition: ExprId, spelling: Text, if_true: List<Piece>, if_false: List<Piece> }
-
-fn Finder.fork(edit self, condition: ExprId, if_true: [ExprId], if_false: [ExprId]) -> Fork {
-  code = @analysis.program.without_parentheses(condition).span.of(condition.file.source.text)
-  tokens = lexer.tokens(code) catch _ { panic("the parser has read this code") }
-  spelling =
-    tokens.filter(token => token.kind is not :comment).map(token => token.span.of(code)).join(" ")
-  Fork { condition, spelling, if_true: @branch(if_true), if_false: @branch(if_false) }
-}
-
-fn Finder.branch(edit self, operands: [ExprId]) -> List<Piece> {
-  var pieces = List<Piece>()
-  for operand in operands { @add_pieces(operand, edit pieces) }
-  for edit piece in pieces {
-    if piece is :literal(literal) { piece = :literal(Literal { ..literal, in_branch: true }) }
+    else => []
   }
 
-  pieces
-}
-
-// Returns the code in a piece, apart from its text.
-fn Piece.code(self) -> List<ExprId> {
-  match self {
-    :literal(_) => []
-    :value(id) | :late(id, _) => [id]
-    :leading(operands) => operands
-    :fork(fork) => [fork.condition] + (fork.if_true + fork.if_false).flat_map(piece => piece.code())
-  }
+  endings.any(ending => may_end_line(cutter, ending))
 }
 
 // One way through a message, so far. `ahead` is in reverse order.
@@ -206,55 +150,60 @@ fn Route.turn(edit self, fork: Fork, answer: Bool) {
   @ahead.append((if answer { fork.if_true } else { fork.if_false }).reversed())
 }
 
-// `copies` says how often each bit of code that's reached is written out.
 type Expansion {
+  analysis: read Analysis,
   outcomes: List<List<Piece>> = [],
   tests: Size = 0,
-  copies: Map<ExprId, Int> = Map(),
+  times_written: Map<ExprId, Int> = Map(),  // for each bit of code that's reached
   refusal: Refusal? = none,
 }
 
 fn Expansion.refuse(edit self, refusal: Refusal) { @refusal = @refusal else refusal }
-fn Expansion.count(edit self, code: ExprId, more: Int) { @copies.get_or_insert(code, 0) += more }
 
-fn Finder.split(self, empty: Sentence, pieces: [Piece], first_absorbed: Size) -> Sentence {
+fn Expansion.count(edit self, code: ExprId, more: Int) {
+  @times_written.get_or_insert(code, 0) += more
+}
+
+fn split_up(analysis: Analysis, glued: Glued, is_operand: Bool) -> Sentence {
   // So a message that has no held literal has none in any of its outcomes.
   claim result.split is some(split) and every outcome in split.outcomes {
     every literal in outcome.literals { result.literals.has(literal) }
   }
 
-  var found = Expansion {}
-  form = @expand(Route { ahead: pieces.reversed() }, edit found)
-  outcomes = found.outcomes.map(outcome => @fill(empty, outcome))
-  repeated = found.copies.keys().filter(id => found.copies[id] > 1)
-  if repeated.any(id => @analysis.program.has(id, inner => inner.kind is :function(_))) {
+  program = analysis.program
+  var found = Expansion { analysis }
+  form = found.follow(Route { ahead: glued.pieces.reversed() })
+  outcomes = found.outcomes.map(outcome => Sentence(analysis, glued.site, outcome))
+  repeated = found.times_written.keys().filter(id => found.times_written[id] > 1)
+  if repeated.any(id => program.has(id, inner => program.exprs[inner].kind is :function(_))) {
     found.refuse(:repeats_function)
   }
 
   if not outcomes.any(outcome => outcome.has_words()) { found.refuse(:drops_code) }
-  code = pieces.flat_map(piece => piece.code())
-  absorbed = List.filled_by(
-    @absorbed.size - first_absorbed,
-    index => @absorbed.key_at(first_absorbed + index),
-  )
 
+  code = glued.pieces.flat_map(piece => piece.code())
   Sentence {
-    ..@fill(empty, pieces),
+    ..Sentence(analysis, glued.site, glued.pieces),
     literals: outcomes.flat_map(outcome => outcome.literals),
     split: Box.of(Split {
       outcomes,
       form,
       repeated,
-      lost: code.filter(id => not found.copies.has(id) and id.kind is not :name(_)),
-      absorbed,
-      unread: absorbed.filter(id => id.kind is :name(_) and not found.copies.has(id)),
+      lost: code.filter(
+        id => program.exprs[id].kind is not :name(_) and not found.times_written.has(id)
+      ),
+      absorbed: glued.absorbed,
+      unread: glued.absorbed.filter(
+        id => program.exprs[id].kind is :name(_) and not found.times_written.has(id)
+      ),
       refusal: found.refusal,
+      is_operand,
     }),
   }
 }
 
 // Follows a route to its end, both ways at each condition that has to be tested.
-fn Finder.expand(self, take start: Route, edit found: Expansion) -> Form {
+fn Expansion.follow(edit self, take start: Route) -> Form {
   var route = start
   while route.ahead.pop() is some(piece) {
     if piece is not :fork(_) {
@@ -266,52 +215,49 @@ fn Finder.expand(self, take start: Route, edit found: Expansion) -> Form {
 
     :fork(fork) = piece else continue
     acts = @analysis.program.acts(fork.condition)
-    if route.has_inserts and (acts or route.inserts_act) { found.refuse(:order_matters) }
+    if route.has_inserts and (acts or route.inserts_act) { @refuse(:order_matters) }
     if acts or route.inserts_act { route.answers.clear() }
     if route.answers.get(fork.spelling) is some(answer) {
-      found.count(fork.condition, 0)
+      @count(fork.condition, 0)
       route.turn(fork, answer)
-    } else if found.tests + 1 == max_outcomes {
-      found.refuse(:too_many)
+    } else if @tests + 1 == max_outcomes {
+      @refuse(:too_many)
       return :outcome(0)
     } else {
-      found.tests += 1
-      found.count(fork.condition, 1)
+      @tests += 1
+      @count(fork.condition, 1)
       forms = [true, false].map(answer => {
         var next = copy route
         next.answers[fork.spelling] = answer
         next.turn(fork, answer)
-        @expand(next, edit found)
+        @follow(next)
       })
 
       return :test(fork.condition, forms[0], forms[1])
     }
   }
 
-  for id in route.behind.flat_map(piece => piece.code()) { found.count(id, 1) }
-  found.outcomes.push(@settle_late_values(take route.behind, edit found))
-  :outcome(found.outcomes.size - 1)
+  for id in route.behind.flat_map(piece => piece.code()) { @count(id, 1) }
+  outcome = @settle_late_values(take route.behind)
+  @outcomes.push(outcome)
+  :outcome(@outcomes.size - 1)
 }
 
 // In `list + (c ? "a" + f() : "b")`, the list is turned to text after f has run. The translation
 // call does the same, so long as nothing after the choice could change the list again.
-fn Finder.settle_late_values(
-  self,
-  take outcome: List<Piece>,
-  edit found: Expansion,
-) -> List<Piece> {
-  var pieces = outcome, changes = List<Size>()
-  for edit piece in reverse pieces {
+fn Expansion.settle_late_values(edit self, take outcome: List<Piece>) -> List<Piece> {
+  var settled = outcome, changes = List<Size>()
+  for edit piece in reverse settled {
     if piece is :late(id, until) {
       if not (changes.last() is some(next) and next < until) {
         piece = :value(id)
       } else if changes[0] >= until {
-        found.refuse(:changes_value)
+        @refuse(:changes_value)
       }
     }
 
-    if @may_change_objects(piece) { changes.push(piece.code()[0].span.start) }
+    if piece.may_change_objects(@analysis) { changes.push(piece.code()[0].span.start) }
   }
 
-  pieces
+  settled
 }

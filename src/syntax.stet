@@ -152,6 +152,11 @@ pub fn Program.without_parentheses(self, id: ExprId) -> ExprId {
   if id.kind is :group(inner) { @without_parentheses(inner) } else { id }
 }
 
+// Returns the expression itself, unless it's a sum.
+pub fn Program.last_operand(self, id: ExprId) -> ExprId {
+  if id.kind is :sum(operands) { @last_operand(operands[operands.size - 1]) } else { id }
+}
+
 // Returns the span from the first of some expressions to the last.
 pub fn Program.span_of(self, ids: [ExprId]) -> Span {
   Span { start: ids[0].span.start, end: ids[ids.size - 1].span.end }

@@ -26,8 +26,8 @@ pub fn wrap_all(sources: [Source], functions: Functions) -> Outcome {
   graph = flow.trace_values(program, functions)
   decided = plan.make(program, functions, graph)
   var changes = List.filled(sources.size, List<Edit>())
-  for in_file in decided.to_wrap.chunks_by(sentence => program.exprs[sentence.whole].file) {
-    file = program.exprs[in_file[0].whole].file
+  for in_file in decided.to_wrap.chunks_by(sentence => program.exprs[sentence.site.whole].file) {
+    file = program.exprs[in_file[0].site.whole].file
     changes[Int(file)] = edits.wrap_each(program, in_file, functions.translator)
   }
 
