@@ -1,9 +1,11 @@
 // Turns sentences into translation calls. Only the code between a sentence's inserts is replaced.
 // So an insert is never moved, repeated or dropped, and a sentence inside one has edits of its own.
+import ./candidates { Candidate }
 import ./literal
 import ./message { Insert }
-import ./sentences { Form, Sentence, Split }
+import ./sentences { Sentence }
 import ./source { Span }
+import ./splits { Form, Split }
 import ./syntax { ExprId, File, Program }
 
 part edits_splits

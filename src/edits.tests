@@ -32,8 +32,8 @@ test "comments are kept, with the line breaks that end them" {
 // The same, but splits each message that has choices.
 fn split_up(text: Str) -> Text {
   sample = samples.traced([text])
-  splits = sentences.find_splits(sample.analysis())
-  apply(text, wrap_each(sample.program, sentences.find(sample.analysis(), splits: splits), "tr"))
+  chosen = splits.find(sample.analysis()).map(attempt => attempt.split)
+  apply(text, wrap_each(sample.program, candidates.find(sample.analysis(), Map(), chosen), "tr"))
 }
 
 test "each outcome is a call of its own, and inner choices get parentheses" {

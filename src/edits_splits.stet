@@ -1,29 +1,29 @@
 // Writes out a split message. Its code is copied into the outcomes, so one edit replaces it all.
 part of edits
 
-// The sentences are those of one file, each before any that's inside it.
-pub fn wrap_each(program: Program, in_file: [Sentence], translator: Str) -> List<Edit> {
+// The messages are those of one file, each before any that's inside it.
+pub fn wrap_each(program: Program, in_file: [Candidate], translator: Str) -> List<Edit> {
   var edits = List<Edit>(), tails = List<Edit>(), rest = in_file
-  while rest.first() is some(sentence) {
+  while rest.first() is some(candidate) {
     rest = rest[1..]
-    file = program.files[sentence.site.whole.file]
-    tail = sentence.site.tail.map(names => names.of(file.source.text)) else ""
-    if sentence.split is some(split) {
-      inside = rest.partition_point(next => next.site.span.start < sentence.site.span.end)
-      inner = in_order(wrap_each(program, rest[..inside], translator))
-      var copier = Copier { program, file, translator, inner }
-      ending = if sentence.site.ends_with_if { ";" } else { "" }
-      edits.push(Edit {
-        span: sentence.site.span,
-        text: copier.whole(sentence, split) + tail + ending,
-      })
-
-      rest = rest[inside..]
-    } else {
-      edits.append(wrap(program, sentence, translator))
-      end = sentence.site.span.end
-      if tail != "" {
-        tails.push(Edit { span: Span { start: end, end }, text: tail })
+    site = candidate.site()
+    file = program.files[site.whole.file]
+    tail = site.tail.map(names => names.of(file.source.text)) else ""
+    match candidate {
+      :split(split) => {
+        inside = rest.partition_point(next => next.site().span.start < site.span.end)
+        inner = in_order(wrap_each(program, rest[..inside], translator))
+        var copier = Copier { program, file, translator, inner }
+        ending = if site.ends_with_if { ";" } else { "" }
+        edits.push(Edit { span: site.span, text: copier.whole(split) + tail + ending })
+        rest = rest[inside..]
+      }
+      :plain(sentence) => {
+        edits.append(wrap(program, sentence, translator))
+        end = site.span.end
+        if tail != "" {
+          tails.push(Edit { span: Span { start: end, end }, text: tail })
+        }
       }
     }
   }
@@ -41,15 +41,15 @@ type Copier {
 }
 
 // Comments that aren't in any code that's copied go at the end.
-fn Copier.whole(edit self, sentence: Sentence, split: Split) -> Text {
-  span = sentence.site.span
+fn Copier.whole(edit self, split: Split) -> Text {
+  span = split.site.span
   var text = @form(split.form, split.outcomes, is_grouped: split.is_operand), start = span.start
   for code in @copied.keys().sorted_by(code => code.start) {
-    text.add(comments(@file, Span { start, end: code.start }, sentence.site.tail))
+    text.add(comments(@file, Span { start, end: code.start }, split.site.tail))
     start = code.end
   }
 
-  text + comments(@file, Span { start, end: span.end }, sentence.site.tail)
+  text + comments(@file, Span { start, end: span.end }, split.site.tail)
 }
 
 fn Copier.form(edit self, form: Form, outcomes: [Sentence], is_grouped: Bool) -> Text {

@@ -1,10 +1,11 @@
 // Finds the values that must keep their exact text, and so are held back from translation.
+import ./candidates { Candidate }
 import ./flow { Edge, EdgeKind, Flow, Use, UseKind, node }
 import ./patterns
 import ./sentences { Sentence }
 import ./syntax { ExprId }
 import ./variables { Node }
-import ./pieces
+import ./pieces { Literal }
 
 // How a held string is tied to the use.
 pub table Tie | subject: Str {
@@ -18,6 +19,27 @@ pub data Hold { use: Use, tie: Tie = :itself }
 pub type Holds { pub readonly by_node: List<Hold?> }
 
 pub fn Holds.on(self, id: ExprId) -> Hold? { @by_node[node(id)] }
+
+// Returns the hold on the message's first literal that has one.
+pub fn Holds.on_candidate(self, candidate: Candidate) -> Hold? {
+  claim (result is none) == every literal: Literal {
+    if candidate.includes(literal) { not @has(node(literal.id)) }
+  }
+
+  match candidate {
+    :plain(sentence) => @on_sentence(sentence)
+    :split(split) => {
+      @on_sentence(try split.outcomes.first_where(outcome => @on_sentence(outcome) is not none))
+    }
+  }
+}
+
+fn Holds.on_sentence(self, sentence: Sentence) -> Hold? {
+  claim (result is none) == every literal in sentence.literals { not @has(node(literal.id)) }
+
+  first = try sentence.literals.first_where(literal => @on(literal.id) is not none)
+  @on(first.id)
+}
 
 // Why a use holds a string. Where there are several reasons, the first of these is reported.
 type Danger = evaluated | examined | out_of_sight | handed_over | translated
@@ -46,7 +68,7 @@ pub fn find(graph: Flow, all: [Sentence]) -> Holds {
   holds.add_uses(graph, :examined)
   holds.add_uses(graph, :out_of_sight)
   holds.add_uses(graph, :handed_over)
-  everyone = sentences.to_translate(all)
+  everyone = sentences.borrow_all(all)
   holds.add_namesakes(graph, everyone, sources: everyone)
 
   // This comes last, since a text that's already translated in one place can be in another too.

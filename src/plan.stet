@@ -1,5 +1,6 @@
 // Decides which sentences to wrap, and what to tell a person about.
 import ./analysis { Analysis }
+import ./candidates { Candidate }
 import ./code_strings
 import ./copying { Copies }
 import ./flow { Edge, Flow, Use, node }
@@ -7,7 +8,8 @@ import ./functions { Functions }
 import ./holds { Hold, Holds }
 import ./phrases
 import ./pieces { Literal }
-import ./sentences { Refusal, Sentence }
+import ./sentences { Sentence }
+import ./splits { Refusal, Split, Unsplit }
 import ./startup
 import ./syntax { ExprId, Program }
 import ./variables { Node }
@@ -16,9 +18,9 @@ import ./globals
 part plan_splits
 
 pub data Plan {
-  to_wrap: List<Sentence> = [],
-  left: List<(Sentence, Obstacle)> = [],
-  unsplit: List<Sentence>,
+  to_wrap: List<Candidate> = [],
+  left: List<(Candidate, Obstacle)> = [],
+  unsplit: List<Unsplit>,
   too_early: Copies,  // the reads of phrases that would be copied if they came later
 }
 
@@ -30,47 +32,44 @@ pub type Obstacle =
 
 pub fn make(program: Program, functions: Functions, graph: Flow) -> Plan {
   // No wrapped string can get to a comparison, a key or any other use, however long the way.
-  claim every sentence in result.to_wrap {
-    every literal in sentence.literals { never_reaches_a_use(graph, node(literal.id)) }
+  claim every candidate in result.to_wrap {
+    every literal: Literal {
+      if candidate.includes(literal) { never_reaches_a_use(graph, node(literal.id)) }
+    }
   }
 
   phrase_reads = phrases.find(program, graph)
   (Messages { all, unsplit }, held) =
     messages_and_holds(program, functions, graph, phrase_reads.copies)
-  obstacles = obstacles_to_calling(
-    program,
-    graph,
-    functions.translator,
-    all.map(sentence => sentence.site.whole),
-  )
+  wholes = all.map(candidate => candidate.site().whole)
+  obstacles = obstacles_to_calling(program, graph, functions.translator, wholes)
 
   // A fragment that's copied into a message no longer gets to the screen through its variable.
   var dropped_reads = Set<Node>()
-  for index, sentence in all {
-    if obstacles[index] is not none or first_hold(held, sentence) is not none { continue }
-    dropped_reads.extend(sentence.literals.filter_map(literal => literal.read_at.map(node)))
+  for index, candidate in all {
+    if obstacles[index] is not none or held.on_candidate(candidate) is not none { continue }
+    dropped_reads.extend(candidate.copied_reads().map(node))
   }
 
   shown = graph.shown_without(dropped_reads)
 
   var plan = Plan { unsplit, too_early: phrase_reads.too_early }
   plan.too_early.retain((_, literal) => held.on(literal) is none)
-  for index, sentence in all {
-    if not shown[node(sentence.site.whole)] { continue }
-    if first_hold(held, sentence) is some(hold) {
-      plan.left.push((sentence, :held(hold)))
+  for index, candidate in all {
+    if not shown[node(wholes[index])] { continue }
+    if held.on_candidate(candidate) is some(hold) {
+      plan.left.push((candidate, :held(hold)))
     } else if obstacles[index] is some(obstacle) {
-      plan.left.push((sentence, obstacle))
+      plan.left.push((candidate, obstacle))
     } else {
-      plan.to_wrap.push(sentence)
+      plan.to_wrap.push(candidate)
     }
   }
 
   plan
 }
 
-// `unsplit` has the shown messages whose choices are left as inserts.
-type Messages { all: List<Sentence>, unsplit: List<Sentence> }
+type Messages { all: List<Candidate>, unsplit: List<Unsplit> }
 
 fn messages_and_holds(
   program: Program,
@@ -129,16 +128,14 @@ fn Planner.settle(self, edit copies: Copies, refused: Refusals, edit held: Holds
     // The pieces of a message that isn't split come first, as they will in a second run. If one
     // holds a fragment, another message may no longer be split, and its outcomes must then hold
     // nothing.
-    var splits = @shown_splits(copies, refused)
-    unsplit = splits.filter(sentence => sentence.refusal() is not none)
-    splits.retain(sentence => sentence.refusal() is none)
-    if not unsplit.is_empty() and not splits.is_empty() and not copies.is_empty() {
-      pieces = @spelled.outside(sentences.absorbed_by(splits))
-      held.add_namesakes(@graph, pieces, sources: pieces)
+    (chosen, unsplit) = @shown_splits(copies, refused)
+    if not unsplit.is_empty() and not chosen.is_empty() and not copies.is_empty() {
+      others = @spelled.outside(splits.absorbed_by(chosen))
+      held.add_namesakes(@graph, others, sources: others)
       if holds_any(held, copies) { continue }
     }
 
-    all = @messages(copies, splits, edit held)
+    all = @messages(copies, chosen, edit held)
     if not holds_any(held, copies) { return Messages { all, unsplit } }
   }
 }
@@ -151,17 +148,17 @@ fn holds_any(held: Holds, copies: Copies) -> Bool {
 fn Planner.messages(
   self,
   copies: Copies,
-  take splits: List<Sentence>,
+  take chosen: List<Split>,
   edit held: Holds,
-) -> List<Sentence> {
+) -> List<Candidate> {
   proved require held.by_node.size == @graph.node_count
   claim held.includes(old held)
 
-  if not @spelled.splits.is_empty() or not splits.is_empty() {
-    taken = sentences.absorbed_by(splits)
-    spelled_outcomes = sentences.to_translate(@spelled.splits)
+  if not @spelled.splits.is_empty() or not chosen.is_empty() {
+    taken = splits.absorbed_by(chosen)
+    spelled_outcomes = splits.to_translate(@spelled.splits)
     outcomes =
-      spelled_outcomes.filter(outcome => outcome.is_among(taken)) + sentences.to_translate(splits)
+      spelled_outcomes.filter(outcome => outcome.is_among(taken)) + splits.to_translate(chosen)
     everyone = @spelled.outside(taken) + outcomes
     held.add_namesakes(@graph, everyone, sources: everyone)
 
@@ -170,11 +167,11 @@ fn Planner.messages(
     held.add_namesakes(@graph, outcomes, sources: spelled_outcomes)
   }
 
-  var all = sentences.find(@analysis, copies, splits)
-  all.retain(sentence => sentence.has_words())
-  held.add_labels(@graph, @shown, sentences.to_translate(all), @compared)
+  var all = candidates.find(@analysis, copies, chosen)
+  all.retain(candidate => candidate.has_literal(literal => pieces.has_words(literal.text)))
+  held.add_labels(@graph, @shown, candidates.to_translate(all), @compared)
   if not @stuck.is_empty() {
-    all.retain(sentence => sentence.literals.any(literal => @has_new_words(literal)))
+    all.retain(candidate => candidate.has_literal(literal => @has_new_words(literal)))
   }
 
   all
@@ -232,13 +229,6 @@ fn obstacles_to_calling(
       none
     }
   })
-}
-
-fn first_hold(held: Holds, sentence: Sentence) -> Hold? {
-  claim (result is none) == every literal in sentence.literals { not held.has(node(literal.id)) }
-
-  first = try sentence.literals.first_where(literal => held.on(literal.id) is not none)
-  held.on(first.id)
 }
 
 // The one exception is a handover that it only gets to through a function or a field.

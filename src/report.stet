@@ -5,6 +5,7 @@ import ./literal
 import ./plan { Obstacle, Plan }
 import ./sentences { Sentence }
 import ./syntax { ExprId, FileId, Program }
+import ./splits
 
 // `left` has a line for each string that isn't wrapped, and `notes` are about the others.
 pub data Report { left: List<Text>, notes: List<Text> }
@@ -13,8 +14,8 @@ pub fn write(program: Program, graph: Flow, decided: Plan, translator: Str) -> R
   lines = program.files.map(file => scan.LineIndex.new(file.source.text))
   writer = Writer { program, lines, translator }
   Report {
-    left: decided.left.flat_map(((sentence, obstacle)) => {
-      sentence.to_translate().map(outcome => writer.explain(outcome, obstacle))
+    left: decided.left.flat_map(((candidate, obstacle)) => {
+      candidate.to_translate().map(sentence => writer.explain(sentence, obstacle))
     }),
     notes: writer.notes(graph, decided),
   }
@@ -48,26 +49,35 @@ fn describe(kind: UseKind) -> Text {
   }
 }
 
+type Subject { sentence: read Sentence, refusal: splits.Refusal? }
+
 fn Writer.notes(self, graph: Flow, decided: Plan) -> List<Text> {
   shown = graph.shown_without(Set())
   pieces = graph.edges.filter(edge => edge.kind is :glued and shown[edge.to]).map(edge => edge.from)
 
   // A message that gets a copy of a fragment no longer reads its variable.
-  replaced = Set.of(decided.to_wrap.flat_map(sentence => sentence.replaced_reads()).map(node))
+  replaced = Set.of(decided.to_wrap.flat_map(candidate => candidate.replaced_reads()).map(node))
   glued_at = graph.without(replaced).nearest(pieces, along: [:copied])
   still_shown = Set.of(
-    decided.to_wrap.map(sentence => sentence.site.whole)
-      + decided.left.map(((sentence, _)) => sentence.site.whole)
+    decided.to_wrap.map(candidate => candidate.site().whole)
+      + decided.left.map(((candidate, _)) => candidate.site().whole)
   )
 
-  var subjects = List<read Sentence>()
-  for sentence in decided.unsplit { subjects.push(sentence) }
-  for sentence in decided.to_wrap { subjects.append(sentence.outcomes()) }
-  subjects.sort_by(sentence => sentence.site.order(@program))
+  var subjects = List<Subject>()
+  for unsplit in decided.unsplit {
+    subjects.push(Subject { sentence: unsplit.outline, refusal: unsplit.refusal })
+  }
+
+  for candidate in decided.to_wrap {
+    for sentence in candidate.sentences() { subjects.push(Subject { sentence, refusal: none }) }
+  }
+
+  subjects.sort_by(subject => subject.sentence.site.order(@program))
 
   var notes = List<Text>()
-  for sentence in subjects {
-    if sentence.refusal() is some(refusal) {
+  for subject in subjects {
+    sentence = subject.sentence
+    if subject.refusal is some(refusal) {
       notes.push(@line(sentence, "note", "is not split, since {refusal.reason}"))
       continue
     }

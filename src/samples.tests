@@ -3,6 +3,7 @@ import ./analysis { Analysis }
 import ./flow { Flow }
 import ./functions { Functions }
 import ./parser
+import ./sentences { Sentence }
 import ./source { Source }
 import ./syntax { Program }
 import ./wrapper { Outcome }
@@ -35,6 +36,16 @@ pub fn traced(texts: [Text], listed: Str = lists_text) -> Traced {
 }
 
 pub fn Traced.analysis(self) -> Analysis { Analysis(@program, @graph) }
+
+// Returns a sentence of the text, with each insert in angle brackets.
+pub fn outline(sentence: Sentence, text: Str) -> Text {
+  pieces = sentence.parts.map(part => match part {
+    :text(words) => words
+    :insert(insert) => "<{insert.passing.prefix}{insert.span.of(text)}{insert.passing.suffix}>"
+  })
+
+  pieces.join("")
+}
 
 pub fn run_all(texts: [Text], listed: Str = lists_text) -> Outcome {
   wrapper.wrap_all(sources(texts), functions.parse(listed))

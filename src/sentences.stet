@@ -1,22 +1,14 @@
-// Finds the pieces of text that are glued together, and could be one message.
+// Finds the sentences that glued pieces make, with any choice among them as an insert.
 import ./analysis { Analysis }
 import ./copying { Copies }
 import ./message { Insert, Message, Part, Passing }
 import ./patterns { Pattern }
-import ./pieces { Cutter, Fork, Glued, Literal, Piece, Site }
+import ./pieces { Cutter, Literal, Piece, Site }
 import ./runs
 import ./syntax { ExprId, Program }
 
-part sentences_splits
-
-// `literals` are those in its parts. With a `split`, each choice is an insert here, and `literals`
-// are those in all of its outcomes.
-pub data Sentence {
-  site: Site,
-  parts: List<Part> = [],
-  literals: List<Literal> = [],
-  split: Box<Split>? = none,
-}
+// The text of one translation call. `literals` has the origin of each part that's text.
+pub data Sentence { site: Site, parts: List<Part> = [], literals: List<Literal> = [] }
 
 pub fn Sentence.has_words(self) -> Bool { @literals.any(literal => pieces.has_words(literal.text)) }
 
@@ -35,23 +27,33 @@ pub fn Sentence.pattern(self) -> Pattern {
   pieces
 }
 
-// Every string literal is in one of the sentences, which come in the order of the sources. Of two
-// that start at one place, the outer comes first. `splits` are among them, and any other choice is
-// just an insert.
+// Whether all the literals that are written in the sentence are among these.
+pub fn Sentence.is_among(self, ids: Set<ExprId>) -> Bool {
+  own = @literals.filter(literal => literal.read_at is none)
+  not own.is_empty() and own.all(literal => ids.has(literal.id))
+}
+
+pub fn borrow_all(all: [Sentence]) -> List<read Sentence> {
+  var found = List<read Sentence>()
+  for sentence in all { found.push(sentence) }
+  found
+}
+
+// Every string literal that no split has `taken` is in one of the sentences, which come in the
+// order of the sources.
 pub fn find(
   analysis: Analysis,
   copies: Copies = Map(),
-  take splits: List<Sentence> = [],
+  take taken: Set<ExprId> = Set(),
 ) -> List<Sentence> {
   program = analysis.program
-  taken = absorbed_by(splits)
   lines = runs.lines(
     analysis.runs,
     may_join: step => step.test is none and not taken.has(program.without_parentheses(step.value)),
     ends_line: value => pieces.ends_line(program, value),
   )
 
-  var found = splits
+  var found = List<Sentence>()
   Cutter(analysis, copies, taken)
     .for_each_text(lines, glued => { found.push(Sentence(analysis, glued.site, glued.pieces)) })
 

@@ -1,12 +1,12 @@
 // The whole job, from sources to rewritten sources and a report. It uses no ports.
 import scan
+import ./candidates
 import ./edits { Edit }
 import ./flow
 import ./functions { Functions }
 import ./parser
 import ./plan
 import ./report { Report }
-import ./sentences
 import ./source { Source }
 import ./syntax { Program }
 
@@ -26,14 +26,14 @@ pub fn wrap_all(sources: [Source], functions: Functions) -> Outcome {
   graph = flow.trace_values(program, functions)
   decided = plan.make(program, functions, graph)
   var changes = List.filled(sources.size, List<Edit>())
-  for in_file in decided.to_wrap.chunks_by(sentence => program.exprs[sentence.site.whole].file) {
-    file = program.exprs[in_file[0].site.whole].file
+  for in_file in decided.to_wrap.chunks_by(next => program.exprs[next.site().whole].file) {
+    file = program.exprs[in_file[0].site().whole].file
     changes[Int(file)] = edits.wrap_each(program, in_file, functions.translator)
   }
 
   Outcome {
     texts: List.filled_by(sources.size, index => edits.apply(sources[index].text, changes[index])),
-    wrapped: sentences.to_translate(decided.to_wrap).size,
+    wrapped: candidates.to_translate(decided.to_wrap).size,
     report: report.write(program, graph, decided, functions.translator),
   }
 }

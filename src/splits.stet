@@ -1,19 +1,20 @@
 // Splits a message that has choices in it into a whole sentence for each outcome.
-part of sentences
+import ./analysis { Analysis }
+import ./copying { Copies }
+import ./pieces { Cutter, Fork, Glued, Literal, Piece, Site }
+import ./runs
+import ./sentences { Sentence }
+import ./syntax { ExprId, Program }
 
-// `repeated` is the code that would be written out twice. `lost` is that in branches which are
-// never taken, apart from bare names. `absorbed` has the expressions that the outcomes take the
-// place of, and `unread` the names among them that no outcome reads. If there are too many
-// outcomes, only the first few are here.
 pub data Split {
+  site: Site,
   outcomes: List<Sentence>,
   form: Form,
-  repeated: List<ExprId>,
-  lost: List<ExprId>,
-  absorbed: List<ExprId>,
-  unread: List<ExprId>,
-  refusal: Refusal?,
-  is_operand: Bool,  // as in `a || "b" + (c ? "d" : "e")`
+  repeated: List<ExprId>,  // the code that would be written out twice
+  lost: List<ExprId>,      // the code in branches that are never taken, apart from bare names
+  absorbed: List<ExprId>,  // the expressions that the outcomes take the place of
+  unread: List<ExprId>,    // the names among those that no outcome reads
+  is_operand: Bool,        // as in `a || "b" + (c ? "d" : "e")`
 }
 
 // How the conditions pick one of the outcomes.
@@ -31,50 +32,43 @@ pub table Refusal  | reason: Str {
 
 const max_outcomes = 8
 
-pub fn Sentence.refusal(self) -> Refusal? { (try @split).refusal }
+// What comes of trying to split a message. `outline` is the message with each choice as an insert.
+// Even if it's refused, its outcomes are texts that the program puts together. If there are too
+// many, only the first few are here.
+pub data Attempt { split: Split, outline: Sentence, refusal: Refusal? }
 
-// Returns the reads of variables that are gone once the sentence is wrapped.
-pub fn Sentence.replaced_reads(self) -> List<ExprId> {
-  if @split is some(split) {
-    split.unread
-  } else {
-    @literals.filter_map(literal => literal.read_at)
-  }
+// A shown message whose choices are left as inserts.
+pub data Unsplit { outline: Sentence, refusal: Refusal }
+
+// Returns what translators would get, which is the outcomes that have letters.
+pub fn Split.to_translate(self) -> List<read Sentence> {
+  var found = sentences.borrow_all(@outcomes)
+  found.retain(outcome => outcome.has_words())
+  found
 }
 
-// A sentence with no split is its own only outcome.
-pub fn Sentence.outcomes(self) -> List<read Sentence> {
+pub fn to_translate(all: [Split]) -> List<read Sentence> {
   var found = List<read Sentence>()
-  if @split is some(split) {
-    for outcome in split.outcomes { found.push(outcome) }
-  } else {
-    found.push(self)
-  }
-
+  for split in all { found.append(split.to_translate()) }
   found
 }
 
-// Returns what translators would get: the outcomes that have letters, or just the sentence itself.
-pub fn Sentence.to_translate(self) -> List<read Sentence> {
-  var found = @outcomes()
-  if @split is not none { found.retain(outcome => outcome.has_words()) }
-  found
+pub fn Split.has_literal(self, is_wanted: fn(Literal) -> Bool) -> Bool {
+  @outcomes.any(outcome => outcome.literals.any(is_wanted))
 }
 
-pub fn to_translate(all: [Sentence]) -> List<read Sentence> {
-  var found = List<read Sentence>()
-  for sentence in all { found.append(sentence.to_translate()) }
-  found
+pub fn Split.repeats(self, program: Program, is_wanted: fn(ExprId) -> Bool) -> Bool {
+  @repeated.any(code => program.has(code, is_wanted))
 }
 
-// Whether all the literals that are written in the sentence are among these.
-pub fn Sentence.is_among(self, ids: Set<ExprId>) -> Bool {
-  own = @literals.filter(literal => literal.read_at is none)
-  not own.is_empty() and own.all(literal => ids.has(literal.id))
+pub fn absorbed_by(all: [Split]) -> Set<ExprId> {
+  var ids = Set<ExprId>()
+  for split in all { ids.extend(split.absorbed) }
+  ids
 }
 
-// Returns a sentence with a split for each message that has choices, whether or not it's shown.
-pub fn find_splits(analysis: Analysis, copies: Copies = Map()) -> List<Sentence> {
+// Tries to split each message that has choices, whether or not it's shown.
+pub fn find(analysis: Analysis, copies: Copies = Map()) -> List<Attempt> {
   program = analysis.program
   cutter = Cutter.with_choices(analysis, copies)
   has_ifs = analysis.runs.any(run => run.any(step => step.test is not none))
@@ -87,14 +81,14 @@ pub fn find_splits(analysis: Analysis, copies: Copies = Map()) -> List<Sentence>
   )
 
   operands = sums_in_operations(program)
-  var found = List<Sentence>()
+  var found = List<Attempt>()
   cutter.for_each_text(lines, glued => {
     if glued.pieces.any(piece => piece is :fork(_)) {
-      found.push(split_up(analysis, glued, is_operand: operands.has(glued.site.whole)))
+      found.push(attempt(analysis, glued, is_operand: operands.has(glued.site.whole)))
     }
   })
 
-  found.sort_by(sentence => sentence.site.order(program))
+  found.sort_by(tried => tried.split.site.order(program))
   found
 }
 
@@ -105,15 +99,6 @@ fn sums_in_operations(program: Program) -> Set<ExprId> {
   }
 
   found
-}
-
-pub fn absorbed_by(splits: [Sentence]) -> Set<ExprId> {
-  var ids = Set<ExprId>()
-  for sentence in splits {
-    if sentence.split is some(split) { ids.extend(split.absorbed) }
-  }
-
-  ids
 }
 
 // A line still ends once it's wrapped, or a second run would join it to a next line that's held.
@@ -164,12 +149,7 @@ fn Expansion.count(edit self, code: ExprId, more: Int) {
   @times_written.get_or_insert(code, 0) += more
 }
 
-fn split_up(analysis: Analysis, glued: Glued, is_operand: Bool) -> Sentence {
-  // So a message that has no held literal has none in any of its outcomes.
-  claim result.split is some(split) and every outcome in split.outcomes {
-    every literal in outcome.literals { result.literals.has(literal) }
-  }
-
+fn attempt(analysis: Analysis, glued: Glued, is_operand: Bool) -> Attempt {
   program = analysis.program
   var found = Expansion { analysis }
   form = found.follow(Route { ahead: glued.pieces.reversed() })
@@ -182,24 +162,21 @@ fn split_up(analysis: Analysis, glued: Glued, is_operand: Bool) -> Sentence {
   if not outcomes.any(outcome => outcome.has_words()) { found.refuse(:drops_code) }
 
   code = glued.pieces.flat_map(piece => piece.code())
-  Sentence {
-    ..Sentence(analysis, glued.site, glued.pieces),
-    literals: outcomes.flat_map(outcome => outcome.literals),
-    split: Box.of(Split {
-      outcomes,
-      form,
-      repeated,
-      lost: code.filter(
-        id => program.exprs[id].kind is not :name(_) and not found.times_written.has(id)
-      ),
-      absorbed: glued.absorbed,
-      unread: glued.absorbed.filter(
-        id => program.exprs[id].kind is :name(_) and not found.times_written.has(id)
-      ),
-      refusal: found.refusal,
-      is_operand,
-    }),
+  unwritten = glued.absorbed.filter(id => not found.times_written.has(id))
+  split = Split {
+    site: glued.site,
+    outcomes,
+    form,
+    repeated,
+    lost: code.filter(
+      id => program.exprs[id].kind is not :name(_) and not found.times_written.has(id)
+    ),
+    absorbed: glued.absorbed,
+    unread: unwritten.filter(id => program.exprs[id].kind is :name(_)),
+    is_operand,
   }
+
+  Attempt { split, outline: Sentence(analysis, glued.site, glued.pieces), refusal: found.refusal }
 }
 
 // Follows a route to its end, both ways at each condition that has to be tested.
