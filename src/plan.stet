@@ -6,29 +6,25 @@ import ./copying { Copies }
 import ./flow { Edge, Flow, Use, node }
 import ./functions { Functions }
 import ./holds { Hold, Holds }
+import ./obstacles { Obstacle }
 import ./phrases
 import ./pieces { Literal }
-import ./sentences { Sentence }
+import ./spelled { Spelled }
 import ./splits { Refusal, Split, Unsplit }
-import ./startup
 import ./syntax { ExprId, Program }
 import ./variables { Node }
-import ./globals
 
 part plan_splits
 
 pub data Plan {
   to_wrap: List<Candidate> = [],
-  left: List<(Candidate, Obstacle)> = [],
+  left: List<(Candidate, Reason)> = [],
   unsplit: List<Unsplit>,
   too_early: Copies,  // the reads of phrases that would be copied if they came later
 }
 
-pub type Obstacle =
-  | held(Hold)
-  | translator_hidden  // its name means something else there
-  | run_by_translator  // it would call itself without end
-  | before_translator  // it may not be defined yet
+// Why a message is left for a person.
+pub type Reason = held(Hold) | blocked(Obstacle)
 
 pub fn make(program: Program, functions: Functions, graph: Flow) -> Plan {
   // No wrapped string can get to a comparison, a key or any other use, however long the way.
@@ -42,12 +38,12 @@ pub fn make(program: Program, functions: Functions, graph: Flow) -> Plan {
   (Messages { all, unsplit }, held) =
     messages_and_holds(program, functions, graph, phrase_reads.copies)
   wholes = all.map(candidate => candidate.site().whole)
-  obstacles = obstacles_to_calling(program, graph, functions.translator, wholes)
+  blocked = obstacles.find(program, graph, functions.translator, wholes)
 
   // A fragment that's copied into a message no longer gets to the screen through its variable.
   var dropped_reads = Set<Node>()
   for index, candidate in all {
-    if obstacles[index] is not none or held.on_candidate(candidate) is not none { continue }
+    if blocked[index] is not none or held.on_candidate(candidate) is not none { continue }
     dropped_reads.extend(candidate.copied_reads().map(node))
   }
 
@@ -59,8 +55,8 @@ pub fn make(program: Program, functions: Functions, graph: Flow) -> Plan {
     if not shown[node(wholes[index])] { continue }
     if held.on_candidate(candidate) is some(hold) {
       plan.left.push((candidate, :held(hold)))
-    } else if obstacles[index] is some(obstacle) {
-      plan.left.push((candidate, obstacle))
+    } else if blocked[index] is some(obstacle) {
+      plan.left.push((candidate, :blocked(obstacle)))
     } else {
       plan.to_wrap.push(candidate)
     }
@@ -82,14 +78,7 @@ fn messages_and_holds(
   analysis = Analysis(program, graph)
   var copies = copying.find(analysis, phrase_copies)
 
-  // A back door needn't be used, so the text that's put together without it still counts.
-  spelled = if graph.by_name is some(by_name) {
-    without_back_doors = Analysis(program, by_name, copy phrase_copies)
-    spell_out(without_back_doors, without_back_doors.values.copies(program))
-  } else {
-    spell_out(analysis, copies)
-  }
-
+  spelled = Spelled(analysis, copies, phrase_copies)
   compared = holds.compared_texts(graph, spelled.all())
   stuck = stuck_reads(analysis, functions.translator, copies)
   planner = Planner { graph, analysis, spelled, compared, stuck, shown: graph.shown_without(Set()) }
@@ -197,38 +186,13 @@ fn stuck_reads(analysis: Analysis, translator: Str, copies: Copies) -> Set<ExprI
   }
 
   if reads.is_empty() { return Set() }
-  obstacles = obstacles_to_calling(program, graph, translator, reads.map(id => copies[id]))
+  blocked = obstacles.find(program, graph, translator, reads.map(id => copies[id]))
   var stuck = Set<ExprId>()
   for index, id in reads {
-    if obstacles[index] is not none { stuck.add(id) }
+    if blocked[index] is not none { stuck.add(id) }
   }
 
   stuck
-}
-
-// For each expression, returns why the translation call can't be made where it is.
-fn obstacles_to_calling(
-  program: Program,
-  graph: Flow,
-  translator: Str,
-  ids: [ExprId],
-) -> List<Obstacle?> {
-  // Old code may well have a `tr` that's a table's row.
-  is_reassigned = globals.reassigned(program).by_name.has(translator)
-  in_translation = graph.nearest([graph.translation], along: [:relayed])
-  early = startup.before_translator(program, graph, translator, ids)
-  ids.map(id => {
-    scope = program.exprs[id].scope
-    if is_reassigned or program.is_local(translator, scope) {
-      some(Obstacle.translator_hidden)
-    } else if in_translation[graph.run_of(scope.function)] is not none {
-      some(Obstacle.run_by_translator)
-    } else if early.has(id) {
-      some(Obstacle.before_translator)
-    } else {
-      none
-    }
-  })
 }
 
 // The one exception is a handover that it only gets to through a function or a field.

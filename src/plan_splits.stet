@@ -1,38 +1,6 @@
 // Decides which of the messages that could be split are.
 part of plan
 
-// All the text that's certain to be put together, shown or not. `pieces` are the sentences that
-// the messages with choices have if they aren't split.
-type Spelled { plain: List<Sentence>, pieces: List<Sentence>, splits: List<Split> }
-
-fn spell_out(analysis: Analysis, copies: Copies) -> Spelled {
-  var spelled = Spelled { plain: [], pieces: [], splits: [] }
-  attempts = splits.find(analysis, copies)
-  for attempt in take attempts { spelled.splits.push(attempt.split) }
-
-  taken = splits.absorbed_by(spelled.splits)
-  found = sentences.find(analysis, copies)
-  for sentence in take found {
-    if sentence.is_among(taken) {
-      spelled.pieces.push(sentence)
-    } else {
-      spelled.plain.push(sentence)
-    }
-  }
-
-  spelled
-}
-
-fn Spelled.all(self) -> List<read Sentence> {
-  sentences.borrow_all(@plain) + sentences.borrow_all(@pieces) + splits.to_translate(@splits)
-}
-
-// Returns the sentences that aren't replaced by splits which take up these expressions.
-fn Spelled.outside(self, taken: Set<ExprId>) -> List<read Sentence> {
-  sentences.borrow_all(@plain)
-    + sentences.borrow_all(@pieces).filter(piece => not piece.is_among(taken))
-}
-
 // The reasons that only show once it's known what's held, by the message's whole.
 type Refusals = Map<ExprId, Refusal>
 

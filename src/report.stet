@@ -2,7 +2,7 @@
 import scan
 import ./flow { Flow, UseKind, node }
 import ./literal
-import ./plan { Obstacle, Plan }
+import ./plan { Plan, Reason }
 import ./sentences { Sentence }
 import ./syntax { ExprId, FileId, Program }
 import ./splits
@@ -14,8 +14,8 @@ pub fn write(program: Program, graph: Flow, decided: Plan, translator: Str) -> R
   lines = program.files.map(file => scan.LineIndex.new(file.source.text))
   writer = Writer { program, lines, translator }
   Report {
-    left: decided.left.flat_map(((candidate, obstacle)) => {
-      candidate.to_translate().map(sentence => writer.explain(sentence, obstacle))
+    left: decided.left.flat_map(((candidate, reason)) => {
+      candidate.to_translate().map(sentence => writer.explain(sentence, reason))
     }),
     notes: writer.notes(graph, decided),
   }
@@ -23,15 +23,15 @@ pub fn write(program: Program, graph: Flow, decided: Plan, translator: Str) -> R
 
 type Writer { program: read Program, lines: [scan.LineIndex], translator: Str }
 
-fn Writer.explain(self, sentence: Sentence, obstacle: Obstacle) -> Text {
-  reason = match obstacle {
+fn Writer.explain(self, sentence: Sentence, reason: Reason) -> Text {
+  remark = match reason {
     :held(hold) => "{hold.tie.subject} {describe(hold.use.kind)} at {@place_of(hold.use.value)}"
-    :translator_hidden => "is where `{@translator}` means something else"
-    :run_by_translator => "is in code that `{@translator}` may run"
-    :before_translator => "may run before `{@translator}` is loaded"
+    :blocked(:translator_hidden) => "is where `{@translator}` means something else"
+    :blocked(:run_by_translator) => "is in code that `{@translator}` may run"
+    :blocked(:before_translator) => "may run before `{@translator}` is loaded"
   }
 
-  @line(sentence, "not wrapped", reason)
+  @line(sentence, "not wrapped", remark)
 }
 
 fn describe(kind: UseKind) -> Text {
