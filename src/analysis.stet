@@ -12,7 +12,9 @@ pub data Analysis {
   runs: List<List<Step>>,
 }
 
-pub fn Analysis.new(program: Program, graph: Flow, take phrase_copies: Copies = Map()) -> Analysis {
+pub fn Analysis.new(program: Program, graph: Flow, phrase_copies: Copies = Map()) -> Analysis {
+  from program, graph
+
   Analysis {
     program,
     graph,

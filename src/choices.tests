@@ -304,24 +304,6 @@ test "a branch that's never taken is dropped, unless a second run would miss it"
   )
 }
 
-test "a second run doesn't split what the first had to leave" {
-  text = each(
-    `show((a || "None") + "-" + (c ? "s" : ""));`,
-    `show("-" + (c ? "s" : "") + (!show("Hi") ? "s" : ""));`,
-    `show("A" + n + (f() ? "-" + (d ? "s" : "") : ""));`,
-    `m = 1; f(); m += "A" + g(); if (c) m += "s"; m += "-"; if (d) m += "s"; show(m);`,
-    `m = x; if (f()) m += "A"; m += "-" + (c ? "s" : ""); m = m + ""; show(m);`,
-    `m = "-"; if (c) m += "s"; if (d) m += "A"; if (e) m += "B"; if (g) m += "C"; show(m);`,
-  )
-  expect run_twice([text + ` k == "s";`]).wrapped > 0
-}
-
-test "a line that's held stays apart from the one before it, once that's wrapped" {
-  line = each(`"A\n"`, `"A" + (d ? "b\n" : "")`, `"A" + x + (f() ? "b\n" : "")`)
-  text = `m = @; m += "Sa" + (c ? "ve" : "y"); log(m); show(m); other("Save");`
-  expect run_twice([text.replace("@", line)]).report.left.size > 1
-}
-
 test "a fragment that's copied into an outcome with no letters gets its note" {
   outcome = run(`var sep = ": "; show(n + (c ? " files" : sep + x));`)
   expect outcome.texts[0] == `var sep = ": "; show(c ? tr("{0} files", n) : n + ": " + x);`

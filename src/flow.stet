@@ -129,6 +129,13 @@ pub fn Flow.shown_without(self, dropped: Set<Node>) -> List<Bool> {
     .map(goal => goal is not none)
 }
 
+// For each node, returns whether the value of one of the sources may get into it.
+pub fn Flow.reached_from(self, sources: [Node]) -> List<Bool> {
+  backward = @edges.map(edge => Edge { ..edge, from: edge.to, to: edge.from })
+  Flow { ..self, edges: backward }.nearest(sources, along: direct_or_relayed)
+    .map(source => source is not none)
+}
+
 type Tracer {
   program: read Program,
   functions: read Functions,

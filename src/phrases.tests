@@ -280,27 +280,6 @@ test "a call before a declaration is taken to return, though the next source run
   expect outcome.texts[1] == `show(tr("A b"));`
 }
 
-test "a message isn't taken for an earlier run's because its phrase is beside a translation elsewhere" {
-  text = `other("s"); var SEP = " - "; function f() { show(SEP + tr("A") + "b"); show(@); }`
-  expect run_twice([text.replace("@", `n + SEP + (c ? "s" : "")`)]).texts[0]
-    == text
-      .replace("@", `c ? tr("{0} - s", n) : n + " - "`)
-      .replace(`SEP + tr("A") + "b"`, `tr(" - {0}b", tr("A"))`)
-}
-
-test "a second run doesn't split a message whose words were only held once its phrase was" {
-  text = """
-    other("same"); var P = "A ";
-    function f() \{
-      let m = P;
-      if (c) m += "" + x + (d ? "b" + next() : ": " + P + "same"); else m += "same";
-      if (i++) m += " last";
-      show(m);
-    }
-    """
-  expect run_twice([text]).texts[0] == text.replace(`" last"`, `tr(" last")`)
-}
-
 test "a message that isn't split once its phrase is held doesn't hold its other branches" {
   text = """
     other("same"); var P = "A ";
@@ -310,23 +289,4 @@ test "a message that isn't split once its phrase is held doesn't hold its other 
     }
     """
   expect run_twice([text]).texts[0] == text.replace(`"b"`, `tr("b")`).replace(`"d"`, `tr("d")`)
-}
-
-test "a second run doesn't join a phrase that was left to what the first has wrapped" {
-  words = `other("same"); var P = "A ";`
-  (steps, before, after) = each(
-    (`m = @; m += P;`, `"Line\n"`, `tr("Line\n")`),
-    (`m = (P); m += @;`, `m; m += "b"`, `tr("A b")`),
-    (`m = P; if (c) m += "" + f() + (d ? @ : ""); else m += "same";`, `"b"`, `tr("b")`),
-  )
-  text = `function tr(t) { return t; } ` + steps + " show(m);"
-  expect run_twice([words, text.replace("@", before)]).texts == [words, text.replace("@", after)]
-}
-
-test "a phrase that was left is still copied where statements are joined" {
-  text = `function tr(t) { return t; } m = @; show(m);`
-  expect run_twice([`var P = "A ";`, text.replace("@", `P; m += n`)]).texts[1]
-    == text.replace("@", `tr("A {0}", n)`)
-  expect run_twice([`var P = "A ";`, text.replace("@", `P; m += "b" + tr("c")`)]).texts[1]
-    == text.replace("@", `tr("A b{0}", tr("c"))`)
 }

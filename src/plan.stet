@@ -1,7 +1,6 @@
 // Decides which sentences to wrap, and what to tell a person about.
 import ./analysis { Analysis }
 import ./candidates { Candidate }
-import ./code_strings
 import ./copying { Copies }
 import ./flow { Edge, Flow, Use, node }
 import ./functions { Functions }
@@ -9,6 +8,7 @@ import ./holds { Hold, Holds }
 import ./obstacles { Obstacle }
 import ./phrases
 import ./pieces { Literal }
+import ./second_run { SecondRun }
 import ./spelled { Spelled }
 import ./splits { Refusal, Split, Unsplit }
 import ./syntax { ExprId, Program }
@@ -80,8 +80,15 @@ fn messages_and_holds(
 
   spelled = Spelled(analysis, copies, phrase_copies)
   compared = holds.compared_texts(graph, spelled.all())
-  stuck = stuck_reads(analysis, functions.translator, copies)
-  planner = Planner { graph, analysis, spelled, compared, stuck, shown: graph.shown_without(Set()) }
+  second_run = SecondRun(analysis, copies, functions.translator)
+  planner = Planner {
+    graph,
+    analysis,
+    spelled,
+    compared,
+    second_run,
+    shown: graph.shown_without(Set()),
+  }
 
   var held = holds.find(graph, spelled.plain)
   var refused = Refusals()
@@ -98,7 +105,7 @@ type Planner {
   analysis: read Analysis,
   spelled: read Spelled,
   compared: read Map<Text, Use>,
-  stuck: Set<ExprId>,
+  second_run: SecondRun,
   shown: List<Bool>,
 }
 
@@ -159,40 +166,8 @@ fn Planner.messages(
   var all = candidates.find(@analysis, copies, chosen)
   all.retain(candidate => candidate.has_literal(literal => pieces.has_words(literal.text)))
   held.add_labels(@graph, @shown, candidates.to_translate(all), @compared)
-  if not @stuck.is_empty() {
-    all.retain(candidate => candidate.has_literal(literal => @has_new_words(literal)))
-  }
-
+  all.retain(candidate => candidate.has_literal(literal => @second_run.has_new_words(literal)))
   all
-}
-
-fn Planner.has_new_words(self, literal: Literal) -> Bool {
-  pieces.has_words(literal.text) and not (literal.read_at is some(id) and @stuck.has(id))
-}
-
-// A fragment that can't be wrapped stays a fragment. So an earlier run may have left `m += P;`
-// beside a line that it wrapped, and P is then no reason to join the two. Returns such reads.
-fn stuck_reads(analysis: Analysis, translator: Str, copies: Copies) -> Set<ExprId> {
-  if copies.is_empty() { return Set() }
-  program = analysis.program
-  graph = analysis.graph
-  var reads = List<ExprId>()
-  for run in analysis.runs {
-    code = run.flat_map(step => step.code())
-    if code.any(id => program.has(id, inner => graph.is_translation(inner))) {
-      added = run.map(step => program.without_parentheses(step.value))
-      reads.extend(added.filter(id => copies.has(id)))
-    }
-  }
-
-  if reads.is_empty() { return Set() }
-  blocked = obstacles.find(program, graph, translator, reads.map(id => copies[id]))
-  var stuck = Set<ExprId>()
-  for index, id in reads {
-    if blocked[index] is not none { stuck.add(id) }
-  }
-
-  stuck
 }
 
 // The one exception is a handover that it only gets to through a function or a field.

@@ -13,7 +13,7 @@ pub fn Spelled.new(analysis: Analysis, copies: Copies, phrase_copies: Copies) ->
   by_name = analysis.graph.by_name else return spell_out(analysis, copies)
 
   // A back door needn't be used, so the text that's put together without it still counts.
-  without_back_doors = Analysis(analysis.program, by_name, copy phrase_copies)
+  without_back_doors = Analysis(analysis.program, by_name, phrase_copies)
   spell_out(without_back_doors, without_back_doors.values.copies(analysis.program))
 }
 

@@ -3,6 +3,7 @@ import ./analysis { Analysis }
 import ./copying { Copies }
 import ./pieces { Cutter, Fork, Glued, Literal, Piece, Site }
 import ./runs
+import ./second_run
 import ./sentences { Sentence }
 import ./syntax { ExprId, Program }
 
@@ -101,22 +102,15 @@ fn sums_in_operations(program: Program) -> Set<ExprId> {
   found
 }
 
-// A line still ends once it's wrapped, or a second run would join it to a next line that's held.
+// Whether the text ends with a line break in any of its outcomes.
 fn may_end_line(cutter: Cutter, value: ExprId) -> Bool {
   program = cutter.analysis.program
-  graph = cutter.analysis.graph
   if pieces.ends_line(program, value) { return true }
   id = program.without_parentheses(program.last_operand(value))
-  endings: List<ExprId> = match program.exprs[id].kind {
-    :choice(_, if_true, if_false)
-        if cutter.is_choice(id) or program.has(id, inner => graph.is_translation(inner)) => {
-      [if_true, if_false].map(branch => program.without_parentheses(branch))
-    }
-    :call(_, arguments) if graph.is_translation(id) and arguments.size > 0 => {
-      ends_with_insert = program.exprs[arguments[0]].kind is :string(text) and text.ends_with("}")
-      [arguments[if ends_with_insert { arguments.size - 1 } else { 0 }]]
-    }
-    else => []
+  endings = if cutter.is_choice(id) {
+    program.branches(id)
+  } else {
+    second_run.endings_before_wrapping(program, cutter.analysis.graph, id)
   }
 
   endings.any(ending => may_end_line(cutter, ending))

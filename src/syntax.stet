@@ -157,6 +157,12 @@ pub fn Program.last_operand(self, id: ExprId) -> ExprId {
   if id.kind is :sum(operands) { @last_operand(operands[operands.size - 1]) } else { id }
 }
 
+// Returns the branches of a `?:`, without their parentheses. Any other expression has none.
+pub fn Program.branches(self, id: ExprId) -> List<ExprId> {
+  :choice(_, if_true, if_false) = id.kind else return []
+  [@without_parentheses(if_true), @without_parentheses(if_false)]
+}
+
 // Returns the span from the first of some expressions to the last.
 pub fn Program.span_of(self, ids: [ExprId]) -> Span {
   Span { start: ids[0].span.start, end: ids[ids.size - 1].span.end }
