@@ -22,9 +22,7 @@ pub fn Holds.on(self, id: ExprId) -> Hold? { @by_node[node(id)] }
 
 // Returns the hold on the message's first literal that has one.
 pub fn Holds.on_candidate(self, candidate: Candidate) -> Hold? {
-  claim (result is none) == every literal: Literal {
-    if candidate.includes(literal) { not @has(node(literal.id)) }
-  }
+  claim (result is none) == @spares(candidate)
 
   match candidate {
     :plain(sentence) => @on_sentence(sentence)
@@ -200,6 +198,13 @@ fn texts(sentence: Sentence) -> List<Text> {
 
 pub spec fn Holds.has(self, at: Int) -> Bool {
   0 <= at < @by_node.size and @by_node[at] is not none
+}
+
+// Whether no literal of the message is held.
+pub spec fn Holds.spares(self, candidate: Candidate) -> Bool {
+  every literal: Literal {
+    if candidate.includes(literal) { not @has(node(literal.id)) }
+  }
 }
 
 // Whether all that gets to `goal` by these kinds of edge is held.

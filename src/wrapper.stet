@@ -24,7 +24,7 @@ pub fn wrap_all(sources: [Source], functions: Functions) -> Outcome {
   }
 
   graph = flow.trace_values(program, functions)
-  decided = plan.make(program, functions, graph)
+  decided = plan.make(program, graph, functions.translator)
   var changes = List.filled(sources.size, List<Edit>())
   for in_file in decided.to_wrap.chunks_by(next => program.exprs[next.site().whole].file) {
     file = program.exprs[in_file[0].site().whole].file
