@@ -1,8 +1,13 @@
-// Turns sentences into translation calls. Only the code between a sentence's inserts is replaced.
-// So an insert is never moved, repeated or dropped, and a sentence inside one has edits of its own.
+// Turns messages into translation calls, by edits to their source. `wrap_each` works out the edits,
+// and `apply` makes them.
+//
+// A plain message keeps each insert where it is, and only the code between them is replaced. A
+// split one is replaced whole (edits_splits.stet). There an insert is written once for each outcome
+// that has it, and not at all if its branch is never taken.
 import ./candidates { Candidate }
 import ./literal
 import ./message { Insert }
+import ./pieces { Site }
 import ./sentences { Sentence }
 import ./source { Span }
 import ./splits { Form, Split }
@@ -12,7 +17,40 @@ part edits_splits
 
 pub data Edit { span: Span, text: Text }
 
-pub fn wrap(program: Program, sentence: Sentence, translator: Str) -> List<Edit> {
+// The messages are those of one file, each before any that's inside it.
+pub fn wrap_each(program: Program, in_file: [Candidate], translator: Str) -> List<Edit> {
+  var edits = List<Edit>(), tails = List<Edit>(), rest = in_file
+  while rest.first() is some(candidate) {
+    rest = rest[1..]
+    site = candidate.site()
+    match candidate {
+      :plain(sentence) => {
+        edits.append(wrap(program, sentence, translator))
+        if site.tail is not none {
+          end = Span { start: site.span.end, end: site.span.end }
+          tails.push(Edit { span: end, text: tail_of(program, site) })
+        }
+      }
+      :split(split) => {
+        inside = rest.partition_point(next => next.site().span.start < site.span.end)
+        inner = wrap_each(program, rest[..inside], translator)
+        edits.push(Edit { span: site.span, text: write_split(program, split, translator, inner) })
+        rest = rest[inside..]
+      }
+    }
+  }
+
+  // The tails come last, since a call in a sentence's last insert may be closed at the same place.
+  edits + tails
+}
+
+fn tail_of(program: Program, site: Site) -> Text {
+  names = site.tail else return ""
+  names.of(site.whole.file.source.text)
+}
+
+// A sentence that's inside one of the inserts has edits of its own.
+fn wrap(program: Program, sentence: Sentence, translator: Str) -> List<Edit> {
   // What's left standing between the edits is each insert, once and in order.
   claim result.size == sentence.message().inserts.size + 1
   claim every index, insert in sentence.message().inserts {

@@ -1,50 +1,28 @@
-// Writes out a split message. Its code is copied into the outcomes, so one edit replaces it all.
+// Writes out a split message. Its code is written again in the outcomes, so one edit replaces it
+// all.
 part of edits
 
-// The messages are those of one file, each before any that's inside it.
-pub fn wrap_each(program: Program, in_file: [Candidate], translator: Str) -> List<Edit> {
-  var edits = List<Edit>(), tails = List<Edit>(), rest = in_file
-  while rest.first() is some(candidate) {
-    rest = rest[1..]
-    site = candidate.site()
-    file = program.files[site.whole.file]
-    tail = site.tail.map(names => names.of(file.source.text)) else ""
-    match candidate {
-      :split(split) => {
-        inside = rest.partition_point(next => next.site().span.start < site.span.end)
-        inner = in_order(wrap_each(program, rest[..inside], translator))
-        var copier = Copier { program, file, translator, inner }
-        ending = if site.ends_with_if { ";" } else { "" }
-        edits.push(Edit { span: site.span, text: copier.whole(split) + tail + ending })
-        rest = rest[inside..]
-      }
-      :plain(sentence) => {
-        edits.append(wrap(program, sentence, translator))
-        end = site.span.end
-        if tail != "" {
-          tails.push(Edit { span: Span { start: end, end }, text: tail })
-        }
-      }
-    }
-  }
-
-  // The tails come last, since a call in a sentence's last insert may be closed at the same place.
-  edits + tails
+// Returns the code that takes the message's place. `inner` are the edits of the messages inside it.
+fn write_split(program: Program, split: Split, translator: Str, inner: [Edit]) -> Text {
+  file = program.files[split.site.whole.file]
+  var writer = SplitWriter { program, file, translator, inner: in_order(inner) }
+  ending = if split.site.ends_with_if { ";" } else { "" }
+  writer.whole(split) + tail_of(program, split.site) + ending
 }
 
-type Copier {
+type SplitWriter {
   program: read Program,
   file: read File,
   translator: Str,
   inner: List<Edit>,  // for the messages in its inserts and conditions
-  copied: Set<Span> = Set(),
+  written: Set<Span> = Set(),
 }
 
-// Comments that aren't in any code that's copied go at the end.
-fn Copier.whole(edit self, split: Split) -> Text {
+// Comments that aren't in any code that's written out go at the end.
+fn SplitWriter.whole(edit self, split: Split) -> Text {
   span = split.site.span
   var text = @form(split.form, split.outcomes, is_grouped: split.is_operand), start = span.start
-  for code in @copied.keys().sorted_by(code => code.start) {
+  for code in @written.keys().sorted_by(code => code.start) {
     text.add(comments(@file, Span { start, end: code.start }, split.site.tail))
     start = code.end
   }
@@ -52,7 +30,7 @@ fn Copier.whole(edit self, split: Split) -> Text {
   text + comments(@file, Span { start, end: span.end }, split.site.tail)
 }
 
-fn Copier.form(edit self, form: Form, outcomes: [Sentence], is_grouped: Bool) -> Text {
+fn SplitWriter.form(edit self, form: Form, outcomes: [Sentence], is_grouped: Bool) -> Text {
   match form {
     :outcome(index) => @outcome(outcomes[index])
     :test(condition, if_true, if_false) => {
@@ -65,7 +43,7 @@ fn Copier.form(edit self, form: Form, outcomes: [Sentence], is_grouped: Bool) ->
 }
 
 // The condition of an `if` may be. `++`, `--` and `delete` aren't, and have no value of their own.
-fn Copier.is_looser_than_choice(self, id: ExprId) -> Bool {
+fn SplitWriter.is_looser_than_choice(self, id: ExprId) -> Bool {
   id.kind is :choice(_, _, _) or (id.kind is :assign(_, _, value) and value.kind is not :no_value)
 }
 
@@ -73,7 +51,7 @@ fn grouped(code: Str, is_needed: Bool) -> Text {
   if is_needed { "({code})" } else { code }
 }
 
-fn Copier.outcome(edit self, outcome: Sentence) -> Text {
+fn SplitWriter.outcome(edit self, outcome: Sentence) -> Text {
   joined = outcome.message()
   style = originals(@program, outcome)
 
@@ -91,7 +69,7 @@ fn Copier.outcome(edit self, outcome: Sentence) -> Text {
 
 // `texts` go before, between and after the inserts. An empty one is only needed to keep the first
 // two operands from being added as numbers.
-fn Copier.glued(edit self, texts: [Text], inserts: [Insert], style: Str) -> Text {
+fn SplitWriter.glued(edit self, texts: [Text], inserts: [Insert], style: Str) -> Text {
   var operands = List<Text>()
   for index, text in texts {
     if text != "" or (index == 0 and texts.get(1) is none | some("")) {
@@ -112,8 +90,8 @@ fn Copier.glued(edit self, texts: [Text], inserts: [Insert], style: Str) -> Text
 }
 
 // Only the first copy of some code has its comments. Code with a message in it has no second copy.
-fn Copier.code(edit self, span: Span) -> Text {
-  if not @copied.add(span) { return without_comments(@file, span) }
+fn SplitWriter.code(edit self, span: Span) -> Text {
+  if not @written.add(span) { return without_comments(@file, span) }
 
   rest = @inner[@inner.partition_point(change => change.span.start < span.start)..]
   changes = rest[..rest.partition_point(change => change.span.end <= span.end)].map(change => Edit {
