@@ -7,13 +7,14 @@ import ./splits { Split }
 import ./syntax { ExprId }
 
 // A split one is wrapped in all of its outcomes, or in none.
-pub type Candidate = plain(Sentence) | split(Split)
+pub type Candidate = plain(Sentence) | split(Box<Split>)
 
 // Returns these splits, and the sentences that they leave, in the order of the sources.
 pub fn find(analysis: Analysis, copies: Copies, take chosen: List<Split>) -> List<Candidate> {
   plain = sentences.find(analysis, copies, splits.absorbed_by(chosen))
   var found = List<Candidate>()
-  for split in take chosen { found.push(:split(split)) }
+  found.reserve(chosen.size + plain.size)
+  for split in take chosen { found.push(:split(Box.of(split))) }
   for sentence in take plain { found.push(:plain(sentence)) }
   found.sort_by(candidate => candidate.site().order(analysis.program))
   found

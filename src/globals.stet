@@ -1,38 +1,31 @@
 // Recognizes a global by its spelling: `m`, `window.m`, `this["m"]` and so on.
 import ./syntax { ExprId, Program, ScopeId, Variable, global_scope }
 
-// Returns how many words at the start of a name such as this.window.ui mean the global object. All
-// else here rests on this. It goes by spelling, since old code often passes `window` to a function
-// as a parameter of that name.
-fn window_words(program: Program, words: [Str], scope: ScopeId) -> Size {
-  for index, word in words {
-    is_outer_this = index == 0 and word == "this" and scope.function == global_scope
-    if not is_outer_this and word is not "window" | "globalThis" { return index }
-  }
-
-  words.size
+// The one rule for the global object: a name such as this.window spells it if each of its words
+// does. It goes by spelling, since old code often passes `window` to a function as a parameter of
+// that name.
+fn is_window_word(program: Program, word: Str, is_first: Bool, scope: ScopeId) -> Bool {
+  word is "window" | "globalThis"
+    or (word == "this" and is_first and scope.function == global_scope)
 }
 
 // Whether the expression is the global object.
-pub fn is_window(program: Program, id: ExprId) -> Bool {
-  var words = List<Str>(), rest = program.without_parentheses(id)
-  while program.member(rest) is some((container, name)) {
-    words.push(name)
-    rest = program.without_parentheses(container)
+pub fn is_window(program: Program, expr: ExprId) -> Bool {
+  var id = program.without_parentheses(expr)
+  while program.member(id) is some((container, name)) {
+    if not is_window_word(program, name, is_first: false, scope: id.scope) { return false }
+    id = program.without_parentheses(container)
   }
 
-  :name(first) = program.exprs[rest].kind else return false
-  words.push(first)
-  words.reverse()
-  window_words(program, words, id.scope) == words.size
+  id.kind is :name(first) and is_window_word(program, first, is_first: true, scope: id.scope)
 }
 
-// Returns a dotted name, and what's left of it after each `window.` at its start.
+// The lists of functions give names as text. This returns such a name, and what's left of it after
+// each `window.` at its start.
 pub fn spellings(program: Program, name: Str, scope: ScopeId) -> List<Str> {
-  words = name.split('.').list()
-  var found: List<Str> = [name], rest = name
-  for word in words[..window_words(program, words[..words.size - 1], scope)] {
-    rest = rest[word.size + 1..]
+  var found: List<Str> = [name]
+  while found[found.size - 1].cut('.') is (word, some(rest))
+      and is_window_word(program, word, is_first: found.size == 1, scope: scope) {
     found.push(rest)
   }
 
