@@ -249,3 +249,17 @@ These things are only tested:
   - The messages and the compared literals are all made of the same 15 words. 10,000 of each take a
     quarter of a second, and 50,000 take 6 seconds.
   - Each held message has a fragment whose loss makes the next one match. A chain of 2,000 takes 6 seconds.
+
+## Finding your way in the code
+Start at `wrap_all` in src/wrapper.stet, which does the whole job in five stages.
+
+1. `parser` reads the sources into the tree that `syntax` defines.
+2. `flow` draws the map of where values go.
+3. `plan` decides what to wrap. `copying` finds the text that could be copied, `sentences` and `splits`
+   find the messages, and `holds` finds what's held. These depend on one another, so `settling` repeats
+   them until they agree. `obstacles` finds where the translation call can't be made, and `second_run`
+   has the guards that keep a second run from changing anything.
+4. `edits` writes the translation calls.
+5. `report` words what's left for a person, and what `notes` finds.
+
+To check a change, run `stet prove --thorough`, and then `stet test --thorough --scripts`.
