@@ -60,8 +60,9 @@ README.md, under Limits, gives the cases in which the command is known to fall s
 ## Shared variables, `window` and code in strings
 - A variable is *shared* if several functions or files use it, or if it's reached anywhere through
   `window`, `arguments`, `eval` or code in a string. It may hold any value that's ever assigned to it.
-- `window`, `globalThis`, `eval`, the timers and `Function` go by spelling, even where the name is a
-  parameter. The calls also count after `new` or `window.`, and so do `eval.call` and `eval.apply`.
+- `window`, `globalThis`, `eval`, `Function` and the timers (`setTimeout` and `setInterval`) go by
+  spelling, even where the name is a parameter. The calls also count after `new` or `window.`, and so do
+  `eval.call` and `eval.apply`.
 - `window.m` and `window["m"]` are the global `m`, and `window[k]` may be any global. They're fields
   too, so a string that's assigned that way is held as stored.
 - A function that's assigned to `window[k]` may be any listed one, and an object may be several
@@ -90,7 +91,8 @@ README.md, under Limits, gives the cases in which the command is known to fall s
 - If a variable certainly holds a literal that starts or ends with a space, and that isn't held, the
   literal is copied into the message that it's glued to, in any function or source. It goes into each
   outcome, even one with no letters, and its assignment stays. Of the shared variables, only a phrase
-  is certain. `window.P` isn't replaced, since it may not be that variable.
+  is certain. `window.P` isn't replaced, since it may not be that variable. README.md gives the other
+  exceptions under Limits.
 - A phrase is declared with its literal outside any function. To keep rule 1, nothing else may assign
   it: an assignment, a loop, a function of that name, `window.P = v` or `window[k] = v`. It may be
   declared again with the same text, and the notes then name the first declaration.

@@ -241,9 +241,10 @@ These things are only tested:
   Of the line breaks in one sample of every statement, it refuses just those that end a `return`.
 - After a crash, a power cut or a disk error, a source is the old one or the new one. However little
   room there is, running `--write` again gives the sources and the notes of one unbroken run.
-- Large sources come out right. Timed by hand, 100,000 lines take about a second or less, also with
-  20,000 choices, 20,000 phrases, or 60,000 different messages and 40,000 compared literals. Some
-  shapes still take time that grows with the square of their size:
+- Large sources come out right. Timed by hand, 100,000 lines take up to two seconds, also with
+  20,000 choices, 20,000 phrases, or 60,000 different messages and 40,000 compared literals. With many
+  uses of `window[k]` they can take four. Some shapes take time that grows with the square of their
+  size:
   - Each case of one `switch` or `else if` sets its own variable to be read afterward, or code is never
     reached. 3,000 of either take some 4 seconds and 1.5 GB.
   - The messages and the compared literals are all made of the same 15 words. 10,000 of each take a
